@@ -6,6 +6,7 @@ import ../../src/account
 import ./layout { Layout, Shell }
 import ./account_screen
 import ./people_screen
+import ./products_screen
 import ./reset_screens
 import ./shop_screen
 import ./sign_in { SignInForm }
@@ -20,7 +21,7 @@ view Home() at "/" in Shell {
     match @me.role {
       :customer => router.replace("/shop")
       :rider => router.replace("/account")
-      :manager => router.replace("/people")
+      :manager => router.replace("/products")
     }
   }
 }

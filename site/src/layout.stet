@@ -40,6 +40,7 @@ pub view Shell(children: view()) in Layout {
           }
           :rider => {}
           :manager => {
+            <NavLink to="products"><Icon name={icons.tag}/>"Products"</NavLink>
             <NavLink to="people"><Icon name={icons.key_round}/>"People"</NavLink>
           }
         }
