@@ -1,4 +1,5 @@
 // The ladder of limits, and how a customer's history moves them on it. Rungs count from 1.
+import json { Json }
 
 pub type Limit = Int where 1 <= it <= 1_000_000_000, "Enter a limit from ₦1 to ₦1,000,000,000."
 
@@ -16,6 +17,8 @@ pub table Outcome | label: Str {
 pub data Ladder { limits: List<Limit> }
   where min_rungs <= limits.size <= max_rungs, "A ladder has from 2 to 12 rungs.",
     is_rising(limits), "Each rung has to allow more than the one below it."
+
+pub Ladder is Json
 
 fn is_rising(limits: [Limit]) -> Bool {
   claim result == every i in 1..limits.size { limits[i - 1] < limits[i] }

@@ -12,6 +12,7 @@ test "each route keeps users apart" with scenarios {
   access_test.run(play, set_up_users, [
     :shared("/_calls/account/join"),
     :shared("/_calls/reset/*"),
+    :shared("/_calls/limits/current"),
     :shared("/_calls/products/on_sale"),
   ])
 }
@@ -34,7 +35,7 @@ test "only the manager can tell what a member's email address is" with scenarios
 // What a role may use follows `except`, so that a route that's added later is refused too.
 const not_for_riders = """
   /_calls/* except /_calls/account/* /_calls/reset/* /_calls/session /_calls/sign_out
-  /_calls/products/on_sale
+  /_calls/products/on_sale /_calls/limits/current
   """
 
 // This is called for each of two users, on one server. If the test can't make an export work, it
@@ -47,7 +48,11 @@ fn set_up_users(name: Str) -> Customer {
   Customer {
     people: [user],
     staff: [copy manager, copy rider],  // They may see every user's data.
-    staff_only: ["/_calls/people/*", "/_calls/products/* except /_calls/products/on_sale"],
+    staff_only: [
+      "/_calls/people/*",
+      "/_calls/limits/* except /_calls/limits/current",
+      "/_calls/products/* except /_calls/products/on_sale",
+    ],
     refused: [(signed_out, "/_calls/account/me"), (rider, not_for_riders)],
     leavers: [(leaver, manager.new_call(Server.people.set_disabled(leaver_id, true)))],
   }

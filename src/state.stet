@@ -3,6 +3,7 @@
 import server/members
 import server/saved_state
 import server/store
+import ../share/ladder { Ladder }
 import ../share/product { Product }
 import ./roles { Role }
 
@@ -13,6 +14,7 @@ pub type UserName = Text
 pub type State {
   pub names: store.Table<Text, UserName> = store.Table(),    // by user id
   pub products: store.Table<Text, Product> = store.Table(),  // by id
+  pub ladder: Ladder = Ladder { limits: [15_000, 25_000, 50_000, 80_000, 120_000, 200_000] },
 }
 
 pub State is store.Tables
@@ -36,7 +38,7 @@ pub State is saved_state.Stored {
   // This runs after every change, whichever mutation made it. If a rule is broken, nothing is
   // saved. Each `proved require` has `stet prove` show that no mutation can break that rule.
   fn rules(before: State, after: State, edit tx: saved_state.Tx) {
-    State { names, products } = after
+    State { names, products, ladder } = after
     is_manager = tx.role >= Role.manager.rank()
 
     only_own_name = names.all_changes(before.names, (member_id, _, _) => member_id == tx.user_id)
@@ -46,5 +48,9 @@ pub State is saved_state.Stored {
     kept_products =
       tx.keeps_rule("only the manager changes the products", same_products or is_manager)
     proved require kept_products
+
+    kept_ladder =
+      tx.keeps_rule("only the manager changes the ladder", ladder == before.ladder or is_manager)
+    proved require kept_ladder
   }
 }

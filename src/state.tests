@@ -32,3 +32,10 @@ test "only the manager changes the products" {
   expect broken_by("bo", each(:customer, :rider), db => db.products.put("rice", cheap)) == rule
   expect broken_by("bo", :customer, db => db.products.remove("rice")) == rule
 }
+
+test "only the manager changes the ladder" {
+  generous = Ladder { limits: [900_000, 1_000_000] }
+  expect broken_by("mo", :manager, db => db.ladder = generous) is none
+  expect broken_by("bo", each(:customer, :rider), db => db.ladder = generous)
+    == "only the manager changes the ladder"
+}

@@ -5,6 +5,7 @@ import site
 import ../../src/account
 import ./layout { Layout, Shell }
 import ./account_screen
+import ./ladder_screen
 import ./people_screen
 import ./products_screen
 import ./reset_screens

@@ -41,6 +41,9 @@ pub view Shell(children: view()) in Layout {
           :rider => {}
           :manager => {
             <NavLink to="products"><Icon name={icons.tag}/>"Products"</NavLink>
+            <NavLink to="ladder">
+              <Icon name={icons.chart_no_axes_column_increasing}/>"Ladder"
+            </NavLink>
             <NavLink to="people"><Icon name={icons.key_round}/>"People"</NavLink>
           }
         }

@@ -1,0 +1,49 @@
+import test_tabs { css }
+import server/scenarios { anonymous }
+import ./account { signed_in }
+import ./main { play }
+
+fn saved_limits() -> List<Int> {
+  anonymous().send(Server.limits.current()).limits.map(it => Int(it))
+}
+
+test "the manager changes a limit, adds a rung and removes two" with scenarios, test_tabs {
+  play(() => {
+    office = signed_in("manager").open_tab("/ladder")
+    office.type("Rung 1", "12000")
+    office.click("Add a rung")
+    office.type("Rung 7", "500000")
+    office.click("Save the ladder")
+    expect saved_limits() == [12_000, 25_000, 50_000, 80_000, 120_000, 200_000, 500_000]
+
+    for _ in 0..2 { office.click("Remove the highest") }
+    office.click("Save the ladder")
+    expect saved_limits() == [12_000, 25_000, 50_000, 80_000, 120_000]
+  })
+}
+
+test "a rung that allows no more than the one below is explained" with scenarios, test_tabs {
+  play(() => {
+    office = signed_in("manager").open_tab("/ladder")
+    office.type("Rung 2", each("15000", "9000"))
+    office.click("Save the ladder")
+    expect office.has_text(css("form"), "Each rung has to allow more than the one below it.")
+    expect saved_limits()[1] == 25_000
+    office.click("Undo my changes")
+    expect office.value("Rung 2") == "25000"
+  })
+}
+
+test "the server refuses a bad ladder that's sent without the page" with scenarios {
+  play(() => {
+    expect status_of_saving(each("", "5", "0,5", "9,5")) == 400
+    expect status_of_saving("5,9") == 200
+  })
+}
+
+// A Ladder that breaks its rules can't be built, so this writes the request's JSON by hand.
+fn status_of_saving(limits: Str) -> Int {
+  body =
+    `{"change":{"was":{"limits":[15000,25000,50000,80000,120000,200000]},"now":{"limits":[NEW]}}}`
+  signed_in("manager").post("/_calls/limits/update", body.replace("NEW", limits)).status()
+}
