@@ -2,6 +2,7 @@ import server/access_test { Customer }
 import server/scenarios { anonymous }
 import server/two_worlds
 import ./account { joined, signed_in }
+import ./helpers { open_shop, order }
 import ./main { play }
 import ./people { invited }
 
@@ -9,10 +10,11 @@ import ./people { invited }
 // finds each export by itself.
 test "each route keeps users apart" with scenarios {
   set_time_limit(5m)
-  access_test.run(play, set_up_users, [
+  access_test.run(open_shop, set_up_users, [
     :shared("/_calls/account/join"),
     :shared("/_calls/reset/*"),
     :shared("/_calls/limits/current"),
+    :shared_input("/_calls/checkout/place", "product_id"),
     :shared("/_calls/products/on_sale"),
   ])
 }
@@ -45,6 +47,7 @@ fn set_up_users(name: Str) -> Customer {
   expect signed_out.post("/_calls/sign_out", "").status() == 204
   ((rider, _), (leaver, leaver_id)) =
     (invited("rider-{name}", :rider), invited("left-{name}", :manager))
+  _ = order(user, "Black soap", street: "1 {name} Street")
   Customer {
     people: [user],
     staff: [copy manager, copy rider],  // They may see every user's data.

@@ -1,11 +1,15 @@
 // What the server saves, and the rules that it follows. Rows are held in memory, and each change is
 // synced to a log on disk before the reply is sent.
 import server/members
+import server/private_rows { Private }
 import server/saved_state
 import server/store
 import ../share/ladder { Ladder }
+import ../share/parcel { Address, Line }
 import ../share/product { Product }
+import ./order { Order, OrderIndexes }
 import ./roles { Role }
+import ./standing
 
 // A form shows the message that follows each `where`.
 pub type UserName = Text
@@ -15,9 +19,22 @@ pub type State {
   pub names: store.Table<Text, UserName> = store.Table(),    // by user id
   pub products: store.Table<Text, Product> = store.Table(),  // by id
   pub ladder: Ladder = Ladder { limits: [15_000, 25_000, 50_000, 80_000, 120_000, 200_000] },
+
+  // Both of these are by the order's number.
+  pub orders: store.Table<Int, Order, store.InMemory, OrderIndexes> = store.Table(),
+  pub addresses: store.Table<Int, Private<Address>> = store.Table(),
+
+  pub unpaid: store.Table<Text, Int> = store.Table(),  // what's on order, by customer id
 }
 
 pub State is store.Tables
+
+// Whether a line's product is on sale, at that price and by that name.
+pub fn State.sells(self, line: Line) -> Bool {
+  @products.get(line.product_id) is some(product)
+    and product.is_on_sale
+    and line == Line(line.product_id, product, line.quantity)
+}
 
 pub const database = saved_state.Database<State>.new()
 
@@ -38,7 +55,7 @@ pub State is saved_state.Stored {
   // This runs after every change, whichever mutation made it. If a rule is broken, nothing is
   // saved. Each `proved require` has `stet prove` show that no mutation can break that rule.
   fn rules(before: State, after: State, edit tx: saved_state.Tx) {
-    State { names, products, ladder } = after
+    State { names, products, ladder, orders, addresses, unpaid } = after
     is_manager = tx.role >= Role.manager.rank()
 
     only_own_name = names.all_changes(before.names, (member_id, _, _) => member_id == tx.user_id)
@@ -52,5 +69,55 @@ pub State is saved_state.Stored {
     kept_ladder =
       tx.keeps_rule("only the manager changes the ladder", ladder == before.ladder or is_manager)
     proved require kept_ladder
+
+    // A limit can fall below what's already on order, so only a total that goes up is limited.
+    within_limit = unpaid.all_changes(before.unpaid, (customer_id, old_total, new_total) => {
+      total = new_total else 0
+      total <= (old_total else 0) or total <= standing.limit_of(before, customer_id)
+    })
+
+    kept_limit = tx.keeps_rule("no order takes a customer past their limit", within_limit)
+    proved require kept_limit
+
+    is_customer = tx.role < Role.rider.rank()
+    own_orders = orders.all_changes(before.orders, (_, old_order, new_order) => {
+      order = new_order else return true
+      old_order is not none
+        or (is_customer and order.customer_id == tx.user_id and order.stage is :waiting)
+    })
+
+    kept_own_orders = tx.keeps_rule("only a customer orders, and in their own name", own_orders)
+    proved require kept_own_orders
+
+    fair_prices = orders.all_new_values(
+      before.orders,
+      order => order.lines,
+      lines => lines.all(line => before.sells(line)),
+    )
+
+    kept_prices = tx.keeps_rule("an order is charged at the listed prices", fair_prices)
+    proved require kept_prices
+
+    own_address = addresses.all_changes(before.addresses, (number, _, address) => {
+      address?.owner == tx.user_id and orders.get(number)?.customer_id == tx.user_id
+    })
+
+    kept_address = tx.keeps_rule("only its customer says where an order goes", own_address)
+    proved require kept_address
+  }
+
+  // This is proved too, and a release tests it on the rows that it starts with.
+  fn invariants(before: State, after: State, edit checks: saved_state.Checks) {
+    adds_up = after.orders.totals_match(
+      before.orders,
+      key: order => order.customer_id,
+      amount: order => order.unpaid(),
+      totals: after.unpaid,
+      totals_before: before.unpaid,
+      total: total => total,
+    )
+
+    kept_totals = checks.keeps_rule("what's on order is the sum of the open orders", adds_up)
+    proved require kept_totals
   }
 }

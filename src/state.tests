@@ -1,12 +1,30 @@
 // These tests break each rule in `State.rules` on purpose. The mutations never do, so nothing else
 // would notice if a rule were weakened or removed.
 
+import ../share/parcel { Quantity }
+import ../share/product { Price }
+import ./order { Visit }
+
 const rice = Product { name: "Rice", price: 4_000 }
 
+// Ada's limit is ₦15,000. She has order 1, which is one bag of rice.
 fn sample_state() -> State {
   var sample = State {}
   sample.products.insert("rice", rice)
+  force(edit sample, 1, rice_for("ada"))
   sample
+}
+
+fn rice_for(customer_id: Str, bags: Quantity = 1, price: Price = 4_000) -> Order {
+  lines: List<Line> = [Line("rice", Product { ..rice, price }, bags)]
+  Order { customer_id, lines, total: price * bags, area: "Yaba", placed_at: Moment.epoch() }
+}
+
+// Saves an order and keeps its customer's total right, with none of a mutation's checks.
+fn force(edit db: State, number: Int, order: Order) {
+  change = order.unpaid() - (db.orders.get(number)?.unpaid() else 0)
+  db.unpaid.put(order.customer_id, standing.unpaid_of(db, order.customer_id) + change)
+  db.orders.put(number, order)
 }
 
 // Returns the name of the rule that this edit of the sample breaks, if any.
@@ -38,4 +56,39 @@ test "only the manager changes the ladder" {
   expect broken_by("mo", :manager, db => db.ladder = generous) is none
   expect broken_by("bo", each(:customer, :rider), db => db.ladder = generous)
     == "only the manager changes the ladder"
+}
+
+test "no order takes a customer past their limit" {
+  expect broken_by("ada", :customer, db => force(edit db, 2, rice_for("ada", bags: 2))) is none
+  expect broken_by("ada", :customer, db => force(edit db, 2, rice_for("ada", bags: 3)))
+    == "no order takes a customer past their limit"
+}
+
+test "what's on order is the sum of the open orders" {
+  rule = "what's on order is the sum of the open orders"
+  expect broken_by("ada", :customer, db => db.unpaid.put("ada", 0)) == rule
+  expect broken_by("ada", :customer, db => db.orders.put(2, rice_for("ada"))) == rule
+}
+
+test "only a customer orders, and in their own name" {
+  rule = "only a customer orders, and in their own name"
+  expect broken_by("bo", :customer, db => force(edit db, 2, rice_for("ada"))) == rule
+  expect broken_by("bo", each(:rider, :manager), db => force(edit db, 2, rice_for("bo"))) == rule
+
+  // An order that began as accepted would be a free rung.
+  visit = Visit { rider_id: "rex", at: Moment.epoch(), position: 0, outcome: :accepted }
+  accepted = Order { ..rice_for("bo"), stage: :visited(visit) }
+  expect broken_by("bo", :customer, db => force(edit db, 2, accepted)) == rule
+}
+
+test "an order is charged at the listed prices" {
+  expect broken_by("bo", :customer, db => force(edit db, 2, rice_for("bo", price: each(1, 4_001))))
+    == "an order is charged at the listed prices"
+}
+
+test "only its customer says where an order goes" {
+  address = Address { street: "1 Bode Thomas Street", area: "Yaba", phone: "08031234567" }
+  expect broken_by("ada", :customer, db => db.addresses.put(1, Private("ada", address))) is none
+  expect broken_by("bo", :customer, db => db.addresses.put(1, Private(each("ada", "bo"), address)))
+    == "only its customer says where an order goes"
 }

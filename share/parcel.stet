@@ -1,0 +1,62 @@
+// What both the page and the server know about an order. A form shows the message that follows each
+// `where`.
+import json { Json }
+import ./product { Picture, Price, Product, ProductName }
+
+pub const max_quantity = 99
+pub const max_lines = 50
+
+pub type Quantity = Int where 1 <= it <= max_quantity, "Choose from 1 to 99."
+
+// A line keeps its product's name and price, so that an order still makes sense if those change.
+pub data Line {
+  key product_id: Text,
+  name: ProductName,
+  picture: Picture,
+  price: Price,
+  quantity: Quantity,
+}
+
+pub Line is Json
+
+pub fn Line.new(product_id: Str, product: Product, quantity: Quantity) -> Line {
+  Line { product_id, name: product.name, picture: product.picture, price: product.price, quantity }
+}
+
+pub fn Line.cost(self) -> Int { @price * @quantity }
+
+pub fn total_of(lines: [Line]) -> Int {
+  claim result == lines.sum(line => line.price * line.quantity)
+
+  lines.sum(line => line.cost())
+}
+
+pub type Phone = Text where is_phone(it), "Enter a phone number, such as 0803 123 4567."
+
+pub type Street = Text
+  where not it.is_blank() and it.char_count() <= 200, "Enter an address of up to 200 characters."
+
+pub type Area = Text
+  where not it.is_blank() and it.char_count() <= 60, "Enter an area of up to 60 characters."
+
+pub data Address { street: Street, area: Area, phone: Phone }
+pub Address is Json
+
+// A number is kept as it was typed, with or without the country's code.
+fn is_phone(text: Str) -> Bool {
+  text.size <= 24
+    and text.bytes.all(byte => byte is '0'..='9' | ' ' | '+' | '-' | '(' | ')')
+    and 10 <= text.bytes.count(byte => byte.is_digit()) <= 15
+}
+
+expect is_phone(each("08031234567", "0803 123 4567", "+234 (803) 123-4567"))
+expect not is_phone(each("", "0803", "call 08031234567", "0803123456708031234567"))
+
+pub table Status | label: Str            | tone: Literal {
+  waiting        | "Waiting for a rider" | "hue-1"
+  on_the_way     | "On the way"          | "warning"
+  accepted       | "Accepted"            | "success"
+  refused        | "Refused"             | "danger"
+  shop_fault     | "Shop's fault"        | "neutral"
+  canceled       | "Canceled"            | "neutral"
+}

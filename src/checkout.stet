@@ -1,0 +1,71 @@
+// Placing an order.
+import calls { Seen }
+import server/backend { Tx, User }
+import server/private_rows { Private }
+import ../share/naira { naira }
+import ../share/parcel { Address, Line, max_lines, total_of }
+import ./access
+import ./order { Order }
+import ./standing
+import ./state { State }
+
+const first_order_number = 1001
+
+// `basket` has the prices that the customer agreed to, and is refused unless they're still the
+// shop's. Mutations run one at a time, so an order that's placed at the same moment as another is
+// tested against what that one left. This returns the order's number.
+// allow(mass-assignment): The customer gives the whole address, and the lines are only compared.
+export mutation place(
+  user: User,
+  edit db: State,
+  edit tx: Tx,
+  basket: Seen<List<Line>>,
+  address: Address,
+) -> Int {
+  access.check_role(user, :customer)
+  lines = basket.value
+  check_lines(db, lines)
+  total = total_of(lines)
+  check_limit(db, user.id, total)
+
+  number = first_order_number + db.orders.size()
+  order = Order { customer_id: user.id, lines, total, area: address.area, placed_at: tx.now }
+  db.orders.insert(number, order)
+  db.addresses.put(number, Private(user.id, address))
+  db.unpaid.put(user.id, standing.unpaid_of(db, user.id) + total)
+  number
+}
+
+fn check_lines(db: State, lines: [Line]) {
+  if lines.is_empty() { fail calls.invalid("Your basket is empty.") }
+  if lines.size > max_lines {
+    fail calls.invalid("One order can have up to {max_lines} different products.")
+  }
+
+  if Set.of(lines.map(line => copy line.product_id)).size < lines.size {
+    fail calls.invalid("Your basket lists a product twice.")
+  }
+
+  if lines.first_where(line => not db.sells(line)) is some(stale) {
+    fail calls.invalid("{stale.name} has just changed or gone off sale. Please check your basket.")
+  }
+}
+
+// The rules would all hold if every order were refused, so this claims exactly when one is let
+// through.
+fn check_limit(db: State, customer_id: Str, total: Int) {
+  claim succeeds
+    == ((db.unpaid.row(customer_id) else 0) + total <= standing.limit_of(db, customer_id))
+
+  (unpaid, limit) = (standing.unpaid_of(db, customer_id), standing.limit_of(db, customer_id))
+  if unpaid + total <= limit { return }
+
+  excess = "This order is {naira(unpaid + total - limit)} over your limit of {naira(limit)}"
+  fail calls.invalid(
+    if unpaid > 0 {
+      "{excess}, since you already have {naira(unpaid)} on order."
+    } else {
+      "{excess}."
+    }
+  )
+}

@@ -1,0 +1,37 @@
+// Steps that many scenes share.
+import calls { ExportCall, Seen }
+import server/scenarios { TestClient }
+import ../share/parcel { Address, Line, Quantity, Street }
+import ./account { signed_in }
+import ./main { play }
+import ./products
+import ./checkout
+
+// Runs a scene in a shop that has the sample products, and the ladder that every shop starts with:
+// ₦15,000, ₦25,000, ₦50,000, ₦80,000, ₦120,000 and ₦200,000.
+pub fn open_shop(scene: fn()) {
+  play(() => {
+    signed_in("manager").send(Server.products.add_samples())
+    scene()
+  })
+}
+
+pub fn line_of(customer: TestClient, name: Str, quantity: Quantity = 1) -> Line {
+  on_sale = customer.send(Server.products.on_sale())
+  listed = on_sale.first_where(it => it.product.name == name) else panic("not on sale")
+  Line(listed.id, listed.product, quantity)
+}
+
+pub fn placing(lines: List<Line>, street: Street = "12 Herbert Macaulay Way") -> ExportCall<Int> {
+  Server.checkout.place(Seen.of(lines), Address { street, area: "Yaba", phone: "0803 123 4567" })
+}
+
+// Returns the new order's number.
+pub fn order(
+  customer: TestClient,
+  name: Str,
+  quantity: Quantity = 1,
+  street: Street = "12 Herbert Macaulay Way",
+) -> Int {
+  customer.send(placing([line_of(customer, name, quantity)], street: street))
+}

@@ -1,0 +1,19 @@
+// Where a customer stands. No rung or limit is saved: each is worked out from their orders.
+import ../share/ladder { Outcome }
+import ./state { State }
+
+// The outcomes of a customer's parcels, in the order that they were first recorded.
+pub fn history_of(db: State, customer_id: Str) -> List<Outcome> {
+  db.orders
+    .all_with_key(it => it.customer, customer_id)
+    .values()
+    .filter_map(order => order.visit())
+    .sorted_by(visit => visit.position)
+    .map(visit => visit.outcome)
+}
+
+pub fn limit_of(db: State, customer_id: Str) -> Int {
+  db.ladder.limit_at(db.ladder.rung_after(history_of(db, customer_id)))
+}
+
+pub fn unpaid_of(db: State, customer_id: Str) -> Int { db.unpaid.get(customer_id) else 0 }
