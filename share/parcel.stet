@@ -1,6 +1,7 @@
 // What both the page and the server know about an order. A form shows the message that follows each
 // `where`.
 import json { Json }
+import ./ladder { Outcome }
 import ./product { Picture, Price, Product, ProductName }
 
 pub const max_quantity = 99
@@ -60,3 +61,22 @@ pub table Status | label: Str            | tone: Literal {
   shop_fault     | "Shop's fault"        | "neutral"
   canceled       | "Canceled"            | "neutral"
 }
+
+pub fn Status.is_open(self) -> Bool { self is :waiting | :on_the_way }
+
+pub table status_after(outcome: Outcome) -> Status {
+  :accepted   => :accepted
+  :refused    => :refused
+  :shop_fault => :shop_fault
+}
+
+// What can be done to an order once it has been placed.
+pub type Action = cancel | pick_up | bring_back | record
+
+// What an order's log says was done.
+pub type Step = placed | canceled | picked_up | brought_back | recorded(outcome: Outcome)
+
+pub type Note = Text where it.char_count() <= 300, "Keep this to 300 characters."
+
+// An order as someone saw it. Every step adds to its log, so `steps` tells whether it has changed.
+pub data Version { number: Int, steps: Int }

@@ -5,7 +5,7 @@ import server/private_rows { Private }
 import ../share/naira { naira }
 import ../share/parcel { Address, Line, max_lines, total_of }
 import ./access
-import ./order { Order }
+import ./order { Entry, Order }
 import ./standing
 import ./state { State }
 
@@ -29,7 +29,8 @@ export mutation place(
   check_limit(db, user.id, total)
 
   number = first_order_number + db.orders.size()
-  order = Order { customer_id: user.id, lines, total, area: address.area, placed_at: tx.now }
+  log: List<Entry> = [Entry { user_id: user.id, at: tx.now, step: :placed }]
+  order = Order { customer_id: user.id, lines, total, area: address.area, placed_at: tx.now, log }
   db.orders.insert(number, order)
   db.addresses.put(number, Private(user.id, address))
   db.unpaid.put(user.id, standing.unpaid_of(db, user.id) + total)

@@ -1,11 +1,13 @@
 // Steps that many scenes share.
 import calls { ExportCall, Seen }
 import server/scenarios { TestClient }
-import ../share/parcel { Address, Line, Quantity, Street }
+import ../share/ladder { Outcome }
+import ../share/parcel { Address, Line, Quantity, Street, Version }
 import ./account { signed_in }
 import ./main { play }
 import ./products
 import ./checkout
+import ./parcels
 
 // Runs a scene in a shop that has the sample products, and the ladder that every shop starts with:
 // ₦15,000, ₦25,000, ₦50,000, ₦80,000, ₦120,000 and ₦200,000.
@@ -34,4 +36,18 @@ pub fn order(
   street: Street = "12 Herbert Macaulay Way",
 ) -> Int {
   customer.send(placing([line_of(customer, name, quantity)], street: street))
+}
+
+// An order as it's seen once its log has this many steps. Placing it is the first.
+pub fn seen(number: Int, steps: Int) -> Seen<Version> { Seen.of(Version { number, steps }) }
+
+// Has a rider take a new order to the door.
+pub fn deliver(rider: TestClient, number: Int, outcome: Outcome) {
+  rider.send(Server.parcels.pick_up(seen(number, 1)))
+  rider.send(Server.parcels.record(seen(number, 2), outcome, "As it happened"))
+}
+
+// Has a customer order black soap, at ₦2,500, once for each outcome.
+pub fn live_through(customer: TestClient, rider: TestClient, history: [Outcome]) {
+  for outcome in history { deliver(rider, order(customer, "Black soap"), outcome) }
 }

@@ -1,7 +1,7 @@
 // An order, as it's saved.
 import server/store
 import ../share/ladder { Outcome }
-import ../share/parcel { Area, Line, Status, total_of }
+import ../share/parcel { Area, Line, Note, Status, Step, Version, status_after, total_of }
 
 // The area is copied from the address, so that riders can choose a parcel without seeing the rest.
 pub data Order {
@@ -10,6 +10,7 @@ pub data Order {
   total: Int,
   area: Area,
   placed_at: Moment,
+  log: List<Entry>,
   stage: Stage = :waiting,
 } where total > 0 and total == total_of(lines)
 
@@ -18,6 +19,19 @@ pub type Stage = waiting | on_the_way(rider_id: Text) | visited(visit: Visit) | 
 // What a rider found at the door. `position` is its place in the customer's history, from 0. A time
 // wouldn't do for that, since two can be equal and a clock can be set back.
 pub data Visit { rider_id: Text, at: Moment, position: Int, outcome: Outcome }
+
+pub data Entry { user_id: Text, at: Moment, step: Step, note: Note = "" }
+
+pub fn Order.version(self, number: Int) -> Version { Version { number, steps: @log.size } }
+
+// Whoever is carrying it, or recorded its outcome.
+pub fn Order.rider_id(self) -> Text? {
+  match @stage {
+    :on_the_way(rider_id) => rider_id
+    :visited(visit) => visit.rider_id
+    :waiting | :canceled => none
+  }
+}
 
 pub fn Order.visit(self) -> Visit? {
   if @stage is :visited(visit) { visit } else { none }
@@ -37,11 +51,7 @@ pub fn Order.status(self) -> Status {
     :waiting => :waiting
     :on_the_way(_) => :on_the_way
     :canceled => :canceled
-    :visited(visit) => match visit.outcome {
-      :accepted => :accepted
-      :refused => :refused
-      :shop_fault => :shop_fault
-    }
+    :visited(visit) => status_after(visit.outcome)
   }
 }
 

@@ -8,6 +8,7 @@ import ../share/ladder { Ladder }
 import ../share/parcel { Address, Line }
 import ../share/product { Product }
 import ./order { Order, OrderIndexes }
+import ./order_rules
 import ./roles { Role }
 import ./standing
 
@@ -79,11 +80,8 @@ pub State is saved_state.Stored {
     kept_limit = tx.keeps_rule("no order takes a customer past their limit", within_limit)
     proved require kept_limit
 
-    is_customer = tx.role < Role.rider.rank()
-    own_orders = orders.all_changes(before.orders, (_, old_order, new_order) => {
-      order = new_order else return true
-      old_order is not none
-        or (is_customer and order.customer_id == tx.user_id and order.stage is :waiting)
+    own_orders = orders.all_changes(before.orders, (_, was, now) => {
+      order_rules.is_placed_by_its_customer(was, now, tx)
     })
 
     kept_own_orders = tx.keeps_rule("only a customer orders, and in their own name", own_orders)
@@ -104,6 +102,28 @@ pub State is saved_state.Stored {
 
     kept_address = tx.keeps_rule("only its customer says where an order goes", own_address)
     proved require kept_address
+
+    same_terms =
+      orders.all_changes(before.orders, (_, was, now) => order_rules.keeps_its_terms(was, now))
+    kept_terms = tx.keeps_rule("an order is never removed, and its terms never change", same_terms)
+    proved require kept_terms
+
+    moves_are_allowed =
+      orders.all_changes(before.orders, (_, was, now) => order_rules.moves_as_allowed(was, now, tx))
+    kept_moves = tx.keeps_rule("only the right person moves an order on", moves_are_allowed)
+    proved require kept_moves
+
+    history_grows = orders.all_changes(
+      before.orders,
+      (_, was, now) => order_rules.joins_end_of_history(was, now, before),
+    )
+    kept_history = tx.keeps_rule("a new outcome goes at the end of the history", history_grows)
+    proved require kept_history
+
+    are_logged =
+      orders.all_changes(before.orders, (_, was, now) => order_rules.is_logged(was, now, tx))
+    kept_log = tx.keeps_rule("every step is logged, and the log is never rewritten", are_logged)
+    proved require kept_log
   }
 
   // This is proved too, and a release tests it on the rows that it starts with.

@@ -3,33 +3,39 @@
 
 import ../share/parcel { Quantity }
 import ../share/product { Price }
-import ./order { Visit }
+import ./order { Entry, Stage, Visit }
 
 const rice = Product { name: "Rice", price: 4_000 }
 
 // Ada's limit is ₦15,000. She has order 1, which is one bag of rice.
-fn sample_state() -> State {
+fn sample_state(stage: Stage) -> State {
   var sample = State {}
   sample.products.insert("rice", rice)
-  force(edit sample, 1, rice_for("ada"))
+  force(edit sample, 1, Order { ..rice_for("ada"), stage })
   sample
 }
 
-fn rice_for(customer_id: Str, bags: Quantity = 1, price: Price = 4_000) -> Order {
+pub fn rice_for(customer_id: Str, bags: Quantity = 1, price: Price = 4_000) -> Order {
   lines: List<Line> = [Line("rice", Product { ..rice, price }, bags)]
-  Order { customer_id, lines, total: price * bags, area: "Yaba", placed_at: Moment.epoch() }
+  log: List<Entry> = [Entry { user_id: customer_id, at: Moment.epoch(), step: :placed }]
+  Order { customer_id, lines, total: price * bags, area: "Yaba", placed_at: Moment.epoch(), log }
 }
 
 // Saves an order and keeps its customer's total right, with none of a mutation's checks.
-fn force(edit db: State, number: Int, order: Order) {
+pub fn force(edit db: State, number: Int, order: Order) {
   change = order.unpaid() - (db.orders.get(number)?.unpaid() else 0)
   db.unpaid.put(order.customer_id, standing.unpaid_of(db, order.customer_id) + change)
   db.orders.put(number, order)
 }
 
 // Returns the name of the rule that this edit of the sample breaks, if any.
-fn broken_by(user_id: Str, role: Role, make_edit: fn(edit State)) -> Text? {
-  before = sample_state()
+pub fn broken_by(
+  user_id: Str,
+  role: Role,
+  stage: Stage = :waiting,
+  make_edit: fn(edit State),
+) -> Text? {
+  before = sample_state(stage)
   var after = copy before, tx = saved_state.fake_tx(user_id, Moment.epoch(), role.rank())
   make_edit(edit after)
   saved_state.run_rules(before, after, edit tx)

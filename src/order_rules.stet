@@ -1,0 +1,48 @@
+// How one order may change, for `State.rules`. `was` is none for an order that's being placed, and
+// `now` for one that's being removed. These don't use access.stet, so a slip there can't change
+// them.
+import server/saved_state { Tx }
+import ./order { Order }
+import ./roles { Role }
+import ./standing
+import ./state { State }
+
+pub fn is_placed_by_its_customer(was: Order?, now: Order?, tx: Tx) -> Bool {
+  (none, some(order)) = (was, now) else return true
+  tx.role < Role.rider.rank() and order.customer_id == tx.user_id and order.stage is :waiting
+}
+
+pub fn keeps_its_terms(was: Order?, now: Order?) -> Bool {
+  earlier = was else return true
+  later = now else return false
+  later == Order { ..earlier, stage: later.stage, log: later.log }
+}
+
+pub fn moves_as_allowed(was: Order?, now: Order?, tx: Tx) -> Bool {
+  (some(earlier), some(later)) = (was, now) else return true
+  is_own = earlier.customer_id == tx.user_id
+  is_manager = not is_own and tx.role >= Role.manager.rank()
+  is_rider = not is_own and Role.rider.rank() <= tx.role < Role.manager.rank()
+
+  match (earlier.stage, later.stage) {
+    (:waiting, :canceled) => is_own or is_manager
+    (:on_the_way(_), :canceled) => is_manager
+    (:waiting, :on_the_way(rider_id)) => is_rider and rider_id == tx.user_id
+    (:on_the_way(rider_id), :waiting) => is_manager or (is_rider and rider_id == tx.user_id)
+    (:on_the_way(rider_id), :visited(visit)) =>
+      is_rider and rider_id == tx.user_id and visit.rider_id == rider_id
+    else => later.stage == earlier.stage
+  }
+}
+
+pub fn joins_end_of_history(was: Order?, now: Order?, before: State) -> Bool {
+  (some(earlier), some(later)) = (was, now) else return true
+  (none, some(visit)) = (earlier.visit(), later.visit()) else return true
+  visit.position == standing.history_of(before, earlier.customer_id).size
+}
+
+pub fn is_logged(was: Order?, now: Order?, tx: Tx) -> Bool {
+  later = now else return true
+  entry = later.log.last() else return false
+  entry.user_id == tx.user_id and later.log[..later.log.size - 1] == (was?.log else [])
+}

@@ -1,0 +1,71 @@
+// The steps that an order can take once it has been placed. Each is given the version that the
+// person saw, and is refused if the order has moved on since.
+import calls { Seen }
+import server/backend { Tx, User }
+import ../share/ladder { Outcome }
+import ../share/parcel { Action, Note, Step, Version }
+import ./access
+import ./order { Entry, Order, Stage, Visit }
+import ./standing
+import ./state { State }
+
+// Canceling moves nobody on the ladder. The manager has to tell the customer why.
+export mutation cancel(user: User, edit db: State, edit tx: Tx, seen: Seen<Version>, note: Note) {
+  order = order_as_seen(:cancel, db, user, seen)
+  if order.customer_id != user.id { check_given(note, "Tell the customer why.") }
+  move(edit db, tx, seen.value.number, order, :canceled, :canceled, note)
+}
+
+export mutation pick_up(user: User, edit db: State, edit tx: Tx, seen: Seen<Version>) {
+  order = order_as_seen(:pick_up, db, user, seen)
+  move(edit db, tx, seen.value.number, order, :on_the_way(user.id), :picked_up, "")
+}
+
+// For another try, as when nobody was at home.
+export mutation bring_back(
+  user: User,
+  edit db: State,
+  edit tx: Tx,
+  seen: Seen<Version>,
+  note: Note,
+) {
+  order = order_as_seen(:bring_back, db, user, seen)
+  check_given(note, "Say why it's coming back.")
+  move(edit db, tx, seen.value.number, order, :waiting, :brought_back, note)
+}
+
+export mutation record(
+  user: User,
+  edit db: State,
+  edit tx: Tx,
+  seen: Seen<Version>,
+  outcome: Outcome,
+  note: Note,
+) {
+  order = order_as_seen(:record, db, user, seen)
+  if outcome is not :accepted { check_given(note, "Say what happened.") }
+  position = standing.history_of(db, order.customer_id).size
+  visit = Visit { rider_id: user.id, at: tx.now, position, outcome }
+  move(edit db, tx, seen.value.number, order, :visited(visit), :recorded(outcome), note)
+}
+
+fn order_as_seen(action: Action, db: State, user: User, seen: Seen<Version>) -> Order {
+  number = seen.value.number
+  order = access.order_to(action, db, user, number)
+  seen.check_unchanged(order.version(number), "This order has just changed. Please look again.")
+  order
+}
+
+fn check_given(note: Note, request: Str) {
+  if note.is_blank() { fail calls.invalid(request, field: "note") }
+}
+
+// Saves an order at its next stage, logs the step, and keeps its customer's total right.
+fn move(edit db: State, tx: Tx, number: Int, order: Order, stage: Stage, step: Step, note: Note) {
+  var moved = Order { ..order, stage }
+  moved.log.push(Entry { user_id: tx.user_id, at: tx.now, step, note })
+
+  unpaid = standing.unpaid_of(db, order.customer_id) - order.unpaid() + moved.unpaid()
+  db.unpaid.put(order.customer_id, unpaid)
+  db.orders.put(number, moved)
+}
