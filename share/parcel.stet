@@ -71,10 +71,21 @@ pub table status_after(outcome: Outcome) -> Status {
 }
 
 // What can be done to an order once it has been placed.
-pub type Action = cancel | pick_up | bring_back | record
+pub type Action = cancel | pick_up | bring_back | record | correct | dispute | uphold
 
 // What an order's log says was done.
-pub type Step = placed | canceled | picked_up | brought_back | recorded(outcome: Outcome)
+pub type Step =
+  | placed
+  | canceled
+  | picked_up
+  | brought_back
+  | recorded(outcome: Outcome)
+  | corrected(outcome: Outcome)
+  | disputed
+  | upheld
+
+// A customer may ask the manager, once, to look again at a refusal.
+pub type Dispute = not_raised | open | answered
 
 pub type Note = Text where it.char_count() <= 300, "Keep this to 300 characters."
 

@@ -3,7 +3,7 @@
 // else.
 import calls
 import server/backend { User }
-import ../share/parcel { Action, Status }
+import ../share/parcel { Action, Dispute, Status }
 import ../share/product { Product }
 import ./order { Order }
 import ./roles
@@ -33,28 +33,72 @@ fn party_to(order: Order, user: User) -> Party {
   }
 }
 
-// Why an action isn't allowed, or none if it is. The first row that matches wins.
-table refusal(action: Action, party: Party, status: Status) -> Str? {
-  :cancel     | :its_customer or :manager    | :waiting    => none
-  :cancel     | :manager                     | :on_the_way => none
-  :cancel     | :its_customer                | :on_the_way => "A rider has already set off with this order."
-  :cancel     | :its_customer or :manager    | _           => "This order is already finished."
-  :cancel     | _                            | _           => "Only its customer or the manager can cancel an order."
-  :pick_up    | :another_rider               | :waiting    => none
-  :pick_up    | :its_rider or :another_rider | _           => "That parcel is no longer waiting."
-  :pick_up    | :its_customer                | _           => "You can't deliver your own order."
-  :pick_up    | _                            | _           => "Only a rider can pick up a parcel."
-  :bring_back | :its_rider or :manager       | :on_the_way => none
-  :bring_back | :manager                     | _           => "No rider has that parcel."
-  :bring_back | _                            | _           => "You aren't carrying that parcel."
-  :record     | :its_rider                   | :on_the_way => none
-  :record     | :its_rider                   | _           => "That's already recorded. Only the manager can correct it."
-  :record     | _                            | _           => "You aren't carrying that parcel."
+// Why an action isn't allowed, or none if it is.
+fn refusal(action: Action, party: Party, order: Order) -> Str? {
+  status = order.status()
+  match action {
+    :cancel => cancel_refusal(party, status)
+    :pick_up => pick_up_refusal(party, status)
+    :bring_back => bring_back_refusal(party, status)
+    :record => record_refusal(party, status)
+    :correct => correct_refusal(party, status)
+    :dispute => dispute_refusal(party, status, order.dispute())
+    :uphold => uphold_refusal(party, order.dispute())
+  }
+}
+
+// In each of these tables, the first row that matches wins.
+table cancel_refusal(party: Party, status: Status) -> Str? {
+  :its_customer or :manager | :waiting    => none
+  :manager                  | :on_the_way => none
+  :its_customer             | :on_the_way => "A rider has already set off with this order."
+  :its_customer or :manager | _           => "This order is already finished."
+  _                         | _           => "Only its customer or the manager can cancel an order."
+}
+
+table pick_up_refusal(party: Party, status: Status) -> Str? {
+  :another_rider               | :waiting => none
+  :its_rider or :another_rider | _        => "That parcel is no longer waiting."
+  :its_customer                | _        => "You can't deliver your own order."
+  _                            | _        => "Only a rider can pick up a parcel."
+}
+
+table bring_back_refusal(party: Party, status: Status) -> Str? {
+  :its_rider or :manager | :on_the_way => none
+  :manager               | _           => "No rider has that parcel."
+  _                      | _           => "You aren't carrying that parcel."
+}
+
+table record_refusal(party: Party, status: Status) -> Str? {
+  :its_rider | :on_the_way => none
+  :its_rider | _           => "That's already recorded. Only the manager can correct it."
+  _          | _           => "You aren't carrying that parcel."
+}
+
+table correct_refusal(party: Party, status: Status) -> Str? {
+  :manager      | :accepted or :refused or :shop_fault => none
+  :manager      | _                                    => "This order has no outcome to correct."
+  :its_customer | _                                    => "You can't correct your own order."
+  _             | _                                    => "Only the manager can correct an outcome."
+}
+
+table dispute_refusal(party: Party, status: Status, dispute: Dispute) -> Str? {
+  :its_customer | :refused | :not_raised => none
+  :its_customer | :refused | _           => "You've already asked the manager about this order."
+  :its_customer | _        | _           => "Only a refusal can be disputed."
+  _             | _        | _           => "Only its customer can dispute a refusal."
+}
+
+table uphold_refusal(party: Party, dispute: Dispute) -> Str? {
+  :manager      | :open => none
+  :manager      | _     => "This order has no dispute to answer."
+  :its_customer | _     => "You can't answer your own dispute."
+  _             | _     => "Only the manager can answer a dispute."
 }
 
 // The page offers just these, so it shows no button that the server would refuse.
 pub fn actions(user: User, order: Order) -> List<Action> {
-  Action.all.filter(action => refusal(action, party_to(order, user), order.status()) is none)
+  Action.all.filter(action => refusal(action, party_to(order, user), order) is none)
 }
 
 const no_such_order = "We can't find that order."
@@ -64,6 +108,6 @@ pub fn order_to(action: Action, db: State, user: User, number: Int) -> Order {
   order = db.orders.get(number) else fail calls.not_found(no_such_order)
   party = party_to(order, user)
   if party is :stranger { fail calls.not_found(no_such_order) }
-  if refusal(action, party, order.status()) is some(reason) { fail calls.forbidden(reason) }
+  if refusal(action, party, order) is some(reason) { fail calls.forbidden(reason) }
   order
 }

@@ -1,7 +1,7 @@
 // An order, as it's saved.
 import server/store
 import ../share/ladder { Outcome }
-import ../share/parcel { Area, Line, Note, Status, Step, Version, status_after, total_of }
+import ../share/parcel { Area, Dispute, Line, Note, Status, Step, Version, status_after, total_of }
 
 // The area is copied from the address, so that riders can choose a parcel without seeing the rest.
 pub data Order {
@@ -18,7 +18,13 @@ pub type Stage = waiting | on_the_way(rider_id: Text) | visited(visit: Visit) | 
 
 // What a rider found at the door. `position` is its place in the customer's history, from 0. A time
 // wouldn't do for that, since two can be equal and a clock can be set back.
-pub data Visit { rider_id: Text, at: Moment, position: Int, outcome: Outcome }
+pub data Visit {
+  rider_id: Text,
+  at: Moment,
+  position: Int,
+  outcome: Outcome,
+  dispute: Dispute = :not_raised,
+}
 
 pub data Entry { user_id: Text, at: Moment, step: Step, note: Note = "" }
 
@@ -36,6 +42,8 @@ pub fn Order.rider_id(self) -> Text? {
 pub fn Order.visit(self) -> Visit? {
   if @stage is :visited(visit) { visit } else { none }
 }
+
+pub fn Order.dispute(self) -> Dispute { @visit()?.dispute else :not_raised }
 
 pub fn Order.is_open(self) -> Bool { @stage is :waiting | :on_the_way(_) }
 

@@ -2,7 +2,7 @@
 // `now` for one that's being removed. These don't use access.stet, so a slip there can't change
 // them.
 import server/saved_state { Tx }
-import ./order { Order }
+import ./order { Order, Visit }
 import ./roles { Role }
 import ./standing
 import ./state { State }
@@ -31,8 +31,19 @@ pub fn moves_as_allowed(was: Order?, now: Order?, tx: Tx) -> Bool {
     (:on_the_way(rider_id), :waiting) => is_manager or (is_rider and rider_id == tx.user_id)
     (:on_the_way(rider_id), :visited(visit)) =>
       is_rider and rider_id == tx.user_id and visit.rider_id == rider_id
+    (:visited(_), :visited(_)) => true  // `is_corrected_by_manager` covers this.
     else => later.stage == earlier.stage
   }
+}
+
+pub fn is_corrected_by_manager(was: Order?, now: Order?, tx: Tx) -> Bool {
+  earlier = was else return true
+  recorded = earlier.visit() else return true
+  visit = now?.visit() else return false
+  if earlier.customer_id == tx.user_id { return visit == Visit { ..recorded, dispute: :open } }
+
+  tx.role >= Role.manager.rank()
+    and visit == Visit { ..recorded, outcome: visit.outcome, dispute: visit.dispute }
 }
 
 pub fn joins_end_of_history(was: Order?, now: Order?, before: State) -> Bool {

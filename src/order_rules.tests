@@ -74,3 +74,12 @@ test "every step is logged, and the log is never rewritten" {
       == "every step is logged, and the log is never rewritten"
   }
 }
+
+test "only the manager corrects a recorded outcome, never their own, and it keeps its place" {
+  rule = "only the manager corrects a recorded outcome"
+  (refused, accepted) = (visited(:refused), visited(:accepted))
+  expect broken_by_move("mo", :manager, refused, accepted) is none
+  expect broken_by_move("rex", :rider, refused, accepted) == rule
+  expect broken_by_move("ada", each(:customer, :manager), refused, accepted) == rule
+  expect broken_by_move("mo", :manager, refused, visited(:accepted, position: 1)) == rule
+}

@@ -49,6 +49,48 @@ export mutation record(
   move(edit db, tx, seen.value.number, order, :visited(visit), :recorded(outcome), note)
 }
 
+// The outcome keeps its place in the history, so the customer ends up where they would have if it
+// had been right from the start. This also answers an open dispute.
+export mutation correct(
+  user: User,
+  edit db: State,
+  edit tx: Tx,
+  seen: Seen<Version>,
+  outcome: Outcome,
+  note: Note,
+) {
+  order = order_as_seen(:correct, db, user, seen)
+  var visit = visit_of(order)
+  if outcome == visit.outcome {
+    fail calls.invalid("That's what is already recorded.", field: "outcome")
+  }
+
+  check_given(note, "Tell the customer why.")
+  visit.outcome = outcome
+  if visit.dispute is :open { visit.dispute = :answered }
+  move(edit db, tx, seen.value.number, order, :visited(visit), :corrected(outcome), note)
+}
+
+// The refusal goes on counting until the manager corrects it.
+export mutation dispute(user: User, edit db: State, edit tx: Tx, seen: Seen<Version>, note: Note) {
+  order = order_as_seen(:dispute, db, user, seen)
+  check_given(note, "Tell the manager what happened.")
+  visit = Visit { ..visit_of(order), dispute: :open }
+  move(edit db, tx, seen.value.number, order, :visited(visit), :disputed, note)
+}
+
+// Answers a dispute by saying that the refusal stands.
+export mutation uphold(user: User, edit db: State, edit tx: Tx, seen: Seen<Version>, note: Note) {
+  order = order_as_seen(:uphold, db, user, seen)
+  check_given(note, "Tell the customer why.")
+  visit = Visit { ..visit_of(order), dispute: :answered }
+  move(edit db, tx, seen.value.number, order, :visited(visit), :upheld, note)
+}
+
+fn visit_of(order: Order) -> Visit {
+  order.visit() else panic("access.stet allows this only after a visit")
+}
+
 fn order_as_seen(action: Action, db: State, user: User, seen: Seen<Version>) -> Order {
   number = seen.value.number
   order = access.order_to(action, db, user, number)

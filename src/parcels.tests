@@ -124,3 +124,76 @@ test "a customer who becomes a rider can't deliver their own order" {
       and e.message == "You can't deliver your own order."
   })
 }
+
+// ## Corrections and disputes
+
+test "a correction replays the history, as if the outcome had been right from the start" {
+  open_shop(() => {
+    (ada, (rex, _), manager) = (joined("ada"), invited("rex", :rider), signed_in("manager"))
+    live_through(ada, rex, [:accepted, :refused, :accepted])
+    expect has_limit(ada, "₦25,000")
+
+    // The refusal only cost one rung, so giving two back would be one too many.
+    manager.send(Server.parcels.correct(seen(1002, 3), :shop_fault, "We sent the wrong soap"))
+    expect has_limit(ada, "₦50,000")
+
+    // If this went to the end of the history, Ada would fall to the bottom.
+    manager.send(Server.parcels.correct(seen(1001, 3), :refused, "Rex pressed the wrong button"))
+    expect has_limit(ada, "₦25,000")
+  })
+}
+
+test "nobody but the manager corrects an outcome, and not even a manager corrects their own" {
+  open_shop(() => {
+    ((ada, ada_id), (rex, _), manager) =
+      (invited("ada"), invited("rex", :rider), signed_in("manager"))
+    live_through(ada, rex, [:refused])
+    correcting = Server.parcels.correct(seen(1001, 3), :accepted, "A mistake")
+    expect rex.send(correcting) fails e and e.message == "Only the manager can correct an outcome."
+    expect joined("bo").send(correcting) fails e and e.kind is :not_found
+    manager.send(Server.people.set_role(ada_id, each(:customer, :manager)))
+    expect ada.send(correcting) fails e and e.message == "You can't correct your own order."
+  })
+}
+
+test "a correction needs an outcome to change, a reason, and a screen that's up to date" {
+  open_shop(() => {
+    (ada, (rex, _), manager) = (joined("ada"), invited("rex", :rider), signed_in("manager"))
+    live_through(ada, rex, [:refused])
+    waiting = seen(order(ada, "Black soap"), 1)
+    expect manager.send(Server.parcels.correct(waiting, :accepted, "Why")) fails e
+      and e.message == "This order has no outcome to correct."
+    expect manager.send(Server.parcels.correct(seen(1001, 3), :refused, "Why")) fails e
+      and e.field == "outcome"
+    expect manager.send(Server.parcels.correct(seen(1001, 3), :accepted, "")) fails e
+      and e.field == "note"
+
+    manager.send(Server.parcels.correct(seen(1001, 3), :accepted, "She paid"))
+    expect manager.send(Server.parcels.correct(seen(1001, 3), :shop_fault, "Late")) fails e
+      and e.code == "changed_elsewhere"
+  })
+}
+
+test "a customer disputes a refusal once, and it counts until the manager corrects it" {
+  open_shop(() => {
+    (ada, (rex, _), manager) = (joined("ada"), invited("rex", :rider), signed_in("manager"))
+    live_through(ada, rex, [:accepted, :refused])
+    expect ada.send(Server.parcels.dispute(seen(1001, 3), "Why")) fails e
+      and e.message == "Only a refusal can be disputed."
+    expect manager.send(Server.parcels.uphold(seen(1002, 3), "Why")) fails e
+      and e.kind is :forbidden
+    expect rex.send(Server.parcels.dispute(seen(1002, 3), "Why")) fails e and e.kind is :forbidden
+    ada.send(Server.parcels.dispute(seen(1002, 3), "Nobody came"))
+    expect has_limit(ada, "₦15,000")
+
+    upholding = Server.parcels.uphold(seen(1002, 4), "Rex has a record of the call")
+    for other in [copy ada, rex] {
+      expect other.send(upholding) fails e and e.kind is :forbidden
+    }
+
+    manager.send(upholding)
+    expect has_limit(ada, "₦15,000")
+    expect ada.send(Server.parcels.dispute(seen(1002, 5), "Please")) fails e
+      and e.message == "You've already asked the manager about this order."
+  })
+}

@@ -113,6 +113,13 @@ pub State is saved_state.Stored {
     kept_moves = tx.keeps_rule("only the right person moves an order on", moves_are_allowed)
     proved require kept_moves
 
+    by_manager = orders.all_changes(
+      before.orders,
+      (_, was, now) => order_rules.is_corrected_by_manager(was, now, tx),
+    )
+    kept_outcomes = tx.keeps_rule("only the manager corrects a recorded outcome", by_manager)
+    proved require kept_outcomes
+
     history_grows = orders.all_changes(
       before.orders,
       (_, was, now) => order_rules.joins_end_of_history(was, now, before),
