@@ -19,3 +19,36 @@ fieldset[name=code] { display: contents }
 
 .ladder-form { max-width: 34rem }
 .rung-field { grid-template-columns: 4.5rem 1fr; align-items: center }
+
+/* Orders */
+.columns { align-items: start }
+.grow { flex: 1; min-width: 0; overflow-wrap: anywhere }
+h1 .badge { vertical-align: middle; letter-spacing: normal }
+.thumbnail {
+  flex: none; display: grid; place-items: center; width: 2.75rem; height: 2.75rem;
+  border-radius: 10px; background: var(--muted); font-size: 1.5rem;
+}
+.orders li { position: relative; flex-wrap: nowrap }
+.orders a { color: inherit; font-weight: 500; text-decoration: none }
+.orders a::after { content: ""; position: absolute; inset: 0 }
+.orders li:hover a { text-decoration: underline }
+.figures { flex: none; display: grid; justify-items: end; gap: .25rem }
+.total { display: flex; justify-content: space-between; font-size: 1.15rem }
+address { display: grid; gap: .4rem; padding: .9rem 1rem; border-radius: 10px; background: var(--muted); font-style: normal }
+address p { display: flex; gap: .6rem; overflow-wrap: anywhere }
+address svg { flex: none; margin-top: .2em; color: var(--muted-foreground) }
+.suggestions { --gap: .4rem }
+.suggestions button { border-radius: 99px }
+
+.timeline { margin: 0; padding: 0 0 0 .4rem; list-style: none }
+.timeline li { position: relative; margin: 0; padding: 0 0 1.1rem 1.4rem; border-inline-start: 2px solid var(--border) }
+.timeline li:last-child { padding-bottom: 0; border-color: transparent }
+.timeline li::before {
+  content: ""; position: absolute; inset: 0 auto auto -7px; width: 12px; height: 12px;
+  border-radius: 50%; background: var(--primary);
+}
+.timeline p { translate: 0 -.35em }
+.timeline blockquote {
+  width: fit-content; margin: 0 0 .25rem; padding: .4rem .7rem; border: 0; border-radius: 8px;
+  background: var(--muted); color: inherit; overflow-wrap: anywhere;
+}

@@ -3,7 +3,8 @@
 // else.
 import calls
 import server/backend { User }
-import ../share/parcel { Action, Dispute, Status }
+import server/private_rows
+import ../share/parcel { Action, Address, Dispute, Status }
 import ../share/product { Product }
 import ./order { Order }
 import ./roles
@@ -102,6 +103,42 @@ pub fn actions(user: User, order: Order) -> List<Action> {
 }
 
 const no_such_order = "We can't find that order."
+
+// The whole of an order, with its log, is only for its customer and the manager.
+pub fn order_to_read(db: State, user: User, number: Int) -> Order {
+  claim if succeeds {
+    result.customer_id == user.id or user.role >= Role.manager.rank()
+  }
+
+  found = db.orders.get(number) else fail calls.not_found(no_such_order)
+  if party_to(found, user) is not :its_customer | :manager { fail calls.not_found(no_such_order) }
+  found
+}
+
+// All of one customer's orders, by number, with the oldest first.
+pub fn orders_of(db: State, user: User, customer_id: Str) -> List<(Int, Order)> {
+  if customer_id != user.id { check_role(user, :manager) }
+  db.orders.all_with_key(it => it.customer, customer_id).to_list()
+}
+
+// This is the only function that can look inside a saved address.
+pub fn address(db: State, user: User, number: Int) -> Address? {
+  claim if result is not none {
+    db.orders.row(number) is some(its_order)
+      and (its_order.customer_id == user.id
+        or user.role >= Role.manager.rank()
+        or (user.role >= Role.rider.rank() and its_order.stage == :on_the_way(user.id)))
+  }
+
+  (found, stored) = (try db.orders.get(number), try db.addresses.get(number))
+  may_see = match party_to(found, user) {
+    :its_customer | :manager => true
+    :its_rider => found.is_open()
+    :another_rider | :stranger => false
+  }
+
+  if may_see { copy stored.read(private_rows.read_as(stored.owner)) } else { none }
+}
 
 // Returns the order if `user` may do `action` to it.
 pub fn order_to(action: Action, db: State, user: User, number: Int) -> Order {

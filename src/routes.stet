@@ -5,6 +5,7 @@ import ./account
 import ./account_mail
 import ./checkout
 import ./limits
+import ./orders
 import ./parcels
 import ./people
 import ./products
@@ -23,6 +24,7 @@ pub fn add(edit router: backend.Router) {
   account.add_routes(edit router)
   checkout.add_routes(edit router)
   limits.add_routes(edit router)
+  orders.add_routes(edit router)
   parcels.add_routes(edit router)
   people.add_routes(edit router)
   products.add_routes(edit router)

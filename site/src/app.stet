@@ -6,6 +6,8 @@ import ../../src/account
 import ./layout { Layout, Shell }
 import ./account_screen
 import ./ladder_screen
+import ./order_screen
+import ./orders_screen
 import ./people_screen
 import ./products_screen
 import ./reset_screens

@@ -37,6 +37,7 @@ pub view Shell(children: view()) in Layout {
         match @me.role {
           :customer => {
             <NavLink to="shop"><Icon name={icons.store}/>"Shop"</NavLink>
+            <NavLink to="orders"><Icon name={icons.package}/>"Orders"</NavLink>
           }
           :rider => {}
           :manager => {

@@ -1,0 +1,68 @@
+// One order, for its customer or the manager.
+import ../../share/naira { naira }
+import ../../share/parcel { Status, Step }
+import ../../src/orders { LogEntry }
+import ./layout { Shell }
+import ./order_actions { OrderActions }
+import ./order_parts { Doorstep, Receipt, StatusBadge, time_of }
+
+view OrderScreen(number: Int) at "/orders/{number}" in Shell {
+  live order = await Server.orders.details(number)
+  live summary = @order.summary
+
+  <title>"Order {number}"</title>
+  <header>
+    <hgroup>
+      <h1>"Order {number} " <StatusBadge status={@summary.status} dispute={@summary.dispute}/></h1>
+      <p>{meaning_of(@summary.status, @summary.total)}</p>
+    </hgroup>
+    <OrderActions order={@order}/>
+  </header>
+  <div class="columns">
+    <section class="card stack">
+      <h2>"In the parcel"</h2>
+      <Receipt lines={@summary.lines}/>
+      if @order.address is some(address) {
+        <Doorstep name={@order.customer_name} address={address}/>
+      }
+    </section>
+    <section class="card stack">
+      <h2>"What has happened"</h2>
+      <ol class="timeline">
+        for i, entry in @order.log key i { <TimelineEntry entry={entry}/> }
+      </ol>
+    </section>
+  </div>
+}
+
+fn meaning_of(status: Status, total: Int) -> Text {
+  match status {
+    :waiting => "{naira(total)} to pay at the door. It can be canceled until a rider sets off."
+    :on_the_way => "{naira(total)} to pay at the door. A rider has the parcel."
+    :accepted => "{naira(total)} was paid. An accepted parcel counts as one rung up."
+    :refused => "A refusal counts as two rungs down."
+    :shop_fault => "The shop got this wrong, so it doesn't count on the ladder."
+    :canceled => "A canceled order doesn't count on the ladder."
+  }
+}
+
+view TimelineEntry(entry: LogEntry) {
+  <li>
+    <p><strong>{entry.name}</strong>" {wording_of(entry.step)}"</p>
+    if not entry.note.is_blank() { <blockquote>{entry.note}</blockquote> }
+    <small class="muted">{time_of(entry.at)}</small>
+  </li>
+}
+
+fn wording_of(step: Step) -> Text {
+  match step {
+    :placed => "placed the order"
+    :canceled => "canceled the order"
+    :picked_up => "set off with the parcel"
+    :brought_back => "put the parcel back for another try"
+    :recorded(outcome) => "recorded it as “{outcome.label}”"
+    :corrected(outcome) => "corrected it to “{outcome.label}”"
+    :disputed => "disputed the refusal"
+    :upheld => "decided that the refusal stands"
+  }
+}

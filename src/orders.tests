@@ -1,0 +1,118 @@
+import test_tabs { css }
+import server/scenarios { becomes_true }
+import ./account { joined, signed_in }
+import ./helpers { deliver, line_of, live_through, open_shop, order, placing, seen }
+import ./parcels
+import ./people { invited }
+
+with scenarios, test_tabs
+
+test "a customer's open orders are listed apart from the finished ones, newest first" {
+  open_shop(() => {
+    (ada, (rex, _)) = (joined("ada"), invited("rex", :rider))
+    tab = ada.open_tab("/orders")
+    expect tab.has_text(css("main"), "You have nothing on order.")
+    live_through(ada, rex, [:accepted, :shop_fault])
+    _ = order(joined("bo"), "Ofada rice")
+    _ = order(ada, "Shea butter", 2)
+    tab.reload()
+    expect tab.texts(css(`[aria-label="Open orders"] :is(a, small, .number, .badge)`))
+      == ["Shea butter × 2", "Order 1004 · Mar 1, 2027", "₦7,600", "Waiting for a rider"]
+    expect tab.texts(css(`[aria-label="Earlier orders"] .badge`)) == ["Shop's fault", "Accepted"]
+  })
+}
+
+test "an order shows its lines and address, and its customer can cancel it" {
+  open_shop(() => {
+    ada = joined("ada")
+    _ = ada.send(placing([line_of(ada, "Black soap", 3), line_of(ada, "Suya spice")]))
+    tab = ada.open_tab("/orders/1001")
+    expect tab.texts(css(".receipt small")) == ["3 × ₦2,500", "1 × ₦4,200"]
+    expect tab.texts(css(".receipt .number, .total .number")) == ["₦7,500", "₦4,200", "₦11,700"]
+    expect tab.texts(css("address p")) == ["ada", "12 Herbert Macaulay Way, Yaba", "0803 123 4567"]
+    expect tab.texts(css(".timeline small")) == ["Mar 1, 2027, 10:00 AM"]
+
+    tab.click("Cancel order")
+    tab.click("Cancel it")
+    expect tab.texts(css("h1")) == ["Order 1001 Canceled"] and tab.count(css("main button")) == 0
+  })
+}
+
+test "a customer who cancels after the rider has set off is told why they can't" {
+  open_shop(() => {
+    (ada, (rex, _)) = (joined("ada"), invited("rex", :rider))
+    tab = ada.open_tab("/orders/{order(ada, "Black soap")}")
+    tab.click("Cancel order")
+    tab.set_network(:late_request(2s))
+    tab.click("Cancel it")
+    rex.send(Server.parcels.pick_up(seen(1001, 1)))
+    expect becomes_true(10s, () => tab.is_visible("A rider has already set off with this order."))
+  })
+}
+
+test "a customer disputes a refusal, and reads the manager's correction in the log" {
+  open_shop(() => {
+    (ada, (rex, _)) = (joined("ada"), invited("rex", :rider))
+    live_through(ada, rex, [:refused])
+    tab = ada.open_tab("/orders/1001")
+    tab.click("Dispute this refusal")
+    tab.click("Send to the manager")
+    expect tab.is_visible("Tell the manager what happened.")
+    tab.type("What happened?", "The box was open")
+    tab.click("Send to the manager")
+    expect tab.texts(css("h1")) == ["Order 1001 Refused, disputed"]
+
+    office = signed_in("manager").open_tab("/orders/1001")
+    office.click("Correct the outcome")
+    office.type("Reason, which the customer will see", "Sorry about that")
+    office.click("Save the correction")
+    expect office.is_visible("Choose what really happened.")
+    office.click("Shop's fault")
+    office.click("Save the correction")
+
+    expect becomes_true(10s, () => tab.texts(css("h1")) == ["Order 1001 Shop's fault"])
+    expect tab.texts(css(".timeline :is(p, blockquote)")) == [
+      "ada placed the order",
+      "rex set off with the parcel",
+      "rex recorded it as “Refused”",
+      "As it happened",
+      "ada disputed the refusal",
+      "The box was open",
+      "Manager corrected it to “Shop's fault”",
+      "Sorry about that",
+    ]
+  })
+}
+
+test "the manager takes a parcel back from a rider, and later lets its refusal stand" {
+  open_shop(() => {
+    (ada, (rex, _)) = (joined("ada"), invited("rex", :rider))
+    rex.send(Server.parcels.pick_up(seen(order(ada, "Black soap"), 1)))
+    office = signed_in("manager").open_tab("/orders/1001")
+    office.click("Take back from the rider")
+    office.type("Reason", "A flat tire")
+    office.click("Take it back")
+    expect office.texts(css("h1")) == ["Order 1001 Waiting for a rider"]
+
+    rex.send(Server.parcels.pick_up(seen(1001, 3)))
+    rex.send(Server.parcels.record(seen(1001, 4), :refused, "No cash"))
+    ada.send(Server.parcels.dispute(seen(1001, 5), "I had cash"))
+    office.reload()
+    office.click("Let the refusal stand")
+    office.type("Your answer to the customer", "It wasn't enough")
+    office.click("Send the answer")
+    expect office.texts(css("h1")) == ["Order 1001 Refused"]
+    expect office.texts(css("main button")) == ["Correct the outcome"]
+  })
+}
+
+test "nobody else can open an order, even the rider who delivered it" {
+  open_shop(() => {
+    (ada, (rex, _)) = (joined("ada"), invited("rex", :rider))
+    deliver(rex, order(ada, "Black soap"), :accepted)
+    for other in [joined("bo"), rex] {
+      expect other.send(Server.orders.details(each(1001, 1002))) fails e
+        and e.message == "We can't find that order."
+    }
+  })
+}
