@@ -52,3 +52,20 @@ address svg { flex: none; margin-top: .2em; color: var(--muted-foreground) }
   width: fit-content; margin: 0 0 .25rem; padding: .4rem .7rem; border: 0; border-radius: 8px;
   background: var(--muted); color: inherit; overflow-wrap: anywhere;
 }
+
+/* Limits and the ladder */
+.banner { display: grid; gap: .5rem; padding: clamp(1.25rem, 4vw, 2.25rem); border-radius: 18px; background: linear-gradient(120deg, #06412a, #0a7a4b); color: #fff }
+.banner p { color: #d3eee0 }
+.ladder { display: grid; gap: .25rem; margin: 0; padding: 0; list-style: none }
+.ladder li { display: grid; grid-template-columns: auto auto 1fr; gap: .3rem .75rem; align-items: center; margin: 0; padding: .5rem .6rem; border-radius: 10px }
+.ladder .rung { grid-row: span 2; display: grid; place-items: center; width: 2rem; height: 2rem; border: 2px solid var(--border); border-radius: 50%; font-weight: 600 }
+.ladder .remark { justify-self: end; color: var(--muted-foreground); font-size: .875rem; text-align: end }
+.ladder .bar { grid-column: 2 / -1; min-width: .5rem; height: .5rem; border-radius: 99px; background: color-mix(in srgb, var(--primary) 25%, var(--muted)) }
+.ladder :is(.reached, [aria-current]) .bar { background: var(--primary) }
+.ladder :is(.reached, [aria-current]) .rung { border-color: var(--primary); background: var(--primary); color: var(--primary-foreground) }
+.ladder [aria-current] { background: var(--selected) }
+.rules { display: grid; gap: .4rem; margin: 0; padding: 0; list-style: none }
+.rules li { display: flex; gap: .6rem; align-items: center; margin: 0 }
+.rules svg { flex: none }
+.thumbnail.up { background: var(--success-soft); color: var(--success) }
+.thumbnail.down { background: var(--destructive-soft); color: var(--destructive) }

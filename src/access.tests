@@ -38,7 +38,7 @@ test "only the manager can tell what a member's email address is" with scenarios
 const not_for_riders = """
   /_calls/* except /_calls/account/* /_calls/reset/* /_calls/session /_calls/sign_out
   /_calls/products/on_sale /_calls/limits/current /_calls/parcels/*
-  /_calls/orders/mine
+  /_calls/orders/mine /_calls/customers/my_allowance /_calls/customers/my_moves
   """
 
 // This is called for each of two users, on one server. If the test can't make an export work, it

@@ -45,6 +45,8 @@ pub fn Order.visit(self) -> Visit? {
 
 pub fn Order.dispute(self) -> Dispute { @visit()?.dispute else :not_raised }
 
+pub fn Order.is_corrected(self) -> Bool { @log.any(entry => entry.step is :corrected(_)) }
+
 pub fn Order.is_open(self) -> Bool { @stage is :waiting | :on_the_way(_) }
 
 // How much of its customer's limit this order takes up.

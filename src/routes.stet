@@ -4,6 +4,7 @@ import server/http
 import ./account
 import ./account_mail
 import ./checkout
+import ./customers
 import ./limits
 import ./orders
 import ./parcels
@@ -23,6 +24,7 @@ pub fn config() -> http.Config {
 pub fn add(edit router: backend.Router) {
   account.add_routes(edit router)
   checkout.add_routes(edit router)
+  customers.add_routes(edit router)
   limits.add_routes(edit router)
   orders.add_routes(edit router)
   parcels.add_routes(edit router)

@@ -1,4 +1,5 @@
 // Where a customer stands. No rung or limit is saved: each is worked out from their orders.
+import ../share/allowance { Allowance }
 import ../share/ladder { Outcome }
 import ./state { State }
 
@@ -12,8 +13,11 @@ pub fn history_of(db: State, customer_id: Str) -> List<Outcome> {
     .map(visit => visit.outcome)
 }
 
-pub fn limit_of(db: State, customer_id: Str) -> Int {
-  db.ladder.limit_at(db.ladder.rung_after(history_of(db, customer_id)))
+pub fn allowance_of(db: State, customer_id: Str) -> Allowance {
+  rung = db.ladder.rung_after(history_of(db, customer_id))
+  Allowance { ladder: db.ladder, rung, unpaid: unpaid_of(db, customer_id) }
 }
+
+pub fn limit_of(db: State, customer_id: Str) -> Int { allowance_of(db, customer_id).limit() }
 
 pub fn unpaid_of(db: State, customer_id: Str) -> Int { db.unpaid.get(customer_id) else 0 }

@@ -6,6 +6,7 @@ import ../../src/account
 import ./layout { Layout, Shell }
 import ./account_screen
 import ./ladder_screen
+import ./limit_screen
 import ./order_screen
 import ./orders_screen
 import ./people_screen

@@ -38,6 +38,7 @@ pub view Shell(children: view()) in Layout {
           :customer => {
             <NavLink to="shop"><Icon name={icons.store}/>"Shop"</NavLink>
             <NavLink to="orders"><Icon name={icons.package}/>"Orders"</NavLink>
+            <NavLink to="limit"><Icon name={icons.trending_up}/>"Your limit"</NavLink>
           }
           :rider => {}
           :manager => {

@@ -1,0 +1,43 @@
+// Customers' limits, and how they came by them.
+import server/backend { User }
+import ../share/allowance { Allowance }
+import ../share/ladder { Outcome }
+import ../share/parcel { Dispute }
+import ./access
+import ./order { Visit }
+import ./standing
+import ./state { State }
+
+// One visit, and what it did to the customer's rung.
+pub data Move {
+  key number: Int,
+  at: Moment,
+  outcome: Outcome,
+  dispute: Dispute,
+  is_corrected: Bool,
+  from_rung: Int,
+  to_rung: Int,
+}
+
+export query my_allowance(user: User, db: State) -> Allowance { standing.allowance_of(db, user.id) }
+
+export query my_moves(user: User, db: State) -> List<Move> { moves_of(db, user, user.id) }
+
+// The newest come first.
+fn moves_of(db: State, user: User, customer_id: Str) -> List<Move> {
+  visited = access.orders_of(db, user, customer_id)
+    .filter_map(
+      ((number, order)) => order.visit().map(visit => (number, order.is_corrected(), visit))
+    )
+    .sorted_by(((_, _, visit)) => visit.position)
+
+  var moves = List<Move>()
+  for (number, is_corrected, visit) in visited {
+    Visit { at, outcome, dispute, .. } = visit
+    from_rung = moves.last()?.to_rung else 1
+    to_rung = db.ladder.step(from_rung, outcome)
+    moves.push(Move { number, at, outcome, dispute, is_corrected, from_rung, to_rung })
+  }
+
+  moves.reversed()
+}
