@@ -69,3 +69,34 @@ address svg { flex: none; margin-top: .2em; color: var(--muted-foreground) }
 .rules svg { flex: none }
 .thumbnail.up { background: var(--success-soft); color: var(--success) }
 .thumbnail.down { background: var(--destructive-soft); color: var(--destructive) }
+.meter { display: flex; height: .7rem; overflow: hidden; border-radius: 99px; background: var(--border) }
+.meter span { transition: width .2s }
+.on-order { background: var(--primary) }
+.in-basket { background: #e9a820 }
+.over .in-basket { background: var(--destructive) }
+
+/* The shop */
+.banner a { color: #ffd97a; white-space: nowrap }
+.finder { display: flex; flex-wrap: wrap; gap: .75rem; justify-content: space-between }
+.finder input { flex: 1 1 14rem }
+.chips { display: flex; gap: .4rem; overflow-x: auto; padding: 3px; margin: -3px }
+.chips button { flex: none; border-radius: 99px }
+.chips [aria-pressed=true] { border-color: var(--primary); background: var(--selected); color: var(--primary-text) }
+.products { display: grid; grid-template-columns: repeat(auto-fill, minmax(clamp(9.5rem, 20vw, 13rem), 1fr)); gap: clamp(.6rem, 2vw, 1rem); padding: 0; list-style: none }
+.product { display: flex; flex-direction: column; gap: .6rem; margin: 0; padding: .75rem }
+.product h2 { font-size: 1rem }
+.product p { font-size: .85rem }
+.product > .number { font-size: 1.15rem; text-align: start }
+.picture { display: grid; place-items: center; aspect-ratio: 16 / 9; border-radius: 8px; background: var(--tint-6); font-size: 3.25rem }
+.picture.food { background: var(--warning-soft) }
+.picture.electronics { background: var(--tint-1) }
+.picture.home { background: var(--tint-2) }
+.picture.fashion { background: var(--tint-3) }
+.picture.care { background: var(--tint-4) }
+.locked .picture { opacity: .6 }
+.obstacle { display: flex; gap: .4rem; align-items: center; min-height: 2.25rem; color: var(--muted-foreground) }
+.obstacle svg { flex: none }
+.stepper { display: flex; align-items: center; justify-content: space-between; border-radius: var(--radius); background: var(--selected); font-weight: 600 }
+.stepper output { min-width: 1.5rem; text-align: center }
+.basket-bar { position: sticky; bottom: 1rem; display: flex; gap: 1rem; align-items: center; padding: .8rem 1rem; box-shadow: 0 6px 30px #0003 }
+.basket-bar p { display: flex; flex-wrap: wrap; justify-content: space-between; gap: 0 1rem; margin-bottom: .4rem }

@@ -38,6 +38,16 @@ pub view CustomersLadder(allowance: Allowance, here: Str) {
   </LadderChart>
 }
 
+// How much of a limit is on order, and how much more a basket would take.
+pub view LimitMeter(allowance: Allowance, basket: Int = 0) {
+  live whole = max(allowance.limit(), allowance.unpaid + basket)
+
+  <div class="meter" class.over={@whole > allowance.limit()} aria-hidden="true">
+    <span class="on-order" style.width="{percent(allowance.unpaid, @whole)}%"></span>
+    <span class="in-basket" style.width="{percent(basket, @whole)}%"></span>
+  </div>
+}
+
 pub view LimitFigures(allowance: Allowance) {
   <dl class="stats">
     <div>
