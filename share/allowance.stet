@@ -9,6 +9,9 @@ pub fn Allowance.limit(self) -> Int { @ladder.limit_at(@rung) }
 pub fn Allowance.left(self) -> Int { max(0, @limit() - @unpaid) }
 pub fn Allowance.excess(self) -> Int { max(0, @unpaid - @limit()) }
 
+// This is negative for an amount that doesn't fit.
+pub fn Allowance.spare_after(self, amount: Int) -> Int { @limit() - @unpaid - amount }
+
 pub fn Allowance.rung_if(self, outcome: Outcome) -> Int { @ladder.step(@rung, outcome) }
 pub fn Allowance.limit_if(self, outcome: Outcome) -> Int { @ladder.limit_at(@rung_if(outcome)) }
 

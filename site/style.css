@@ -100,3 +100,5 @@ address svg { flex: none; margin-top: .2em; color: var(--muted-foreground) }
 .stepper output { min-width: 1.5rem; text-align: center }
 .basket-bar { position: sticky; bottom: 1rem; display: flex; gap: 1rem; align-items: center; padding: .8rem 1rem; box-shadow: 0 6px 30px #0003 }
 .basket-bar p { display: flex; flex-wrap: wrap; justify-content: space-between; gap: 0 1rem; margin-bottom: .4rem }
+.legend { display: flex; flex-wrap: wrap; gap: .25rem 1rem; color: var(--muted-foreground); font-size: .85rem }
+.legend i { display: inline-block; width: .65em; height: .65em; margin-inline-end: .4em; border-radius: 50% }

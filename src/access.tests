@@ -39,6 +39,7 @@ const not_for_riders = """
   /_calls/* except /_calls/account/* /_calls/reset/* /_calls/session /_calls/sign_out
   /_calls/products/on_sale /_calls/limits/current /_calls/parcels/*
   /_calls/orders/mine /_calls/customers/my_allowance /_calls/customers/my_moves
+  /_calls/checkout/last_address
   """
 
 // This is called for each of two users, on one server. If the test can't make an export work, it

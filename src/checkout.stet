@@ -11,6 +11,12 @@ import ./state { State }
 
 const first_order_number = 1001
 
+// Where the user's latest order went, to save them typing it again.
+export query last_address(user: User, db: State) -> Address? {
+  (number, _) = try access.orders_of(db, user, user.id).last()
+  access.address(db, user, number)
+}
+
 // `basket` has the prices that the customer agreed to, and is refused unless they're still the
 // shop's. Mutations run one at a time, so an order that's placed at the same moment as another is
 // tested against what that one left. This returns the order's number.

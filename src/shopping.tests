@@ -1,9 +1,13 @@
 // A customer's way through the shop, on the page.
-import test_tabs { css }
-import server/scenarios
-import ./account { joined }
+import calls { Edit }
+import test_tabs { BrowserTab, css }
+import server/scenarios { TestClient, becomes_true, wait }
+import ../share/product { Product }
+import ./account { joined, signed_in }
 import ./helpers { live_through, open_shop, order }
 import ./people { invited }
+import ./orders
+import ./products
 
 with scenarios, test_tabs
 
@@ -52,5 +56,117 @@ test "the basket is measured against what's left of the limit, and lasts through
     expect tab.texts(css(".basket-bar p > *")) == ["₦7,600 in your basket", "₦100 over your limit"]
     for _ in 0..2 { tab.click("One fewer Shea butter") }
     expect tab.count(css(".basket-bar")) == 0
+  })
+}
+
+// Returns a tab at the basket, which has these products, with the address filled in.
+fn checking_out(customer: TestClient, names: [Str]) -> BrowserTab {
+  tab = customer.open_tab("/shop")
+  for name in names { tab.click("Add {name}") }
+  tab.click("Check out")
+  tab.type("Street address", "4 Allen Avenue")
+  tab.type("Area and city", "Ikeja")
+  tab.type("Phone", "0803 123 4567")
+  tab
+}
+
+fn totals_of(customer: TestClient) -> List<Int> {
+  customer.send(Server.orders.mine()).map(it => it.total)
+}
+
+test "a customer orders, and their address is remembered for next time" {
+  open_shop(() => {
+    ada = joined("ada")
+    tab = checking_out(ada, ["Black soap", "Suya spice"])
+    tab.click("One more Black soap")
+    expect tab.texts(css(".total .number")) == ["₦9,200"]
+    expect tab.texts(css(".stakes")) == [
+      "Accept this parcel, and your limit rises to ₦25,000. Refuse it, and it stays at ₦15,000.",
+    ]
+    tab.type("Phone", "0803")
+    tab.click("Place order")
+    expect tab.is_visible("Enter a phone number, such as 0803 123 4567.")
+    tab.type("Phone", "0803 123 4567")
+    tab.click("Place order")
+    expect tab.address() == "/orders/1001" and totals_of(ada) == [9_200]
+
+    tab.click("Shop")
+    tab.click("Add Shea butter")
+    tab.click("Check out")
+    expect tab.value("Street address") == "4 Allen Avenue"
+    expect tab.texts(css(".legend span"))
+      == ["On order ₦9,200", "This basket ₦3,800", "Limit ₦15,000"]
+  })
+}
+
+test "a basket that's over the limit says by how much, and what to do" {
+  open_shop(() => {
+    (ada, (rex, _)) = (joined("ada"), invited("rex", :rider))
+    live_through(ada, rex, [:accepted, :accepted, :accepted])
+    tab = checking_out(ada, ["Cooking pots", "Wireless headphones"])
+    expect tab.is_visible(
+      "That's ₦29,000 over your limit. Take something out, or accept 1 more parcel first."
+    )
+    expect tab.is_disabled("Place order") and tab.has_text(css(".stakes"), "it falls to ₦25,000.")
+    tab.click("One fewer Cooking pots")
+    tab.click("Place order")
+    expect totals_of(ada)[0] == 64_000
+  })
+}
+
+test "an order that's overtaken by one from another device is refused, and its basket is kept" {
+  open_shop(() => {
+    ada = joined("ada")
+    tab = checking_out(ada, ["Ofada rice"])
+    tab.set_network(:late_request(2s))
+    tab.click("Place order")
+    _ = order(ada, "Rechargeable lamp")
+    wait(10s)
+    expect tab.has_text(css("form"), "since you already have ₦9,000 on order")
+    expect totals_of(ada) == [9_000] and tab.texts(css(".total .number")) == ["₦12,500"]
+  })
+}
+
+test "an order is placed once, whatever the network does" {
+  open_shop(() => {
+    ada = joined("ada")
+    tab = checking_out(ada, ["Black soap"])
+    tab.set_network(
+      each(:lost_request(1), :lost_reply(1), :repeat(5s)),
+      only: "/_calls/checkout/place",
+    )
+    tab.click("Place order")
+    wait(45s)
+    expect totals_of(ada) == [2_500] and tab.address() == "/orders/1001"
+  })
+}
+
+fn change_soap(change: fn(edit Product)) {
+  manager = signed_in("manager")
+  soap = copy manager.send(Server.products.all())[0]
+  var changed = copy soap.product
+  change(edit changed)
+  _ = manager.send(Server.products.update(soap.id, Edit.of(soap.product, changed)))
+}
+
+test "a price that changes on the screen stops the next press, so nobody pays it unawares" {
+  open_shop(() => {
+    ada = joined("ada")
+    tab = checking_out(ada, ["Black soap"])
+    change_soap(soap => soap.price = 3_000)
+    expect becomes_true(10s, () => tab.texts(css(".total .number")) == ["₦3,000"])
+    tab.click("Place order")
+    expect totals_of(ada).is_empty() and tab.has_text(css("form"), "changed")
+    tab.click("Place order")
+    expect totals_of(ada) == [3_000]
+  })
+}
+
+test "a product that goes off sale leaves the basket, which says so" {
+  open_shop(() => {
+    tab = checking_out(joined("ada"), ["Black soap", "Suya spice"])
+    change_soap(soap => soap.is_on_sale = false)
+    expect becomes_true(10s, () => tab.texts(css(".total .number")) == ["₦4,200"])
+    expect tab.has_text(css(".alert"), "no longer on sale")
   })
 }

@@ -5,6 +5,7 @@ import site
 import ../../src/account
 import ./layout { Layout, Shell }
 import ./account_screen
+import ./checkout_screen
 import ./ladder_screen
 import ./limit_screen
 import ./order_screen

@@ -77,7 +77,7 @@ view ProductCard(listed: ListedProduct, allowance: Allowance) {
 }
 
 // What has to happen before an order of this much can be placed, or none if it can be now.
-pub fn obstacle_to(amount: Int, allowance: Allowance) -> Text? {
+fn obstacle_to(amount: Int, allowance: Allowance) -> Text? {
   match allowance.reach(amount) {
     :now => none
     :after_open_orders => "Pay for your open orders first"
@@ -112,7 +112,7 @@ pub view Stepper(product_id: Text, name: Text) {
 }
 
 view BasketBar(total: Int, allowance: Allowance) {
-  live spare = allowance.limit() - allowance.unpaid - total
+  live spare = allowance.spare_after(total)
 
   <aside class="card basket-bar" aria-label="Your basket">
     <div class="grow">
@@ -126,5 +126,6 @@ view BasketBar(total: Int, allowance: Allowance) {
       </p>
       <LimitMeter allowance={allowance} basket={total}/>
     </div>
+    <a class="button primary" href="/basket">"Check out"</a>
   </aside>
 }

@@ -1,0 +1,130 @@
+// The basket, and where to bring it.
+import calls
+import router
+import widgets/toasts
+import ../../share/allowance { Allowance }
+import ../../share/naira { naira }
+import ../../share/parcel { Address, Line, total_of }
+import ../../src/checkout
+import ../../src/customers
+import ../../src/products
+import ./basket
+import ./layout { Field, Shell }
+import ./limit_parts { LimitMeter }
+import ./shop_screen { Stepper }
+
+view CheckoutScreen() at "/basket" in Shell {
+  live on_sale = await Server.products.on_sale()
+  live allowance = await Server.customers.my_allowance()
+  live last_address = await Server.checkout.last_address()
+  live lines = basket.lines_among(@on_sale)
+  live total = total_of(@lines)
+  live decision = calls.deciding_on(@lines)
+
+  fn place(address: Address) {
+    number = await Server.checkout.place(@decision.seen, address)
+    basket.clear()
+    toasts.show("Order {number} is placed. You pay when it reaches you.", kind: :success)
+    router.push("/orders/{number}")
+  }
+
+  <title>"Your basket"</title>
+  <h1>"Your basket"</h1>
+  if basket.has_lost_products(@on_sale) {
+    <p class="alert warning">
+      "Something that you chose is no longer on sale, and has been left out."
+    </p>
+  }
+  if @lines.is_empty() {
+    <div class="empty"><p>"Your basket is empty."</p><a href="/shop">"Go to the shop"</a></div>
+  } else {
+    <div class="columns">
+      <section class="card stack">
+        <ul class="list receipt">
+          for line in @lines { <BasketLine line={line}/> }
+        </ul>
+        <p class="total">
+          <span>"To pay at the door"</span><strong class="number">{naira(@total)}</strong>
+        </p>
+        <LimitCheck allowance={@allowance} total={@total}/>
+      </section>
+      <form class="card" on.submit={await place(form)}>
+        <h2>"Where should we bring it?"</h2>
+        <AddressFields last={@last_address}/>
+        <p class="muted stakes">{stakes_for(@allowance)}</p>
+        <button class="primary" disabled={@allowance.reach(@total) is not :now}>
+          "Place order"
+        </button>
+      </form>
+    </div>
+  }
+}
+
+view BasketLine(line: Line) {
+  <li>
+    <span class="thumbnail" aria-hidden="true">{line.picture.emoji}</span>
+    <div class="grow">{line.name}<small>"{naira(line.price)} each"</small></div>
+    <Stepper product_id={line.product_id} name={line.name}/>
+  </li>
+}
+
+view LimitCheck(allowance: Allowance, total: Int) {
+  <LimitMeter allowance={allowance} basket={total}/>
+  <p class="legend">
+    <span><i class="on-order"></i>"On order {naira(allowance.unpaid)}"</span>
+    <span><i class="in-basket"></i>"This basket {naira(total)}"</span>
+    <span class="end">"Limit {naira(allowance.limit())}"</span>
+  </p>
+  if remedy_for(total, allowance) is some(remedy) {
+    <p class="alert danger" role="status">
+      "That's {naira(-allowance.spare_after(total))} over your limit. {remedy}"
+    </p>
+  }
+}
+
+fn remedy_for(total: Int, allowance: Allowance) -> Text? {
+  match allowance.reach(total) {
+    :now => none
+    :after_open_orders => "Take something out, or pay for your open orders first."
+    :after_accepting(parcels) =>
+      "Take something out, or accept {parcels.with_noun("more parcel", "more parcels")} first."
+    :beyond_the_ladder => "Even our highest limit doesn't cover it, so take something out."
+  }
+}
+
+// Nobody should learn what a refusal costs only after they've made one.
+fn stakes_for(allowance: Allowance) -> Text {
+  (limit, higher, lower) =
+    (allowance.limit(), allowance.limit_if(:accepted), allowance.limit_if(:refused))
+  gain = if higher > limit { "rises to" } else { "stays at" }
+  loss = if lower < limit { "falls to" } else { "stays at" }
+  "Accept this parcel, and your limit {gain} {naira(higher)}. Refuse it, and it {loss} {naira(lower)}."
+}
+
+view AddressFields(last: Address?) {
+  <Field
+    label="Street address"
+    name="street"
+    value={last?.street else ""}
+    required
+    autocomplete="street-address"
+    placeholder="12 Herbert Macaulay Way, opposite the bank"
+  />
+  <Field
+    label="Area and city"
+    name="area"
+    value={last?.area else ""}
+    required
+    autocomplete="address-level2"
+    placeholder="Yaba, Lagos"
+  />
+  <Field
+    label="Phone"
+    name="phone"
+    type="tel"
+    value={last?.phone else ""}
+    required
+    autocomplete="tel"
+    placeholder="0803 123 4567"
+  />
+}
