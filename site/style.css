@@ -102,3 +102,11 @@ address svg { flex: none; margin-top: .2em; color: var(--muted-foreground) }
 .basket-bar p { display: flex; flex-wrap: wrap; justify-content: space-between; gap: 0 1rem; margin-bottom: .4rem }
 .legend { display: flex; flex-wrap: wrap; gap: .25rem 1rem; color: var(--muted-foreground); font-size: .85rem }
 .legend i { display: inline-block; width: .65em; height: .65em; margin-inline-end: .4em; border-radius: 50% }
+
+/* A rider's round */
+.stops { display: grid; grid-template-columns: repeat(auto-fill, minmax(min(20rem, 100%), 1fr)); gap: 1rem; padding: 0; list-style: none }
+.stop { --gap: .75rem; margin: 0 }
+.stop .total { align-items: baseline }
+.door-buttons { display: grid; grid-template-columns: 1fr 1fr; gap: .5rem; margin-top: auto }
+.door-buttons button { min-height: 2.75rem }
+.door-buttons :is(.primary, .ghost) { grid-column: 1 / -1 }

@@ -148,3 +148,19 @@ pub fn order_to(action: Action, db: State, user: User, number: Int) -> Order {
   if refusal(action, party, order) is some(reason) { fail calls.forbidden(reason) }
   order
 }
+
+// ## A rider's parcels
+// Each list is by number, with the oldest first.
+
+pub fn waiting_parcels(db: State, user: User) -> List<(Int, Order)> {
+  check_role(user, :rider)
+  db.orders_that_are(:waiting).filter(((_, order)) => party_to(order, user) is :another_rider)
+}
+
+pub fn carried_parcels(db: State, user: User) -> List<(Int, Order)> {
+  db.orders_that_are(:on_the_way).filter(((_, order)) => party_to(order, user) is :its_rider)
+}
+
+pub fn recorded_parcels(db: State, user: User, since: Moment) -> List<(Int, Order)> {
+  db.orders_visited(since).filter(((_, order)) => party_to(order, user) is :its_rider)
+}

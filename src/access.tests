@@ -39,7 +39,7 @@ const not_for_riders = """
   /_calls/* except /_calls/account/* /_calls/reset/* /_calls/session /_calls/sign_out
   /_calls/products/on_sale /_calls/limits/current /_calls/parcels/*
   /_calls/orders/mine /_calls/customers/my_allowance /_calls/customers/my_moves
-  /_calls/checkout/last_address
+  /_calls/checkout/last_address /_calls/rounds/today
   """
 
 // This is called for each of two users, on one server. If the test can't make an export work, it
@@ -55,6 +55,7 @@ fn set_up_users(name: Str) -> Customer {
     staff: [copy manager, copy rider],  // They may see every user's data.
     staff_only: [
       "/_calls/people/*",
+      "/_calls/rounds/*",
       "/_calls/limits/* except /_calls/limits/current",
       "/_calls/products/* except /_calls/products/on_sale",
     ],

@@ -65,8 +65,16 @@ pub fn Order.status(self) -> Status {
   }
 }
 
-pub data OrderIndexes { customer: store.Index<Text> }
+pub data OrderIndexes {
+  customer: store.Index<Text>,
+  status: store.Index<Text>,  // by the Status's name
+  visited_at: store.Index<Moment>,
+}
 
 pub OrderIndexes is store.Indexes<Int, Order> {
-  fn add_keys(edit self, _number: Int, order: Order) { @customer.add(order.customer_id) }
+  fn add_keys(edit self, _number: Int, order: Order) {
+    @customer.add(order.customer_id)
+    @status.add(order.status().name)
+    if order.visit() is some(visit) { @visited_at.add(visit.at) }
+  }
 }

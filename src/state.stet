@@ -5,7 +5,7 @@ import server/private_rows { Private }
 import server/saved_state
 import server/store
 import ../share/ladder { Ladder }
-import ../share/parcel { Address, Line }
+import ../share/parcel { Address, Line, Status }
 import ../share/product { Product }
 import ./order { Order, OrderIndexes }
 import ./order_rules
@@ -29,6 +29,14 @@ pub type State {
 }
 
 pub State is store.Tables
+
+pub fn State.orders_that_are(self, status: Status) -> List<(Int, Order)> {
+  @orders.all_with_key(it => it.status, status.name).to_list()
+}
+
+pub fn State.orders_visited(self, since: Moment) -> List<(Int, Order)> {
+  @orders.all_by(it => it.visited_at).from(since).to_list()
+}
 
 // Whether a line's product is on sale, at that price and by that name.
 pub fn State.sells(self, line: Line) -> Bool {

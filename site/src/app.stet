@@ -13,6 +13,7 @@ import ./orders_screen
 import ./people_screen
 import ./products_screen
 import ./reset_screens
+import ./round_screen
 import ./shop_screen
 import ./sign_in { SignInForm }
 
@@ -25,7 +26,7 @@ view Home() at "/" in Shell {
   task go_to_first_screen {
     match @me.role {
       :customer => router.replace("/shop")
-      :rider => router.replace("/account")
+      :rider => router.replace("/round")
       :manager => router.replace("/products")
     }
   }

@@ -40,7 +40,7 @@ pub view Shell(children: view()) in Layout {
             <NavLink to="orders"><Icon name={icons.package}/>"Orders"</NavLink>
             <NavLink to="limit"><Icon name={icons.trending_up}/>"Your limit"</NavLink>
           }
-          :rider => {}
+          :rider => <NavLink to="round"><Icon name={icons.motorbike}/>"Your round"</NavLink>
           :manager => {
             <NavLink to="products"><Icon name={icons.tag}/>"Products"</NavLink>
             <NavLink to="ladder">

@@ -1,0 +1,52 @@
+// A rider's day.
+import server/backend { Now, User }
+import ../share/parcel { Address, Line, Status, Version }
+import ./access
+import ./account
+import ./order { Order }
+import ./shop_day { start_of_day }
+import ./state { State }
+
+// This says nothing of whom it's for.
+pub data Parcel {
+  key number: Int,
+  version: Version,
+  status: Status,
+  lines: List<Line>,
+  total: Int,
+  area: Text,
+  placed_at: Moment,
+  tries: Int,  // how many times it has been brought back
+}
+
+pub data Stop { key number: Int, parcel: Parcel, name: Text, address: Address }
+
+// `cash` is what the rider has collected today, for the parcels in `done`.
+pub data Round { waiting: List<Parcel>, stops: List<Stop>, done: List<Parcel>, cash: Int }
+
+export query today(user: User, db: State, now: Now) -> Round {
+  waiting = access.waiting_parcels(db, user).map(((number, order)) => Parcel(number, order))
+  stops = access.carried_parcels(db, user).filter_map(((number, order)) => {
+    address = try access.address(db, user, number)
+    name = account.name_of(db, order.customer_id)
+    some(Stop { number, parcel: Parcel(number, order), name, address })
+  })
+
+  done = access.recorded_parcels(db, user, start_of_day(now))
+    .map(((number, order)) => Parcel(number, order))
+  cash = done.filter(parcel => parcel.status is :accepted).sum(parcel => parcel.total)
+  Round { waiting, stops, done: done.reversed(), cash }
+}
+
+fn Parcel.new(number: Int, order: Order) -> Parcel {
+  Parcel {
+    number,
+    version: order.version(number),
+    status: order.status(),
+    lines: order.lines,
+    total: order.total,
+    area: order.area,
+    placed_at: order.placed_at,
+    tries: order.log.count(entry => entry.step is :brought_back),
+  }
+}

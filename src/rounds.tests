@@ -1,0 +1,94 @@
+import test_tabs { css }
+import server/scenarios { becomes_true, wait }
+import ./account { joined, signed_in }
+import ./helpers { deliver, open_shop, order, seen }
+import ./orders
+import ./parcels
+import ./people { invited }
+
+with scenarios, test_tabs
+
+test "a rider learns whom a parcel is for only while they carry it" {
+  open_shop(() => {
+    _ = order(joined("adaeze"), "Ofada rice")
+    (tab, other) = (invited("rex", :rider).0.open_tab("/"), invited("tim", :rider).0.open_tab("/"))
+    expect tab.texts(css(".waiting strong")) == ["Yaba · ₦12,500"]
+    expect not tab.received_text().contains("adaeze")
+
+    tab.click("Pick up 1001")
+    expect tab.texts(css("address p"))
+      == ["adaeze", "12 Herbert Macaulay Way, Yaba", "0803 123 4567"]
+    expect tab.texts(css(".stats dd")) == ["₦12,500", "₦0"]
+    expect becomes_true(10s, () => other.is_visible("No parcels are waiting."))
+    expect not other.received_text().contains("Macaulay")
+
+    tab.click("Accepted and paid")
+    expect tab.is_visible("Has adaeze paid ₦12,500?")
+    tab.click("Yes, it's paid")
+    expect tab.texts(css(".stats dd")) == ["₦0", "₦12,500"] and tab.count(css("address")) == 0
+  })
+}
+
+test "a rider records a refusal or a fault with one of the usual reasons" {
+  open_shop(() => {
+    (ada, (rex, _)) = (joined("ada"), invited("rex", :rider))
+    (button, reason, accept, status) = each(
+      ("Refused", "Changed their mind", "Record the refusal", Status.refused),
+      ("Shop's fault", "Wrong item", "Record the fault", Status.shop_fault),
+      ("Bring it back for another try", "Nobody at home", "Put it back", Status.waiting),
+    )
+    rex.send(Server.parcels.pick_up(seen(order(ada, "Black soap"), 1)))
+    tab = rex.open_tab("/round")
+    tab.click(button)
+    tab.click(reason)
+    tab.set_network(:lost_reply(1))
+    tab.click(accept)
+    wait(45s)
+
+    details = ada.send(Server.orders.details(1001))
+    expect details.summary.status == status
+      and details.log.map(it => copy it.note) == ["", "", reason]
+    expect tab.count(css(".stop")) == 0
+      and tab.is_visible("Brought back 1 time") == (status is :waiting)
+  })
+}
+
+test "a day's cash is the rider's own accepted parcels, since midnight in Lagos" {
+  open_shop(() => {
+    (ada, (rex, _), (tim, _)) = (joined("ada"), invited("rex", :rider), invited("tim", :rider))
+    wait(13h + 50m)  // It's now 23:50 in Lagos.
+    deliver(rex, order(ada, "Ofada rice"), :accepted)
+    wait(20m)
+    deliver(rex, order(ada, "Black soap"), :accepted)
+    deliver(tim, order(ada, "Suya spice"), :accepted)
+    deliver(rex, order(ada, "Shea butter"), :refused)
+    deliver(rex, order(ada, "Rechargeable lamp"), :accepted)
+
+    tab = rex.open_tab("/round")
+    expect tab.texts(css(".stats dd")) == ["₦0", "₦11,500"]
+    expect tab.texts(css(".recorded :is(.number, .badge)"))
+      == ["₦9,000", "Accepted", "₦3,800", "Refused", "₦2,500", "Accepted"]
+  })
+}
+
+test "a rider who is beaten to a parcel is told so" {
+  open_shop(() => {
+    number = order(joined("ada"), "Black soap")
+    (tab, (tim, _)) = (invited("rex", :rider).0.open_tab("/round"), invited("tim", :rider))
+    tab.type("Area", "Ikeja")
+    expect tab.count(css(".waiting li")) == 0
+    tab.type("Area", "yaba")
+    tab.set_network(:late_request(2s))
+    tab.click("Pick up 1001")
+    tim.send(Server.parcels.pick_up(seen(number, 1)))
+    expect becomes_true(10s, () => tab.is_visible("That parcel is no longer waiting."))
+  })
+}
+
+test "only a rider has a round" {
+  open_shop(() => {
+    for other in [joined("ada"), signed_in("manager")] {
+      expect other.send(Server.rounds.today()) fails e and e.message == "Only a rider can do that."
+    }
+  })
+}
