@@ -56,6 +56,8 @@ fn set_up_users(name: Str) -> Customer {
     staff_only: [
       "/_calls/people/*",
       "/_calls/rounds/*",
+      "/_calls/registers/*",
+      "/_calls/customers/one",
       "/_calls/limits/* except /_calls/limits/current",
       "/_calls/products/* except /_calls/products/on_sale",
     ],

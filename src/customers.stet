@@ -1,10 +1,12 @@
 // Customers' limits, and how they came by them.
-import server/backend { User }
+import calls
+import server/backend { Staff, User }
 import ../share/allowance { Allowance }
 import ../share/ladder { Outcome }
 import ../share/parcel { Dispute }
 import ./access
 import ./order { Visit }
+import ./orders { OrderSummary }
 import ./standing
 import ./state { State }
 
@@ -22,6 +24,28 @@ pub data Move {
 export query my_allowance(user: User, db: State) -> Allowance { standing.allowance_of(db, user.id) }
 
 export query my_moves(user: User, db: State) -> List<Move> { moves_of(db, user, user.id) }
+
+pub data Customer {
+  name: Text,
+  allowance: Allowance,
+  open_orders: List<OrderSummary>,
+  moves: List<Move>,
+}
+
+export query one(staff: Staff, db: State, id: Text) -> Customer {
+  user = User.of_staff(staff)
+  name = db.names.get(id) else fail calls.not_found("We can't find that customer.")
+  open_orders = access.orders_of(db, user, id)
+    .filter(((_, order)) => order.is_open())
+    .map(((number, order)) => OrderSummary(number, order))
+
+  Customer {
+    name,
+    allowance: standing.allowance_of(db, id),
+    open_orders,
+    moves: moves_of(db, user, id),
+  }
+}
 
 // The newest come first.
 fn moves_of(db: State, user: User, customer_id: Str) -> List<Move> {

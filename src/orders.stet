@@ -33,6 +33,7 @@ pub data OrderDetails {
   version: Version,
   customer_id: Text,
   customer_name: Text,
+  is_own: Bool,
   address: Address?,
   log: List<LogEntry>,
   actions: List<Action>,
@@ -52,6 +53,7 @@ export query details(user: User, db: State, number: Int) -> OrderDetails {
     version: order.version(number),
     customer_id: order.customer_id,
     customer_name: account.name_of(db, order.customer_id),
+    is_own: order.customer_id == user.id,
     address: access.address(db, user, number),
     log: order.log.map(entry => LogEntry {
       name: account.name_of(db, entry.user_id),

@@ -10,6 +10,7 @@ import ./orders
 import ./parcels
 import ./people
 import ./products
+import ./registers
 import ./reset
 import ./rounds
 import ./state { database }
@@ -31,6 +32,7 @@ pub fn add(edit router: backend.Router) {
   parcels.add_routes(edit router)
   people.add_routes(edit router)
   products.add_routes(edit router)
+  registers.add_routes(edit router)
   reset.add_routes(edit router)
   rounds.add_routes(edit router)
   backend.add_sign_out(edit router, database)

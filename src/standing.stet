@@ -21,3 +21,6 @@ pub fn allowance_of(db: State, customer_id: Str) -> Allowance {
 pub fn limit_of(db: State, customer_id: Str) -> Int { allowance_of(db, customer_id).limit() }
 
 pub fn unpaid_of(db: State, customer_id: Str) -> Int { db.unpaid.get(customer_id) else 0 }
+
+// Everyone who has ever ordered, since a total stays when it's back to 0.
+pub fn customer_ids(db: State) -> List<Text> { db.unpaid.all().keys() }

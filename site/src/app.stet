@@ -6,12 +6,14 @@ import ../../src/account
 import ./layout { Layout, Shell }
 import ./account_screen
 import ./checkout_screen
+import ./customer_screen
 import ./ladder_screen
 import ./limit_screen
 import ./order_screen
 import ./orders_screen
 import ./people_screen
 import ./products_screen
+import ./register_screens
 import ./reset_screens
 import ./round_screen
 import ./shop_screen

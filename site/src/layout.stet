@@ -42,6 +42,8 @@ pub view Shell(children: view()) in Layout {
           }
           :rider => <NavLink to="round"><Icon name={icons.motorbike}/>"Your round"</NavLink>
           :manager => {
+            <NavLink to="parcels"><Icon name={icons.package}/>"Parcels"</NavLink>
+            <NavLink to="customers"><Icon name={icons.users}/>"Customers"</NavLink>
             <NavLink to="products"><Icon name={icons.tag}/>"Products"</NavLink>
             <NavLink to="ladder">
               <Icon name={icons.chart_no_axes_column_increasing}/>"Ladder"

@@ -25,6 +25,9 @@ view OrderScreen(number: Int) at "/orders/{number}" in Shell {
       if @order.address is some(address) {
         <Doorstep name={@order.customer_name} address={address}/>
       }
+      if not @order.is_own {
+        <a href="/customers/{@order.customer_id}">"See {@order.customer_name}'s history"</a>
+      }
     </section>
     <section class="card stack">
       <h2>"What has happened"</h2>

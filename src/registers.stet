@@ -1,0 +1,103 @@
+// The manager's tables of every order and every customer, a page at a time.
+import fields
+import text_search
+import extra/data_table { Query, ServerPage }
+import server/backend { Staff }
+import ../share/parcel { Dispute, Status }
+import ./account
+import ./order { Order }
+import ./standing
+import ./state { State }
+
+pub data OrderRow {
+  key number: Int,
+  customer_id: Text,
+  customer: Text,
+  area: Text,
+  rider: Text,
+  status: Status,
+  dispute: Dispute,
+  placed_at: Moment,
+  total: Int,
+}
+
+pub OrderRow is fields.Fields
+
+pub fn OrderRow.new(db: State, number: Int, order: Order) -> OrderRow {
+  OrderRow {
+    number,
+    customer_id: order.customer_id,
+    customer: account.name_of(db, order.customer_id),
+    area: order.area,
+    rider: account.name_of(db, order.rider_id() else ""),
+    status: order.status(),
+    dispute: order.dispute(),
+    placed_at: order.placed_at,
+    total: order.total,
+  }
+}
+
+export query orders(_: Staff, db: State, query: Query) -> ServerPage<OrderRow> {
+  (words, statuses) = (query.search_words(), query.filter_values("status"))
+  var rows = db.orders.all().map(row => OrderRow(db, row.key(), row.value()))
+  rows.retain(row => statuses.is_empty() or statuses.has(row.status.name))
+  rows.retain(row => has_words("{row.number} {row.customer} {row.area} {row.rider}", words))
+
+  sort = query.order("-number")
+  match sort.field {
+    "customer" => rows.sort_by(row => text_search.fold(row.customer))
+    "area" => rows.sort_by(row => text_search.fold(row.area))
+    "total" => rows.sort_by(row => row.total)
+    else => {}  // They're already in the order of their numbers.
+  }
+
+  if sort.is_descending { rows.reverse() }
+  query.page_of(rows)
+}
+
+pub data CustomerRow {
+  key id: Text,
+  name: Text,
+  rung: Int,
+  limit: Int,
+  unpaid: Int,
+  accepted: Int,
+  refused: Int,
+}
+
+pub CustomerRow is fields.Fields
+
+pub fn CustomerRow.new(db: State, id: Str) -> CustomerRow {
+  (allowance, history) = (standing.allowance_of(db, id), standing.history_of(db, id))
+  CustomerRow {
+    id,
+    name: account.name_of(db, id),
+    rung: allowance.rung,
+    limit: allowance.limit(),
+    unpaid: allowance.unpaid,
+    accepted: history.count(outcome => outcome is :accepted),
+    refused: history.count(outcome => outcome is :refused),
+  }
+}
+
+export query customers(_: Staff, db: State, query: Query) -> ServerPage<CustomerRow> {
+  words = query.search_words()
+  var rows = standing.customer_ids(db).map(id => CustomerRow(db, id))
+  rows.retain(row => has_words(row.name, words))
+
+  sort = query.order("name")
+  match sort.field {
+    "rung" | "limit" => rows.sort_by(row => row.rung)
+    "unpaid" => rows.sort_by(row => row.unpaid)
+    "accepted" => rows.sort_by(row => row.accepted)
+    "refused" => rows.sort_by(row => row.refused)
+    else => rows.sort_by(row => text_search.fold(row.name))
+  }
+
+  if sort.is_descending { rows.reverse() }
+  query.page_of(rows)
+}
+
+fn has_words(text: Str, words: [Text]) -> Bool {
+  words.all(word => text_search.contains(text, word))
+}
