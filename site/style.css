@@ -110,3 +110,13 @@ address svg { flex: none; margin-top: .2em; color: var(--muted-foreground) }
 .door-buttons { display: grid; grid-template-columns: 1fr 1fr; gap: .5rem; margin-top: auto }
 .door-buttons button { min-height: 2.75rem }
 .door-buttons :is(.primary, .ghost) { grid-column: 1 / -1 }
+
+/* The manager's overview */
+.days { display: flex; gap: clamp(3px, 1vw, 14px); margin: 0; padding: 1.25rem 0 0; list-style: none }
+.days li { flex: 1; min-width: 0; margin: 0; color: var(--muted-foreground); text-align: center }
+.column { display: flex; flex-direction: column-reverse; height: 8rem; border-bottom: 1px solid var(--border) }
+.column > * { flex: none }
+.column b { font-size: .8rem; font-weight: 500 }
+.accepted { background: var(--primary) }
+.refused { background: var(--destructive-fill) }
+.shop-fault { background: var(--input) }

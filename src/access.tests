@@ -56,6 +56,7 @@ fn set_up_users(name: Str) -> Customer {
     staff_only: [
       "/_calls/people/*",
       "/_calls/rounds/*",
+      "/_calls/overview/*",
       "/_calls/registers/*",
       "/_calls/customers/one",
       "/_calls/limits/* except /_calls/limits/current",

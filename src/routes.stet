@@ -7,6 +7,7 @@ import ./checkout
 import ./customers
 import ./limits
 import ./orders
+import ./overview
 import ./parcels
 import ./people
 import ./products
@@ -29,6 +30,7 @@ pub fn add(edit router: backend.Router) {
   customers.add_routes(edit router)
   limits.add_routes(edit router)
   orders.add_routes(edit router)
+  overview.add_routes(edit router)
   parcels.add_routes(edit router)
   people.add_routes(edit router)
   products.add_routes(edit router)

@@ -11,6 +11,7 @@ import ./ladder_screen
 import ./limit_screen
 import ./order_screen
 import ./orders_screen
+import ./overview_screen
 import ./people_screen
 import ./products_screen
 import ./register_screens
@@ -29,7 +30,7 @@ view Home() at "/" in Shell {
     match @me.role {
       :customer => router.replace("/shop")
       :rider => router.replace("/round")
-      :manager => router.replace("/products")
+      :manager => router.replace("/today")
     }
   }
 }

@@ -42,6 +42,7 @@ pub view Shell(children: view()) in Layout {
           }
           :rider => <NavLink to="round"><Icon name={icons.motorbike}/>"Your round"</NavLink>
           :manager => {
+            <NavLink to="today"><Icon name={icons.gauge}/>"Today"</NavLink>
             <NavLink to="parcels"><Icon name={icons.package}/>"Parcels"</NavLink>
             <NavLink to="customers"><Icon name={icons.users}/>"Customers"</NavLink>
             <NavLink to="products"><Icon name={icons.tag}/>"Products"</NavLink>

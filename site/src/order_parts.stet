@@ -6,7 +6,7 @@ import ../../share/parcel { Address, Dispute, Line, Status, total_of }
 import ../../src/orders { OrderSummary }
 
 // The shop's clock, so that a customer and the manager read the same time for a visit.
-const shop_zone = "Africa/Lagos"
+pub const shop_zone = "Africa/Lagos"
 
 pub fn day_of(at: Moment) -> Text { locale.moment_date(at, zone: shop_zone) }
 pub fn time_of(at: Moment) -> Text { locale.date_time(at, zone: shop_zone) }

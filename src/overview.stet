@@ -1,0 +1,75 @@
+// The manager's first screen: what needs a decision, and how deliveries are going.
+import server/backend { Now, Staff }
+import ./account
+import ./order { Order }
+import ./registers { CustomerRow, OrderRow }
+import ./shop_day { start_of_day }
+import ./standing
+import ./state { State }
+
+const days_shown = 14
+
+pub data Tally { accepted: Int, refused: Int, shop_faults: Int }
+pub data Day { key start: Moment, tally: Tally }
+pub data RiderDay { key id: Text, name: Text, carrying: Int, tally: Tally, cash: Int }
+
+pub data Overview {
+  unpaid: Int,
+  waiting: Int,
+  on_the_way: Int,
+  disputes: List<OrderRow>,
+  over_limit: List<CustomerRow>,
+  days: List<Day>,         // with today last
+  riders: List<RiderDay>,  // those who have worked today
+}
+
+export query today(_: Staff, db: State, now: Now) -> Overview {
+  owing = standing.customer_ids(db)
+    .filter(id => standing.unpaid_of(db, id) > 0)
+    .map(id => CustomerRow(db, id))
+
+  Overview {
+    unpaid: owing.sum(customer => customer.unpaid),
+    waiting: db.orders_that_are(:waiting).size,
+    on_the_way: db.orders_that_are(:on_the_way).size,
+    disputes: db.orders_that_are(:refused)
+      .filter(((_, order)) => order.dispute() is :open)
+      .map(((number, order)) => OrderRow(db, number, order)),
+    over_limit: owing.filter(customer => customer.unpaid > customer.limit),
+    days: recent_days(db, start_of_day(now)),
+    riders: riders_since(db, start_of_day(now)),
+  }
+}
+
+fn Tally.new(orders: [Order]) -> Tally {
+  Tally {
+    accepted: orders.count(order => order.status() is :accepted),
+    refused: orders.count(order => order.status() is :refused),
+    shop_faults: orders.count(order => order.status() is :shop_fault),
+  }
+}
+
+fn recent_days(db: State, midnight: Moment) -> List<Day> {
+  List.filled_by(days_shown, i => {
+    start = midnight - 24h * (days_shown - 1 - i)
+    visited = db.orders.all_by(it => it.visited_at).from(start).before(start + 24h).values()
+    Day { start, tally: Tally(visited) }
+  })
+}
+
+fn riders_since(db: State, midnight: Moment) -> List<RiderDay> {
+  var by_rider = Map<Text, List<Order>>()
+  for (_, order) in db.orders_that_are(:on_the_way) + db.orders_visited(midnight) {
+    if order.rider_id() is some(id) { by_rider.get_or_insert(id, []).push(order) }
+  }
+
+  riders = by_rider.map((id, orders) => RiderDay {
+    id,
+    name: account.name_of(db, id),
+    carrying: orders.count(order => order.is_open()),
+    tally: Tally(orders),
+    cash: orders.filter(order => order.status() is :accepted).sum(order => order.total),
+  })
+
+  riders.sorted_by(rider => copy rider.name)
+}
