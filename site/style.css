@@ -17,7 +17,6 @@ fieldset[name=code] { display: contents }
 .emoji { margin-inline-end: .5em }
 .pair { display: grid; grid-template-columns: 1fr 1fr; gap: 1rem }
 
-.ladder-form { max-width: 34rem }
 .rung-field { grid-template-columns: 4.5rem 1fr; align-items: center }
 
 /* Orders */

@@ -1,7 +1,10 @@
 import test_tabs { css }
 import server/scenarios { anonymous }
-import ./account { signed_in }
+import ./account { joined, signed_in }
+import ./helpers { live_through, open_shop, order }
 import ./main { play }
+import ./people { invited }
+import ./customers
 
 fn saved_limits() -> List<Int> {
   anonymous().send(Server.limits.current()).limits.map(it => Int(it))
@@ -46,4 +49,36 @@ fn status_of_saving(limits: Str) -> Int {
   body =
     `{"change":{"was":{"limits":[15000,25000,50000,80000,120000,200000]},"now":{"limits":[NEW]}}}`
   signed_in("manager").post("/_calls/limits/update", body.replace("NEW", limits)).status()
+}
+
+test "the manager sees what a new ladder would do before saving it, and customers follow once it's saved"
+    with scenarios, test_tabs {
+  open_shop(() => {
+    (ada, bo, cy, (rex, _)) = (joined("ada"), joined("bo"), joined("cy"), invited("rex", :rider))
+    live_through(ada, rex, [:accepted, :accepted, :accepted, :accepted, :refused])
+    live_through(bo, rex, [:accepted])
+    _ = (order(ada, "Cooking pots"), order(cy, "Black soap"))
+    office = signed_in("manager").open_tab("/ladder")
+    expect office.texts(css(".remark")) == ["", "", "", "1 customer", "1 customer", "1 customer"]
+
+    // On four rungs, Ada's fourth parcel earns nothing, so her refusal takes her to rung 2.
+    for _ in 0..2 { office.click("Remove the highest") }
+    office.type("Rung 2", "30000")
+    expect office.texts(css(".remark")) == ["", "", "2 customers", "1 customer"]
+    expect office.has_text(css(".effect"), "raise 1 limit and lower 1, and leave 1 customer over")
+    expect ada.send(Server.customers.my_allowance()).limit() == 50_000
+
+    office.click("Save the ladder")
+    expect ada.send(Server.customers.my_allowance()).limit() == 30_000
+    expect office.count(css(".effect")) == 0
+  })
+}
+
+test "the manager is warned of a bottom rung that buys nothing" with scenarios, test_tabs {
+  open_shop(() => {
+    office = signed_in("manager").open_tab("/ladder")
+    limit = each(2_499, 2_500)
+    office.type("Rung 1", "{limit}")
+    expect office.has_text(css("main"), "a new customer couldn't order") == (limit == 2_499)
+  })
 }
