@@ -119,3 +119,12 @@ address svg { flex: none; margin-top: .2em; color: var(--muted-foreground) }
 .accepted { background: var(--primary) }
 .refused { background: var(--destructive-fill) }
 .shop-fault { background: var(--input) }
+
+/* A visitor's first screen */
+.welcome { display: grid; gap: 1.5rem 5rem; align-content: center; max-width: 62rem; min-height: 100dvh; margin-inline: auto; padding: 1.5rem }
+.welcome .pitch h1 { font-size: clamp(1.75rem, 4vw, 2.6rem); line-height: 1.1 }
+.wordmark { display: flex; gap: .5rem; align-items: center; color: var(--primary-text); font-weight: 600 }
+@media (width >= 52rem) {
+  .welcome { grid-template-columns: 1fr 24rem }
+  .welcome .sign-in { grid-area: 1 / 2 / span 2; align-self: center }
+}

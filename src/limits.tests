@@ -1,6 +1,6 @@
-import test_tabs { css }
+import test_tabs { css, open_tab }
 import server/scenarios { anonymous }
-import ./account { joined, signed_in }
+import ./account { join_by_form, joined, signed_in }
 import ./helpers { live_through, open_shop, order }
 import ./main { play }
 import ./people { invited }
@@ -80,5 +80,15 @@ test "the manager is warned of a bottom rung that buys nothing" with scenarios, 
     limit = each(2_499, 2_500)
     office.type("Rung 1", "{limit}")
     expect office.has_text(css("main"), "a new customer couldn't order") == (limit == 2_499)
+  })
+}
+
+test "a visitor reads the shop's offer, and joins from the same screen" with scenarios, test_tabs {
+  play(() => {
+    tab = open_tab("/")
+    expect tab.is_visible("Start with up to ₦15,000 on order, and climb to ₦200,000.")
+    expect tab.texts(css(".remark"))[3..] == ["After 2 parcels", "After 1 parcel", "You start here"]
+    join_by_form(tab, "ada")
+    expect tab.address() == "/shop"
   })
 }

@@ -24,6 +24,7 @@ test "the manager invites a rider, makes them a customer, and disables them"
   play(() => {
     (office, since) = (signed_in("manager").open_tab("/account"), checkpoint())
     office.click("People")
+    office.click("Invite someone")
     office.type("Their name", "ann")
     office.type("Their email", "ann@example.com")
     office.type("Their role", "rider")
@@ -32,9 +33,10 @@ test "the manager invites a rider, makes them a customer, and disables them"
 
     ann = signed_in("ann")
     expect ann.send(Server.account.me()).role is :rider
-    office.click("Make ann@example.com customer")
+    office.click("Manage ann@example.com")
+    office.click("Make them a customer")
     expect ann.send(Server.account.me()).role is :customer
-    office.click("Disable ann@example.com")
+    office.click("Disable")
     expect ann.send(Server.account.me()) fails e and e.kind is :signed_out
   })
 }
