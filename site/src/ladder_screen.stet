@@ -27,7 +27,8 @@ view LadderScreen() at "/ladder" in Shell {
         toasts.show("The ladder is saved.", kind: :success)
       }
     >
-      for i, _ in @draft.limits key i {
+      <RungButtons draft={edit @draft}/>
+      for i in reverse 0..@draft.limits.size {
         <div>
           <label class="rung-field">
             "Rung {i + 1}"
@@ -38,7 +39,6 @@ view LadderScreen() at "/ladder" in Shell {
           </label>
         </div>
       }
-      <RungButtons draft={edit @draft}/>
       <footer>
         <button type="button" on.click={form.reset()}>"Undo my changes"</button>
         <button class="primary">"Save the ladder"</button>

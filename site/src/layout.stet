@@ -40,7 +40,10 @@ pub view Shell(children: view()) in Layout {
             <NavLink to="orders"><Icon name={icons.package}/>"Orders"</NavLink>
             <NavLink to="limit"><Icon name={icons.trending_up}/>"Your limit"</NavLink>
           }
-          :rider => <NavLink to="round"><Icon name={icons.motorbike}/>"Your round"</NavLink>
+          :rider => {
+            <NavLink to="round"><Icon name={icons.motorbike}/>"Your round"</NavLink>
+            <NavLink to="account"><Icon name={icons.user}/>"Account"</NavLink>
+          }
           :manager => {
             <NavLink to="today"><Icon name={icons.gauge}/>"Today"</NavLink>
             <NavLink to="parcels"><Icon name={icons.package}/>"Parcels"</NavLink>

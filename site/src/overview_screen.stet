@@ -73,7 +73,7 @@ view ToDecide(today: Overview) {
 
 view Riders(riders: List<RiderDay>) {
   <section class="card stack">
-    <h2>"Cash with the riders"</h2>
+    <h2>"What each rider has collected"</h2>
     if riders.is_empty() {
       <p class="muted">
         "No rider has been out today. You can add riders under " <a href="/people">"People"</a>"."
