@@ -1,29 +1,32 @@
 import server/access_test { Customer }
-import server/scenarios { anonymous }
+import server/scenarios { TestClient, anonymous }
 import server/two_worlds
 import ./account { joined, signed_in }
-import ./helpers { open_shop, order }
-import ./main { play }
+import ./helpers { line_of, open_shop, order, placing, seen }
+import ./parcels
 import ./people { invited }
+import ./rounds
+
+with scenarios
 
 // This fails if a user can see or change what's another's, or use what isn't for their role. It
 // finds each export by itself.
-test "each route keeps users apart" with scenarios {
-  set_time_limit(5m)
+test "each route keeps users apart" {
+  set_time_limit(10m)
   access_test.run(open_shop, set_up_users, [
     :shared("/_calls/account/join"),
     :shared("/_calls/reset/*"),
     :shared("/_calls/limits/current"),
-    :shared_input("/_calls/checkout/place", "product_id"),
     :shared("/_calls/products/on_sale"),
+    :shared_input("/_calls/checkout/place", "product_id"),
   ])
 }
 
-// The test above lets a `:shared` route send anything. This one plays a scene twice, changing only
-// a secret, and fails if any route then sends an outsider something different.
-test "only the manager can tell what a member's email address is" with scenarios {
+// Each of the next tests plays a scene twice, changing only a secret, and fails if any route then
+// sends an outsider something different.
+test "only the manager can tell what a member's email address is" {
   set_time_limit(5m)
-  two_worlds.run(play, worlds => {
+  two_worlds.run(open_shop, worlds => {
     (manager, (bo, _)) = (signed_in("manager"), invited("bo"))
     _ = worlds.secretly_either(
       owner: manager,
@@ -31,38 +34,92 @@ test "only the manager can tell what a member's email address is" with scenarios
       () => manager.post_call(Server.people.invite("Ann", "ann@example.com", :customer)),
       () => manager.post_call(Server.people.invite("Ann", "amy@example.com", :customer)),
     )
+
+    _ = order(bo, "Black soap")
   })
 }
 
-// What a role may use follows `except`, so that a route that's added later is refused too.
+test "another customer, or a rider who isn't carrying it, can't tell where a parcel is going" {
+  set_time_limit(5m)
+  two_worlds.run(open_shop, worlds => {
+    (ada, bo, (rex, _), (tim, _)) =
+      (joined("ada"), joined("bo"), invited("rex", :rider), invited("tim", :rider))
+    soap = line_of(ada, "Black soap")
+    _ = worlds.secretly_either(
+      owner: ada,
+      outsiders: [bo, tim, anonymous()],
+      () => ada.post_call(placing([soap], street: "4 Allen Avenue")),
+      () => ada.post_call(placing([soap], street: "9 Awolowo Road")),
+    )
+
+    _ = tim.send(Server.rounds.today())
+    rex.send(Server.parcels.pick_up(seen(1001, 1)))
+    _ = order(bo, "Black soap")
+  })
+}
+
+test "another customer or rider can't tell that someone refused a parcel" {
+  set_time_limit(5m)
+  two_worlds.run(open_shop, worlds => {
+    (ada, bo, (rex, _), (tim, _)) =
+      (joined("ada"), joined("bo"), invited("rex", :rider), invited("tim", :rider))
+    rex.send(Server.parcels.pick_up(seen(order(ada, "Black soap"), 1)))
+    _ = worlds.secretly_either(
+      owner: ada,
+      outsiders: [bo, tim, anonymous()],
+      () => rex.post_call(Server.parcels.record(seen(1001, 2), :refused, "At the gate")),
+      () => rex.post_call(Server.parcels.record(seen(1001, 2), :accepted, "At the gate")),
+    )
+
+    _ = (order(ada, "Black soap"), order(bo, "Black soap"))
+  })
+}
+
+// What a rider may use follows `except`, so that a route that's added later is refused too.
 const not_for_riders = """
   /_calls/* except /_calls/account/* /_calls/reset/* /_calls/session /_calls/sign_out
-  /_calls/products/on_sale /_calls/limits/current /_calls/parcels/*
-  /_calls/orders/mine /_calls/customers/my_allowance /_calls/customers/my_moves
-  /_calls/checkout/last_address /_calls/rounds/today
+  /_calls/products/on_sale /_calls/limits/current /_calls/rounds/today /_calls/parcels/pick_up
+  /_calls/parcels/bring_back /_calls/parcels/record /_calls/orders/mine
+  /_calls/customers/my_allowance /_calls/customers/my_moves /_calls/checkout/last_address
   """
 
-// This is called for each of two users, on one server. If the test can't make an export work, it
-// prints a line to add here, and a release waits for that.
+const not_for_customers: List<Text> = [
+  "/_calls/people/*",
+  "/_calls/rounds/*",
+  "/_calls/overview/*",
+  "/_calls/registers/*",
+  "/_calls/customers/one",
+  "/_calls/parcels/* except /_calls/parcels/cancel /_calls/parcels/dispute",
+  "/_calls/limits/* except /_calls/limits/current",
+  "/_calls/products/* except /_calls/products/on_sale",
+]
+
+// This is called for each of two customers, on one server.
 fn set_up_users(name: Str) -> Customer {
-  (user, signed_out, manager) = (joined(name), joined("old-{name}"), signed_in("manager"))
+  (customer, signed_out, manager) = (joined(name), joined("old-{name}"), signed_in("manager"))
   expect signed_out.post("/_calls/sign_out", "").status() == 204
   ((rider, _), (leaver, leaver_id)) =
     (invited("rider-{name}", :rider), invited("left-{name}", :manager))
-  _ = order(user, "Black soap", street: "1 {name} Street")
+  take_every_step(name, customer, rider, manager)
   Customer {
-    people: [user],
-    staff: [copy manager, copy rider],  // They may see every user's data.
-    staff_only: [
-      "/_calls/people/*",
-      "/_calls/rounds/*",
-      "/_calls/overview/*",
-      "/_calls/registers/*",
-      "/_calls/customers/one",
-      "/_calls/limits/* except /_calls/limits/current",
-      "/_calls/products/* except /_calls/products/on_sale",
-    ],
+    people: [customer],
+    staff: [copy manager, copy rider],
+    staff_only: not_for_customers,
     refused: [(signed_out, "/_calls/account/me"), (rider, not_for_riders)],
     leavers: [(leaver, manager.new_call(Server.people.set_disabled(leaver_id, true)))],
   }
+}
+
+fn take_every_step(name: Str, customer: TestClient, rider: TestClient, manager: TestClient) {
+  number = order(customer, "Black soap", street: "1 {name} Street")
+  rider.send(Server.parcels.pick_up(seen(number, 1)))
+  rider.send(Server.parcels.bring_back(seen(number, 2), "{name} was out"))
+  rider.send(Server.parcels.pick_up(seen(number, 3)))
+  rider.send(Server.parcels.record(seen(number, 4), :refused, "{name} had no cash"))
+  customer.send(Server.parcels.dispute(seen(number, 5), "{name} had cash"))
+  manager.send(Server.parcels.uphold(seen(number, 6), "{name} had too little"))
+  manager.send(Server.parcels.correct(seen(number, 7), :shop_fault, "{name} was right"))
+
+  customer.send(Server.parcels.cancel(seen(order(customer, "Shea butter"), 1), "{name} has some"))
+  _ = order(customer, "Suya spice", street: "1 {name} Street")
 }
