@@ -40,6 +40,8 @@ pub fn Order.rider_id(self) -> Text? {
 }
 
 pub fn Order.visit(self) -> Visit? {
+  claim every visit: Visit { (result == visit) == (@stage == :visited(visit)) }
+
   if @stage is :visited(visit) { visit } else { none }
 }
 

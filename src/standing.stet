@@ -18,7 +18,12 @@ pub fn allowance_of(db: State, customer_id: Str) -> Allowance {
   Allowance { ladder: db.ladder, rung, unpaid: unpaid_of(db, customer_id) }
 }
 
-pub fn limit_of(db: State, customer_id: Str) -> Int { allowance_of(db, customer_id).limit() }
+pub fn limit_of(db: State, customer_id: Str) -> Int {
+  // The rules and the mutations both call this, so only this claim would notice a mistake in it.
+  claim result == db.ladder.limits[db.ladder.rung_after(history_of(db, customer_id)) - 1]
+
+  allowance_of(db, customer_id).limit()
+}
 
 pub fn unpaid_of(db: State, customer_id: Str) -> Int { db.unpaid.get(customer_id) else 0 }
 

@@ -48,6 +48,7 @@ view CheckoutScreen() at "/basket" in Shell {
         </p>
         <LimitCheck allowance={@allowance} total={@total}/>
       </section>
+      // allow(unchecked-edit): The last address is only a suggestion for a new order.
       <form class="card" on.submit={await place(form)}>
         <h2>"Where should we bring it?"</h2>
         <AddressFields last={@last_address}/>
