@@ -25,7 +25,7 @@ test "the manager adds a product, changes its price and takes it off sale"
     expect office.texts(css("tbody td")) == ["📦Garri", "Foodstuff", "On sale", "₦3,500", "Edit"]
 
     office.click("Edit Garri")
-    office.type("Price in naira", "4000")
+    office.type("Price in naira", "4,000")
     office.click("Save")
     expect ada.send(Server.products.on_sale()).map(listed => listed.product.price) == [4_000]
 

@@ -3,7 +3,7 @@ import calls { Edit }
 import test_tabs { BrowserTab, css }
 import server/scenarios { TestClient, becomes_true, wait }
 import ../share/product { Product }
-import ./account { joined, signed_in }
+import ./account { joined, sign_in_by_form, signed_in }
 import ./helpers { live_through, open_shop, order }
 import ./people { invited }
 import ./orders
@@ -168,5 +168,19 @@ test "a product that goes off sale leaves the basket, which says so" {
     change_soap(soap => soap.is_on_sale = false)
     expect becomes_true(10s, () => tab.texts(css(".total .number")) == ["₦4,200"])
     expect tab.has_text(css(".alert"), "no longer on sale")
+    tab.click("Got it")
+    expect tab.count(css(".alert")) == 0 and tab.texts(css(".total .number")) == ["₦4,200"]
+  })
+}
+
+test "on a shared phone, the next customer gets neither the basket nor the address" {
+  open_shop(() => {
+    (tab, _) = (checking_out(joined("ada"), ["Black soap"]), joined("bo"))
+    tab.click("Sign out")
+    sign_in_by_form(tab, "bo", "a-password")
+    expect tab.address() == "/shop" and tab.count(css(".basket-bar")) == 0
+    tab.click("Add Suya spice")
+    tab.click("Check out")
+    expect tab.value("Street address") == ""
   })
 }

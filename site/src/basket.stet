@@ -36,3 +36,8 @@ pub fn lines_among(on_sale: [ListedProduct]) -> List<Line> {
 pub fn has_lost_products(on_sale: [ListedProduct]) -> Bool {
   lines_among(on_sale).size < @saved.value.quantities.size
 }
+
+pub fn forget_lost_products(on_sale: [ListedProduct]) {
+  ids = Set.of(on_sale.map(listed => copy listed.id))
+  @saved.change(basket => basket.quantities.retain((id, _) => ids.has(id)))
+}

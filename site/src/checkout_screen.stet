@@ -31,9 +31,10 @@ view CheckoutScreen() at "/basket" in Shell {
   <title>"Your basket"</title>
   <h1>"Your basket"</h1>
   if basket.has_lost_products(@on_sale) {
-    <p class="alert warning">
-      "Something that you chose is no longer on sale, and has been left out."
-    </p>
+    <div class="alert warning row">
+      <span>"Something that you chose is no longer on sale, and has been left out."</span>
+      <button class="small end" on.click={basket.forget_lost_products(@on_sale)}>"Got it"</button>
+    </div>
   }
   if @lines.is_empty() {
     <div class="empty"><p>"Your basket is empty."</p><a href="/shop">"Go to the shop"</a></div>
