@@ -35,3 +35,20 @@ The brief leaves these open. Each says what the app does today.
 | A customer | What's on sale, and their own orders, rung and history | Orders, cancels an order that's still waiting, and disputes a refusal |
 | A rider | The area and contents of waiting parcels, and the outcomes that they recorded. A customer's name, address and phone number only while carrying their parcel | Picks up a parcel, brings it back, or records its outcome |
 | The manager | Everything | Keeps the products and the ladder, corrects outcomes, answers disputes, cancels open orders, takes a parcel back from a rider, and gives out roles |
+
+## Other rules that a user would notice
+- Money is in whole naira, and days and times are those of Lagos.
+- A ladder has 2 to 12 rungs. A new shop's has six, from ₦15,000 to ₦200,000.
+- A new ladder applies to everyone at once. Each history is replayed on it, so adding or removing a rung can move customers who have been at the top.
+- A history is in the order that its outcomes were first recorded. Parcels accepted at the top aren't saved up, and refusals at the bottom aren't owed.
+- Canceling moves nobody, and neither does bringing a parcel back.
+- A refusal or a shop's fault ends the order. To try again, the customer places a new one.
+- Staff have to give a reason for anything but picking up a parcel or recording it as accepted. The customer can read it, and the name of whoever wrote it.
+- A refusal can be disputed once, at any time, and counts until it's corrected.
+- A day's cash and figures go by the day of the visit, and follow later corrections.
+- An order has up to 50 products, and up to 99 of each. Stock isn't counted.
+- A product is taken off sale, and never deleted.
+- A basket stays in one browser, until it's ordered or the customer signs out.
+- Orders are numbered in one sequence, so a customer can tell how busy the shop is.
+- A customer who joins the staff can't order any more, and is still only the customer of their earlier orders.
+- A parcel whose rider has left stays on the way until the manager takes it back or cancels it.
