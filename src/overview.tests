@@ -53,7 +53,9 @@ test "a dispute and a customer who is over their limit are listed until they're 
     _ = order(ada, "Power bank")
     live_through(ada, rex, [:refused])
     ada.send(Server.parcels.dispute(seen(1003, 3), "It was cracked"))
-    live_through(bo, rex, [:refused])
+    live_through(bo, rex, [:refused, :refused])
+    bo.send(Server.parcels.dispute(seen(1004, 3), "Nobody came"))
+    manager.send(Server.parcels.uphold(seen(1004, 4), "Rex waited an hour"))
     _ = order(bo, "Black soap", 6)  // This is exactly Bo's limit.
 
     office = manager.open_tab("/today")
