@@ -7,8 +7,8 @@ import ./state { State }
 pub fn history_of(db: State, customer_id: Str) -> List<Outcome> {
   db.orders
     .all_with_key(it => it.customer, customer_id)
-    .map(row => row.read(order => order.visit()))  // This saves copying each order's lines and log.
-    .filter_map(visit => visit)
+    .values()
+    .filter_map(order => order.visit())
     .sorted_by(visit => visit.position)
     .map(visit => visit.outcome)
 }
