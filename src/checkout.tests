@@ -25,10 +25,10 @@ test "orders can add up to the limit exactly, and no further" {
 
 test "of five orders placed at once, only those that fit together are taken" {
   open_shop(() => {
+    ada = joined("ada")
+    devices = List.filled_by(5, _ => signed_in("ada"))
+    call = placing([line_of(ada, "Suya spice")])  // Three are ₦12,600, and four are ₦16,800.
     simulate(only: [], () => {
-      ada = joined("ada")
-      devices = List.filled_by(5, _ => signed_in("ada"))
-      call = placing([line_of(ada, "Suya spice")])  // Three are ₦12,600, and four are ₦16,800.
       replies = tasks.map_index(devices.size, i => devices[i].post_call(call))
       expect replies.map(reply => reply.status()).sorted() == [200, 200, 200, 400, 400]
     })

@@ -59,10 +59,10 @@ test "an order that's over a fallen limit is still delivered, but nothing more c
 
 test "when a customer cancels just as two riders pick up, exactly one of them succeeds" {
   open_shop(() => {
+    people = [joined("ada"), invited("rex", :rider).0, invited("tim", :rider).0]
+    version = seen(order(people[0], "Black soap"), 1)
+    attempts = [Server.parcels.cancel(version, ""), Server.parcels.pick_up(version)]
     simulate(only: [], () => {
-      people = [joined("ada"), invited("rex", :rider).0, invited("tim", :rider).0]
-      version = seen(order(people[0], "Black soap"), 1)
-      attempts = [Server.parcels.cancel(version, ""), Server.parcels.pick_up(version)]
       replies = tasks.map_index(3, i => people[i].post_call(attempts[min(i, 1)]))
       expect replies.map(reply => reply.status()).sorted() == [200, 403, 403]
     })
