@@ -46,6 +46,22 @@ pub fn is_corrected_by_manager(was: Order?, now: Order?, tx: Tx) -> Bool {
     and visit == Visit { ..recorded, outcome: visit.outcome, dispute: visit.dispute }
 }
 
+// A dispute only goes forward, so it's raised once. It stays open only on a refusal, which is where
+// the manager's overview looks for it.
+pub fn is_disputed_once(was: Order?, now: Order?, tx: Tx) -> Bool {
+  later = now else return true
+  visit = later.visit() else return true
+  recorded = was?.visit() else return visit.dispute is :not_raised
+  is_own = later.customer_id == tx.user_id
+
+  match (recorded.dispute, visit.dispute) {
+    (:not_raised, :open) => is_own and visit.outcome is :refused
+    (:open, :open) => visit.outcome == recorded.outcome
+    (:open, :answered) => not is_own and tx.role >= Role.manager.rank()
+    else => visit.dispute == recorded.dispute
+  }
+}
+
 pub fn joins_end_of_history(was: Order?, now: Order?, before: State) -> Bool {
   (some(earlier), some(later)) = (was, now) else return true
   (none, some(visit)) = (earlier.visit(), later.visit()) else return true

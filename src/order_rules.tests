@@ -1,5 +1,6 @@
 // Like state.tests, these break each rule on purpose. Order 1 is Ada's.
 import ../share/ladder { Outcome }
+import ../share/parcel { Dispute }
 import ./order { Entry, Stage, Visit }
 import ./state { broken_by, force, rice_for }
 
@@ -8,6 +9,10 @@ const with_rex = Stage.on_the_way("rex")
 
 fn visited(outcome: Outcome, rider_id: Str = "rex", position: Int = 0) -> Stage {
   :visited(Visit { rider_id, at: Moment.epoch(), position, outcome })
+}
+
+fn disputed(dispute: Dispute, outcome: Outcome = :refused) -> Stage {
+  :visited(Visit { rider_id: "rex", at: Moment.epoch(), position: 0, outcome, dispute })
 }
 
 // Ada's order at this stage, with a step by each of these people after hers.
@@ -82,4 +87,24 @@ test "only the manager corrects a recorded outcome, never their own, and it keep
   expect broken_by_move("rex", :rider, refused, accepted) == rule
   expect broken_by_move("ada", each(:customer, :manager), refused, accepted) == rule
   expect broken_by_move("mo", :manager, refused, visited(:accepted, position: 1)) == rule
+}
+
+test "only a refusal is disputed, only by its customer, and only once" {
+  rule = "only a refusal is disputed, and only once"
+  expect broken_by_move("ada", :customer, visited(:refused), disputed(:open)) is none
+  expect broken_by_move("mo", :manager, visited(:refused), disputed(each(:open, :answered))) == rule
+  expect broken_by_move("rex", :rider, with_rex, disputed(each(:open, :answered))) == rule
+  expect broken_by_move("ada", :customer, disputed(:answered), disputed(:open)) == rule
+
+  outcome: Outcome = each(:accepted, :shop_fault)
+  expect broken_by_move("ada", :customer, visited(outcome), disputed(:open, outcome)) == rule
+}
+
+test "a dispute ends with the manager's answer, and a correction can't leave it open" {
+  rule = "only a refusal is disputed, and only once"
+  (open, answered) = (disputed(:open), disputed(:answered))
+  expect broken_by_move("mo", :manager, open, disputed(:answered, each(:refused, :accepted)))
+    is none
+  expect broken_by_move("mo", :manager, open, disputed(:open, :accepted)) == rule
+  expect broken_by_move("mo", :manager, each(open, answered), disputed(:not_raised)) == rule
 }

@@ -135,6 +135,11 @@ pub State is saved_state.Stored {
     kept_outcomes = tx.keeps_rule("only the manager corrects a recorded outcome", by_manager)
     proved require kept_outcomes
 
+    fair_disputes =
+      orders.all_changes(before.orders, (_, was, now) => order_rules.is_disputed_once(was, now, tx))
+    kept_disputes = tx.keeps_rule("only a refusal is disputed, and only once", fair_disputes)
+    proved require kept_disputes
+
     history_grows = orders.all_changes(
       before.orders,
       (_, was, now) => order_rules.joins_end_of_history(was, now, before),
