@@ -25,7 +25,9 @@ The brief leaves these open. Each says what the app does today.
 - Only the manager can correct a recorded outcome. It keeps its place in the history.
 - Nobody records or corrects the outcome of their own order.
 - A finished order is never opened again, and no order is ever removed.
-- Every step of an order is logged with who took it, and the log is never rewritten.
+- Only a refusal can be disputed, by its customer, and only once. Correcting it answers the dispute.
+- Every step of an order is logged with what it was, who took it and when, and the log is never rewritten.
+- Staff have to give a reason for anything but picking up a parcel or recording it as accepted. So does a customer who disputes a refusal.
 - Only the manager changes the products and the ladder.
 
 ### Who sees and does what
@@ -43,8 +45,8 @@ The brief leaves these open. Each says what the app does today.
 - A history is in the order that its outcomes were first recorded. Parcels accepted at the top aren't saved up, and refusals at the bottom aren't owed.
 - Canceling moves nobody, and neither does bringing a parcel back.
 - A refusal or a shop's fault ends the order. To try again, the customer places a new one.
-- Staff have to give a reason for anything but picking up a parcel or recording it as accepted. The customer can read it, and the name of whoever wrote it.
-- A refusal can be disputed once, at any time, and counts until it's corrected.
+- A customer can read their order's log, with each reason and the name of whoever took each step.
+- A refusal can be disputed at any time, and counts until it's corrected.
 - A day's cash and figures go by the day of the visit, and follow later corrections.
 - An order has up to 50 products, and up to 99 of each. Stock isn't counted.
 - A product is taken off sale, and never deleted.

@@ -2,6 +2,7 @@
 // `now` for one that's being removed. These don't use access.stet, so a slip there can't change
 // them.
 import server/saved_state { Tx }
+import ../share/parcel { Step }
 import ./order { Order, Visit }
 import ./roles { Role }
 import ./standing
@@ -72,4 +73,45 @@ pub fn is_logged(was: Order?, now: Order?, tx: Tx) -> Bool {
   later = now else return true
   entry = later.log.last() else return false
   entry.user_id == tx.user_id and later.log[..later.log.size - 1] == (was?.log else [])
+}
+
+pub fn logs_the_step_taken(was: Order?, now: Order?) -> Bool {
+  later = now else return true
+  later.log.last() is some(entry) and step_between(was, later) == entry.step
+}
+
+// This is none for a change that's no step at all, so nobody can just write in an order's log.
+fn step_between(was: Order?, later: Order) -> Step? {
+  earlier = was else return :placed
+  match (earlier.stage, later.stage) {
+    (:waiting | :on_the_way(_), :canceled) => :canceled
+    (:waiting, :on_the_way(_)) => :picked_up
+    (:on_the_way(_), :waiting) => :brought_back
+    (:on_the_way(_), :visited(visit)) => :recorded(visit.outcome)
+    (:visited(recorded), :visited(visit)) => match (recorded.dispute, visit.dispute) {
+      _ if visit.outcome != recorded.outcome => :corrected(visit.outcome)
+      (:not_raised, :open) => :disputed
+      (:open, :answered) => :upheld
+      else => none
+    }
+    else => none
+  }
+}
+
+pub fn gives_its_reason(now: Order?, tx: Tx) -> Bool {
+  later = now else return true
+  entry = later.log.last() else return false
+  match entry.step {
+    :placed | :picked_up | :recorded(:accepted) => true
+    :canceled if later.customer_id == tx.user_id => true
+    else => not entry.note.is_blank()
+  }
+}
+
+// A day's cash goes by the time of each visit, so a rider could hide some by backdating one.
+pub fn is_dated_now(was: Order?, now: Order?, tx: Tx) -> Bool {
+  later = now else return true
+  later.log.last()?.at == tx.now
+    and (was is not none or later.placed_at == tx.now)
+    and (was?.visit() is not none or later.visit() is none or later.visit()?.at == tx.now)
 }

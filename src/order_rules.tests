@@ -1,7 +1,7 @@
 // Like state.tests, these break each rule on purpose. Order 1 is Ada's.
 import ../share/ladder { Outcome }
-import ../share/parcel { Dispute }
-import ./order { Entry, Stage, Visit }
+import ../share/parcel { Dispute, Note }
+import ./order { Entry, Stage }
 import ./state { broken_by, force, rice_for }
 
 const wrong_person = "only the right person moves an order on"
@@ -15,37 +15,42 @@ fn disputed(dispute: Dispute, outcome: Outcome = :refused) -> Stage {
   :visited(Visit { rider_id: "rex", at: Moment.epoch(), position: 0, outcome, dispute })
 }
 
-// Ada's order at this stage, with a step by each of these people after hers.
-fn logged(stage: Stage, user_ids: [Str]) -> Order {
+// Ada's order at this stage, with one more step in its log.
+fn logged(stage: Stage, user_id: Str, step: Step, note: Note = "A reason") -> Order {
   var order = Order { ..rice_for("ada"), stage }
-  for user_id in user_ids {
-    order.log.push(Entry { user_id, at: Moment.epoch(), step: :picked_up })
-  }
-
+  order.log.push(Entry { user_id, at: Moment.epoch(), step, note })
   order
 }
 
-fn broken_by_move(user_id: Str, role: Role, from: Stage, to: Stage) -> Text? {
-  broken_by(user_id, role, stage: from, db => force(edit db, 1, logged(to, [user_id])))
+// The rules about the log come last, so `step` only matters if the move itself is allowed.
+fn broken_by_move(
+  user_id: Str,
+  role: Role,
+  from: Stage,
+  to: Stage,
+  step: Step = :placed,
+  note: Note = "A reason",
+) -> Text? {
+  broken_by(user_id, role, stage: from, db => force(edit db, 1, logged(to, user_id, step, note)))
 }
 
 test "a customer cancels only their own order, and only while it's waiting" {
-  expect broken_by_move("ada", :customer, :waiting, :canceled) is none
-  expect broken_by_move("mo", :manager, each(:waiting, with_rex), :canceled) is none
+  expect broken_by_move("ada", :customer, :waiting, :canceled, :canceled) is none
+  expect broken_by_move("mo", :manager, each(:waiting, with_rex), :canceled, :canceled) is none
   expect broken_by_move("bo", each(:customer, :rider), :waiting, :canceled) == wrong_person
   expect broken_by_move("ada", each(:customer, :manager), with_rex, :canceled) == wrong_person
 }
 
 test "one rider carries a parcel at a time" {
-  expect broken_by_move("rex", :rider, :waiting, with_rex) is none
-  expect broken_by_move("rex", :rider, with_rex, :waiting) is none
+  expect broken_by_move("rex", :rider, :waiting, with_rex, :picked_up) is none
+  expect broken_by_move("rex", :rider, with_rex, :waiting, :brought_back) is none
   expect broken_by_move("rex", :customer, :waiting, with_rex) == wrong_person
   expect broken_by_move("tim", :rider, :waiting, with_rex) == wrong_person
   expect broken_by_move("tim", :rider, with_rex, each(:waiting, :on_the_way("tim"))) == wrong_person
 }
 
 test "only the rider who carries a parcel records its outcome, and never for their own order" {
-  expect broken_by_move("rex", :rider, with_rex, visited(:refused)) is none
+  expect broken_by_move("rex", :rider, with_rex, visited(:refused), :recorded(:refused)) is none
   expect broken_by_move("rex", :rider, :waiting, visited(:refused)) == wrong_person
   expect broken_by_move("rex", :rider, with_rex, visited(:refused, "tim")) == wrong_person
   expect broken_by_move("tim", each(:rider, :manager), with_rex, visited(:refused)) == wrong_person
@@ -67,14 +72,15 @@ test "a new outcome goes at the end of the history" {
 test "an order is never removed, and its terms never change" {
   rule = "an order is never removed, and its terms never change"
   expect broken_by("mo", :manager, stage: visited(:refused), db => db.orders.remove(1)) == rule
-  larger = Order { ..rice_for("ada", bags: 2), log: logged(:waiting, ["mo"]).log }
+  larger = Order { ..rice_for("ada", bags: 2), log: logged(:waiting, "mo", :brought_back).log }
   expect broken_by("mo", :manager, db => force(edit db, 1, larger)) == rule
 }
 
 test "every step is logged, and the log is never rewritten" {
-  var rewritten = logged(:canceled, ["mo"])
+  var rewritten = logged(:canceled, "mo", :canceled)
   rewritten.log[0].note = "I never wanted this"
-  for order in [logged(:canceled, []), logged(:canceled, ["ada"]), rewritten] {
+  unlogged = Order { ..rice_for("ada"), stage: :canceled }
+  for order in [unlogged, logged(:canceled, "ada", :canceled), rewritten] {
     expect broken_by("mo", :manager, db => force(edit db, 1, order))
       == "every step is logged, and the log is never rewritten"
   }
@@ -83,7 +89,7 @@ test "every step is logged, and the log is never rewritten" {
 test "only the manager corrects a recorded outcome, never their own, and it keeps its place" {
   rule = "only the manager corrects a recorded outcome"
   (refused, accepted) = (visited(:refused), visited(:accepted))
-  expect broken_by_move("mo", :manager, refused, accepted) is none
+  expect broken_by_move("mo", :manager, refused, accepted, :corrected(:accepted)) is none
   expect broken_by_move("rex", :rider, refused, accepted) == rule
   expect broken_by_move("ada", each(:customer, :manager), refused, accepted) == rule
   expect broken_by_move("mo", :manager, refused, visited(:accepted, position: 1)) == rule
@@ -91,7 +97,7 @@ test "only the manager corrects a recorded outcome, never their own, and it keep
 
 test "only a refusal is disputed, only by its customer, and only once" {
   rule = "only a refusal is disputed, and only once"
-  expect broken_by_move("ada", :customer, visited(:refused), disputed(:open)) is none
+  expect broken_by_move("ada", :customer, visited(:refused), disputed(:open), :disputed) is none
   expect broken_by_move("mo", :manager, visited(:refused), disputed(each(:open, :answered))) == rule
   expect broken_by_move("rex", :rider, with_rex, disputed(each(:open, :answered))) == rule
   expect broken_by_move("ada", :customer, disputed(:answered), disputed(:open)) == rule
@@ -103,8 +109,86 @@ test "only a refusal is disputed, only by its customer, and only once" {
 test "a dispute ends with the manager's answer, and a correction can't leave it open" {
   rule = "only a refusal is disputed, and only once"
   (open, answered) = (disputed(:open), disputed(:answered))
-  expect broken_by_move("mo", :manager, open, disputed(:answered, each(:refused, :accepted)))
+  expect broken_by_move("mo", :manager, open, answered, :upheld) is none
+  expect broken_by_move("mo", :manager, open, disputed(:answered, :accepted), :corrected(:accepted))
     is none
   expect broken_by_move("mo", :manager, open, disputed(:open, :accepted)) == rule
   expect broken_by_move("mo", :manager, each(open, answered), disputed(:not_raised)) == rule
+}
+
+// ## What the log says
+
+data Move { user_id: Text, role: Role, from: Stage, to: Stage, step: Step, needs_reason: Bool }
+
+fn Move.new(user_id: Str, from: Stage, to: Stage, step: Step, needs_reason: Bool = true) -> Move {
+  role: Role = match user_id {
+    "mo" => :manager
+    "rex" => :rider
+    else => :customer
+  }
+
+  Move { user_id, role, from, to, step, needs_reason }
+}
+
+const allowed_moves: List<Move> = [
+  Move("ada", :waiting, :canceled, :canceled, needs_reason: false),
+  Move("mo", :waiting, :canceled, :canceled),
+  Move("mo", with_rex, :canceled, :canceled),
+  Move("rex", :waiting, with_rex, :picked_up, needs_reason: false),
+  Move("rex", with_rex, :waiting, :brought_back),
+  Move("mo", with_rex, :waiting, :brought_back),
+  Move("rex", with_rex, visited(:accepted), :recorded(:accepted), needs_reason: false),
+  Move("rex", with_rex, visited(:refused), :recorded(:refused)),
+  Move("rex", with_rex, visited(:shop_fault), :recorded(:shop_fault)),
+  Move("mo", visited(:refused), visited(:accepted), :corrected(:accepted)),
+  Move("mo", disputed(:open), disputed(:answered, :shop_fault), :corrected(:shop_fault)),
+  Move("ada", visited(:refused), disputed(:open), :disputed),
+  Move("mo", disputed(:open), disputed(:answered), :upheld),
+]
+
+const wrong_step = "the log names the step that was taken"
+
+test "each move can be logged as its own step, and as no other" {
+  for Move { user_id, role, from, to, step, .. } in allowed_moves {
+    for logged_step in allowed_moves.map(move => move.step) + [Step.placed] {
+      broken = broken_by_move(user_id, role, from, to, logged_step)
+      expect if logged_step == step { broken is none } else { broken == wrong_step }
+    }
+  }
+
+  var order = rice_for("ada")
+  order.log[0].step = :recorded(:accepted)
+  expect broken_by("ada", :customer, db => force(edit db, 2, order)) == wrong_step
+}
+
+test "nobody writes in the log of an order that hasn't changed" (step: Step) {
+  stage = each(:waiting, with_rex, :canceled)
+  expect broken_by_move("bo", :customer, stage, stage, step) == wrong_step
+  expect broken_by_move("mo", :manager, visited(:refused), visited(:refused), step) == wrong_step
+}
+
+test "a step that needs a reason has one" {
+  for Move { user_id, role, from, to, step, needs_reason } in allowed_moves {
+    for note in ["", " "] {
+      broken = broken_by_move(user_id, role, from, to, step, note)
+      expect if needs_reason {
+        broken == "a step that needs a reason has one"
+      } else {
+        broken is none
+      }
+    }
+  }
+}
+
+test "a step is dated when it's taken" {
+  (rule, other_day) = ("a step is dated when it's taken", Moment.epoch() + each(-24h, 24h))
+  placed = Order { ..rice_for("ada"), placed_at: other_day }
+  expect broken_by("ada", :customer, db => force(edit db, 2, placed)) == rule
+
+  var canceled = logged(:canceled, "ada", :canceled)
+  canceled.log[1].at = other_day
+  expect broken_by("ada", :customer, db => force(edit db, 1, canceled)) == rule
+
+  visit = Visit { rider_id: "rex", at: other_day, position: 0, outcome: :accepted }
+  expect broken_by_move("rex", :rider, with_rex, :visited(visit), :recorded(:accepted)) == rule
 }

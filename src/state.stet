@@ -151,6 +151,21 @@ pub State is saved_state.Stored {
       orders.all_changes(before.orders, (_, was, now) => order_rules.is_logged(was, now, tx))
     kept_log = tx.keeps_rule("every step is logged, and the log is never rewritten", are_logged)
     proved require kept_log
+
+    true_steps =
+      orders.all_changes(before.orders, (_, was, now) => order_rules.logs_the_step_taken(was, now))
+    kept_steps = tx.keeps_rule("the log names the step that was taken", true_steps)
+    proved require kept_steps
+
+    has_reasons =
+      orders.all_changes(before.orders, (_, _, now) => order_rules.gives_its_reason(now, tx))
+    kept_reasons = tx.keeps_rule("a step that needs a reason has one", has_reasons)
+    proved require kept_reasons
+
+    true_times =
+      orders.all_changes(before.orders, (_, was, now) => order_rules.is_dated_now(was, now, tx))
+    kept_times = tx.keeps_rule("a step is dated when it's taken", true_times)
+    proved require kept_times
   }
 
   // This is proved too, and a release tests it on the rows that it starts with.
