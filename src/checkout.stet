@@ -38,7 +38,7 @@ export mutation place(
   log: List<Entry> = [Entry { user_id: user.id, at: tx.now, step: :placed }]
   order = Order { customer_id: user.id, lines, total, area: address.area, placed_at: tx.now, log }
   db.orders.insert(number, order)
-  db.addresses.put(number, Private(user.id, address))
+  db.addresses.insert(number, Private(user.id, address))
   db.unpaid.put(user.id, standing.unpaid_of(db, user.id) + total)
   number
 }

@@ -118,6 +118,10 @@ pub State is saved_state.Stored {
     kept_address = tx.keeps_rule("only its customer says where an order goes", own_address)
     proved require kept_address
 
+    same_addresses = addresses.all_old_rows(before.addresses, _ => false)
+    kept_addresses = tx.keeps_rule("an order's address never changes", same_addresses)
+    proved require kept_addresses
+
     same_terms =
       orders.all_changes(before.orders, (_, was, now) => order_rules.keeps_its_terms(was, now))
     kept_terms = tx.keeps_rule("an order is never removed, and its terms never change", same_terms)
@@ -168,7 +172,7 @@ pub State is saved_state.Stored {
     proved require kept_times
   }
 
-  // This is proved too, and a release tests it on the rows that it starts with.
+  // These are proved too, and a release tests them on the rows that it starts with.
   fn invariants(before: State, after: State, edit checks: saved_state.Checks) {
     adds_up = after.orders.totals_match(
       before.orders,
@@ -181,5 +185,14 @@ pub State is saved_state.Stored {
 
     kept_totals = checks.keeps_rule("what's on order is the sum of the open orders", adds_up)
     proved require kept_totals
+
+    // A parcel with no address would vanish from the round of the rider who picked it up. `rules`
+    // stops an address from being removed later.
+    have_addresses = after.orders.all_changes(before.orders, (number, was, now) => {
+      was is not none or after.addresses.get(number)?.owner == now?.customer_id
+    })
+
+    kept_addresses = checks.keeps_rule("every order has an address", have_addresses)
+    proved require kept_addresses
   }
 }

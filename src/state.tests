@@ -6,6 +6,8 @@ import ../share/product { Price }
 import ./order { Entry, Stage, Visit }
 
 const rice = Product { name: "Rice", price: 4_000 }
+const home = Address { street: "1 Bode Thomas Street", area: "Yaba", phone: "08031234567" }
+const elsewhere = Address { ..home, street: "9 Awolowo Road" }
 
 // Ada's limit is ₦15,000. She has order 1, which is one bag of rice.
 fn sample_state(stage: Stage) -> State {
@@ -21,8 +23,10 @@ pub fn rice_for(customer_id: Str, bags: Quantity = 1, price: Price = 4_000) -> O
   Order { customer_id, lines, total: price * bags, area: "Yaba", placed_at: Moment.epoch(), log }
 }
 
-// Saves an order and keeps its customer's total right, with none of a mutation's checks.
+// Saves an order, with an address if it's new, and keeps its customer's total right. It makes none
+// of a mutation's checks.
 pub fn force(edit db: State, number: Int, order: Order) {
+  if not db.orders.has(number) { db.addresses.put(number, Private(order.customer_id, home)) }
   change = order.unpaid() - (db.orders.get(number)?.unpaid() else 0)
   db.unpaid.put(order.customer_id, standing.unpaid_of(db, order.customer_id) + change)
   db.orders.put(number, order)
@@ -93,8 +97,28 @@ test "an order is charged at the listed prices" {
 }
 
 test "only its customer says where an order goes" {
-  address = Address { street: "1 Bode Thomas Street", area: "Yaba", phone: "08031234567" }
-  expect broken_by("ada", :customer, db => db.addresses.put(1, Private("ada", address))) is none
-  expect broken_by("bo", :customer, db => db.addresses.put(1, Private(each("ada", "bo"), address)))
-    == "only its customer says where an order goes"
+  rule = "only its customer says where an order goes"
+  expect broken_by("bo", :customer, db => force(edit db, 2, rice_for("bo"))) is none
+  expect broken_by(
+    "bo",
+    :customer,
+    db => db.addresses.put(1, Private(each("ada", "bo"), elsewhere)),
+  ) == rule
+  expect broken_by("ada", :customer, db => db.addresses.put(2, Private("ada", home))) == rule
+  expect broken_by("ada", :customer, db => db.addresses.remove(1)) == rule
+}
+
+test "not even its customer can change an order's address" {
+  stage = each(Stage.waiting, :on_the_way("rex"), :canceled)
+  expect broken_by("ada", :customer, stage, db => db.addresses.put(1, Private("ada", elsewhere)))
+    == "an order's address never changes"
+}
+
+test "every order has an address" {
+  broken = broken_by("ada", :customer, db => {
+    force(edit db, 2, rice_for("ada"))
+    db.addresses.remove(2)
+  })
+
+  expect broken == "every order has an address"
 }
