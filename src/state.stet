@@ -7,6 +7,7 @@ import server/store
 import ../share/ladder { Ladder }
 import ../share/parcel { Address, Line, Status }
 import ../share/product { Product }
+import ./history_spec { all_are_numbered }
 import ./order { Order, OrderIndexes }
 import ./order_rules
 import ./roles { Role }
@@ -194,5 +195,12 @@ pub State is saved_state.Stored {
 
     kept_addresses = checks.keeps_rule("every order has an address", have_addresses)
     proved require kept_addresses
+
+    // The claim on `standing.history_of` rests on this. It replays every history, so it's only
+    // tested at a start, when `before` is empty. After that it's proved of each change.
+    are_numbered = before.orders.size() > 0 or standing.has_numbered_histories(after)
+    checks.guard_rule("a history has no gap and no repeat", are_numbered)
+    proved require if checks.have_passed() { are_numbered }  // a step for a start's proof
+    proved require if all_are_numbered(before) and checks.have_passed() { all_are_numbered(after) }
   }
 }

@@ -96,6 +96,18 @@ test "an order is charged at the listed prices" {
     == "an order is charged at the listed prices"
 }
 
+test "a release won't start on a history that has a gap or a repeat" {
+  (positions, is_fine) =
+    each(([1, 0], true), ([0, 0], false), ([0, 2], false), ([1, 2], false), ([-1, 0], false))
+  var db = sample_state(:waiting)
+  for i, position in positions {
+    visit = Visit { rider_id: "rex", at: Moment.epoch(), position, outcome: :accepted }
+    force(edit db, 2 + i, Order { ..rice_for("bo"), stage: :visited(visit) })
+  }
+
+  expect standing.has_numbered_histories(db) == is_fine
+}
+
 test "only its customer says where an order goes" {
   rule = "only its customer says where an order goes"
   expect broken_by("bo", :customer, db => force(edit db, 2, rice_for("bo"))) is none
