@@ -6,6 +6,7 @@ import ../share/naira { naira }
 import ../share/parcel { Address, Line, max_lines, total_of }
 import ./access
 import ./order { Entry, Order }
+import ./roles { Role }
 import ./standing
 import ./state { State }
 
@@ -28,6 +29,18 @@ export mutation place(
   basket: Seen<List<Line>>,
   address: Address,
 ) -> Int {
+  // The rules would all hold if every order were refused, so this says exactly when one is taken.
+  claim succeeds == (user.role < Role.rider.rank() and can_order(old db, user.id, basket.value))
+
+  // It's saved as it was asked for, under a new number.
+  claim if succeeds {
+    (old db).orders.row(result) is none
+      and db.orders.differs_only_at((old db).orders, result)
+      and db.addresses.row(result) == Private(user.id, address)
+      and db.orders.row(result) is some(saved)
+      and (saved.customer_id, saved.lines, saved.area) == (user.id, basket.value, address.area)
+  }
+
   access.check_role(user, :customer)
   lines = basket.value
   check_lines(db, lines)
@@ -41,6 +54,14 @@ export mutation place(
   db.addresses.insert(number, Private(user.id, address))
   db.unpaid.put(user.id, standing.unpaid_of(db, user.id) + total)
   number
+}
+
+spec fn can_order(db: State, customer_id: Str, lines: [Line]) -> Bool {
+  (db.unpaid.row(customer_id) else 0) + lines.sum(line => line.price * line.quantity)
+      <= standing.limit_of(db, customer_id)
+    and 1 <= lines.size <= 50
+    and lines.all_distinct(line => line.product_id)
+    and every line in lines { db.sells(line) }
 }
 
 fn check_lines(db: State, lines: [Line]) {
@@ -58,8 +79,6 @@ fn check_lines(db: State, lines: [Line]) {
   }
 }
 
-// The rules would all hold if every order were refused, so this claims exactly when one is let
-// through.
 fn check_limit(db: State, customer_id: Str, total: Int) {
   claim succeeds
     == ((db.unpaid.row(customer_id) else 0) + total <= standing.limit_of(db, customer_id))

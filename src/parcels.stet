@@ -1,22 +1,38 @@
 // The steps that an order can take once it has been placed. Each is given the version that the
 // person saw, and is refused if the order has moved on since.
+//
+// `State.rules` would hold if every step were refused. So each of these claims exactly when it's
+// taken, and that it's saved as it was asked for.
 import calls { Seen }
 import server/backend { Tx, User }
 import ../share/ladder { Outcome }
 import ../share/parcel { Action, Note, Step, Version }
 import ./access
 import ./order { Entry, Order, Stage, Visit }
+import ./roles { Role }
 import ./standing
 import ./state { State }
 
 // Canceling moves nobody on the ladder. The manager has to tell the customer why.
 export mutation cancel(user: User, edit db: State, edit tx: Tx, seen: Seen<Version>, note: Note) {
+  claim succeeds
+    == (unchanged(old db, seen) is some(was)
+      and ((was.customer_id == user.id and was.stage is :waiting)
+        or (may_manage(user, was)
+          and was.stage is :waiting | :on_the_way(_)
+          and not note.is_blank())))
+  claim if succeeds { is_saved(old db, db, seen, :canceled, note) }
+
   order = order_as_seen(:cancel, db, user, seen)
   if order.customer_id != user.id { check_given(note, "Tell the customer why.") }
   move(edit db, tx, seen.value.number, order, :canceled, :canceled, note)
 }
 
 export mutation pick_up(user: User, edit db: State, edit tx: Tx, seen: Seen<Version>) {
+  claim succeeds
+    == (unchanged(old db, seen) is some(was) and may_deliver(user, was) and was.stage is :waiting)
+  claim if succeeds { is_saved(old db, db, seen, :picked_up, "") }
+
   order = order_as_seen(:pick_up, db, user, seen)
   move(edit db, tx, seen.value.number, order, :on_the_way(user.id), :picked_up, "")
 }
@@ -29,6 +45,13 @@ export mutation bring_back(
   seen: Seen<Version>,
   note: Note,
 ) {
+  claim succeeds
+    == (unchanged(old db, seen) is some(was)
+      and was.stage is :on_the_way(rider_id)
+      and (may_manage(user, was) or (may_deliver(user, was) and rider_id == user.id))
+      and not note.is_blank())
+  claim if succeeds { is_saved(old db, db, seen, :brought_back, note) }
+
   order = order_as_seen(:bring_back, db, user, seen)
   check_given(note, "Say why it's coming back.")
   move(edit db, tx, seen.value.number, order, :waiting, :brought_back, note)
@@ -42,6 +65,13 @@ export mutation record(
   outcome: Outcome,
   note: Note,
 ) {
+  claim succeeds
+    == (unchanged(old db, seen) is some(was)
+      and may_deliver(user, was)
+      and was.stage == :on_the_way(user.id)
+      and (outcome is :accepted or not note.is_blank()))
+  claim if succeeds { is_saved(old db, db, seen, :recorded(outcome), note) }
+
   order = order_as_seen(:record, db, user, seen)
   if outcome is not :accepted { check_given(note, "Say what happened.") }
   position = standing.history_of(db, order.customer_id).size
@@ -59,6 +89,14 @@ export mutation correct(
   outcome: Outcome,
   note: Note,
 ) {
+  claim succeeds
+    == (unchanged(old db, seen) is some(was)
+      and may_manage(user, was)
+      and was.stage is :visited(recorded)
+      and outcome != recorded.outcome
+      and not note.is_blank())
+  claim if succeeds { is_saved(old db, db, seen, :corrected(outcome), note) }
+
   order = order_as_seen(:correct, db, user, seen)
   var visit = visit_of(order)
   if outcome == visit.outcome {
@@ -73,6 +111,13 @@ export mutation correct(
 
 // The refusal goes on counting until the manager corrects it.
 export mutation dispute(user: User, edit db: State, edit tx: Tx, seen: Seen<Version>, note: Note) {
+  claim succeeds
+    == (unchanged(old db, seen) is some(was)
+      and was.customer_id == user.id
+      and was.stage is :visited(Visit { outcome: :refused, dispute: :not_raised, .. })
+      and not note.is_blank())
+  claim if succeeds { is_saved(old db, db, seen, :disputed, note) }
+
   order = order_as_seen(:dispute, db, user, seen)
   check_given(note, "Tell the manager what happened.")
   visit = Visit { ..visit_of(order), dispute: :open }
@@ -81,6 +126,13 @@ export mutation dispute(user: User, edit db: State, edit tx: Tx, seen: Seen<Vers
 
 // Answers a dispute by saying that the refusal stands.
 export mutation uphold(user: User, edit db: State, edit tx: Tx, seen: Seen<Version>, note: Note) {
+  claim succeeds
+    == (unchanged(old db, seen) is some(was)
+      and may_manage(user, was)
+      and was.stage is :visited(Visit { dispute: :open, .. })
+      and not note.is_blank())
+  claim if succeeds { is_saved(old db, db, seen, :upheld, note) }
+
   order = order_as_seen(:uphold, db, user, seen)
   check_given(note, "Tell the customer why.")
   visit = Visit { ..visit_of(order), dispute: :answered }
@@ -88,6 +140,8 @@ export mutation uphold(user: User, edit db: State, edit tx: Tx, seen: Seen<Versi
 }
 
 fn visit_of(order: Order) -> Visit {
+  proved require order.stage is :visited(_)
+
   order.visit() else panic("access.stet allows this only after a visit")
 }
 
@@ -110,4 +164,33 @@ fn move(edit db: State, tx: Tx, number: Int, order: Order, stage: Stage, step: S
   unpaid = standing.unpaid_of(db, order.customer_id) - order.unpaid() + moved.unpaid()
   db.unpaid.put(order.customer_id, unpaid)
   db.orders.put(number, moved)
+}
+
+// ## What the claims mean
+// These don't use access.stet, so a slip there can't change them.
+
+// The order, unless it has moved on since it was seen.
+spec fn unchanged(db: State, seen: Seen<Version>) -> Order? {
+  order = try db.orders.row(seen.value.number)
+  if order.log.size == seen.value.steps { order } else { none }
+}
+
+spec fn may_manage(user: User, order: Order) -> Bool {
+  user.id != order.customer_id and user.role >= Role.manager.rank()
+}
+
+spec fn may_deliver(user: User, order: Order) -> Bool {
+  user.id != order.customer_id and Role.rider.rank() <= user.role < Role.manager.rank()
+}
+
+// Whether this order, and no other, has one more entry in its log, with this step and note.
+// `State.rules` proves that the order itself changed as that step says.
+spec fn is_saved(before: State, after: State, seen: Seen<Version>, step: Step, note: Str) -> Bool {
+  number = seen.value.number
+  after.orders.differs_only_at(before.orders, number)
+    and after.orders.row(number) is some(order)
+    and order.log.size == seen.value.steps + 1
+    and order.log.last() is some(entry)
+    and entry.step == step
+    and entry.note == note
 }

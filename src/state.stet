@@ -42,11 +42,10 @@ pub fn State.orders_visited(self, since: Moment) -> List<(Int, Order)> {
 // Whether a line's product is on sale, at that price and by that name.
 pub fn State.sells(self, line: Line) -> Bool {
   // The rules and the checkout both call this, so only this claim would notice a mistake in it.
-  claim if result {
-    @products.row(line.product_id) is some(listed)
+  claim result
+    == (@products.row(line.product_id) is some(listed)
       and listed.is_on_sale
-      and listed.price == line.price
-  }
+      and (listed.name, listed.picture, listed.price) == (line.name, line.picture, line.price))
 
   @products.get(line.product_id) is some(product)
     and product.is_on_sale
