@@ -8,6 +8,8 @@ import server/backend { Tx, User }
 import ../share/ladder { Outcome }
 import ../share/parcel { Action, Note, Step, Version }
 import ./access
+import ./history_changes { correction_keeps_its_place, new_outcome_comes_last }
+import ./history_spec { all_are_numbered }
 import ./order { Entry, Order, Stage, Visit }
 import ./roles { Role }
 import ./standing
@@ -72,11 +74,21 @@ export mutation record(
       and (outcome is :accepted or not note.is_blank()))
   claim if succeeds { is_saved(old db, db, seen, :recorded(outcome), note) }
 
+  // So the customer takes one step on the ladder, from wherever they were (`Ladder.rung_after`).
+  claim if succeeds and all_are_numbered(old db) and unchanged(old db, seen) is some(was) {
+    standing.history_of(db, was.customer_id)
+      == standing.history_of(old db, was.customer_id) + [outcome]
+  }
+
   order = order_as_seen(:record, db, user, seen)
   if outcome is not :accepted { check_given(note, "Say what happened.") }
   position = standing.history_of(db, order.customer_id).size
   visit = Visit { rider_id: user.id, at: tx.now, position, outcome }
+  spec saved = visit
   move(edit db, tx, seen.value.number, order, :visited(visit), :recorded(outcome), note)
+  proof if all_are_numbered(old db) {
+    new_outcome_comes_last(old db, db, order.customer_id, seen.value.number, saved)
+  }
 }
 
 // The outcome keeps its place in the history, so the customer ends up where they would have if it
@@ -97,6 +109,14 @@ export mutation correct(
       and not note.is_blank())
   claim if succeeds { is_saved(old db, db, seen, :corrected(outcome), note) }
 
+  claim if succeeds
+      and all_are_numbered(old db)
+      and unchanged(old db, seen) is some(was)
+      and was.stage is :visited(recorded) {
+    standing.history_of(db, was.customer_id)
+      == standing.history_of(old db, was.customer_id).with_item_at(recorded.position, outcome)
+  }
+
   order = order_as_seen(:correct, db, user, seen)
   var visit = visit_of(order)
   if outcome == visit.outcome {
@@ -106,7 +126,11 @@ export mutation correct(
   check_given(note, "Tell the customer why.")
   visit.outcome = outcome
   if visit.dispute is :open { visit.dispute = :answered }
+  spec saved = visit
   move(edit db, tx, seen.value.number, order, :visited(visit), :corrected(outcome), note)
+  proof if all_are_numbered(old db) {
+    correction_keeps_its_place(old db, db, order.customer_id, seen.value.number, saved)
+  }
 }
 
 // The refusal goes on counting until the manager corrects it.
