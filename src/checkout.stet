@@ -5,12 +5,10 @@ import server/private_rows { Private }
 import ../share/naira { naira }
 import ../share/parcel { Address, Line, max_lines, total_of }
 import ./access
-import ./order { Entry, Order }
+import ./order { Entry, Order, first_order_number }
 import ./roles { Role }
 import ./standing
 import ./state { State }
-
-const first_order_number = 1001
 
 // Where the user's latest order went, to save them typing it again.
 export query last_address(user: User, db: State) -> Address? {

@@ -3,6 +3,8 @@ import server/store
 import ../share/ladder { Outcome }
 import ../share/parcel { Area, Dispute, Line, Note, Status, Step, Version, status_after, total_of }
 
+pub const first_order_number = 1001
+
 // The area is copied from the address, so that riders can choose a parcel without seeing the rest.
 pub data Order {
   customer_id: Text,

@@ -1,4 +1,4 @@
-// Like state.tests, these break each rule on purpose. Order 1 is Ada's.
+// Like state.tests, these break each rule on purpose. Order 1001 is Ada's.
 import ../share/ladder { Outcome }
 import ../share/parcel { Dispute, Note }
 import ./order { Entry, Stage }
@@ -31,7 +31,7 @@ fn broken_by_move(
   step: Step = :placed,
   note: Note = "A reason",
 ) -> Text? {
-  broken_by(user_id, role, stage: from, db => force(edit db, 1, logged(to, user_id, step, note)))
+  broken_by(user_id, role, stage: from, db => force(edit db, 1001, logged(to, user_id, step, note)))
 }
 
 test "a customer cancels only their own order, and only while it's waiting" {
@@ -71,9 +71,9 @@ test "a new outcome goes at the end of the history" {
 
 test "an order is never removed, and its terms never change" {
   rule = "an order is never removed, and its terms never change"
-  expect broken_by("mo", :manager, stage: visited(:refused), db => db.orders.remove(1)) == rule
+  expect broken_by("mo", :manager, stage: visited(:refused), db => db.orders.remove(1001)) == rule
   larger = Order { ..rice_for("ada", bags: 2), log: logged(:waiting, "mo", :brought_back).log }
-  expect broken_by("mo", :manager, db => force(edit db, 1, larger)) == rule
+  expect broken_by("mo", :manager, db => force(edit db, 1001, larger)) == rule
 }
 
 test "every step is logged, and the log is never rewritten" {
@@ -81,7 +81,7 @@ test "every step is logged, and the log is never rewritten" {
   rewritten.log[0].note = "I never wanted this"
   unlogged = Order { ..rice_for("ada"), stage: :canceled }
   for order in [unlogged, logged(:canceled, "ada", :canceled), rewritten] {
-    expect broken_by("mo", :manager, db => force(edit db, 1, order))
+    expect broken_by("mo", :manager, db => force(edit db, 1001, order))
       == "every step is logged, and the log is never rewritten"
   }
 }
@@ -158,7 +158,7 @@ test "each move can be logged as its own step, and as no other" {
 
   var order = rice_for("ada")
   order.log[0].step = :recorded(:accepted)
-  expect broken_by("ada", :customer, db => force(edit db, 2, order)) == wrong_step
+  expect broken_by("ada", :customer, db => force(edit db, 1002, order)) == wrong_step
 }
 
 test "nobody writes in the log of an order that hasn't changed" (step: Step) {
@@ -183,11 +183,11 @@ test "a step that needs a reason has one" {
 test "a step is dated when it's taken" {
   (rule, other_day) = ("a step is dated when it's taken", Moment.epoch() + each(-24h, 24h))
   placed = Order { ..rice_for("ada"), placed_at: other_day }
-  expect broken_by("ada", :customer, db => force(edit db, 2, placed)) == rule
+  expect broken_by("ada", :customer, db => force(edit db, 1002, placed)) == rule
 
   var canceled = logged(:canceled, "ada", :canceled)
   canceled.log[1].at = other_day
-  expect broken_by("ada", :customer, db => force(edit db, 1, canceled)) == rule
+  expect broken_by("ada", :customer, db => force(edit db, 1001, canceled)) == rule
 
   visit = Visit { rider_id: "rex", at: other_day, position: 0, outcome: :accepted }
   expect broken_by_move("rex", :rider, with_rex, :visited(visit), :recorded(:accepted)) == rule

@@ -8,7 +8,7 @@ import ../share/ladder { Ladder }
 import ../share/parcel { Address, Line, Status }
 import ../share/product { Product }
 import ./history_spec { all_are_numbered }
-import ./order { Order, OrderIndexes }
+import ./order { Order, OrderIndexes, first_order_number }
 import ./order_rules
 import ./roles { Role }
 import ./standing
@@ -75,7 +75,9 @@ pub State is saved_state.Stored {
     is_manager = tx.role >= Role.manager.rank()
 
     only_own_name = names.all_changes(before.names, (member_id, _, _) => member_id == tx.user_id)
-    tx.guard_rule("only the manager can set someone else's name", only_own_name or is_manager)
+    kept_names =
+      tx.keeps_rule("only the manager can set someone else's name", only_own_name or is_manager)
+    proved require kept_names
 
     same_products = products.all_changes(before.products, (_, _, _) => false)
     kept_products =
@@ -94,6 +96,15 @@ pub State is saved_state.Stored {
 
     kept_limit = tx.keeps_rule("no order takes a customer past their limit", within_limit)
     proved require kept_limit
+
+    // The rule above would let a customer who is over their limit swap one order for another.
+    orders_fit = orders.all_changes(before.orders, (_, was, now) => {
+      (none, some(order)) = (was, now) else return true
+      (unpaid.get(order.customer_id) else 0) <= standing.limit_of(before, order.customer_id)
+    })
+
+    kept_fit = tx.keeps_rule("nobody orders while they're over their limit", orders_fit)
+    proved require kept_fit
 
     own_orders = orders.all_changes(before.orders, (_, was, now) => {
       order_rules.is_placed_by_its_customer(was, now, tx)
@@ -185,6 +196,15 @@ pub State is saved_state.Stored {
 
     kept_totals = checks.keeps_rule("what's on order is the sum of the open orders", adds_up)
     proved require kept_totals
+
+    // The checkout counts the orders to number the next, and would stick at a number that's taken.
+    in_sequence = after.orders.all_changes(before.orders, (number, was, _) => {
+      was is not none
+        or (number >= first_order_number and number - first_order_number < after.orders.size())
+    })
+
+    kept_sequence = checks.keeps_rule("orders are numbered in one sequence", in_sequence)
+    proved require kept_sequence
 
     // A parcel with no address would vanish from the round of the rider who picked it up. `rules`
     // stops an address from being removed later.

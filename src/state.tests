@@ -9,11 +9,11 @@ const rice = Product { name: "Rice", price: 4_000 }
 const home = Address { street: "1 Bode Thomas Street", area: "Yaba", phone: "08031234567" }
 const elsewhere = Address { ..home, street: "9 Awolowo Road" }
 
-// Ada's limit is ₦15,000. She has order 1, which is one bag of rice.
-fn sample_state(stage: Stage) -> State {
+// Ada's limit is ₦15,000. She has order 1001, which is for rice.
+fn sample_state(stage: Stage, bags: Quantity = 1) -> State {
   var sample = State {}
   sample.products.insert("rice", rice)
-  force(edit sample, 1, Order { ..rice_for("ada"), stage })
+  force(edit sample, 1001, Order { ..rice_for("ada", bags), stage })
   sample
 }
 
@@ -37,9 +37,10 @@ pub fn broken_by(
   user_id: Str,
   role: Role,
   stage: Stage = :waiting,
+  bags: Quantity = 1,
   make_edit: fn(edit State),
 ) -> Text? {
-  before = sample_state(stage)
+  before = sample_state(stage, bags)
   var after = copy before, tx = saved_state.fake_tx(user_id, Moment.epoch(), role.rank())
   make_edit(edit after)
   saved_state.run_rules(before, after, edit tx)
@@ -69,31 +70,48 @@ test "only the manager changes the ladder" {
 }
 
 test "no order takes a customer past their limit" {
-  expect broken_by("ada", :customer, db => force(edit db, 2, rice_for("ada", bags: 2))) is none
-  expect broken_by("ada", :customer, db => force(edit db, 2, rice_for("ada", bags: 3)))
+  expect broken_by("ada", :customer, db => force(edit db, 1002, rice_for("ada", bags: 2))) is none
+  expect broken_by("ada", :customer, db => force(edit db, 1002, rice_for("ada", bags: 3)))
     == "no order takes a customer past their limit"
+}
+
+test "a customer who is over their limit can't swap one order for another" {
+  broken = broken_by("ada", :customer, bags: 5, db => {
+    force(edit db, 1002, rice_for("ada", bags: 4))
+    force(edit db, 1001, Order { ..rice_for("ada", bags: 5), stage: :canceled })
+  })
+
+  expect broken == "nobody orders while they're over their limit"
+}
+
+test "orders are numbered in one sequence" {
+  expect broken_by("bo", :customer, db => force(edit db, each(1000, 1003), rice_for("bo")))
+    == "orders are numbered in one sequence"
 }
 
 test "what's on order is the sum of the open orders" {
   rule = "what's on order is the sum of the open orders"
   expect broken_by("ada", :customer, db => db.unpaid.put("ada", 0)) == rule
-  expect broken_by("ada", :customer, db => db.orders.put(2, rice_for("ada"))) == rule
+  expect broken_by("ada", :customer, db => db.orders.put(1002, rice_for("ada"))) == rule
 }
 
 test "only a customer orders, and in their own name" {
   rule = "only a customer orders, and in their own name"
-  expect broken_by("bo", :customer, db => force(edit db, 2, rice_for("ada"))) == rule
-  expect broken_by("bo", each(:rider, :manager), db => force(edit db, 2, rice_for("bo"))) == rule
+  expect broken_by("bo", :customer, db => force(edit db, 1002, rice_for("ada"))) == rule
+  expect broken_by("bo", each(:rider, :manager), db => force(edit db, 1002, rice_for("bo"))) == rule
 
   // An order that began as accepted would be a free rung.
   visit = Visit { rider_id: "rex", at: Moment.epoch(), position: 0, outcome: :accepted }
   accepted = Order { ..rice_for("bo"), stage: :visited(visit) }
-  expect broken_by("bo", :customer, db => force(edit db, 2, accepted)) == rule
+  expect broken_by("bo", :customer, db => force(edit db, 1002, accepted)) == rule
 }
 
 test "an order is charged at the listed prices" {
-  expect broken_by("bo", :customer, db => force(edit db, 2, rice_for("bo", price: each(1, 4_001))))
-    == "an order is charged at the listed prices"
+  expect broken_by(
+    "bo",
+    :customer,
+    db => force(edit db, 1002, rice_for("bo", price: each(1, 4_001))),
+  ) == "an order is charged at the listed prices"
 }
 
 test "a release won't start on a history that has a gap or a repeat" {
@@ -102,7 +120,7 @@ test "a release won't start on a history that has a gap or a repeat" {
   var db = sample_state(:waiting)
   for i, position in positions {
     visit = Visit { rider_id: "rex", at: Moment.epoch(), position, outcome: :accepted }
-    force(edit db, 2 + i, Order { ..rice_for("bo"), stage: :visited(visit) })
+    force(edit db, 1002 + i, Order { ..rice_for("bo"), stage: :visited(visit) })
   }
 
   expect standing.has_numbered_histories(db) == is_fine
@@ -110,26 +128,26 @@ test "a release won't start on a history that has a gap or a repeat" {
 
 test "only its customer says where an order goes" {
   rule = "only its customer says where an order goes"
-  expect broken_by("bo", :customer, db => force(edit db, 2, rice_for("bo"))) is none
+  expect broken_by("bo", :customer, db => force(edit db, 1002, rice_for("bo"))) is none
   expect broken_by(
     "bo",
     :customer,
-    db => db.addresses.put(1, Private(each("ada", "bo"), elsewhere)),
+    db => db.addresses.put(1001, Private(each("ada", "bo"), elsewhere)),
   ) == rule
-  expect broken_by("ada", :customer, db => db.addresses.put(2, Private("ada", home))) == rule
-  expect broken_by("ada", :customer, db => db.addresses.remove(1)) == rule
+  expect broken_by("ada", :customer, db => db.addresses.put(1002, Private("ada", home))) == rule
+  expect broken_by("ada", :customer, db => db.addresses.remove(1001)) == rule
 }
 
 test "not even its customer can change an order's address" {
   stage = each(Stage.waiting, :on_the_way("rex"), :canceled)
-  expect broken_by("ada", :customer, stage, db => db.addresses.put(1, Private("ada", elsewhere)))
+  expect broken_by("ada", :customer, stage, db => db.addresses.put(1001, Private("ada", elsewhere)))
     == "an order's address never changes"
 }
 
 test "every order has an address" {
   broken = broken_by("ada", :customer, db => {
-    force(edit db, 2, rice_for("ada"))
-    db.addresses.remove(2)
+    force(edit db, 1002, rice_for("ada"))
+    db.addresses.remove(1002)
   })
 
   expect broken == "every order has an address"
