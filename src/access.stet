@@ -123,12 +123,12 @@ pub fn orders_of(db: State, user: User, customer_id: Str) -> List<(Int, Order)> 
 
 // This is the only function that can look inside a saved address.
 pub fn address(db: State, user: User, number: Int) -> Address? {
-  claim if result is not none {
-    db.orders.row(number) is some(its_order)
+  claim (result is not none)
+    == (db.addresses.row(number) is not none
+      and db.orders.row(number) is some(its_order)
       and (its_order.customer_id == user.id
         or user.role >= Role.manager.rank()
-        or (user.role >= Role.rider.rank() and its_order.stage == :on_the_way(user.id)))
-  }
+        or (user.role >= Role.rider.rank() and its_order.stage == :on_the_way(user.id))))
 
   (found, stored) = (try db.orders.get(number), try db.addresses.get(number))
   may_see = match party_to(found, user) {
@@ -158,6 +158,20 @@ pub fn waiting_parcels(db: State, user: User) -> List<(Int, Order)> {
 }
 
 pub fn carried_parcels(db: State, user: User) -> List<(Int, Order)> {
+  claim every (number, order) in result {
+    db.orders.row(number) == order and order.stage == :on_the_way(user.id)
+  }
+
+  // No parcel drops off its rider's round.
+  claim every number: Int {
+    if user.role == Role.rider.rank()
+        and db.orders.row(number) is some(order)
+        and order.customer_id != user.id
+        and order.stage == :on_the_way(user.id) {
+      any row in result { row.0 == number }
+    }
+  }
+
   db.orders_that_are(:on_the_way).filter(((_, order)) => party_to(order, user) is :its_rider)
 }
 

@@ -1,10 +1,11 @@
 import server/access_test { Customer }
-import server/scenarios { TestClient, anonymous }
+import server/scenarios { TestClient, anonymous, checkpoint }
 import server/two_worlds
-import ./account { joined, signed_in }
-import ./helpers { line_of, open_shop, order, placing, seen }
+import ./account { joined, mailed_code, signed_in }
+import ./helpers { deliver, line_of, open_shop, order, placing, seen }
 import ./parcels
 import ./people { invited }
+import ./reset
 import ./rounds
 
 with scenarios
@@ -55,6 +56,36 @@ test "another customer, or a rider who isn't carrying it, can't tell where a par
     _ = tim.send(Server.rounds.today())
     rex.send(Server.parcels.pick_up(seen(1001, 1)))
     _ = order(bo, "Black soap")
+  })
+}
+
+test "only a rider who is carrying their parcel can tell what a customer's name is" {
+  set_time_limit(5m)
+  two_worlds.run(open_shop, worlds => {
+    (manager, bo, (rex, _), (tim, _), since) = (
+      signed_in("manager"),
+      joined("bo"),
+      invited("rex", :rider),
+      invited("tim", :rider),
+      checkpoint(),
+    )
+    _ = worlds.secretly_either(
+      owner: manager,
+      outsiders: [bo, rex, anonymous()],
+      () => manager.post_call(Server.people.invite("Adaeze", "ada@example.com", :customer)),
+      () => manager.post_call(Server.people.invite("Adaoma", "ada@example.com", :customer)),
+    )
+
+    anonymous().send(Server.reset.set_password(mailed_code("ada", since), "a-password"))
+    ada = signed_in("ada")
+
+    // Rex has delivered one of her parcels, brought one back that Tim now has, and has one of Bo's.
+    deliver(rex, order(ada, "Black soap"), :refused)
+    rex.send(Server.parcels.pick_up(seen(order(ada, "Black soap"), 1)))
+    rex.send(Server.parcels.bring_back(seen(1002, 2), "Nobody at home"))
+    _ = rex.send(Server.rounds.today())
+    tim.send(Server.parcels.pick_up(seen(1002, 3)))
+    rex.send(Server.parcels.pick_up(seen(order(bo, "Black soap"), 1)))
   })
 }
 

@@ -34,7 +34,7 @@ pub data Customer {
 
 export query one(staff: Staff, db: State, id: Text) -> Customer {
   user = User.of_staff(staff)
-  name = db.names.get(id) else fail calls.not_found("We can't find that customer.")
+  name = db.name_of(id) else fail calls.not_found("We can't find that customer.")
   open_orders = access.orders_of(db, user, id)
     .filter(((_, order)) => order.is_open())
     .map(((number, order)) => OrderSummary(number, order))

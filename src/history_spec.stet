@@ -33,8 +33,6 @@ pub spec fn all_are_numbered(db: State) -> Bool {
   every customer_id: Text { is_numbered(db, customer_id) }
 }
 
-pub proof fn a_new_shop_is_numbered() { claim all_are_numbered(State {}) }
-
 pub spec fn has_no_repeats(db: State, customer_id: Str) -> Bool {
   every number: Int {
     if visit_for(db, customer_id, number) is some(visit) {

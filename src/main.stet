@@ -13,12 +13,26 @@ import server/http
 import server/private_rows
 import server/saved_state
 import ./access
+import ./account
+import ./customers
+import ./orders
+import ./overview
 import ./people
+import ./privacy
+import ./registers
+import ./rounds
 import ./routes
 import ./state { database }
 
 // Only access.address can look inside a saved address.
 claim never uses private_rows.read_as except [access.address]
+
+// Only these queries can read a name. privacy.stet proves whom the first three tell, and the rest
+// take `Staff`. List another only if it's one kind or the other.
+claim never uses state.State.name_of except [
+  account.me, orders.details, rounds.today,
+  customers.one, overview.today, people.list, registers.customers, registers.orders,
+]
 
 fn main() {
   system.private_file_modes()  // so that this machine's other users can't read what it saves

@@ -26,10 +26,10 @@ pub data Round { waiting: List<Parcel>, stops: List<Stop>, done: List<Parcel>, c
 
 export query today(user: User, db: State, now: Now) -> Round {
   waiting = access.waiting_parcels(db, user).map(((number, order)) => Parcel(number, order))
-  stops = access.carried_parcels(db, user).filter_map(((number, order)) => {
-    address = try access.address(db, user, number)
+  stops = access.carried_parcels(db, user).map(((number, order)) => {
+    address = access.address(db, user, number) else panic("every order has an address")
     name = account.name_of(db, order.customer_id)
-    some(Stop { number, parcel: Parcel(number, order), name, address })
+    Stop { number, parcel: Parcel(number, order), name, address }
   })
 
   done = access.recorded_parcels(db, user, start_of_day(now))

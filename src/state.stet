@@ -18,7 +18,7 @@ pub type UserName = Text
   where not it.is_blank() and it.char_count() <= 100, "Enter a name of up to 100 characters."
 
 pub type State {
-  pub names: store.Table<Text, UserName> = store.Table(),    // by user id
+  names: store.Table<Text, UserName> = store.Table(),        // by user id
   pub products: store.Table<Text, Product> = store.Table(),  // by id
   pub ladder: Ladder = Ladder { limits: [15_000, 25_000, 50_000, 80_000, 120_000, 200_000] },
 
@@ -30,6 +30,12 @@ pub type State {
 }
 
 pub State is store.Tables
+
+// The only way to read a name. main.stet lists the queries that may come here.
+pub fn State.name_of(self, user_id: Str) -> UserName? { @names.get(user_id) }
+
+pub fn State.set_name(edit self, user_id: Str, name: UserName) { @names.put(user_id, name) }
+pub fn State.remove_name(edit self, user_id: Str) { @names.remove(user_id) }
 
 pub fn State.orders_that_are(self, status: Status) -> List<(Int, Order)> {
   @orders.all_with_key(it => it.status, status.name).to_list()
@@ -51,6 +57,9 @@ pub fn State.sells(self, line: Line) -> Bool {
     and product.is_on_sale
     and line == Line(line.product_id, product, line.quantity)
 }
+
+// `State.invariants` carries this on through every change.
+pub proof fn a_new_shop_is_numbered() { claim all_are_numbered(State {}) }
 
 pub const database = saved_state.Database<State>.new()
 
