@@ -1,44 +1,63 @@
-// Plays generated days against the real server and a plain model of the brief, which shares none of
-// the server's code.
-import calls { Edit, Seen }
+// Plays generated days against the real server and a plain model of the brief and NOTES.md, which
+// shares none of the server's code.
+import calls { Edit, ExportCall }
 import server/scenarios { TestClient, kill, start }
 import ../share/ladder { Ladder, Limit }
-import ../share/parcel { Version }
-import ./account { joined, signed_in }
+import ../share/parcel { Dispute, Status }
+import ./account { signed_in }
 import ./customers
-import ./helpers { deliver, line_of, open_shop, placing }
+import ./helpers { line_of, open_shop, placing, seen }
 import ./limits
 import ./orders
 import ./parcels
+import ./people
 import ./people { invited }
+import ./roles { Role }
 
-type Who = Int where 0 <= it <= 1
+type Who = ada | bo | rex | tim | manager
 type Bars = Int where 1 <= it <= 8  // of black soap, at ₦2,500
 type Rungs = Int where 2 <= it <= 5
 
-// A u8 chooses among the orders that the event could apply to.
+type Act = cancel | pick_up | bring_back | record(Outcome) | correct(Outcome) | dispute | uphold
+
+// A u8 chooses among the people or the parcels that the event could apply to.
 type Event =
-  | place(who: Who, bars: Bars)
-  | place_and_visit(who: Who, outcome: Outcome)
-  | visit(choice: u8, outcome: Outcome)
-  | cancel(choice: u8)
-  | correct(choice: u8, outcome: Outcome)
+  | place(choice: u8, bars: Bars)
+  | place_and_pick_up(choice: u8)
+  | place_and_visit(choice: u8, outcome: Outcome)
+  | place_and_dispute(choice: u8)
+  | allowed(choice: u8, act: Act)
+  | attempt(who: Who, choice: u8, act: Act)
+  | change_role(who: Who, role: Role)
   | change_ladder(rungs: Rungs)
   | restart
 
-data Parcel { number: Int, who: Who, total: Int, outcome: Outcome = :accepted }
+// ## The model
+
+data Parcel {
+  number: Int,
+  owner: Who,
+  total: Int,
+  steps: Int = 1,
+  status: Status = :waiting,
+  rider: Who? = none,
+  dispute: Dispute = :not_raised,
+}
 
 data Model {
   limits: List<Limit> = [15_000, 25_000, 50_000, 80_000, 120_000, 200_000],
-  open: List<Parcel> = [],
-  visited: List<Parcel> = [],
+  roles: List<Role> = [:customer, :customer, :rider, :rider, :manager],  // by Who
+  parcels: List<Parcel> = [],
+  visits: List<Int> = [],  // places in `parcels`, in the order that they were recorded
 }
+
+fn Model.role(self, who: Who) -> Role { @roles[Int(who)] }
 
 fn Model.limit(self, who: Who) -> Int {
   var at = 0
-  for parcel in @visited.filter(it => it.who == who) {
-    if parcel.outcome is :accepted and at + 1 < @limits.size { at += 1 }
-    if parcel.outcome is :refused {
+  for parcel in @visits.map(i => copy @parcels[i]).filter(it => it.owner == who) {
+    if parcel.status is :accepted and at + 1 < @limits.size { at += 1 }
+    if parcel.status is :refused {
       at = if at >= 2 { at - 2 } else { 0 }
     }
   }
@@ -46,83 +65,195 @@ fn Model.limit(self, who: Who) -> Int {
   @limits[at]
 }
 
-fn Model.unpaid(self, who: Who) -> Int { @open.filter(it => it.who == who).sum(it => it.total) }
-
-data Cast { customers: List<TestClient>, rider: TestClient, manager: TestClient }
-
-fn Cast.version(self, number: Int) -> Seen<Version> {
-  Seen.of(@manager.send(Server.orders.details(number)).version)
+fn Model.unpaid(self, who: Who) -> Int {
+  @parcels.filter(it => it.owner == who and it.status is :waiting | :on_the_way).sum(it => it.total)
 }
 
-// Returns whether the order was taken.
-fn place(cast: Cast, edit model: Model, who: Who, bars: Bars) -> Bool {
-  (customer, total) = (cast.customers[who], bars * 2_500)
+fn Model.allows(self, who: Who, at: Int, act: Act) -> Bool {
+  Parcel { owner, status, rider, dispute, .. } = @parcels[at]
+  manages = who != owner and @role(who) is :manager
+  rides = who != owner and @role(who) is :rider
+  carries = rides and status is :on_the_way and rider == who
+  match act {
+    :cancel =>
+      (who == owner and status is :waiting) or (manages and status is :waiting | :on_the_way)
+    :pick_up => rides and status is :waiting
+    :bring_back => carries or (manages and status is :on_the_way)
+    :record(_) => carries
+    :correct(outcome) => manages and @visits.has(at) and status.name != outcome.name
+    :dispute => who == owner and status is :refused and dispute is :not_raised
+    :uphold => manages and dispute is :open
+  }
+}
+
+fn Model.follow(edit self, who: Who, at: Int, act: Act) {
+  if act is :record(_) { @visits.push(at) }
+  edit parcel = @parcels[at]
+  parcel.steps += 1
+  match act {
+    :cancel => (parcel.status, parcel.rider) = (:canceled, none)
+    :pick_up => (parcel.status, parcel.rider) = (:on_the_way, who)
+    :bring_back => (parcel.status, parcel.rider) = (:waiting, none)
+    :record(outcome) | :correct(outcome) => {
+      parcel.status = Status.from_name(outcome.name) else panic("each outcome is a status")
+      if parcel.dispute is :open { parcel.dispute = :answered }
+    }
+    :dispute => parcel.dispute = :open
+    :uphold => parcel.dispute = :answered
+  }
+}
+
+// ## Playing an event on both
+
+data Shop { clients: List<TestClient>, ids: List<Text>, model: Model = Model {} }
+
+fn Shop.new() -> Shop {
+  cast = [invited("ada"), invited("bo"), invited("rex", :rider), invited("tim", :rider)]
+  Shop {
+    clients: cast.map(it => copy it.0) + [signed_in("manager")],
+    ids: cast.map(it => copy it.1),
+  }
+}
+
+fn Shop.client(self, who: Who) -> TestClient { @clients[Int(who)] }
+
+fn chosen<T: Copy>(options: [T], choice: u8) -> T? {
+  if options.is_empty() { none } else { copy options[Int(choice) % options.size] }
+}
+
+// Returns the new parcel's place in the model, if the order was taken.
+fn Shop.place(edit self, choice: u8, bars: Bars) -> Int? {
+  owner = try chosen(Who.all.filter(who => @model.role(who) is :customer), choice)
+  (customer, total) = (@client(owner), bars * 2_500)
   call = placing([line_of(customer, "Black soap", bars)])
-  if model.unpaid(who) + total > model.limit(who) {
+  if @model.unpaid(owner) + total > @model.limit(owner) {
     expect customer.send(call) fails e and e.message.contains("over your limit")
-    return false
+    return none
   }
 
-  model.open.push(Parcel { number: customer.send(call), who, total })
-  true
+  @model.parcels.push(Parcel { number: customer.send(call), owner, total })
+  @model.parcels.size - 1
 }
 
-fn visit(cast: Cast, edit model: Model, at: Int, outcome: Outcome) {
-  parcel = model.open.remove(at)
-  deliver(cast.rider, parcel.number, outcome)
-  model.visited.push(Parcel { ..parcel, outcome })
+fn call_for(parcel: Parcel, act: Act) -> ExportCall<()> {
+  version = seen(parcel.number, parcel.steps)
+  match act {
+    :cancel => Server.parcels.cancel(version, "A reason")
+    :pick_up => Server.parcels.pick_up(version)
+    :bring_back => Server.parcels.bring_back(version, "A reason")
+    :record(outcome) => Server.parcels.record(version, outcome, "A reason")
+    :correct(outcome) => Server.parcels.correct(version, outcome, "A reason")
+    :dispute => Server.parcels.dispute(version, "A reason")
+    :uphold => Server.parcels.uphold(version, "A reason")
+  }
 }
 
-fn apply(cast: Cast, edit model: Model, event: Event) {
+fn Shop.attempt(edit self, who: Who, at: Int, act: Act) {
+  call = call_for(@model.parcels[at], act)
+  if @model.allows(who, at, act) {
+    @client(who).send(call)
+    @model.follow(who, at, act)
+  } else if @model.role(who) is :customer and @model.parcels[at].owner != who {
+    expect @client(who).send(call) fails e and e.kind is :not_found
+  } else {
+    expect @client(who).send(call) fails e and (e.kind is :forbidden or e.field == "outcome")
+  }
+}
+
+// Has someone who is allowed to do `act` do it, to one of these parcels.
+fn Shop.do_allowed(edit self, places: [Int], choice: u8, act: Act) {
+  options =
+    places.flat_map(at => Who.all.filter(who => @model.allows(who, at, act)).map(who => (who, at)))
+  if chosen(options, choice) is some((who, at)) { @attempt(who, at, act) }
+}
+
+fn Shop.place_and(edit self, choice: u8, acts: [Act]) {
+  at = @place(choice, 1) else return
+  for act in acts { @do_allowed([at], choice / 2, act) }
+}
+
+fn Shop.play(edit self, event: Event) {
+  (manager, places) = (@client(:manager), List.filled_by(@model.parcels.size, i => i))
   match event {
-    :place(who, bars) => _ = place(cast, edit model, who, bars)
-    :place_and_visit(who, outcome) => {
-      if place(cast, edit model, who, 1) { visit(cast, edit model, model.open.size - 1, outcome) }
-    }
-    :visit(choice, outcome) if not model.open.is_empty() =>
-      visit(cast, edit model, Int(choice) % model.open.size, outcome)
-    :cancel(choice) if not model.open.is_empty() => {
-      parcel = model.open.remove(Int(choice) % model.open.size)
-      cast.customers[parcel.who].send(Server.parcels.cancel(cast.version(parcel.number), ""))
-    }
-    :correct(choice, outcome) if not model.visited.is_empty() => {
-      edit parcel = model.visited[Int(choice) % model.visited.size]
-      if parcel.outcome == outcome { return }
-      cast.manager.send(Server.parcels.correct(cast.version(parcel.number), outcome, "A slip"))
-      parcel.outcome = outcome
+    :place(choice, bars) => _ = @place(choice, bars)
+    :place_and_pick_up(choice) => @place_and(choice, [:pick_up])
+    :place_and_visit(choice, outcome) => @place_and(choice, [:pick_up, :record(outcome)])
+    :place_and_dispute(choice) => @place_and(choice, [:pick_up, :record(:refused), :dispute])
+    :allowed(choice, act) => @do_allowed(places, choice, act)
+    :attempt(who, choice, act) => if chosen(places, choice) is some(at) { @attempt(who, at, act) }
+    :change_role(:manager, _) => {}  // Nobody can change their own role.
+    :change_role(who, role) => {
+      manager.send(Server.people.set_role(@ids[Int(who)], role))
+      @model.roles[Int(who)] = role
     }
     :change_ladder(rungs) => {
-      model.limits = List.filled_by(rungs, i => Limit((i + 1) * 5_000))
-      change = Edit.of(cast.manager.send(Server.limits.current()), Ladder { limits: model.limits })
-      _ = cast.manager.send(Server.limits.update(change))
+      @model.limits = List.filled_by(rungs, i => Limit((i + 1) * 5_000))
+      change = Edit.of(manager.send(Server.limits.current()), Ladder { limits: @model.limits })
+      _ = manager.send(Server.limits.update(change))
     }
     :restart => {
       kill()
       start([])
     }
-    else => {}
   }
 }
 
-test "every limit and total matches a plain model, after any run of events" (events: [Event; 24])
-    with scenarios {
-  set_time_limit(5m)
-  open_shop(() => {
-    cast = Cast {
-      customers: [joined("ada"), joined("bo")],
-      rider: invited("rex", :rider).0,
-      manager: signed_in("manager"),
-    }
+// ## Comparing them
 
-    var model = Model {}
+fn Shop.compare_customer(self, who: Who) {
+  allowance = @client(who).send(Server.customers.my_allowance())
+  expect (allowance.limit(), allowance.unpaid) == (@model.limit(who), @model.unpaid(who))
+  expect (@client(who).send(Server.customers.my_moves()).first()?.to_rung else 1) == allowance.rung
+  expect @client(who)
+      .send(Server.orders.mine())
+      .reversed()
+      .map(it => (it.number, it.status, it.dispute))
+    == @model.parcels.filter(it => it.owner == who).map(it => (it.number, it.status, it.dispute))
+}
+
+fn play_and_compare(events: [Event]) {
+  open_shop(() => {
+    var shop = Shop()
     for event in events {
-      apply(cast, edit model, event)
-      for who, customer in cast.customers {
-        allowance = customer.send(Server.customers.my_allowance())
-        expect (allowance.limit(), allowance.unpaid) == (model.limit(who), model.unpaid(who))
-        expect (customer.send(Server.customers.my_moves()).first()?.to_rung else 1)
-          == allowance.rung
+      shop.play(event)
+      for who in Who.all {
+        has_ordered = shop.model.parcels.any(it => it.owner == who)
+        if has_ordered or shop.model.role(who) is :customer { shop.compare_customer(who) }
       }
     }
   })
+}
+
+test "every limit and total matches a plain model, after any run of events" (events: [Event; 40])
+    with scenarios {
+  set_time_limit(5m)
+  play_and_compare(events)
+}
+
+// A generated run seldom climbs high, or changes someone's role at just the wrong time.
+test "they match while people change roles with parcels in their hands" with scenarios {
+  play_and_compare(
+    List.filled(7, Event.place_and_visit(0, :accepted)) + [
+      Event.place_and_dispute(0),
+      :place_and_pick_up(0),
+      :place(0, 8),
+      :change_role(:rex, :customer),
+      :attempt(:rex, 8, :record(:accepted)),
+      :attempt(:manager, 8, :bring_back),
+      :change_role(:ada, :rider),
+      :attempt(:ada, 8, :pick_up),
+      :attempt(:tim, 8, :pick_up),
+      :change_role(:ada, :manager),
+      :attempt(:ada, 8, :cancel),
+      :attempt(:ada, 7, :uphold),
+      :attempt(:ada, 7, :correct(:accepted)),
+      :attempt(:manager, 7, :uphold),
+      :attempt(:ada, 7, :dispute),
+      :change_role(:tim, :manager),
+      :attempt(:tim, 8, :record(:accepted)),
+      :attempt(:tim, 8, :bring_back),
+      :attempt(:tim, 7, :correct(:shop_fault)),
+      :attempt(:ada, 9, :cancel),
+    ]
+  )
 }
