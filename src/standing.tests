@@ -1,7 +1,7 @@
 // Plays generated days against the real server and a plain model of the brief and NOTES.md, which
 // shares none of the server's code.
 import calls { Edit, ExportCall }
-import server/scenarios { TestClient, kill, start }
+import server/scenarios { TestClient, kill, start, wait }
 import ../share/ladder { Ladder, Limit }
 import ../share/parcel { Dispute, Status }
 import ./account { signed_in }
@@ -9,13 +9,17 @@ import ./customers
 import ./helpers { line_of, open_shop, placing, seen }
 import ./limits
 import ./orders
+import ./overview
+import ./overview { Tally }
 import ./parcels
 import ./people
 import ./people { invited }
 import ./roles { Role }
+import ./rounds
 
 type Who = ada | bo | rex | tim | manager
 type Bars = Int where 1 <= it <= 8  // of black soap, at ₦2,500
+type Hours = Int where 1 <= it <= 30
 type Rungs = Int where 2 <= it <= 5
 
 type Act = cancel | pick_up | bring_back | record(Outcome) | correct(Outcome) | dispute | uphold
@@ -30,6 +34,7 @@ type Event =
   | attempt(who: Who, choice: u8, act: Act)
   | change_role(who: Who, role: Role)
   | change_ladder(rungs: Rungs)
+  | pass(hours: Hours)
   | restart
 
 // ## The model
@@ -42,6 +47,7 @@ data Parcel {
   status: Status = :waiting,
   rider: Who? = none,
   dispute: Dispute = :not_raised,
+  day: Int? = none,  // of its visit
 }
 
 data Model {
@@ -49,7 +55,12 @@ data Model {
   roles: List<Role> = [:customer, :customer, :rider, :rider, :manager],  // by Who
   parcels: List<Parcel> = [],
   visits: List<Int> = [],  // places in `parcels`, in the order that they were recorded
+  hour: Int = 10,  // since the first midnight in Lagos. A scene starts just after 10:00 there.
 }
+
+const first_midnight = Moment.from_seconds(1_803_855_600)  // 2027-02-28T23:00:00Z
+
+fn Model.today(self) -> Int { @hour / 24 }
 
 fn Model.role(self, who: Who) -> Role { @roles[Int(who)] }
 
@@ -87,7 +98,11 @@ fn Model.allows(self, who: Who, at: Int, act: Act) -> Bool {
 }
 
 fn Model.follow(edit self, who: Who, at: Int, act: Act) {
-  if act is :record(_) { @visits.push(at) }
+  if act is :record(_) {
+    @visits.push(at)
+    @parcels[at].day = @today()
+  }
+
   edit parcel = @parcels[at]
   parcel.steps += 1
   match act {
@@ -191,6 +206,14 @@ fn Shop.play(edit self, event: Event) {
       change = Edit.of(manager.send(Server.limits.current()), Ladder { limits: @model.limits })
       _ = manager.send(Server.limits.update(change))
     }
+    :pass(hours) => {
+      week = @model.today() / 7
+      wait(1h * hours)
+      @model.hour += hours
+
+      // A session lasts 30 days, and a run may be longer.
+      if @model.today() / 7 > week { @clients = Who.all.map(who => signed_in(who.name)) }
+    }
     :restart => {
       kill()
       start([])
@@ -211,6 +234,61 @@ fn Shop.compare_customer(self, who: Who) {
     == @model.parcels.filter(it => it.owner == who).map(it => (it.number, it.status, it.dispute))
 }
 
+fn numbers(parcels: [Parcel]) -> List<Int> { parcels.map(it => it.number) }
+
+fn cash(parcels: [Parcel]) -> Int {
+  parcels.filter(it => it.status is :accepted).sum(it => it.total)
+}
+
+fn tally(parcels: [Parcel]) -> Tally {
+  Tally {
+    accepted: parcels.count(it => it.status is :accepted),
+    refused: parcels.count(it => it.status is :refused),
+    shop_faults: parcels.count(it => it.status is :shop_fault),
+  }
+}
+
+fn Model.carried_by(self, who: Who) -> List<Parcel> {
+  @parcels.filter(it => it.rider == who and it.status is :on_the_way)
+}
+
+fn Model.done_today_by(self, who: Who) -> List<Parcel> {
+  @parcels.filter(it => it.rider == who and it.day == @today())
+}
+
+fn Shop.compare_round(self, who: Who) {
+  round = @client(who).send(Server.rounds.today())
+  expect round.waiting.map(it => it.number)
+    == numbers(@model.parcels.filter(it => it.status is :waiting and it.owner != who))
+  expect round.stops.map(it => (it.number, copy it.name))
+    == @model.carried_by(who).map(it => (it.number, Text(it.owner.name)))
+  expect round.done.map(it => it.number).sorted() == numbers(@model.done_today_by(who))
+  expect round.cash == cash(@model.done_today_by(who))
+}
+
+fn Shop.compare_overview(self) {
+  (shown, parcels) = (@client(:manager).send(Server.overview.today()), @model.parcels)
+  expect shown.unpaid == Who.all.sum(who => @model.unpaid(who))
+  expect shown.waiting == parcels.count(it => it.status is :waiting)
+  expect shown.on_the_way == parcels.count(it => it.status is :on_the_way)
+  expect shown.disputes.map(it => it.number) == numbers(parcels.filter(it => it.dispute is :open))
+  expect shown.over_limit.map(it => (copy it.name, it.unpaid, it.limit)).sorted()
+    == Who.all
+      .filter(who => @model.unpaid(who) > @model.limit(who))
+      .map(who => (Text(who.name), @model.unpaid(who), @model.limit(who)))
+
+  days = List.filled_by(14, i => @model.today() - 13 + i)
+  expect shown.days.map(it => (it.start, it.tally))
+    == days.map(day => (first_midnight + 24h * day, tally(parcels.filter(it => it.day == day))))
+
+  at_work = Who.all.filter(who => @model.carried_by(who).size + @model.done_today_by(who).size > 0)
+  expect shown.riders.map(it => (copy it.name, it.carrying, it.tally, it.cash))
+    == at_work.map(who => {
+      done = @model.done_today_by(who)
+      (Text(who.name), @model.carried_by(who).size, tally(done), cash(done))
+    })
+}
+
 fn play_and_compare(events: [Event]) {
   open_shop(() => {
     var shop = Shop()
@@ -219,7 +297,10 @@ fn play_and_compare(events: [Event]) {
       for who in Who.all {
         has_ordered = shop.model.parcels.any(it => it.owner == who)
         if has_ordered or shop.model.role(who) is :customer { shop.compare_customer(who) }
+        if shop.model.role(who) is :rider { shop.compare_round(who) }
       }
+
+      shop.compare_overview()
     }
   })
 }
@@ -255,5 +336,14 @@ test "they match while people change roles with parcels in their hands" with sce
       :attempt(:tim, 7, :correct(:shop_fault)),
       :attempt(:ada, 9, :cancel),
     ]
+  )
+}
+
+test "they match across midnight, and as a day drops out of the last fourteen" with scenarios {
+  play_and_compare(
+    [Event.place_and_visit(0, :accepted), :place_and_dispute(1), :place_and_pick_up(0), :pass(13)]
+      + [Event.place_and_visit(2, :accepted), :pass(1), :allowed(0, :record(:accepted))]
+      + [Event.allowed(1, :correct(:shop_fault)), :allowed(1, :correct(:accepted))]
+      + List.filled(14, Event.pass(24))
   )
 }
