@@ -107,9 +107,11 @@ pub State is saved_state.Stored {
     proved require kept_limit
 
     // The rule above would let a customer who is over their limit swap one order for another.
+    // It has already tested a total that goes up, so that history isn't replayed again.
     orders_fit = orders.all_changes(before.orders, (_, was, now) => {
       (none, some(order)) = (was, now) else return true
-      (unpaid.get(order.customer_id) else 0) <= standing.limit_of(before, order.customer_id)
+      (id, total) = (order.customer_id, unpaid.get(order.customer_id) else 0)
+      total > (before.unpaid.get(id) else 0) or total <= standing.limit_of(before, id)
     })
 
     kept_fit = tx.keeps_rule("nobody orders while they're over their limit", orders_fit)
