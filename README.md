@@ -20,26 +20,46 @@ Open http://127.0.0.1:8081 and sign in with those, as the manager. Add products,
 ## What's proved
 
 For every mutation, including any that's added later (src/state.stet and src/order_rules.stet):
-- No order takes a customer past the limit that their history gives, and what they have on order is the sum of their open orders. The store makes one change at a time, so that covers two orders at once. Gathering the history from the orders is only tested.
-- Only a customer orders, in their own name and at the listed prices. No order is removed, and its lines and total never change.
+- No order takes a customer past the limit that their history gives, and nobody orders while they're over it. What they have on order is the sum of their open orders. The store makes one change at a time, so that covers two orders at once.
+- Only a customer orders, in their own name and at the listed prices. Orders are numbered in one sequence. None is removed, and its lines and total never change.
+- Every order has an address, which its customer gave and which never changes.
 - A customer can cancel only their own order, and only while it's waiting. A finished order is never opened again.
 - Only the rider who carries a parcel records its outcome, and only a manager changes that. Neither can do so for their own order.
-- Each change to an order adds one entry to its log, in the name of whoever made it, and leaves the earlier ones alone. That the entry names the right step is only tested.
-- Only a manager changes the products or the ladder.
+- Only a refusal is disputed, by its customer, and only once. Only a manager answers, and a correction never leaves a dispute open.
+- Each change to an order adds one entry to its log, and leaves the earlier ones alone. The entry says truly what was done, by whom and when, and has a reason wherever NOTES.md asks for one.
+- Only a manager changes the products, the ladder or someone else's name.
 
-For single functions:
-- Given a history, the rung is the one that the brief describes. The shop's failures never affect it, and correcting a refusal never lowers it (share/ladder.stet).
-- The checkout's test of the limit lets through every order that fits. That the order is then saved is only tested.
-- A saved address can be read only through one function, which gives it only to the order's customer, a manager, or the rider who is carrying it (src/access.stet).
+From the door to the limit (src/standing.stet, src/history_changes.stet and share/ladder.stet):
+- A customer's history has the outcome of each of their parcels, once, and no others. A new outcome comes last, a correction keeps its place, and nothing else changes it.
+- Their limit is that of the rung which the brief gives for that history. The shop's failures never affect it, and correcting a refusal never lowers it.
 
-These take Stet's store and sign-in on trust.
+That the right requests are taken (src/checkout.stet and src/parcels.stet):
+- An order is refused exactly when it isn't a customer's, is over the limit, or has a basket that's empty, too long, out of date or lists a product twice. Otherwise it's saved with the lines and the address that were sent.
+- Canceling, picking up, bringing back, recording, correcting, disputing and upholding are each taken exactly when NOTES.md allows it and the order hasn't changed since it was seen. Each is saved as it was asked for, and changes no other order.
+
+Who sees what (src/main.stet, src/access.stet and src/privacy.stet):
+- A saved address can be read only through one function, which gives it only to the order's customer, a manager, or the rider who is carrying it.
+- Only eight queries can read a saved name, and five of those are the manager's. In the other three, a name makes no difference to the reply or the refusal, unless it's for that person, a manager, a rider who is carrying their parcel, or a customer whose order they've handled.
+
+A day starts at midnight in Lagos, to the microsecond (src/shop_day.stet).
+
+### Where the proofs stop
+- They take Stet's store and sign-in on trust, including who is calling, what their role is, and that `Staff` refuses anyone but a manager.
+- They say nothing of a call that panics, runs out of time or meets a full disk. That a valid request gets through the real server is only tested.
+- The rules are about changes, so they don't vouch for rows that an earlier release saved. A new release checks four things of those rows, and won't start if one is false: the totals, the order numbers, that each order has an address, and that no history has a gap or a repeat.
+- The proofs about names and addresses don't cover how long a reply takes, or one that somebody types into a reason.
+
+## What's checked at run time
+
+- Each ladder, product, name, address and reason is checked against its type as it comes in. That's what makes each rung allow more than the one below it.
 
 ## What's only tested
 
-- Every limit and total is compared with a plain model, over generated runs of orders, outcomes, corrections, new ladders and restarts (src/standing.tests).
-- No route shows a customer's orders to another customer, or an outcome to a rider who didn't record it (src/access.tests).
-- Races, lost replies, crashes and screens that are out of date.
-- All that the page shows, including the manager's totals.
+- Limits, orders, each rider's round and cash, and the manager's overview are compared with a plain model (src/standing.tests). Its generated runs have every step of an order, attempts by the wrong person, changes of role, new ladders, passing days and restarts.
+- No route shows a customer's orders to another customer, an outcome to a rider who didn't record it, or a member's email address to anyone but a manager (src/access.tests).
+- That the manager's changes to products, the ladder and people are taken, and that only a manager gives out roles.
+- The manager's tables, the preview of a new ladder, and all that the page shows.
+- Races, lost replies and crashes.
 
 ## The code
 
