@@ -80,6 +80,9 @@ export mutation record(
       == standing.history_of(old db, was.customer_id) + [outcome]
   }
 
+  // `State.invariants` needs this, and finds it far more easily here.
+  claim if succeeds and all_are_numbered(old db) { all_are_numbered(db) }
+
   order = order_as_seen(:record, db, user, seen)
   if outcome is not :accepted { check_given(note, "Say what happened.") }
   position = standing.history_of(db, order.customer_id).size

@@ -88,7 +88,7 @@ fn visits_to(db: State, customer_id: Str) -> List<Visit> {
     visit_for(db, customer_id, number) is none or any i in 0..rows.size { rows[i].0 == number }
   }
 
-  prove rows.all_distinct(row => row.0)
+  prove rows.all_distinct(row => row.0)                     // No order comes twice.
   prove has_no_repeats(db, customer_id) == are_apart(rows)  // The rows are each order, once.
 
   visits = rows.filter_map(((_, order)) => order.visit())
