@@ -4,7 +4,7 @@ import test_tabs { BrowserTab, css }
 import server/scenarios { TestClient, becomes_true, wait }
 import ../share/product { Product }
 import ./account { joined, sign_in_by_form, signed_in }
-import ./helpers { live_through, open_shop, order }
+import ./helpers { deliver, live_through, open_shop, order }
 import ./people { invited }
 import ./orders
 import ./products
@@ -26,6 +26,23 @@ test "each product that's out of reach says what would bring it in" {
       "₦64,000", "Accept 2 more parcels first",
       "₦145,000", "Accept 4 more parcels first",
     ]
+  })
+}
+
+test "a product's advice allows for the open orders that would still be in its way" {
+  open_shop(() => {
+    (ada, (rex, _)) = (joined("ada"), invited("rex", :rider))
+    (soap, rice) = (order(ada, "Black soap"), order(ada, "Ofada rice"))
+    (tab, advice) = (ada.open_tab("/shop?search=power"), css(".obstacle"))
+    expect tab.texts(advice) == ["Accept 1 more parcel, and leave nothing unpaid"]
+
+    // Her limit is then ₦25,000, which the power bank's ₦22,000 and the rice would pass.
+    deliver(rex, soap, :accepted)
+    tab.reload()
+    expect tab.texts(advice) == ["Pay for your open orders first"]
+    deliver(rex, rice, :accepted)
+    tab.reload()
+    expect tab.is_enabled("Add Power bank")
   })
 }
 
