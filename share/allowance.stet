@@ -21,6 +21,24 @@ pub type Reach = now | after_open_orders | after_accepting(parcels: Int) | beyon
 pub fn Allowance.reach(self, amount: Int) -> Reach {
   claim (result is :now) == (@unpaid + amount <= @limit())
 
+  // A customer who does just what they're told can then order.
+  claim match result {
+    :after_open_orders => amount <= @limit()
+    :after_accepting(parcels) => @unpaid + amount <= @ladder.limits[@rung + parcels - 1]
+    :now | :beyond_the_ladder => true
+  }
+
+  // They're never told to accept more parcels than they need to, or to give up too soon.
+  claim every parcels in 0..=@ladder.top() - @rung {
+    if amount <= @ladder.limits[@rung + parcels - 1] {
+      match result {
+        :now | :after_open_orders => true
+        :after_accepting(advised) => advised <= parcels
+        :beyond_the_ladder => false
+      }
+    }
+  }
+
   if @unpaid + amount <= @limit() { return :now }
   match @ladder.parcels_to_reach(@rung, amount) {
     some(0) => :after_open_orders
