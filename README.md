@@ -33,6 +33,9 @@ From the door to the limit (src/standing.stet, src/history_changes.stet and shar
 - A customer's history has the outcome of each of their parcels, once, and no others. A new outcome comes last, a correction keeps its place, and nothing else changes it.
 - Their limit is that of the rung which the brief gives for that history. The shop's failures never affect it, and correcting a refusal never lowers it.
 
+What a customer is told (share/allowance.stet):
+- The advice for an amount that's out of reach is enough to bring it in, and never asks for more parcels than it takes. Putting it into words is only tested.
+
 That the right requests are taken (src/checkout.stet and src/parcels.stet):
 - An order is refused exactly when it isn't a customer's, is over the limit, or has a basket that's empty, too long, out of date or lists a product twice. Otherwise it's saved with the lines and the address that were sent.
 - Canceling, picking up, bringing back, recording, correcting, disputing and upholding are each taken exactly when NOTES.md allows it and the order hasn't changed since it was seen. Each is saved as it was asked for, and changes no other order.

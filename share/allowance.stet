@@ -15,7 +15,12 @@ pub fn Allowance.spare_after(self, amount: Int) -> Int { @limit() - @unpaid - am
 pub fn Allowance.rung_if(self, outcome: Outcome) -> Int { @ladder.step(@rung, outcome) }
 pub fn Allowance.limit_if(self, outcome: Outcome) -> Int { @ladder.limit_at(@rung_if(outcome)) }
 
-pub type Reach = now | after_open_orders | after_accepting(parcels: Int) | beyond_the_ladder
+pub type Reach =
+  | now
+  | after_open_orders
+  | after_accepting(parcels: Int)
+  | after_accepting_and_paying(parcels: Int)  // Open orders count among the parcels.
+  | beyond_the_ladder
 
 // When an order of this much could be placed.
 pub fn Allowance.reach(self, amount: Int) -> Reach {
@@ -25,6 +30,7 @@ pub fn Allowance.reach(self, amount: Int) -> Reach {
   claim match result {
     :after_open_orders => amount <= @limit()
     :after_accepting(parcels) => @unpaid + amount <= @ladder.limits[@rung + parcels - 1]
+    :after_accepting_and_paying(parcels) => amount <= @ladder.limits[@rung + parcels - 1]
     :now | :beyond_the_ladder => true
   }
 
@@ -33,7 +39,7 @@ pub fn Allowance.reach(self, amount: Int) -> Reach {
     if amount <= @ladder.limits[@rung + parcels - 1] {
       match result {
         :now | :after_open_orders => true
-        :after_accepting(advised) => advised <= parcels
+        :after_accepting(advised) | :after_accepting_and_paying(advised) => advised <= parcels
         :beyond_the_ladder => false
       }
     }
@@ -42,7 +48,9 @@ pub fn Allowance.reach(self, amount: Int) -> Reach {
   if @unpaid + amount <= @limit() { return :now }
   match @ladder.parcels_to_reach(@rung, amount) {
     some(0) => :after_open_orders
-    some(parcels) => :after_accepting(parcels)
+    some(parcels) if @unpaid + amount <= @ladder.limit_at(@rung + parcels) =>
+      :after_accepting(parcels)
+    some(parcels) => :after_accepting_and_paying(parcels)
     none => :beyond_the_ladder
   }
 }
@@ -52,6 +60,7 @@ test "an amount's reach depends on the rung, and on what's already on order" {
   allowance = Allowance { ladder, rung: 2, unpaid: 15_000 }
   expect allowance.reach(5_000) is :now
   expect allowance.reach(each(5_001, 20_000)) is :after_open_orders
-  expect allowance.reach(40_001) is :after_accepting(2)
+  expect allowance.reach(each(40_001, 65_000)) is :after_accepting(2)
+  expect allowance.reach(each(65_001, 80_000)) is :after_accepting_and_paying(2)
   expect allowance.reach(80_001) is :beyond_the_ladder
 }

@@ -20,11 +20,16 @@ test "each product that's out of reach says what would bring it in" {
     expect tab.texts(css("h1")) == ["You can order ₦16,000 now, and pay at the door."]
     expect tab.is_enabled("Add Adire shirt")
     expect tab.texts(css(".locked :is(.number, .obstacle)")) == [
-      "₦22,000", "Pay for your open orders first",
-      "₦28,000", "Accept 1 more parcel first",
-      "₦45,000", "Accept 1 more parcel first",
-      "₦64,000", "Accept 2 more parcels first",
-      "₦145,000", "Accept 4 more parcels first",
+      "₦22,000",
+      "Pay for your open orders first",
+      "₦28,000",
+      "Accept 1 more parcel first",
+      "₦45,000",
+      "Accept 1 more parcel, and leave nothing unpaid",
+      "₦64,000",
+      "Accept 2 more parcels first",
+      "₦145,000",
+      "Accept 4 more parcels first",
     ]
   })
 }

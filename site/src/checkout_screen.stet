@@ -10,7 +10,7 @@ import ../../src/customers
 import ../../src/products
 import ./basket
 import ./layout { Field, Shell }
-import ./limit_parts { LimitMeter }
+import ./limit_parts { LimitMeter, more_parcels }
 import ./shop_screen { Stepper }
 
 view CheckoutScreen() at "/basket" in Shell {
@@ -88,8 +88,9 @@ fn remedy_for(total: Int, allowance: Allowance) -> Text? {
   match allowance.reach(total) {
     :now => none
     :after_open_orders => "Take something out, or pay for your open orders first."
-    :after_accepting(parcels) =>
-      "Take something out, or accept {parcels.with_noun("more parcel", "more parcels")} first."
+    :after_accepting(parcels) => "Take something out, or accept {more_parcels(parcels)} first."
+    :after_accepting_and_paying(parcels) =>
+      "Take something out, or accept {more_parcels(parcels)} and leave nothing unpaid."
     :beyond_the_ladder => "Even our highest limit doesn't cover it, so take something out."
   }
 }

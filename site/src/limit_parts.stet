@@ -7,6 +7,8 @@ import ../../share/parcel { status_after }
 import ../../src/customers { Move }
 import ./order_parts { StatusBadge, day_of }
 
+pub fn more_parcels(count: Int) -> Text { count.with_noun("more parcel", "more parcels") }
+
 fn percent(part: Int, whole: Int) -> Int { part * 100 / whole }
 
 // The top rung is drawn first. `remark` draws whatever goes beside a rung.
@@ -30,7 +32,7 @@ pub view CustomersLadder(allowance: Allowance, here: Str) {
       if rung == allowance.rung {
         <span class="badge primary">{here}</span>
       } else if rung > allowance.rung {
-        "Accept {(rung - allowance.rung).with_noun("more parcel", "more parcels")}"
+        "Accept {more_parcels(rung - allowance.rung)}"
       } else if rung == allowance.rung_if(:refused) {
         <span class="danger">"After a refusal"</span>
       }

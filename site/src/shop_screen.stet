@@ -9,7 +9,7 @@ import ../../src/customers
 import ../../src/products { ListedProduct }
 import ./basket
 import ./layout { Shell }
-import ./limit_parts { LimitMeter }
+import ./limit_parts { LimitMeter, more_parcels }
 import ./limit_screen { what_would_raise }
 
 view ShopScreen(edit search: Text = "", edit category: Category? = none) at "/shop" in Shell {
@@ -81,7 +81,8 @@ fn obstacle_to(amount: Int, allowance: Allowance) -> Text? {
   match allowance.reach(amount) {
     :now => none
     :after_open_orders => "Pay for your open orders first"
-    :after_accepting(parcels) => "Accept {parcels.with_noun("more parcel", "more parcels")} first"
+    :after_accepting(parcels) => "Accept {more_parcels(parcels)} first"
+    :after_accepting_and_paying(parcels) => "Accept {more_parcels(parcels)}, and leave nothing unpaid"
     :beyond_the_ladder => "Above our highest limit"
   }
 }
