@@ -71,6 +71,16 @@ test "a day's cash is the rider's own accepted parcels, since midnight in Lagos"
   })
 }
 
+test "a rider's round is the same after a customer disputes a refusal of theirs" {
+  open_shop(() => {
+    (ada, (rex, _)) = (joined("ada"), invited("rex", :rider))
+    deliver(rex, order(ada, "Black soap"), :refused)
+    before = rex.send(Server.rounds.today())
+    ada.send(Server.parcels.dispute(seen(1001, 3), "Rex never came"))
+    expect rex.send(Server.rounds.today()) == before
+  })
+}
+
 test "a rider who is beaten to a parcel is told so" {
   open_shop(() => {
     number = order(joined("ada"), "Black soap")
