@@ -106,6 +106,23 @@ test "another customer or rider can't tell that someone refused a parcel" {
   })
 }
 
+test "not even the rider who recorded a refusal can tell that it's disputed" {
+  set_time_limit(5m)
+  two_worlds.run(open_shop, worlds => {
+    (ada, bo, (rex, _)) = (joined("ada"), joined("bo"), invited("rex", :rider))
+    deliver(rex, order(ada, "Black soap"), :refused)
+    _ = worlds.secretly(
+      owner: ada,
+      outsiders: [bo, rex, anonymous()],
+      () => ada.post_call(Server.parcels.dispute(seen(1001, 3), "Rex never came")),
+    )
+
+    // A version that's out of date mustn't give it away either.
+    _ = rex.post_call(Server.parcels.record(seen(1001, 3), :accepted, ""))
+    _ = order(bo, "Black soap")
+  })
+}
+
 // What a rider may use follows `except`, so that a route that's added later is refused too.
 const not_for_riders = """
   /_calls/* except /_calls/account/* /_calls/reset/* /_calls/session /_calls/sign_out
