@@ -59,7 +59,7 @@ A day starts at midnight in Lagos, to the microsecond (src/shop_day.stet).
 ## What's only tested
 
 - Limits, orders, each rider's round and cash, and the manager's overview are compared with a plain model (src/standing.tests). Its generated runs have every step of an order, attempts by the wrong person, changes of role, new ladders, passing days and restarts.
-- No route shows a customer's orders to another customer, an outcome to a rider who didn't record it, or a member's email address to anyone but a manager (src/access.tests).
+- No route shows a customer's orders to another customer, an outcome to a rider who didn't record it, a dispute to any rider, or a member's email address to anyone but a manager (src/access.tests).
 - That the manager's changes to products, the ladder and people are taken, and that only a manager gives out roles.
 - The manager's tables, the preview of a new ladder, and all that the page shows.
 - Races, lost replies and crashes.

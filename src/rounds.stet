@@ -11,7 +11,6 @@ import ./state { State }
 pub data Parcel {
   key number: Int,
   version: Version,
-  status: Status,
   lines: List<Line>,
   total: Int,
   area: Text,
@@ -21,8 +20,11 @@ pub data Parcel {
 
 pub data Stop { key number: Int, parcel: Parcel, name: Text, address: Address }
 
+// This has no version, which would tell the rider when the customer disputes what they recorded.
+pub data DoneParcel { key number: Int, status: Status, lines: List<Line>, total: Int, area: Text }
+
 // `cash` is what the rider has collected today, for the parcels in `done`.
-pub data Round { waiting: List<Parcel>, stops: List<Stop>, done: List<Parcel>, cash: Int }
+pub data Round { waiting: List<Parcel>, stops: List<Stop>, done: List<DoneParcel>, cash: Int }
 
 export query today(user: User, db: State, now: Now) -> Round {
   waiting = access.waiting_parcels(db, user).map(((number, order)) => Parcel(number, order))
@@ -33,7 +35,7 @@ export query today(user: User, db: State, now: Now) -> Round {
   })
 
   done = access.recorded_parcels(db, user, start_of_day(now))
-    .map(((number, order)) => Parcel(number, order))
+    .map(((number, order)) => DoneParcel(number, order))
   cash = done.filter(parcel => parcel.status is :accepted).sum(parcel => parcel.total)
   Round { waiting, stops, done: done.reversed(), cash }
 }
@@ -42,11 +44,20 @@ fn Parcel.new(number: Int, order: Order) -> Parcel {
   Parcel {
     number,
     version: order.version(number),
-    status: order.status(),
     lines: order.lines,
     total: order.total,
     area: order.area,
     placed_at: order.placed_at,
     tries: order.log.count(entry => entry.step is :brought_back),
+  }
+}
+
+fn DoneParcel.new(number: Int, order: Order) -> DoneParcel {
+  DoneParcel {
+    number,
+    status: order.status(),
+    lines: order.lines,
+    total: order.total,
+    area: order.area,
   }
 }

@@ -3,7 +3,7 @@ import calls
 import text_search
 import ../../share/naira { naira }
 import ../../src/parcels
-import ../../src/rounds { Parcel }
+import ../../src/rounds { DoneParcel, Parcel }
 import ./layout { Shell }
 import ./order_parts { StatusBadge, Thumbnail, contents_of, time_of }
 import ./stop_card { StopCard }
@@ -67,7 +67,7 @@ view WaitingRow(parcel: Parcel) {
   </li>
 }
 
-view RecordedParcels(parcels: List<Parcel>) {
+view RecordedParcels(parcels: List<DoneParcel>) {
   <section class="card stack">
     <h2>"Recorded today"</h2>
     <p class="muted">
