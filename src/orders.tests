@@ -84,6 +84,20 @@ test "a customer disputes a refusal, and reads the manager's correction in the l
   })
 }
 
+test "a dispute that's half written isn't lost to a stray Escape" {
+  open_shop(() => {
+    (ada, (rex, _)) = (joined("ada"), invited("rex", :rider))
+    live_through(ada, rex, [:refused])
+    tab = ada.open_tab("/orders/1001")
+    tab.click("Dispute this refusal")
+    tab.type("What happened?", "The box was open")
+    tab.press("escape")
+    tab.click("Keep writing")
+    tab.click("Send to the manager")
+    expect tab.texts(css("blockquote")) == ["As it happened", "The box was open"]
+  })
+}
+
 test "the manager takes a parcel back from a rider, and later lets its refusal stand" {
   open_shop(() => {
     (ada, (rex, _)) = (joined("ada"), invited("rex", :rider))

@@ -53,6 +53,19 @@ test "a rider records a refusal or a fault with one of the usual reasons" {
   })
 }
 
+test "a usual reason replaces another, but not a rider's own words" {
+  open_shop(() => {
+    (rex, _) = invited("rex", :rider)
+    rex.send(Server.parcels.pick_up(seen(order(joined("ada"), "Black soap"), 1)))
+    tab = rex.open_tab("/round")
+    for button in ["Refused", "Didn't have the money", "Changed their mind"] { tab.click(button) }
+    expect tab.value("What happened?") == "Changed their mind"
+    tab.type("What happened?", "I waited an hour.")
+    tab.click("Changed their mind")
+    expect tab.value("What happened?") == "I waited an hour.\nChanged their mind"
+  })
+}
+
 test "a day's cash is the rider's own accepted parcels, since midnight in Lagos" {
   open_shop(() => {
     (ada, (rex, _), (tim, _)) = (joined("ada"), invited("rex", :rider), invited("tim", :rider))
