@@ -63,6 +63,8 @@ test "a usual reason replaces another, but not a rider's own words" {
     tab.type("What happened?", "I waited an hour.")
     tab.click("Changed their mind")
     expect tab.value("What happened?") == "I waited an hour.\nChanged their mind"
+    tab.press("escape")
+    expect tab.is_visible("Discard what you've typed?")
   })
 }
 

@@ -1,6 +1,6 @@
 // A dialog that asks for a few words before a step is taken.
-import widgets/dialog
 import ../../share/parcel { Note }
+import ./form_dialog { FormDialog, dialog_form }
 
 pub data Remark { note: Note }
 
@@ -17,8 +17,15 @@ pub view NoteDialog(
 ) {
   var note = ""
 
-  <dialog.Dialog aria-label={title} on.close={on.close()}>
+  // A suggestion takes the place of another, but goes after the person's own words.
+  fn suggest(suggestion: Str) {
+    has_own_words = not @note.is_blank() and not suggestions.has(@note)
+    @note = if has_own_words { "{@note}\n{suggestion}" } else { Text(suggestion) }
+  }
+
+  <FormDialog title={title} on.close={on.close()}>
     <form
+      id={dialog_form}
       on.submit={
         await on.send(form)
         await on.close()
@@ -30,7 +37,7 @@ pub view NoteDialog(
       if not suggestions.is_empty() {
         <div class="row suggestions">
           for suggestion in suggestions {
-            <button type="button" class="small" on.click={@note = copy suggestion}>
+            <button type="button" class="small" on.click={suggest(suggestion)}>
               {suggestion}
             </button>
           }
@@ -41,5 +48,5 @@ pub view NoteDialog(
         <button class="primary">{accept}</button>
       </footer>
     </form>
-  </dialog.Dialog>
+  </FormDialog>
 }

@@ -5,6 +5,7 @@ import widgets/dialog
 import widgets/toasts
 import ../../src/people { Person }
 import ../../src/roles { Role }
+import ./form_dialog { FormDialog, dialog_form }
 import ./layout { Field, Shell }
 
 view PeopleScreen() at "/people" in Shell {
@@ -62,8 +63,9 @@ view PeopleScreen() at "/people" in Shell {
 const manager_warning = "A manager can demote or disable any other manager, including you."
 
 view InviteDialog(on.close) {
-  <dialog.Dialog aria-label="Invite someone" on.close={on.close()}>
+  <FormDialog title="Invite someone" on.close={on.close()}>
     <form
+      id={dialog_form}
       on.submit={
         await Server.people.invite(form)
         toasts.show("They'll get a link by email, to choose a password.", kind: :success)
@@ -85,7 +87,7 @@ view InviteDialog(on.close) {
         <button class="primary">"Invite"</button>
       </footer>
     </form>
-  </dialog.Dialog>
+  </FormDialog>
 }
 
 view PersonDialog(person: Person, on.close) {

@@ -3,10 +3,10 @@ import editing { Draft }
 import fields
 import icons { Icon }
 import extra/data_table { DataTable }
-import widgets/dialog
 import ../../share/naira { naira }
 import ../../share/product { Category, Picture, Product }
 import ../../src/products { ListedProduct }
+import ./form_dialog { FormDialog, dialog_form }
 import ./layout { Field, Shell }
 
 data ProductRow { id: Text, name: Text, picture: Picture, category: Text, price: Int, status: Text }
@@ -85,8 +85,9 @@ view ProductCell(row: ProductRow, field: Str, on.edit) {
 view NewProductDialog(on.close) {
   var draft = Draft<Product>.blank()
 
-  <dialog.Dialog aria-label="Add a product" on.close={on.close()}>
+  <FormDialog title="Add a product" on.close={on.close()}>
     <form
+      id={dialog_form}
       edits={edit @draft}
       key="new"
       on.submit={
@@ -97,14 +98,15 @@ view NewProductDialog(on.close) {
       <h2>"Add a product"</h2>
       <ProductFields product={edit @draft} on.cancel={on.close()}/>
     </form>
-  </dialog.Dialog>
+  </FormDialog>
 }
 
 view EditProductDialog(listed: ListedProduct, on.close) {
   var draft = Draft.of(listed.product)
 
-  <dialog.Dialog aria-label="Edit a product" on.close={on.close()}>
+  <FormDialog title="Edit a product" on.close={on.close()}>
     <form
+      id={dialog_form}
       edits={edit @draft}
       key={listed.id}
       on.submit={
@@ -115,7 +117,7 @@ view EditProductDialog(listed: ListedProduct, on.close) {
       <h2>"Edit a product"</h2>
       <ProductFields product={edit @draft} on.cancel={on.close()}/>
     </form>
-  </dialog.Dialog>
+  </FormDialog>
 }
 
 view ProductFields(edit product: Draft<Product>, on.cancel) {
