@@ -121,6 +121,23 @@ test "a customer orders, and their address is remembered for next time" {
   })
 }
 
+test "a typed address is still there after going back for something else" {
+  open_shop(() => {
+    ada = joined("ada")
+
+    // The form then begins with that address.
+    if each(false, true) { _ = order(ada, "Shea butter") }
+    tab = checking_out(ada, ["Black soap"])
+    for step in each(["Shop", "Add Suya spice"], ["One fewer Black soap", "Go to the shop"]) {
+      tab.click(step)
+    }
+
+    tab.click("Add Rechargeable lamp")
+    tab.click("Check out")
+    expect (tab.value("Street address"), tab.value("Area and city")) == ("4 Allen Avenue", "Ikeja")
+  })
+}
+
 test "a basket that's over the limit says by how much, and what to do" {
   open_shop(() => {
     (ada, (rex, _)) = (joined("ada"), invited("rex", :rider))
