@@ -223,3 +223,14 @@ test "on a shared phone, the next customer gets neither the basket nor the addre
     expect tab.value("Street address") == ""
   })
 }
+
+test "an address that was never sent doesn't outlast a sign-out" {
+  open_shop(() => {
+    tab = checking_out(joined("ada"), ["Black soap"])
+    tab.click("Sign out")
+    sign_in_by_form(tab, "ada", "a-password")
+    tab.click("Add Suya spice")
+    tab.click("Check out")
+    expect tab.value("Street address") == "" and not tab.screen().contains("Allen")
+  })
+}

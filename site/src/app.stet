@@ -20,7 +20,8 @@ import ./round_screen
 import ./shop_screen
 import ./welcome { Welcome }
 
-const config = site.Config {}
+// Phones are shared, so an address that was typed and never sent goes at a sign-out.
+const config = site.Config { erase_unsent_at_sign_out: true }
 
 // Sends each person to the screen where their work begins.
 view Home() at "/" in Shell {

@@ -1,5 +1,7 @@
 // The basket, and where to bring it.
 import calls
+import drafts
+import editing { Draft }
 import router
 import widgets/toasts
 import ../../share/allowance { Allowance }
@@ -20,9 +22,9 @@ view CheckoutScreen() at "/basket" in Shell {
   live lines = basket.lines_among(@on_sale)
   live total = total_of(@lines)
   live decision = calls.deciding_on(@lines)
+  var draft = Draft<Address>.blank().preset((edit new) => if @last_address is some(last) { new.set(last) })
 
-  fn place(address: Address) {
-    number = await Server.checkout.place(@decision.seen, address)
+  fn finish(number: Int) {
     basket.clear()
     toasts.show("Order {number} is placed. You pay when it reaches you.", kind: :success)
     router.push("/orders/{number}")
@@ -49,10 +51,10 @@ view CheckoutScreen() at "/basket" in Shell {
         </p>
         <LimitCheck allowance={@allowance} total={@total}/>
       </section>
-      // allow(unchecked-edit): The last address is only a suggestion for a new order.
-      <form class="card" on.submit={await place(form)}>
+      <form class="card" edits={edit @draft} key="address" on.submit={finish(await Server.checkout.place(@decision.seen, form))}>
         <h2>"Where should we bring it?"</h2>
-        <AddressFields last={@last_address}/>
+        <AddressFields address={edit @draft}/>
+        <drafts.Autosave name="address"/>
         <p class="muted stakes">{stakes_for(@allowance)}</p>
         <button class="primary" disabled={@allowance.reach(@total) is not :now}>
           "Place order"
@@ -104,28 +106,25 @@ fn stakes_for(allowance: Allowance) -> Text {
   "Accept this parcel, and your limit {gain} {naira(higher)}. Refuse it, and it {loss} {naira(lower)}."
 }
 
-view AddressFields(last: Address?) {
+view AddressFields(edit address: Draft<Address>) {
   <Field
     label="Street address"
-    name="street"
-    value={last?.street else ""}
+    value={edit @address.street}
     required
     autocomplete="street-address"
     placeholder="12 Herbert Macaulay Way, opposite the bank"
   />
   <Field
     label="Area and city"
-    name="area"
-    value={last?.area else ""}
+    value={edit @address.area}
     required
     autocomplete="address-level2"
     placeholder="Yaba, Lagos"
   />
   <Field
     label="Phone"
-    name="phone"
     type="tel"
-    value={last?.phone else ""}
+    value={edit @address.phone}
     required
     autocomplete="tel"
     placeholder="0803 123 4567"
