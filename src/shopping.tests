@@ -180,6 +180,22 @@ test "an order is placed once, whatever the network does" {
   })
 }
 
+test "what's added to the basket while an order is being sent is still there afterward" {
+  open_shop(() => {
+    ada = joined("ada")
+    (tab, other) = (checking_out(ada, ["Black soap", "Shea butter"]), ada.open_tab("/shop"))
+    tab.set_network(:late_request(5s))
+    tab.click("Place order")
+    other.click("Add Suya spice")
+    other.click("One more Black soap")
+    wait(20s)
+    expect totals_of(ada) == [6_300]
+    other.click("Check out")
+    expect other.texts(css(".receipt :is(small, output)"))
+      == ["₦2,500 each", "1", "₦4,200 each", "1"]
+  })
+}
+
 fn change_soap(change: fn(edit Product)) {
   manager = signed_in("manager")
   soap = copy manager.send(Server.products.all())[0]
