@@ -187,12 +187,15 @@ test "what's added to the basket while an order is being sent is still there aft
     tab.set_network(:late_request(5s))
     tab.click("Place order")
     other.click("Add Suya spice")
-    other.click("One more Black soap")
+    (soap, spice) = (each(-1, 0, 1, 2), each(0, 1))  // how many more of each
+    if soap < 0 { other.click("One fewer Black soap") }
+    for _ in 0..soap { other.click("One more Black soap") }
+    for _ in 0..spice { other.click("One more Suya spice") }
     wait(20s)
+
+    left = max(soap, 0) * 2_500 + (1 + spice) * 4_200
     expect totals_of(ada) == [6_300]
-    other.click("Check out")
-    expect other.texts(css(".receipt :is(small, output)"))
-      == ["₦2,500 each", "1", "₦4,200 each", "1"]
+    expect other.texts(css(".basket-bar strong")) == ["₦{left.with_commas()} in your basket"]
   })
 }
 
