@@ -23,7 +23,12 @@ pub fn set_quantity(product_id: Str, wanted: Int) {
   })
 }
 
-pub fn clear() { @saved.set(Basket {}) }
+// The customer may have added more while the order was being sent, and that stays.
+pub fn take_out(ordered: [Line]) {
+  for line in ordered {
+    set_quantity(line.product_id, quantity_of(line.product_id) - line.quantity)
+  }
+}
 
 // This leaves out whatever has gone off sale.
 pub fn lines_among(on_sale: [ListedProduct]) -> List<Line> {

@@ -22,10 +22,12 @@ view CheckoutScreen() at "/basket" in Shell {
   live lines = basket.lines_among(@on_sale)
   live total = total_of(@lines)
   live decision = calls.deciding_on(@lines)
-  var draft = Draft<Address>.blank().preset((edit new) => if @last_address is some(last) { new.set(last) })
+  var draft =
+    Draft<Address>.blank().preset((edit new) => if @last_address is some(last) { new.set(last) })
 
-  fn finish(number: Int) {
-    basket.clear()
+  fn finish(number: Int, ordered: List<Line>) {
+    basket.take_out(ordered)
+    basket.forget_lost_products(@on_sale)
     toasts.show("Order {number} is placed. You pay when it reaches you.", kind: :success)
     router.push("/orders/{number}")
   }
@@ -51,7 +53,15 @@ view CheckoutScreen() at "/basket" in Shell {
         </p>
         <LimitCheck allowance={@allowance} total={@total}/>
       </section>
-      <form class="card" edits={edit @draft} key="address" on.submit={finish(await Server.checkout.place(@decision.seen, form))}>
+      <form
+        class="card"
+        edits={edit @draft}
+        key="address"
+        on.submit={
+          seen = @decision.seen
+          finish(await Server.checkout.place(seen, form), seen.value)
+        }
+      >
         <h2>"Where should we bring it?"</h2>
         <AddressFields address={edit @draft}/>
         <drafts.Autosave name="address"/>
