@@ -10,7 +10,12 @@ pub const dialog_form = "dialog-form"
 pub view FormDialog(title: Str, children: view(), on.close) {
   fn dismiss() {
     may_close = not form_state.is_dirty(dialog_form)
-      or await dialog.confirm("Discard what you've typed?", accept: "Discard", decline: "Keep writing", is_destructive: true)
+      or await dialog.confirm(
+        "Discard what you've typed?",
+        accept: "Discard",
+        decline: "Keep writing",
+        is_destructive: true,
+      )
     if may_close { await on.close() }
   }
 

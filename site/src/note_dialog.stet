@@ -37,9 +37,7 @@ pub view NoteDialog(
       if not suggestions.is_empty() {
         <div class="row suggestions">
           for suggestion in suggestions {
-            <button type="button" class="small" on.click={suggest(suggestion)}>
-              {suggestion}
-            </button>
+            <button type="button" class="small" on.click={suggest(suggestion)}>{suggestion}</button>
           }
         </div>
       }

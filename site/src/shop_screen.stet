@@ -82,7 +82,8 @@ fn obstacle_to(amount: Int, allowance: Allowance) -> Text? {
     :now => none
     :after_open_orders => "Pay for your open orders first"
     :after_accepting(parcels) => "Accept {more_parcels(parcels)} first"
-    :after_accepting_and_paying(parcels) => "Accept {more_parcels(parcels)}, and leave nothing unpaid"
+    :after_accepting_and_paying(parcels) =>
+      "Accept {more_parcels(parcels)}, and leave nothing unpaid"
     :beyond_the_ladder => "Above our highest limit"
   }
 }
