@@ -199,6 +199,22 @@ test "what's added to the basket while an order is being sent is still there aft
   })
 }
 
+test "a customer who never heard that their order was placed is told before they repeat it" {
+  open_shop(() => {
+    ada = joined("ada")
+    tab = checking_out(ada, ["Suya spice", "Black soap"])
+    tab.set_network(:lost_reply(3), only: "/_calls/checkout/place")
+    tab.click("Place order")
+    tab.set_network(:ok)
+    tab.reload()
+    wait(20s)
+    expect totals_of(ada) == [6_700]
+    expect tab.has_text(css(".repeat"), "You've already ordered exactly this, in order 1001.")
+    tab.click("One more Black soap")
+    expect tab.count(css(".repeat")) == 0
+  })
+}
+
 fn change_soap(change: fn(edit Product)) {
   manager = signed_in("manager")
   soap = copy manager.send(Server.products.all())[0]
