@@ -2,11 +2,13 @@
 import calls { Edit }
 import test_tabs { BrowserTab, css }
 import server/scenarios { TestClient, becomes_true, wait }
+import ../share/parcel { Line, Status }
 import ../share/product { Product }
 import ./account { joined, sign_in_by_form, signed_in }
-import ./helpers { deliver, live_through, open_shop, order }
+import ./helpers { deliver, line_of, live_through, open_shop, order, placing, seen }
 import ./people { invited }
 import ./orders
+import ./parcels
 import ./products
 
 with scenarios, test_tabs
@@ -196,6 +198,29 @@ test "what's added to the basket while an order is being sent is still there aft
     left = max(soap, 0) * 2_500 + (1 + spice) * 4_200
     expect totals_of(ada) == [6_300]
     expect other.texts(css(".basket-bar strong")) == ["₦{left.with_commas()} in your basket"]
+  })
+}
+
+test "a basket is a repeat just when an open order has the same products and quantities" {
+  open_shop(() => {
+    (ada, (rex, _)) = (joined("ada"), invited("rex", :rider))
+    (soap, spice) = (line_of(ada, "Black soap"), line_of(ada, "Suya spice"))
+    (lines, is_same): (List<Line>, Bool) = each(
+      ([soap, spice], true),
+      ([spice, soap], true),
+      ([soap], false),
+      ([Line { ..soap, quantity: 2 }, spice], false),
+    )
+
+    number = ada.send(placing(copy lines))
+    status = each(Status.waiting, :on_the_way, :accepted, :canceled)
+    if status is :on_the_way { rex.send(Server.parcels.pick_up(seen(number, 1))) }
+    if status is :accepted { deliver(rex, number, :accepted) }
+    if status is :canceled { ada.send(Server.parcels.cancel(seen(number, 1), "")) }
+
+    tab = ada.open_tab("/shop")
+    for button in ["Add Black soap", "Add Suya spice", "Check out"] { tab.click(button) }
+    expect (tab.count(css(".repeat")) == 1) == (is_same and status is :waiting | :on_the_way)
   })
 }
 
