@@ -52,6 +52,7 @@ The brief leaves these open. Each says what the app does today.
 - An order has up to 50 products, and up to 99 of each. Stock isn't counted.
 - A product is taken off sale, and never deleted.
 - A basket, and the address that's typed for it, stay in one browser until they're ordered or the customer signs out.
+- A basket that's the same as an open order gets a warning, and can still be ordered.
 - A sign-in lasts 30 days.
 - Orders are numbered in one sequence, so a customer can tell how busy the shop is.
 - A customer who joins the staff can't order any more, and is still only the customer of their earlier orders.

@@ -9,6 +9,7 @@ import ../../share/naira { naira }
 import ../../share/parcel { Address, Line, total_of }
 import ../../src/checkout
 import ../../src/customers
+import ../../src/orders
 import ../../src/products
 import ./basket
 import ./layout { Field, Shell }
@@ -19,8 +20,12 @@ view CheckoutScreen() at "/basket" in Shell {
   live on_sale = await Server.products.on_sale()
   live allowance = await Server.customers.my_allowance()
   live last_address = await Server.checkout.last_address()
+  live my_orders = await Server.orders.mine()
   live lines = basket.lines_among(@on_sale)
   live total = total_of(@lines)
+  live repeated = @my_orders.first_where(
+    order => order.status.is_open() and contents(order.lines) == contents(@lines)
+  )
   live decision = calls.deciding_on(@lines)
   var draft =
     Draft<Address>.blank().preset((edit new) => if @last_address is some(last) { new.set(last) })
@@ -39,6 +44,17 @@ view CheckoutScreen() at "/basket" in Shell {
       <span>"Something that you chose is no longer on sale, and has been left out."</span>
       <button class="small end" on.click={basket.forget_lost_products(@on_sale)}>"Got it"</button>
     </div>
+  }
+
+  // If the reply to an order is lost with its page, the basket is still full.
+  if @repeated is some(order) {
+    <p class="alert warning repeat" role="status">
+      <span>
+        "You've already ordered exactly this, in "
+        <a href="/orders/{order.number}">"order {order.number}"</a>
+        ". Go on only if you want a second parcel."
+      </span>
+    </p>
   }
   if @lines.is_empty() {
     <div class="empty"><p>"Your basket is empty."</p><a href="/shop">"Go to the shop"</a></div>
@@ -72,6 +88,10 @@ view CheckoutScreen() at "/basket" in Shell {
       </form>
     </div>
   }
+}
+
+fn contents(lines: [Line]) -> List<(Text, Int)> {
+  lines.map(line => (copy line.product_id, Int(line.quantity))).sorted()
 }
 
 view BasketLine(line: Line) {
