@@ -1,10 +1,13 @@
+import calls { Seen }
 import test_tabs { css }
-import server/scenarios { becomes_true, wait }
-import ./account { joined, signed_in }
-import ./helpers { deliver, open_shop, order, seen }
+import server/scenarios { anonymous, becomes_true, checkpoint, wait }
+import ./account { joined, mailed_code, signed_in }
+import ./checkout
+import ./helpers { deliver, line_of, open_shop, order, seen }
 import ./orders
 import ./parcels
 import ./people { invited }
+import ./reset
 
 with scenarios, test_tabs
 
@@ -93,6 +96,27 @@ test "a rider's round is the same after a customer disputes a refusal of theirs"
     before = rex.send(Server.rounds.today())
     ada.send(Server.parcels.dispute(seen(1001, 3), "Rex never came"))
     expect rex.send(Server.rounds.today()) == before
+  })
+}
+
+test "nothing that a customer types can turn round the amount that a rider reads" {
+  open_shop(() => {
+    // A browser draws whatever follows this character from right to left.
+    (flip, since) = ("\u{202e}", checkpoint())
+    signed_in("manager").send(Server.people.invite("Ada{flip}", "ada@example.com", :customer))
+    anonymous().send(Server.reset.set_password(mailed_code("ada", since), "a-password"))
+    ada = signed_in("ada")
+    address = Address { street: "4 Allen Avenue{flip}", area: "Ikeja{flip}", phone: "08031234567" }
+    _ = ada.send(Server.checkout.place(Seen.of([line_of(ada, "Ofada rice")]), address))
+
+    tab = invited("rex", :rider).0.open_tab("/round")
+    for button in ["Pick up 1001", "Accepted and paid", "Yes, it's paid", "Your round"] {
+      for line in tab.texts(css("h2, p, small, strong")) {
+        expect not (line.cut_text(flip).1 else "").contains("₦")
+      }
+
+      tab.click(button)
+    }
   })
 }
 
