@@ -15,7 +15,7 @@ test "a rider learns whom a parcel is for only while they carry it" {
   open_shop(() => {
     _ = order(joined("adaeze"), "Ofada rice")
     (tab, other) = (invited("rex", :rider).0.open_tab("/"), invited("tim", :rider).0.open_tab("/"))
-    expect tab.texts(css(".waiting strong")) == ["Yaba · ₦12,500"]
+    expect tab.texts(css(".waiting strong")) == ["₦12,500 · Yaba"]
     expect not tab.received_text().contains("adaeze")
 
     tab.click("Pick up 1001")
@@ -26,7 +26,7 @@ test "a rider learns whom a parcel is for only while they carry it" {
     expect not other.received_text().contains("Macaulay")
 
     tab.click("Accepted and paid")
-    expect tab.is_visible("Has adaeze paid ₦12,500?")
+    expect tab.is_visible("Have you collected ₦12,500 from adaeze?")
     tab.click("Yes, it's paid")
     expect tab.texts(css(".stats dd")) == ["₦0", "₦12,500"] and tab.count(css("address")) == 0
   })

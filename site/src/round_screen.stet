@@ -51,7 +51,8 @@ view WaitingRow(parcel: Parcel) {
 
   <li>
     <div class="grow">
-      <strong>"{parcel.area} · {naira(parcel.total)}"</strong>
+      // The amount comes first, since a customer's text can reverse whatever follows it.
+      <strong>"{naira(parcel.total)} · {parcel.area}"</strong>
       <small>{contents_of(parcel.lines)}</small>
       <small>"Order {parcel.number} · {time_of(parcel.placed_at)}"</small>
       if parcel.tries > 0 {

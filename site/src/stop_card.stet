@@ -25,7 +25,8 @@ pub view StopCard(stop: Stop) {
   }
 
   fn accept() {
-    question = "Has {stop.name} paid {naira(stop.parcel.total)}?"
+    // The amount comes first, since a customer's text can reverse whatever follows it.
+    question = "Have you collected {naira(stop.parcel.total)} from {stop.name}?"
     detail = "Only the manager can change this afterward."
     if await dialog.confirm(question, detail: detail, accept: "Yes, it's paid") {
       await record(:accepted, "")
