@@ -120,6 +120,23 @@ test "nothing that a customer types can turn round the amount that a rider reads
   })
 }
 
+test "a phone number's link has just what a phone dials, however it was typed" {
+  open_shop(() => {
+    (ada, (rex, _)) = (joined("ada"), invited("rex", :rider))
+    (phone, link) = each(
+      ("+234 (803) 123-4567", "tel:+2348031234567"),
+      (" (+234) 803 123 4567", "tel:+2348031234567"),
+      ("(0803) 123-4567", "tel:08031234567"),
+      ("0803 123 4567", "tel:08031234567"),
+    )
+
+    address = Address { street: "4 Allen Avenue", area: "Ikeja", phone }
+    number = ada.send(Server.checkout.place(Seen.of([line_of(ada, "Black soap")]), address))
+    rex.send(Server.parcels.pick_up(seen(number, 1)))
+    expect rex.open_tab("/round").attribute(css("address a"), "href") == link
+  })
+}
+
 test "a rider who is beaten to a parcel is told so" {
   open_shop(() => {
     number = order(joined("ada"), "Black soap")
