@@ -127,6 +127,7 @@ test "a phone number's link has just what a phone dials, however it was typed" {
       ("+234 (803) 123-4567", "tel:+2348031234567"),
       (" (+234) 803 123 4567", "tel:+2348031234567"),
       ("(0803) 123-4567", "tel:08031234567"),
+      ("0803 123 4567+", "tel:08031234567"),
       ("0803 123 4567", "tel:08031234567"),
     )
 

@@ -65,7 +65,14 @@ pub view Doorstep(name: Str, address: Address) {
     <p><Icon name={icons.user}/><span>{name}</span></p>
     <p><Icon name={icons.map_pin}/><span>"{address.street}, {address.area}"</span></p>
     <p>
-      <Icon name={icons.phone}/><a href="tel:{address.phone.replace(" ", "")}">{address.phone}</a>
+      <Icon name={icons.phone}/><a href={link_to_call(address.phone)}>{address.phone}</a>
     </p>
   </address>
+}
+
+// A hole in a link is escaped, so the plus has to be outside it.
+fn link_to_call(phone: Str) -> Href {
+  digits = phone.bytes.filter(byte => byte.is_digit()).utf8_lossy()
+  is_international = phone.bytes.first_where(byte => byte is '+' | '0'..='9') == '+'
+  if is_international { "tel:+{digits}" } else { "tel:{digits}" }
 }
