@@ -45,6 +45,20 @@ test "the overview adds up today's cash, what's open, and each day's outcomes" {
   })
 }
 
+test "the keyboard can read each day's figures on the chart" {
+  open_shop(() => {
+    live_through(joined("ada"), invited("rex", :rider).0, [:refused, :accepted, :accepted])
+    office = signed_in("manager").open_tab("/today")
+    office.focus("Sign out")
+    for _ in 0..14 { office.press("tab") }
+    wait(1s)
+    expect office.texts(css("[role=tooltip]")) == ["Mar 1: 2 accepted, 1 refused, 0 our fault"]
+
+    // Only a mouse can bring up a title.
+    expect office.count(css("main [title]")) == 0
+  })
+}
+
 test "a dispute and a customer who is over their limit are listed until they're dealt with" {
   open_shop(() => {
     (ada, bo, (rex, _), manager) =
