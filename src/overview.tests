@@ -38,7 +38,7 @@ test "the overview adds up today's cash, what's open, and each day's outcomes" {
       "₦0",
     ]
     expect office.texts(css(".days b")) == ["4", "2"]
-    expect office.attribute(css(".days li:nth-child(13)"), "title")
+    expect office.attribute(css(".days li:nth-child(13) .column"), "data-tip")
       == "Mar 1: 2 accepted, 1 refused, 1 our fault"
     expect office.attribute(css(".days li:nth-child(13) .accepted"), "style") == "height: 50%;"
     expect office.attribute(css(".days li:nth-child(14) .refused"), "style") == "height: 25%;"

@@ -1,6 +1,7 @@
 // The manager's first screen.
 import icons { Icon }
 import locale
+import widgets/tooltips
 import ../../share/naira { naira }
 import ../../src/overview { Day, Overview, RiderDay, Tally }
 import ./layout { Shell }
@@ -100,6 +101,7 @@ view DoorChart(days: List<Day>) {
     <ol class="days">
       for day in days { <DayColumn day={day} busiest={@busiest}/> }
     </ol>
+    <tooltips.Tooltips/>
     <p class="legend">
       <span><i class="accepted"></i>"Accepted"</span>
       <span><i class="refused"></i>"Refused"</span>
@@ -113,8 +115,8 @@ view DayColumn(day: Day, busiest: Int) {
   live summary =
     "{locale.moment_date(day.start, :month_and_day, zone: shop_zone)}: {wording_of(@tally)}"
 
-  <li title={@summary}>
-    <div class="column" role="img" aria-label={@summary}>
+  <li>
+    <div class="column" role="img" aria-label={@summary} data-tip={@summary} tabindex="0">
       <span class="accepted" style.height="{@tally.accepted * 100 / busiest}%"></span>
       <span class="shop-fault" style.height="{@tally.shop_faults * 100 / busiest}%"></span>
       <span class="refused" style.height="{@tally.refused * 100 / busiest}%"></span>
