@@ -1,9 +1,11 @@
 import calls { Edit }
 import tasks
-import server/scenarios { anonymous, kill, start }
+import server/scenarios { anonymous, kill, start, wait }
+import ../share/ladder { Outcome }
 import ../share/product { Product }
 import ./account { joined, signed_in }
-import ./helpers { line_of, open_shop, order, placing }
+import ./helpers { line_of, live_through, open_shop, order, placing, seen }
+import ./parcels
 import ./people { invited }
 import ./products
 
@@ -69,6 +71,32 @@ test "a basket can't be empty, or list a product twice" {
     expect ada.send(placing([])) fails e and e.message == "Your basket is empty."
     expect ada.send(placing([soap, soap])) fails e and e.message.contains("twice")
     expect ada.send(placing(List.filled(51, soap))) fails e and e.message.contains("up to 50")
+  })
+}
+
+test "ordering and canceling over and over stops at 100 orders, until midnight in Lagos" {
+  open_shop(() => {
+    ada = joined("ada")
+    call = placing([line_of(ada, "Black soap")])
+    for _ in 0..100 { ada.send(Server.parcels.cancel(seen(ada.send(call), 1), "")) }
+    _ = order(joined("bo"), "Black soap")
+
+    wait(13h + 50m)  // It's now 23:50 in Lagos.
+    expect ada.send(call) fails e
+      and e.message
+        == "You've placed 100 orders today, which is the most. Please come back tomorrow."
+    wait(20m)
+    expect ada.send(call) == 1102
+  })
+}
+
+test "in one day a customer can climb to the top, and spend it all on the cheapest thing" {
+  open_shop(() => {
+    ada = joined("ada")
+    live_through(ada, invited("rex", :rider).0, List.filled(5, Outcome.accepted))
+    call = placing([line_of(ada, "Black soap")])
+    for _ in 0..80 { _ = ada.send(call) }
+    expect ada.send(call) fails e and e.message.contains("over your limit of ₦200,000")
   })
 }
 
