@@ -2,8 +2,13 @@
 import server/store
 import ../share/ladder { Outcome }
 import ../share/parcel { Area, Dispute, Line, Note, Status, Step, Version, status_after, total_of }
+import ./shop_day { start_of_day }
 
 pub const first_order_number = 1001
+
+// No order is ever removed, and canceling frees the limit. So without this, anyone who joined could
+// fill the server.
+pub const max_orders_a_day = 100
 
 // The area is copied from the address, so that riders can choose a parcel without seeing the rest.
 pub data Order {
@@ -71,13 +76,15 @@ pub fn Order.status(self) -> Status {
 
 pub data OrderIndexes {
   customer: store.Index<Text>,
-  status: store.Index<Text>,  // by the Status's name
+  customer_and_day: store.Index<(Text, Moment)>,  // by the midnight before it was placed
+  status: store.Index<Text>,                      // by the Status's name
   visited_at: store.Index<Moment>,
 }
 
 pub OrderIndexes is store.Indexes<Int, Order> {
   fn add_keys(edit self, _number: Int, order: Order) {
     @customer.add(order.customer_id)
+    @customer_and_day.add((order.customer_id, start_of_day(order.placed_at)))
     @status.add(order.status().name)
     if order.visit() is some(visit) { @visited_at.add(visit.at) }
   }

@@ -8,9 +8,10 @@ import ../share/ladder { Ladder }
 import ../share/parcel { Address, Line, Status }
 import ../share/product { Product }
 import ./history_spec { all_are_numbered }
-import ./order { Order, OrderIndexes, first_order_number }
+import ./order { Order, OrderIndexes, first_order_number, max_orders_a_day }
 import ./order_rules
 import ./roles { Role }
+import ./shop_day { start_of_day }
 import ./standing
 
 // A form shows the message that follows each `where`.
@@ -43,6 +44,24 @@ pub fn State.orders_that_are(self, status: Status) -> List<(Int, Order)> {
 
 pub fn State.orders_visited(self, since: Moment) -> List<(Int, Order)> {
   @orders.all_by(it => it.visited_at).from(since).to_list()
+}
+
+// How many orders a customer has placed on the same day as `at`, whatever has become of them.
+pub fn State.orders_that_day(self, customer_id: Text, at: Moment) -> Int {
+  // The rules and the checkout both call this, so only these claims would notice a mistake in it.
+  claim result == min(@rows_that_day(customer_id, at).size(), 1 << 50)
+  claim every number: Int {
+    @rows_that_day(customer_id, at).has(number)
+      == (@orders.row(number) is some(order)
+        and order.customer_id == customer_id
+        and start_of_day(order.placed_at) == start_of_day(at))
+  }
+
+  @orders.count_by(it => it.customer_and_day, (customer_id, start_of_day(at)))
+}
+
+spec fn State.rows_that_day(self, customer_id: Text, at: Moment) -> SpecMap<Int, Order> {
+  @orders.rows_with(it => it.customer_and_day, (customer_id, start_of_day(at)))
 }
 
 // Whether a line's product is on sale, at that price and by that name.
@@ -116,6 +135,14 @@ pub State is saved_state.Stored {
 
     kept_fit = tx.keeps_rule("nobody orders while they're over their limit", orders_fit)
     proved require kept_fit
+
+    few_orders = orders.all_changes(before.orders, (_, was, now) => {
+      (none, some(order)) = (was, now) else return true
+      after.orders_that_day(order.customer_id, order.placed_at) <= max_orders_a_day
+    })
+
+    kept_few = tx.keeps_rule("nobody places more than 100 orders in a day", few_orders)
+    proved require kept_few
 
     own_orders = orders.all_changes(before.orders, (_, was, now) => {
       order_rules.is_placed_by_its_customer(was, now, tx)

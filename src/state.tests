@@ -84,6 +84,21 @@ test "a customer who is over their limit can't swap one order for another" {
   expect broken == "nobody orders while they're over their limit"
 }
 
+test "nobody places more than 100 orders in a day" {
+  earlier = each(99, 100)
+  var before = State {}
+  before.products.insert("rice", rice)
+  for i in 0..earlier {
+    force(edit before, 1001 + i, Order { ..rice_for("ada"), stage: :canceled })
+  }
+
+  var after = copy before, tx = saved_state.fake_tx("ada", Moment.epoch(), Role.customer.rank())
+  force(edit after, 1001 + earlier, rice_for("ada"))
+  saved_state.run_rules(before, after, edit tx)
+  expect tx.broken_rule.map(rule => "{rule.text()}")
+    == if earlier == 100 { some("nobody places more than 100 orders in a day") } else { none }
+}
+
 test "orders are numbered in one sequence" {
   expect broken_by("bo", :customer, db => force(edit db, each(1000, 1003), rice_for("bo")))
     == "orders are numbered in one sequence"
