@@ -19,6 +19,7 @@ The brief leaves these open. Each says what the app does today.
 
 ### Orders
 - Only a customer orders, and only in their own name.
+- Nobody places more than 100 orders in a day, counting canceled ones.
 - An order is charged at the prices on the product list when it's placed, and those never change afterward.
 - Every order has the address that its customer gave when placing it, and that never changes.
 - A customer can't dodge a refusal by canceling once a rider has the parcel.

@@ -22,6 +22,7 @@ Open http://127.0.0.1:8081 and sign in with those, as the manager. Add products,
 For every mutation, including any that's added later (src/state.stet and src/order_rules.stet):
 - No order takes a customer past the limit that their history gives, and nobody orders while they're over it. What they have on order is the sum of their open orders. The store makes one change at a time, so that covers two orders at once.
 - Only a customer orders, in their own name and at the listed prices. Orders are numbered in one sequence. None is removed, and its lines and total never change.
+- Nobody places more than 100 orders in a day, counting canceled ones.
 - Every order has an address, which its customer gave and which never changes.
 - A customer can cancel only their own order, and only while it's waiting. A finished order is never opened again.
 - Only the rider who carries a parcel records its outcome, and only a manager changes that. Neither can do so for their own order.
@@ -37,7 +38,7 @@ What a customer is told (share/allowance.stet):
 - The advice for an amount that's out of reach is enough to bring it in, and never asks for more parcels than it takes. Putting it into words is only tested.
 
 That the right requests are taken (src/checkout.stet and src/parcels.stet):
-- An order is refused exactly when it isn't a customer's, is over the limit, or has a basket that's empty, too long, out of date or lists a product twice. Otherwise it's saved with the lines and the address that were sent.
+- An order is refused exactly when it isn't a customer's, is over the limit, would be their 101st of the day, or has a basket that's empty, too long, out of date or lists a product twice. Otherwise it's saved with the lines and the address that were sent.
 - Canceling, picking up, bringing back, recording, correcting, disputing and upholding are each taken exactly when NOTES.md allows it and the order hasn't changed since it was seen. Each is saved as it was asked for, and changes no other order.
 
 Who sees what (src/main.stet, src/access.stet and src/privacy.stet):

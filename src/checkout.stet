@@ -5,7 +5,7 @@ import server/private_rows { Private }
 import ../share/naira { naira }
 import ../share/parcel { Address, Line, max_lines, total_of }
 import ./access
-import ./order { Entry, Order, first_order_number }
+import ./order { Entry, Order, first_order_number, max_orders_a_day }
 import ./roles { Role }
 import ./standing
 import ./state { State }
@@ -28,7 +28,8 @@ export mutation place(
   address: Address,
 ) -> Int {
   // The rules would all hold if every order were refused, so this says exactly when one is taken.
-  claim succeeds == (user.role < Role.rider.rank() and can_order(old db, user.id, basket.value))
+  claim succeeds
+    == (user.role < Role.rider.rank() and can_order(old db, user.id, basket.value, tx.now))
 
   // It's saved as it was asked for, under a new number.
   claim if succeeds {
@@ -40,6 +41,12 @@ export mutation place(
   }
 
   access.check_role(user, :customer)
+  if db.orders_that_day(user.id, tx.now) >= max_orders_a_day {
+    fail calls.invalid(
+      "You've placed {max_orders_a_day} orders today, which is the most. Please come back tomorrow."
+    )
+  }
+
   lines = basket.value
   check_lines(db, lines)
   total = total_of(lines)
@@ -54,9 +61,10 @@ export mutation place(
   number
 }
 
-spec fn can_order(db: State, customer_id: Str, lines: [Line]) -> Bool {
+spec fn can_order(db: State, customer_id: Text, lines: [Line], now: Moment) -> Bool {
   (db.unpaid.row(customer_id) else 0) + lines.sum(line => line.price * line.quantity)
       <= standing.limit_of(db, customer_id)
+    and db.orders_that_day(customer_id, now) < 100
     and 1 <= lines.size <= 50
     and lines.all_distinct(line => line.product_id)
     and every line in lines { db.sells(line) }
