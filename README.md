@@ -42,8 +42,9 @@ That the right requests are taken (src/checkout.stet and src/parcels.stet):
 - Canceling, picking up, bringing back, recording, correcting, disputing and upholding are each taken exactly when NOTES.md allows it and the order hasn't changed since it was seen. Each is saved as it was asked for, and changes no other order.
 
 Who sees what (src/main.stet, src/access.stet and src/privacy.stet):
-- A saved address can be read only through one function, which gives it only to the order's customer, a manager, or the rider who is carrying it.
-- Only eight queries can read a saved name, and five of those are the manager's. In the other three, a name makes no difference to the reply or the refusal, unless it's for that person, a manager, a rider who is carrying their parcel, or a customer whose order they've handled.
+- A saved address can be read only through one function, which gives an order's own address, and only to its customer, a manager, or the rider who is carrying it. The area is also copied to the order, for riders to choose by, and that copy isn't covered.
+- The two functions that fetch a customer's orders give just the orders that were asked for, and only to that customer or a manager. That no query goes round them is only tested.
+- Only eight queries can read a saved name, and five of those are meant for the manager. That those five refuse anyone else is only tested. In the other three, a name makes no difference to the reply or the refusal, unless it's for that person, a manager, a rider who is carrying their parcel, or a customer whose order they've handled.
 
 A day starts at midnight in Lagos, to the microsecond (src/shop_day.stet).
 

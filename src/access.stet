@@ -4,6 +4,7 @@
 import calls
 import server/backend { User }
 import server/private_rows
+import server/private_rows { Private }
 import ../share/parcel { Action, Address, Dispute, Status }
 import ../share/product { Product }
 import ./order { Order }
@@ -107,7 +108,8 @@ const no_such_order = "We can't find that order."
 // The whole of an order, with its log, is only for its customer and the manager.
 pub fn order_to_read(db: State, user: User, number: Int) -> Order {
   claim if succeeds {
-    result.customer_id == user.id or user.role >= Role.manager.rank()
+    db.orders.row(number) == result
+      and (result.customer_id == user.id or user.role >= Role.manager.rank())
   }
 
   found = db.orders.get(number) else fail calls.not_found(no_such_order)
@@ -117,6 +119,13 @@ pub fn order_to_read(db: State, user: User, number: Int) -> Order {
 
 // All of one customer's orders, by number, with the oldest first.
 pub fn orders_of(db: State, user: User, customer_id: Str) -> List<(Int, Order)> {
+  claim succeeds == (customer_id == user.id or user.role >= Role.manager.rank())
+  claim if succeeds {
+    every (number, order) in result {
+      db.orders.row(number) == order and order.customer_id == customer_id
+    }
+  }
+
   if customer_id != user.id { check_role(user, :manager) }
   db.orders.all_with_key(it => it.customer, customer_id).to_list()
 }
@@ -129,6 +138,11 @@ pub fn address(db: State, user: User, number: Int) -> Address? {
       and (its_order.customer_id == user.id
         or user.role >= Role.manager.rank()
         or (user.role >= Role.rider.rank() and its_order.stage == :on_the_way(user.id))))
+
+  // It's this order's address, and not another's.
+  claim if result is some(given) and db.addresses.row(number) is some(saved) {
+    saved == Private(saved.owner, given)
+  }
 
   (found, stored) = (try db.orders.get(number), try db.addresses.get(number))
   may_see = match party_to(found, user) {
