@@ -1,3 +1,4 @@
+import tasks
 import test_tabs { open_tab }
 import server/scenarios { TestClient, anonymous, checkpoint }
 import ./account { mailed_code, signed_in }
@@ -60,5 +61,17 @@ test "a manager can disable another, even the first, but not themselves" with sc
     ann.send(Server.people.set_disabled(id_of(ann, "manager"), true))
     expect first.send(Server.people.list()) fails e and e.kind is :signed_out
     expect ann.send(Server.people.set_disabled(ann_id, true)) fails e and e.kind is :forbidden
+  })
+}
+
+test "when two managers remove each other at once, one of them is left" with scenarios {
+  play(() => {
+    ((ann, ann_id), (bo, bo_id)) = (invited("ann", :manager), invited("bo", :manager))
+    managers = [ann, bo]
+    attempts = [Server.people.set_role(bo_id, :customer), Server.people.set_disabled(ann_id, true)]
+    simulate(only: [], () => {
+      replies = tasks.map_index(2, i => managers[i].post_call(attempts[i]))
+      expect replies.count(reply => reply.status() == 200) == 1
+    })
   })
 }
