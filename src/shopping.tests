@@ -120,6 +120,8 @@ test "a customer orders, and their address is remembered for next time" {
     expect tab.value("Street address") == "4 Allen Avenue"
     expect tab.texts(css(".legend span"))
       == ["On order ₦9,200", "This basket ₦3,800", "Limit ₦15,000"]
+    tab.click("Place order")
+    expect tab.address() == "/orders/1002" and tab.has_text(css("address"), "4 Allen Avenue, Ikeja")
   })
 }
 
