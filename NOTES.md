@@ -1,12 +1,17 @@
 # Notes
 
 ## Open questions
-The brief leaves these open. Each says what the app does today.
+The brief leaves these open. Each says what the app does today, and what it could do instead. The first five let a customer cost the shop trips.
 
-- **Where does a new customer start?** On the bottom rung, so that nobody gains by leaving a bad record for a new account. A refusal there costs nothing, since there's nowhere to fall.
-- **Does a cheap parcel count as much as a dear one?** Yes, as the brief says. So a customer can climb quickly by ordering small things one at a time.
-- **What happens to open orders when a limit falls below them?** They stand, and the customer can't order more until they're back under it. The manager sees who is over, and can cancel an order.
-- **What if nobody is at home?** That's none of the three outcomes. The rider brings the parcel back for another try, which moves nobody.
+- **Should a refusal on the bottom rung cost anything?** It costs nothing, since there's nowhere to fall, so a customer there can refuse parcels without end. New customers start there, so that nobody gains by leaving a bad record for a new account, and one phone number can have any number of accounts. Instead, the bottom could allow one parcel at a time, or ask for payment first.
+- **What if nobody is at home?** That's none of the three outcomes. The rider brings the parcel back, which moves nobody, and the customer may then cancel it. So a customer who doesn't open the door never loses a rung. Instead, only the manager could cancel a parcel that has been out, or a second failed try could count as a refusal.
+- **Does a cheap parcel count as much as a dear one?** Yes, as the brief says. So five orders of soap, for ₦12,500 in all, take a new customer to ₦200,000 in one visit. Instead, a parcel could count only if it's worth some share of the limit.
+- **What happens to open orders when a limit falls below them?** They stand, and the customer can't order more until they're back under it. The manager sees who is over, and can cancel each order, but riders aren't warned. Instead, those parcels could be held.
+- **What happens to a disabled customer's open orders?** Riders are still offered them, until the manager cancels each one. Instead, disabling could cancel them.
+- **How many orders may one customer place?** 100 a day, counting canceled ones, so that one account can't fill the server. Someone with many email addresses still could, slowly.
+- **What if the manager cancels a parcel that the rider has just been paid for?** Nobody can record it, so the cash isn't counted and the customer gets no rung. Instead, the manager could be allowed to give it an outcome.
+- **Does the manager need an earlier day's cash?** Each rider's is shown only until midnight. Instead, the overview could go back by the day.
+- **May a rider pick up any parcel?** Yes, so a rider can read every waiting address by picking each parcel up and bringing it back. Each order's log shows that. Instead, the manager could hand parcels out.
 
 ## Rules that must always hold
 
@@ -22,7 +27,7 @@ The brief leaves these open. Each says what the app does today.
 - Nobody places more than 100 orders in a day, counting canceled ones.
 - An order is charged at the prices on the product list when it's placed, and those never change afterward.
 - Every order has the address that its customer gave when placing it, and that never changes.
-- A customer can't dodge a refusal by canceling once a rider has the parcel.
+- A customer can't cancel while a rider has the parcel.
 - One rider carries a parcel at a time, and only that rider records what happened at the door.
 - Only the manager can correct a recorded outcome. It keeps its place in the history.
 - Nobody records or corrects the outcome of their own order.
@@ -37,7 +42,7 @@ The brief leaves these open. Each says what the app does today.
 |-|-|-|
 | A visitor | The ladder | Joins as a customer, or signs in |
 | A customer | What's on sale, and their own orders, rung and history | Orders, cancels an order that's still waiting, and disputes a refusal |
-| A rider | The area and contents of waiting parcels, and the outcomes that they recorded. A customer's name, address and phone number only while carrying their parcel | Picks up a parcel, brings it back, or records its outcome |
+| A rider | The area and contents of waiting parcels, and the outcomes that they recorded, but not whether one is disputed. A customer's name, address and phone number only while carrying their parcel | Picks up a parcel, brings it back, or records its outcome |
 | The manager | Everything | Keeps the products and the ladder, corrects outcomes, answers disputes, cancels open orders, takes a parcel back from a rider, and gives out roles |
 
 ## Other rules that a user would notice
@@ -56,5 +61,5 @@ The brief leaves these open. Each says what the app does today.
 - A basket that's the same as an open order gets a warning, and can still be ordered.
 - A sign-in lasts 30 days.
 - Orders are numbered in one sequence, so a customer can tell how busy the shop is.
-- A customer who joins the staff can't order any more, and is still only the customer of their earlier orders.
+- A customer who joins the staff can't order any more, and is still only the customer of their earlier orders. Those are at /orders, which their menu leaves out.
 - A parcel whose rider has left stays on the way until the manager takes it back or cancels it.
