@@ -1,17 +1,11 @@
 # Notes
 
 ## Open questions
-The brief leaves these open. Each says what the app does today, and what it could do instead. The first five let a customer cost the shop trips.
+The brief leaves these open. Each says what the app does today, and what it could do instead.
 
-- **Should a refusal on the bottom rung cost anything?** It costs nothing, since there's nowhere to fall, so a customer there can refuse parcels without end. New customers start there, so that nobody gains by leaving a bad record for a new account, and one phone number can have any number of accounts. Instead, the bottom could allow one parcel at a time, or ask for payment first.
 - **What if nobody is at home?** That's none of the three outcomes. The rider brings the parcel back, which moves nobody, and the customer may then cancel it. So a customer who doesn't open the door never loses a rung. Instead, only the manager could cancel a parcel that has been out, or a second failed try could count as a refusal.
-- **Does a cheap parcel count as much as a dear one?** Yes, as the brief says. So five orders of soap, for ₦12,500 in all, take a new customer to ₦200,000 in one visit. Instead, a parcel could count only if it's worth some share of the limit.
 - **What happens to open orders when a limit falls below them?** They stand, and the customer can't order more until they're back under it. The manager sees who is over, and can cancel each order, but riders aren't warned. Instead, those parcels could be held.
 - **What happens to a disabled customer's open orders?** Riders are still offered them, until the manager cancels each one. Instead, disabling could cancel them.
-- **How many orders may one customer place?** 100 a day, counting canceled ones, so that one account can't fill the server. Someone with many email addresses still could, slowly.
-- **What if the manager cancels a parcel that the rider has just been paid for?** Nobody can record it, so the cash isn't counted and the customer gets no rung. Instead, the manager could be allowed to give it an outcome.
-- **Does the manager need an earlier day's cash?** Each rider's is shown only until midnight. Instead, the overview could go back by the day.
-- **May a rider pick up any parcel?** Yes, so a rider can read every waiting address by picking each parcel up and bringing it back. Each order's log shows that. Instead, the manager could hand parcels out.
 
 ## Rules that must always hold
 
@@ -48,13 +42,18 @@ The brief leaves these open. Each says what the app does today, and what it coul
 ## Other rules that a user would notice
 - Money is in whole naira, and days and times are those of Lagos.
 - A ladder has 2 to 12 rungs. A new shop's has six, from ₦15,000 to ₦200,000.
+- A new customer starts on the bottom rung, and a refusal there takes them no lower.
+- A cheap parcel earns a whole rung, as a dear one does.
+- A phone number may have several accounts.
 - A new ladder applies to everyone at once. Each history is replayed on it, so adding or removing a rung can move customers who have been at the top.
 - A history is in the order that its outcomes were first recorded. Parcels accepted at the top aren't saved up, and refusals at the bottom aren't owed.
 - Canceling moves nobody, and neither does bringing a parcel back.
+- A rider may pick up any waiting parcel. The manager doesn't hand them out.
+- The manager may cancel a parcel that a rider has, and any payment that the rider has taken can't be recorded afterward. The question before it names the rider, and warns of that.
 - A refusal or a shop's fault ends the order. To try again, the customer places a new one.
 - A customer can read their order's log, with each reason and the name of whoever took each step.
 - A refusal can be disputed at any time, and counts until it's corrected.
-- A day's cash and figures go by the day of the visit, and follow later corrections.
+- A day's cash and figures go by the day of the visit, and follow later corrections. A rider's cash is shown only until midnight.
 - An order has up to 50 products, and up to 99 of each. Stock isn't counted.
 - A product is taken off sale, and never deleted.
 - A basket, and the address that's typed for it, stay in one browser until they're ordered or the customer signs out.
