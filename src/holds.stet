@@ -1,0 +1,1 @@
+// Which waiting parcels have to stay in the shop.
