@@ -37,6 +37,14 @@ pub fn moves_as_allowed(was: Order?, now: Order?, tx: Tx) -> Bool {
   }
 }
 
+pub fn leaves_only_if_trusted(was: Order?, now: Order?, before: State, tx: Tx) -> Bool {
+  (some(earlier), some(later)) = (was, now) else return true
+  (:waiting, :on_the_way(_)) = (earlier.stage, later.stage) else return true
+  id = earlier.customer_id
+  (before.unpaid.get(id) else 0) <= standing.limit_of(before, id)
+    and tx.members.get(id)?.disabled != true
+}
+
 pub fn is_corrected_by_manager(was: Order?, now: Order?, tx: Tx) -> Bool {
   earlier = was else return true
   recorded = earlier.visit() else return true

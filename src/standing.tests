@@ -33,6 +33,7 @@ type Event =
   | allowed(choice: u8, act: Act)
   | attempt(who: Who, choice: u8, act: Act)
   | change_role(who: Who, role: Role)
+  | set_disabled(who: Who, is_disabled: Bool)
   | change_ladder(rungs: Rungs)
   | pass(hours: Hours)
   | restart
@@ -53,6 +54,7 @@ data Parcel {
 data Model {
   limits: List<Limit> = [15_000, 25_000, 50_000, 80_000, 120_000, 200_000],
   roles: List<Role> = [:customer, :customer, :rider, :rider, :manager],  // by Who
+  disabled: List<Who> = [],
   parcels: List<Parcel> = [],
   visits: List<Int> = [],  // places in `parcels`, in the order that they were recorded
   hour: Int = 10,  // since the first midnight in Lagos. A scene starts just after 10:00 there.
@@ -80,7 +82,16 @@ fn Model.unpaid(self, who: Who) -> Int {
   @parcels.filter(it => it.owner == who and it.status is :waiting | :on_the_way).sum(it => it.total)
 }
 
+// Those who can sign in.
+fn Model.enabled(self) -> List<Who> { Who.all.filter(who => not @disabled.has(who)) }
+
+fn Model.holds(self, parcel: Parcel) -> Bool {
+  parcel.status is :waiting
+    and (@unpaid(parcel.owner) > @limit(parcel.owner) or @disabled.has(parcel.owner))
+}
+
 fn Model.allows(self, who: Who, at: Int, act: Act) -> Bool {
+  if @disabled.has(who) { return false }
   Parcel { owner, status, rider, dispute, .. } = @parcels[at]
   manages = who != owner and @role(who) is :manager
   rides = who != owner and @role(who) is :rider
@@ -88,7 +99,7 @@ fn Model.allows(self, who: Who, at: Int, act: Act) -> Bool {
   match act {
     :cancel =>
       (who == owner and status is :waiting) or (manages and status is :waiting | :on_the_way)
-    :pick_up => rides and status is :waiting
+    :pick_up => rides and status is :waiting and not @holds(@parcels[at])
     :bring_back => carries or (manages and status is :on_the_way)
     :record(_) => carries
     :correct(outcome) => manages and @visits.has(at) and status.name != outcome.name
@@ -132,13 +143,15 @@ fn Shop.new() -> Shop {
 
 fn Shop.client(self, who: Who) -> TestClient { @clients[Int(who)] }
 
+fn Shop.sign_in(edit self, who: Who) { @clients[Int(who)] = signed_in(who.name) }
+
 fn chosen<T: Copy>(options: [T], choice: u8) -> T? {
   if options.is_empty() { none } else { copy options[Int(choice) % options.size] }
 }
 
 // Returns the new parcel's place in the model, if the order was taken.
 fn Shop.place(edit self, choice: u8, bars: Bars) -> Int? {
-  owner = try chosen(Who.all.filter(who => @model.role(who) is :customer), choice)
+  owner = try chosen(@model.enabled().filter(who => @model.role(who) is :customer), choice)
   (customer, total) = (@client(owner), bars * 2_500)
   call = placing([line_of(customer, "Black soap", bars)])
   if @model.unpaid(owner) + total > @model.limit(owner) {
@@ -168,6 +181,8 @@ fn Shop.attempt(edit self, who: Who, at: Int, act: Act) {
   if @model.allows(who, at, act) {
     @client(who).send(call)
     @model.follow(who, at, act)
+  } else if @model.disabled.has(who) {
+    expect @client(who).send(call) fails e and e.kind is :signed_out
   } else if @model.role(who) is :customer and @model.parcels[at].owner != who {
     expect @client(who).send(call) fails e and e.kind is :not_found
   } else {
@@ -196,10 +211,15 @@ fn Shop.play(edit self, event: Event) {
     :place_and_dispute(choice) => @place_and(choice, [:pick_up, :record(:refused), :dispute])
     :allowed(choice, act) => @do_allowed(places, choice, act)
     :attempt(who, choice, act) => if chosen(places, choice) is some(at) { @attempt(who, at, act) }
-    :change_role(:manager, _) => {}  // Nobody can change their own role.
+    :change_role(:manager, _) | :set_disabled(:manager, _) => {}  // It's their own account.
     :change_role(who, role) => {
       manager.send(Server.people.set_role(@ids[Int(who)], role))
       @model.roles[Int(who)] = role
+    }
+    :set_disabled(who, is_disabled) => {
+      manager.send(Server.people.set_disabled(@ids[Int(who)], is_disabled))
+      @model.disabled.retain(other => other != who)
+      if is_disabled { @model.disabled.push(who) } else { @sign_in(who) }
     }
     :change_ladder(rungs) => {
       @model.limits = List.filled_by(rungs, i => Limit((i + 1) * 5_000))
@@ -212,7 +232,9 @@ fn Shop.play(edit self, event: Event) {
       @model.hour += hours
 
       // A session lasts 30 days, and a run may be longer.
-      if @model.today() / 7 > week { @clients = Who.all.map(who => signed_in(who.name)) }
+      if @model.today() / 7 > week {
+        for who in @model.enabled() { @sign_in(who) }
+      }
     }
     :restart => {
       kill()
@@ -258,8 +280,9 @@ fn Model.done_today_by(self, who: Who) -> List<Parcel> {
 
 fn Shop.compare_round(self, who: Who) {
   round = @client(who).send(Server.rounds.today())
-  expect round.waiting.map(it => it.number)
-    == numbers(@model.parcels.filter(it => it.status is :waiting and it.owner != who))
+  expect round.waiting.map(it => it.number) == numbers(
+    @model.parcels.filter(it => it.status is :waiting and it.owner != who and not @model.holds(it))
+  )
   expect round.stops.map(it => (it.number, copy it.name))
     == @model.carried_by(who).map(it => (it.number, Text(it.owner.name)))
   expect round.done.map(it => it.number).sorted() == numbers(@model.done_today_by(who))
@@ -294,7 +317,7 @@ fn play_and_compare(events: [Event]) {
     var shop = Shop()
     for event in events {
       shop.play(event)
-      for who in Who.all {
+      for who in shop.model.enabled() {
         has_ordered = shop.model.parcels.any(it => it.owner == who)
         if has_ordered or shop.model.role(who) is :customer { shop.compare_customer(who) }
         if shop.model.role(who) is :rider { shop.compare_round(who) }
@@ -346,4 +369,28 @@ test "they match across midnight, and as a day drops out of the last fourteen" w
       + [Event.allowed(1, :correct(:shop_fault)), :allowed(1, :correct(:accepted))]
       + List.filled(14, Event.pass(24))
   )
+}
+
+test "they match as each cause of a hold comes and goes" with scenarios {
+  play_and_compare([
+    Event.place_and_visit(0, :accepted),
+    :place(0, 8),
+    :place(1, 2),
+    :place_and_pick_up(0),
+    :attempt(:manager, 0, :correct(:shop_fault)),
+    :attempt(:tim, 1, :pick_up),
+    :attempt(:manager, 3, :bring_back),
+    :attempt(:manager, 0, :correct(:accepted)),
+    :change_ladder(2),  // Bo is now exactly at his limit, and Ada is over hers.
+    :set_disabled(:ada, true),
+    :set_disabled(:bo, true),
+    :restart,
+    :attempt(:tim, 2, :pick_up),
+    :set_disabled(:ada, false),
+    :set_disabled(:bo, false),
+    :attempt(:tim, 2, :pick_up),
+    :attempt(:tim, 3, :pick_up),
+    :attempt(:ada, 1, :cancel),
+    :attempt(:tim, 3, :pick_up),
+  ])
 }

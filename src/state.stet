@@ -181,6 +181,16 @@ pub State is saved_state.Stored {
     kept_moves = tx.keeps_rule("only the right person moves an order on", moves_are_allowed)
     proved require kept_moves
 
+    are_trusted = orders.all_changes(
+      before.orders,
+      (_, was, now) => order_rules.leaves_only_if_trusted(was, now, before, tx),
+    )
+    kept_holds = tx.keeps_rule(
+      "no parcel is picked up while its customer is over their limit or disabled",
+      are_trusted,
+    )
+    proved require kept_holds
+
     by_manager = orders.all_changes(
       before.orders,
       (_, was, now) => order_rules.is_corrected_by_manager(was, now, tx),

@@ -99,6 +99,26 @@ test "nobody places more than 100 orders in a day" {
     == if earlier == 100 { some("nobody places more than 100 orders in a day") } else { none }
 }
 
+test "no parcel is picked up while its customer is over their limit or disabled" {
+  (price, is_disabled): (Price, Bool) = (each(15_000, 15_001), each(true, false))
+  var tx = saved_state.fake_tx("rex", Moment.epoch(), Role.rider.rank())
+  id = members.add_account(edit tx, "cy@example.com", members.no_password(), database).id
+  if is_disabled {
+    members.disable(edit tx, id, members.allowed_by_app(), database)
+  }
+
+  var before = State {}, order = rice_for(id, price: price)
+  force(edit before, 1001, order)
+  order.stage = :on_the_way("rex")
+  order.log.push(Entry { user_id: "rex", at: Moment.epoch(), step: :picked_up })
+  var after = copy before
+  force(edit after, 1001, order)
+  saved_state.run_rules(before, after, edit tx)
+  rule = "no parcel is picked up while its customer is over their limit or disabled"
+  expect tx.broken_rule.map(broken => "{broken.text()}")
+    == if price == 15_001 or is_disabled { some(rule) } else { none }
+}
+
 test "orders are numbered in one sequence" {
   expect broken_by("bo", :customer, db => force(edit db, each(1000, 1003), rice_for("bo")))
     == "orders are numbered in one sequence"
