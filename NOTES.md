@@ -4,8 +4,6 @@
 The brief leaves these open. Each says what the app does today, and what it could do instead.
 
 - **What if nobody is at home?** That's none of the three outcomes. The rider brings the parcel back, which moves nobody, and the customer may then cancel it. So a customer who doesn't open the door never loses a rung. Instead, only the manager could cancel a parcel that has been out, or a second failed try could count as a refusal.
-- **What happens to open orders when a limit falls below them?** They stand, and the customer can't order more until they're back under it. The manager sees who is over, and can cancel each order, but riders aren't warned. Instead, those parcels could be held.
-- **What happens to a disabled customer's open orders?** Riders are still offered them, until the manager cancels each one. Instead, disabling could cancel them.
 
 ## Rules that must always hold
 
@@ -31,12 +29,19 @@ The brief leaves these open. Each says what the app does today, and what it coul
 - Staff have to give a reason for anything but picking up a parcel or recording it as accepted. So does a customer who disputes a refusal.
 - Only the manager changes the products and the ladder.
 
+### Holds
+- A waiting parcel is on hold while its customer has more on order than their limit, or is disabled. Exactly at the limit is fine.
+- No parcel is picked up while it's on hold, even by a rider whose screen is out of date. It isn't offered to riders, and one who tries anyway is told that it's on hold, and not why.
+- A hold starts and ends by itself, whatever the cause. It never changes an order, a history or a rung.
+- A held parcel still counts as on order, and can be canceled like any waiting parcel.
+- A parcel that's already on the way isn't held. Its rider can still record it or bring it back.
+
 ### Who sees and does what
 | | Sees | Does |
 |-|-|-|
 | A visitor | The ladder | Joins as a customer, or signs in |
 | A customer | What's on sale, and their own orders, rung and history | Orders, cancels an order that's still waiting, and disputes a refusal |
-| A rider | The area and contents of waiting parcels, and the outcomes that they recorded, but not whether one is disputed. A customer's name, address and phone number only while carrying their parcel | Picks up a parcel, brings it back, or records its outcome |
+| A rider | The area and contents of waiting parcels that aren't on hold, and the outcomes that they recorded, but not whether one is disputed. A customer's name, address and phone number only while carrying their parcel | Picks up a parcel, brings it back, or records its outcome |
 | The manager | Everything | Keeps the products and the ladder, corrects outcomes, answers disputes, cancels open orders, takes a parcel back from a rider, and gives out roles |
 
 ## Other rules that a user would notice
@@ -48,7 +53,7 @@ The brief leaves these open. Each says what the app does today, and what it coul
 - A new ladder applies to everyone at once. Each history is replayed on it, so adding or removing a rung can move customers who have been at the top.
 - A history is in the order that its outcomes were first recorded. Parcels accepted at the top aren't saved up, and refusals at the bottom aren't owed.
 - Canceling moves nobody, and neither does bringing a parcel back.
-- A rider may pick up any waiting parcel. The manager doesn't hand them out.
+- A rider may pick up any waiting parcel that isn't on hold. The manager doesn't hand them out.
 - The manager may cancel a parcel that a rider has, and any payment that the rider has taken can't be recorded afterward. The question before it names the rider, and warns of that.
 - A refusal or a shop's fault ends the order. To try again, the customer places a new one.
 - A customer can read their order's log, with each reason and the name of whoever took each step.

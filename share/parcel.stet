@@ -70,6 +70,10 @@ pub table status_after(outcome: Outcome) -> Status {
   :shop_fault => :shop_fault
 }
 
+// Why a waiting parcel has to stay in the shop. `excess` is how many naira its customer is over
+// their limit, or 0.
+pub data Hold { excess: Int, is_disabled: Bool }
+
 // What can be done to an order once it has been placed.
 pub type Action = cancel | pick_up | bring_back | record | correct | dispute | uphold
 

@@ -3,10 +3,12 @@
 // else.
 import calls
 import server/backend { User }
+import server/members { Members }
 import server/private_rows
 import server/private_rows { Private }
 import ../share/parcel { Action, Address, Dispute, Status }
 import ../share/product { Product }
+import ./holds { Holds }
 import ./order { Order }
 import ./roles
 import ./roles { Role }
@@ -166,9 +168,31 @@ pub fn order_to(action: Action, db: State, user: User, number: Int) -> Order {
 // ## A rider's parcels
 // Each list is by number, with the oldest first.
 
-pub fn waiting_parcels(db: State, user: User) -> List<(Int, Order)> {
+pub fn waiting_parcels(db: State, accounts: Members, user: User) -> List<(Int, Order)> {
+  claim if succeeds {
+    every (_, order) in result { not holds.is_held(db, accounts, order) }
+  }
+
+  // No other parcel is kept from the riders.
+  claim every number: Int {
+    if succeeds
+        and db.orders.row(number) is some(order)
+        and order.customer_id != user.id
+        and order.stage is :waiting
+        and not holds.is_held(db, accounts, order) {
+      any row in result { row.0 == number }
+    }
+  }
+
   check_role(user, :rider)
-  db.orders_that_are(:waiting).filter(((_, order)) => party_to(order, user) is :another_rider)
+  waiting = db.orders_that_are(:waiting)
+  prove every number: Int {
+    db.orders.row(number)?.stage != :waiting or any row in waiting { row.0 == number }
+  }
+
+  held = Holds(db, accounts, waiting)
+  prove every (number, order) in waiting { db.orders.row(number) == order }
+  waiting.filter(((_, order)) => party_to(order, user) is :another_rider and not held.covers(order))
 }
 
 pub fn carried_parcels(db: State, user: User) -> List<(Int, Order)> {

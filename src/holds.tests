@@ -1,7 +1,9 @@
+import tasks
 import test_tabs { css }
 import server/scenarios { TestClient, becomes_true }
 import ./account { joined, signed_in }
 import ./helpers { deliver, live_through, open_shop, order, seen }
+import ./orders
 import ./parcels
 import ./people
 import ./people { invited }
@@ -58,5 +60,25 @@ test "a rider whose list is out of date is told that a parcel is on hold, and no
     expect becomes_true(10s, () => tab.is_visible(on_hold))
     expect becomes_true(10s, () => tab.is_visible("No parcels are waiting."))
     expect tab.count(css(".stop")) == 0
+  })
+}
+
+test "a pick-up at the moment of a refusal either comes first or is refused" {
+  open_shop(() => {
+    ((ada, rex), (tim, _)) = (ada_and_rex(), invited("tim", :rider))
+    rex.send(Server.parcels.pick_up(seen(soap, 1)))
+    riders = [rex, tim]
+    attempts = [
+      Server.parcels.record(seen(soap, 2), :refused, "No cash"),
+      Server.parcels.pick_up(seen(dress, 1)),
+    ]
+    simulate(only: [], () => {
+      statuses = tasks.map_index(2, i => riders[i].post_call(attempts[i]).status())
+      refused_at = ada.send(Server.orders.details(soap)).log[2].at
+      match ada.send(Server.orders.details(dress)).log.get(1) {
+        some(pick_up) => expect statuses == [200, 200] and pick_up.at <= refused_at
+        none => expect statuses == [200, 403]
+      }
+    })
   })
 }

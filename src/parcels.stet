@@ -10,6 +10,7 @@ import ../share/parcel { Action, Note, Step, Version }
 import ./access
 import ./history_changes { correction_keeps_its_place, new_outcome_comes_last }
 import ./history_spec { all_are_numbered }
+import ./holds
 import ./order { Entry, Order, Stage, Visit }
 import ./roles { Role }
 import ./standing
@@ -32,10 +33,19 @@ export mutation cancel(user: User, edit db: State, edit tx: Tx, seen: Seen<Versi
 
 export mutation pick_up(user: User, edit db: State, edit tx: Tx, seen: Seen<Version>) {
   claim succeeds
-    == (unchanged(old db, seen) is some(was) and may_deliver(user, was) and was.stage is :waiting)
+    == (unchanged(old db, seen) is some(was)
+      and may_deliver(user, was)
+      and was.stage is :waiting
+      and not holds.is_held(old db, (old tx).members, was))
   claim if succeeds { is_saved(old db, db, seen, :picked_up, "") }
 
   order = order_as_seen(:pick_up, db, user, seen)
+
+  // The reason is the customer's business, so the rider isn't told it.
+  if holds.hold_on(db, tx.members, order) is not none {
+    fail calls.forbidden("That parcel is on hold.")
+  }
+
   move(edit db, tx, seen.value.number, order, :on_the_way(user.id), :picked_up, "")
 }
 

@@ -45,14 +45,15 @@ test "a parcel takes up its part of the limit until it's finished, however it en
   })
 }
 
-test "an order that's over a fallen limit is still delivered, but nothing more can be ordered" {
+test "a parcel that was on the way when the limit fell is still delivered, but nothing more can be ordered" {
   open_shop(() => {
     (ada, (rex, _)) = (joined("ada"), invited("rex", :rider))
     live_through(ada, rex, [:accepted, :accepted])
     dress = order(ada, "Ankara dress")
+    rex.send(Server.parcels.pick_up(seen(dress, 1)))
     live_through(ada, rex, [:refused])
     expect order(ada, "Black soap") fails e and e.message.contains("₦15,500 over")
-    deliver(rex, dress, :accepted)
+    rex.send(Server.parcels.record(seen(dress, 2), :accepted, ""))
     expect has_limit(ada, "₦25,000")
   })
 }

@@ -3,6 +3,7 @@
 // query that reads a name is the manager's. Nothing calls this code, and it doesn't ask access.stet
 // who may see what, so a slip there can't change it.
 import server/backend { Now, User }
+import server/members { Members }
 import ./account
 import ./account { UserName }
 import ./orders
@@ -50,6 +51,7 @@ pub fn order_hides_names(
 // A round names a customer only while its rider is carrying one of their parcels.
 pub fn round_hides_names(
   edit db: State,
+  accounts: Members,
   user: User,
   now: Now,
   person_id: Str,
@@ -63,9 +65,9 @@ pub fn round_hides_names(
       and order.stage == :on_the_way(user.id)
   }
 
-  before = answer(() => rounds.today(user, db, now))
+  before = answer(() => rounds.round_of(user, db, accounts, now))
   db.set_name(person_id, other_name)
-  after = answer(() => rounds.today(user, db, now))
+  after = answer(() => rounds.round_of(user, db, accounts, now))
   proof_only(may_know or identical(before, after))
 }
 

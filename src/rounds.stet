@@ -1,11 +1,12 @@
 // A rider's day.
-import server/backend { Now, User }
+import server/backend { Now, Request, User }
+import server/members { Members }
 import ../share/parcel { Address, Line, Status, Version }
 import ./access
 import ./account
 import ./order { Order }
 import ./shop_day { start_of_day }
-import ./state { State }
+import ./state { State, read_with_accounts }
 
 // This says nothing of whom it's for.
 pub data Parcel {
@@ -26,8 +27,13 @@ pub data DoneParcel { key number: Int, status: Status, lines: List<Line>, total:
 // `cash` is what the rider has collected today, for the parcels in `done`.
 pub data Round { waiting: List<Parcel>, stops: List<Stop>, done: List<DoneParcel>, cash: Int }
 
-export query today(user: User, db: State, now: Now) -> Round {
-  waiting = access.waiting_parcels(db, user).map(((number, order)) => Parcel(number, order))
+export query today(user: User, request: Request, now: Now) -> Round {
+  read_with_accounts(request, (db, accounts) => round_of(user, db, accounts, now))
+}
+
+pub fn round_of(user: User, db: State, accounts: Members, now: Now) -> Round {
+  waiting =
+    access.waiting_parcels(db, accounts, user).map(((number, order)) => Parcel(number, order))
   stops = access.carried_parcels(db, user).map(((number, order)) => {
     address = access.address(db, user, number) else panic("every order has an address")
     name = account.name_of(db, order.customer_id)

@@ -1,5 +1,7 @@
 // What the server saves, and the rules that it follows. Rows are held in memory, and each change is
 // synced to a log on disk before the reply is sent.
+import error
+import server/backend { Request }
 import server/members
 import server/private_rows { Private }
 import server/saved_state
@@ -81,6 +83,15 @@ pub fn State.sells(self, line: Line) -> Bool {
 pub proof fn a_new_shop_is_numbered() { claim all_are_numbered(State {}) }
 
 pub const database = saved_state.Database<State>.new()
+
+// For a query that needs to know who is disabled, which a query that takes `db` can't find out.
+pub fn read_with_accounts<T: Copy + Owned, E: Copy>(
+  request: Request,
+  answer: pure fn(State, members.Members) -> T fails E | error.Error,
+) -> T {
+  accounts = database.members()
+  database.read(request, db => answer(db, accounts))
+}
 
 // Users sign in with an email address that they've shown is theirs. Their session is in a cookie.
 pub const store_options: saved_state.Options = saved_state.Options {
