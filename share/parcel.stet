@@ -53,8 +53,10 @@ fn is_phone(text: Str) -> Bool {
 expect is_phone(each("08031234567", "0803 123 4567", "+234 (803) 123-4567"))
 expect not is_phone(each("", "0803", "call 08031234567", "0803123456708031234567"))
 
+// No order is saved as `on_hold`. It's what a waiting one shows while it has a Hold.
 pub table Status | label: Str            | tone: Literal {
   waiting        | "Waiting for a rider" | "hue-1"
+  on_hold        | "On hold"             | "hue-4"
   on_the_way     | "On the way"          | "warning"
   accepted       | "Accepted"            | "success"
   refused        | "Refused"             | "danger"
@@ -62,7 +64,7 @@ pub table Status | label: Str            | tone: Literal {
   canceled       | "Canceled"            | "neutral"
 }
 
-pub fn Status.is_open(self) -> Bool { self is :waiting | :on_the_way }
+pub fn Status.is_open(self) -> Bool { self is :waiting | :on_hold | :on_the_way }
 
 pub table status_after(outcome: Outcome) -> Status {
   :accepted   => :accepted

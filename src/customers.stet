@@ -1,14 +1,14 @@
 // Customers' limits, and how they came by them.
 import calls
-import server/backend { Staff, User }
+import server/backend { Request, Staff, User }
 import ../share/allowance { Allowance }
 import ../share/ladder { Outcome }
 import ../share/parcel { Dispute }
 import ./access
 import ./order { Visit }
-import ./orders { OrderSummary }
+import ./orders { OrderSummary, summaries_of }
 import ./standing
-import ./state { State }
+import ./state { State, read_with_accounts }
 
 // One visit, and what it did to the customer's rung.
 pub data Move {
@@ -32,19 +32,18 @@ pub data Customer {
   moves: List<Move>,
 }
 
-export query one(staff: Staff, db: State, id: Text) -> Customer {
+export query one(staff: Staff, request: Request, id: Text) -> Customer {
   user = User.of_staff(staff)
-  name = db.name_of(id) else fail calls.not_found("We can't find that customer.")
-  open_orders = access.orders_of(db, user, id)
-    .filter(((_, order)) => order.is_open())
-    .map(((number, order)) => OrderSummary(number, order))
-
-  Customer {
-    name,
-    allowance: standing.allowance_of(db, id),
-    open_orders,
-    moves: moves_of(db, user, id),
-  }
+  read_with_accounts(request, (db, accounts) => {
+    name = db.name_of(id) else fail calls.not_found("We can't find that customer.")
+    open_orders = access.orders_of(db, user, id).filter(((_, order)) => order.is_open())
+    Customer {
+      name,
+      allowance: standing.allowance_of(db, id),
+      open_orders: summaries_of(db, accounts, open_orders),
+      moves: moves_of(db, user, id),
+    }
+  })
 }
 
 // The newest come first.

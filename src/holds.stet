@@ -1,7 +1,7 @@
 // Which waiting parcels have to stay in the shop. No hold is saved: each is worked out when it's
 // needed, so it starts and ends by itself and changes nothing.
 import server/members { Members }
-import ../share/parcel { Hold }
+import ../share/parcel { Hold, Status }
 import ./order { Order }
 import ./standing
 import ./state { State }
@@ -44,6 +44,11 @@ pub fn Holds.new(db: State, accounts: Members, orders: [(Int, Order)]) -> Holds 
 
 pub fn Holds.covers(self, order: Order) -> Bool {
   order.stage is :waiting and @by_customer.get(order.customer_id) == true
+}
+
+// The status that an order's customer and the manager see.
+pub fn Holds.status_of(self, order: Order) -> Status {
+  if @covers(order) { :on_hold } else { order.status() }
 }
 
 // ## What the claims mean

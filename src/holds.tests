@@ -1,8 +1,12 @@
+import calls { Edit }
 import tasks
 import test_tabs { css }
-import server/scenarios { TestClient, becomes_true }
+import server/scenarios { TestClient, becomes_true, kill, start }
+import ../share/ladder { Limit }
 import ./account { joined, signed_in }
+import ./customers
 import ./helpers { deliver, live_through, open_shop, order, seen }
+import ./limits
 import ./orders
 import ./parcels
 import ./people
@@ -80,5 +84,126 @@ test "a pick-up at the moment of a refusal either comes first or is refused" {
         none => expect statuses == [200, 403]
       }
     })
+  })
+}
+
+// ## What the customer and the manager see
+
+// An order's heading, and then the reason for its hold if it has one.
+fn shown_to(reader: TestClient, number: Int) -> List<Text> {
+  reader.open_tab("/orders/{number}").texts(css("h1, .hold"))
+}
+
+fn held_because(number: Int, reason: Str) -> List<Text> {
+  [
+    "Order {number} On hold",
+    "This parcel is on hold because {reason}. It stays in the shop until that changes.",
+  ]
+}
+
+test "a held order says so wherever it's shown, and its own screen says why" {
+  open_shop(() => {
+    ((ada, rex), manager) = (ada_and_rex(), signed_in("manager"))
+    deliver(rex, soap, :refused)
+    for number in [dress, rice] {
+      expect shown_to(ada, number) == held_because(number, "you're ₦25,500 over your limit")
+      expect shown_to(manager, number)
+        == held_because(number, "the customer is ₦25,500 over their limit")
+    }
+
+    (tab, office) = (ada.open_tab("/orders"), manager.open_tab("/orders/{rice}"))
+    office.click("See ada's history")
+    for screen in [copy tab, office] {
+      expect screen.texts(css(`[aria-label="Open orders"] .badge`)) == ["On hold", "On hold"]
+    }
+
+    tab.click("Ankara dress")
+    for button in ["Cancel order", "Cancel it"] { tab.click(button) }
+    expect shown_to(ada, rice) == ["Order {rice} Waiting for a rider"]
+  })
+}
+
+test "a basket that repeats a held order is warned of it" {
+  open_shop(() => {
+    (ada, rex) = ada_and_rex()
+    ada.send(Server.parcels.cancel(seen(rice, 1), ""))
+    tab = ada.open_tab("/shop")
+    for button in ["Add Ofada rice", "Check out"] { tab.click(button) }
+    _ = order(ada, "Ofada rice")
+    deliver(rex, soap, :refused)
+    expect becomes_true(10s, () => tab.texts(css(".repeat .badge")) == ["On hold"])
+  })
+}
+
+test "correcting the refusal ends a hold, which leaves nothing in the log" {
+  open_shop(() => {
+    (ada, rex) = ada_and_rex()
+    before = [dress, rice].map(number => ada.send(Server.orders.details(number)))
+    deliver(rex, soap, :refused)
+    signed_in("manager").send(Server.parcels.correct(seen(soap, 3), :shop_fault, "Wrong soap"))
+    expect ada.send(Server.customers.my_allowance()).limit() == 50_000
+    expect offered_to(rex) == [dress, rice]
+    expect [dress, rice].map(number => ada.send(Server.orders.details(number))) == before
+    expect before.all(it => it.log.map(entry => entry.step) == [:placed])
+  })
+}
+
+test "a parcel that's on the way isn't held, and accepting it can end the hold on another" {
+  open_shop(() => {
+    (ada, rex) = ada_and_rex()
+    rex.send(Server.parcels.pick_up(seen(dress, 1)))
+    deliver(rex, soap, :refused)
+    expect ada.send(Server.orders.mine())[..2].map(it => it.status) == [:on_hold, :on_the_way]
+    expect shown_to(ada, dress) == ["Order {dress} On the way"]
+
+    rex.send(Server.parcels.record(seen(dress, 2), :accepted, ""))
+    allowance = ada.send(Server.customers.my_allowance())
+    expect (allowance.limit(), allowance.unpaid) == (25_000, 12_500) and offered_to(rex) == [rice]
+  })
+}
+
+fn set_bottom_rung(manager: TestClient, limit: Limit) {
+  saved = manager.send(Server.limits.current())
+  var changed = copy saved
+  changed.limits[0] = limit
+  _ = manager.send(Server.limits.update(Edit.of(saved, changed)))
+}
+
+test "a hold follows the ladder and the customer's account, and outlasts a restart" {
+  open_shop(() => {
+    ((cy, cy_id), (rex, _), manager) = (invited("cy"), invited("rex", :rider), signed_in("manager"))
+    number = order(cy, "Black soap", 6)
+    expect offered_to(rex) == [number]
+    set_bottom_rung(manager, 14_999)
+    expect shown_to(cy, number) == held_because(number, "you're ₦1 over your limit")
+    expect offered_to(rex) == []
+    set_bottom_rung(manager, 15_000)
+    expect offered_to(rex) == [number]
+
+    manager.send(Server.people.set_disabled(cy_id, true))
+    kill()
+    start([])
+    expect shown_to(manager, number) == held_because(number, "the customer is disabled")
+    expect offered_to(rex) == []
+    set_bottom_rung(manager, 14_999)
+    expect shown_to(manager, number)
+      == held_because(number, "the customer is disabled, and ₦1 over their limit")
+    set_bottom_rung(manager, 15_000)
+
+    manager.send(Server.people.set_disabled(cy_id, false))
+    rex.send(Server.parcels.pick_up(seen(number, 1)))
+  })
+}
+
+test "open screens follow a hold that only a change to an account brings" {
+  open_shop(() => {
+    ((cy, cy_id), (rex, _), manager) = (invited("cy"), invited("rex", :rider), signed_in("manager"))
+    number = order(cy, "Black soap")
+    (round, office) = (rex.open_tab("/round"), manager.open_tab("/orders/{number}"))
+    for is_disabled in [true, false] {
+      manager.send(Server.people.set_disabled(cy_id, is_disabled))
+      expect becomes_true(10s, () => round.is_visible("No parcels are waiting.") == is_disabled)
+      expect becomes_true(10s, () => office.is_visible("On hold") == is_disabled)
+    }
   })
 }

@@ -30,7 +30,7 @@ claim never uses private_rows.read_as except [access.address]
 // Only these queries can read a name. privacy.stet proves whom the first three tell, and the rest
 // take `Staff`. List another only if it's one kind or the other.
 claim never uses state.State.name_of except [
-  account.me, orders.details, rounds.round_of,
+  account.me, orders.details_of, rounds.round_of,
   customers.one, overview.today, people.list, registers.customers, registers.orders,
 ]
 

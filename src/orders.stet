@@ -1,10 +1,12 @@
 // Orders, as their customer and the manager see them.
-import server/backend { User }
-import ../share/parcel { Action, Address, Dispute, Line, Status, Step, Version }
+import server/backend { Request, User }
+import server/members { Members }
+import ../share/parcel { Action, Address, Dispute, Hold, Line, Status, Step, Version }
 import ./access
 import ./account
+import ./holds { Holds }
 import ./order { Order }
-import ./state { State }
+import ./state { State, read_with_accounts }
 
 pub data OrderSummary {
   key number: Int,
@@ -15,10 +17,10 @@ pub data OrderSummary {
   placed_at: Moment,
 }
 
-pub fn OrderSummary.new(number: Int, order: Order) -> OrderSummary {
+fn OrderSummary.new(number: Int, order: Order, status: Status) -> OrderSummary {
   OrderSummary {
     number,
-    status: order.status(),
+    status,
     dispute: order.dispute(),
     lines: order.lines,
     total: order.total,
@@ -26,10 +28,16 @@ pub fn OrderSummary.new(number: Int, order: Order) -> OrderSummary {
   }
 }
 
+pub fn summaries_of(db: State, accounts: Members, orders: [(Int, Order)]) -> List<OrderSummary> {
+  held = Holds(db, accounts, orders)
+  orders.map(((number, order)) => OrderSummary(number, order, held.status_of(order)))
+}
+
 pub data LogEntry { name: Text, at: Moment, step: Step, note: Text }
 
 pub data OrderDetails {
   summary: OrderSummary,
+  hold: Hold?,
   version: Version,
   customer_id: Text,
   customer_name: Text,
@@ -40,16 +48,22 @@ pub data OrderDetails {
 }
 
 // The newest come first.
-export query mine(user: User, db: State) -> List<OrderSummary> {
-  access.orders_of(db, user, user.id)
-    .reversed()
-    .map(((number, order)) => OrderSummary(number, order))
+export query mine(user: User, request: Request) -> List<OrderSummary> {
+  read_with_accounts(request, (db, accounts) => {
+    summaries_of(db, accounts, access.orders_of(db, user, user.id)).reversed()
+  })
 }
 
-export query details(user: User, db: State, number: Int) -> OrderDetails {
+export query details(user: User, request: Request, number: Int) -> OrderDetails {
+  read_with_accounts(request, (db, accounts) => details_of(user, db, accounts, number))
+}
+
+pub fn details_of(user: User, db: State, accounts: Members, number: Int) -> OrderDetails {
   order = access.order_to_read(db, user, number)
+  hold = holds.hold_on(db, accounts, order)
   OrderDetails {
-    summary: OrderSummary(number, order),
+    summary: OrderSummary(number, order, if hold is none { order.status() } else { :on_hold }),
+    hold,
     version: order.version(number),
     customer_id: order.customer_id,
     customer_name: account.name_of(db, order.customer_id),

@@ -29,6 +29,7 @@ pub fn account_hides_names(
 // An order tells its customer who took each step, and tells nobody else but a manager anything.
 pub fn order_hides_names(
   edit db: State,
+  accounts: Members,
   user: User,
   number: Int,
   person_id: Str,
@@ -42,9 +43,9 @@ pub fn order_hides_names(
       and order.customer_id == user.id
       and any entry in order.log { entry.user_id == person_id })
 
-  before = answer(() => orders.details(user, db, number))
+  before = answer(() => orders.details_of(user, db, accounts, number))
   db.set_name(person_id, other_name)
-  after = answer(() => orders.details(user, db, number))
+  after = answer(() => orders.details_of(user, db, accounts, number))
   proof_only(may_know or identical(before, after))
 }
 

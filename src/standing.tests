@@ -90,6 +90,10 @@ fn Model.holds(self, parcel: Parcel) -> Bool {
     and (@unpaid(parcel.owner) > @limit(parcel.owner) or @disabled.has(parcel.owner))
 }
 
+fn Model.status_shown(self, parcel: Parcel) -> Status {
+  if @holds(parcel) { :on_hold } else { parcel.status }
+}
+
 fn Model.allows(self, who: Who, at: Int, act: Act) -> Bool {
   if @disabled.has(who) { return false }
   Parcel { owner, status, rider, dispute, .. } = @parcels[at]
@@ -253,7 +257,9 @@ fn Shop.compare_customer(self, who: Who) {
       .send(Server.orders.mine())
       .reversed()
       .map(it => (it.number, it.status, it.dispute))
-    == @model.parcels.filter(it => it.owner == who).map(it => (it.number, it.status, it.dispute))
+    == @model.parcels
+      .filter(it => it.owner == who)
+      .map(it => (it.number, @model.status_shown(it), it.dispute))
 }
 
 fn numbers(parcels: [Parcel]) -> List<Int> { parcels.map(it => it.number) }

@@ -14,6 +14,7 @@ import ../../src/products
 import ./basket
 import ./layout { Field, Shell }
 import ./limit_parts { LimitMeter, more_parcels }
+import ./order_parts { StatusBadge }
 import ./shop_screen { Stepper }
 
 view CheckoutScreen() at "/basket" in Shell {
@@ -52,6 +53,7 @@ view CheckoutScreen() at "/basket" in Shell {
       <span>
         "You've already ordered exactly this, in "
         <a href="/orders/{order.number}">"order {order.number}"</a>
+        if order.status is :on_hold { " " <StatusBadge status={order.status}/> }
         ". Go on only if you want a second parcel."
       </span>
     </p>

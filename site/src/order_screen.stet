@@ -1,6 +1,6 @@
 // One order, for its customer or the manager.
 import ../../share/naira { naira }
-import ../../share/parcel { Status, Step }
+import ../../share/parcel { Hold, Status, Step }
 import ../../src/orders { LogEntry }
 import ./layout { Shell }
 import ./order_actions { OrderActions }
@@ -18,6 +18,9 @@ view OrderScreen(number: Int) at "/orders/{number}" in Shell {
     </hgroup>
     <OrderActions order={@order}/>
   </header>
+  if @order.hold is some(hold) {
+    <p class="alert warning hold" role="status">{reasons_for(hold, @order.is_own)}</p>
+  }
   <div class="columns">
     <section class="card stack">
       <h2>"In the parcel"</h2>
@@ -40,13 +43,25 @@ view OrderScreen(number: Int) at "/orders/{number}" in Shell {
 
 fn meaning_of(status: Status, total: Int) -> Text {
   match status {
-    :waiting => "{naira(total)} to pay at the door. It can be canceled until a rider sets off."
+    :waiting | :on_hold => "{naira(total)} to pay at the door. It can be canceled until a rider sets off."
     :on_the_way => "{naira(total)} to pay at the door. A rider has the parcel."
     :accepted => "{naira(total)} was paid. An accepted parcel counts as one rung up."
     :refused => "A refusal counts as two rungs down."
     :shop_fault => "The shop got this wrong, so it doesn't count on the ladder."
     :canceled => "A canceled order doesn't count on the ladder."
   }
+}
+
+fn reasons_for(hold: Hold, is_own: Bool) -> Text {
+  (they_are, their) = if is_own { ("you're", "your") } else { ("the customer is", "their") }
+  over = "{naira(hold.excess)} over {their} limit"
+  reasons = match (hold.is_disabled, hold.excess > 0) {
+    (true, true) => "disabled, and {over}"
+    (true, false) => Text("disabled")
+    (false, _) => over
+  }
+
+  "This parcel is on hold because {they_are} {reasons}. It stays in the shop until that changes."
 }
 
 view TimelineEntry(entry: LogEntry) {

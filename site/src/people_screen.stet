@@ -102,7 +102,7 @@ view PersonDialog(person: Person, on.close) {
         }
       </div>
       <p class="muted">
-        "{manager_warning} Someone who is disabled can't sign in, and their orders stay."
+        "{manager_warning} Someone who is disabled can't sign in, and their waiting parcels are on hold."
       </p>
       <div class="row">
         <button on.click={await Server.people.set_disabled(person.id, not person.is_disabled)}>
