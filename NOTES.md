@@ -55,6 +55,8 @@ The brief leaves these open. Each says what the app does today, and what it coul
 - Canceling moves nobody, and neither does bringing a parcel back.
 - A rider may pick up any waiting parcel that isn't on hold. The manager doesn't hand them out.
 - The manager may cancel a parcel that a rider has, and any payment that the rider has taken can't be recorded afterward. The question before it names the rider, and warns of that.
+- Wherever the customer or the manager sees a held order, it says "On hold". Its own screen says why, and how many naira over the limit the customer is, if they are.
+- The manager's first screen counts held parcels apart from those waiting for a rider, and leads to a list of them. The table of parcels filters them apart too.
 - A refusal or a shop's fault ends the order. To try again, the customer places a new one.
 - A customer can read their order's log, with each reason and the name of whoever took each step.
 - A refusal can be disputed at any time, and counts until it's corrected.

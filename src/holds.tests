@@ -207,3 +207,22 @@ test "open screens follow a hold that only a change to an account brings" {
     }
   })
 }
+
+test "the manager's first screen counts held parcels apart, and leads to a list of them" {
+  open_shop(() => {
+    (_, rex) = ada_and_rex()
+    deliver(rex, soap, :refused)
+    office = signed_in("manager").open_tab("/")
+    expect office.texts(css(".stats :is(dt, dd)"))[2..7]
+      == ["Waiting for a rider", "0", "0 more on the way", "On hold", "2"]
+
+    others = order(joined("bo"), "Black soap")
+    office.reload()
+    expect office.texts(css(".stats dd"))[1..4] == ["1", "0 more on the way", "2"]
+    office.click("See held parcels")
+    expect office.texts(css("tbody :is(.row-link, .badge)"))
+      == ["{rice}", "On hold", "{dress}", "On hold"]
+    office.visit("/parcels?filter=status:waiting")
+    expect office.texts(css(".row-link")) == ["{others}"]
+  })
+}

@@ -1,11 +1,12 @@
 // The manager's first screen: what needs a decision, and how deliveries are going.
-import server/backend { Now, Staff }
+import server/backend { Now, Request, Staff }
 import ./account
+import ./holds { Holds }
 import ./order { Order }
 import ./registers { CustomerRow, OrderRow }
 import ./shop_day { start_of_day }
 import ./standing
-import ./state { State }
+import ./state { State, read_with_accounts }
 
 const days_shown = 14
 
@@ -15,7 +16,8 @@ pub data RiderDay { key id: Text, name: Text, carrying: Int, tally: Tally, cash:
 
 pub data Overview {
   unpaid: Int,
-  waiting: Int,
+  waiting: Int,  // for a rider, so not those on hold
+  on_hold: Int,
   on_the_way: Int,
   disputes: List<OrderRow>,
   over_limit: List<CustomerRow>,
@@ -23,22 +25,29 @@ pub data Overview {
   riders: List<RiderDay>,  // those who have worked today
 }
 
-export query today(_: Staff, db: State, now: Now) -> Overview {
-  owing = standing.customer_ids(db)
-    .filter(id => standing.unpaid_of(db, id) > 0)
-    .map(id => CustomerRow(db, id))
+export query today(_: Staff, request: Request, now: Now) -> Overview {
+  read_with_accounts(request, (db, accounts) => {
+    owing = standing.customer_ids(db)
+      .filter(id => standing.unpaid_of(db, id) > 0)
+      .map(id => CustomerRow(db, id))
 
-  Overview {
-    unpaid: owing.sum(customer => customer.unpaid),
-    waiting: db.orders_that_are(:waiting).size,
-    on_the_way: db.orders_that_are(:on_the_way).size,
-    disputes: db.orders_that_are(:refused)
-      .filter(((_, order)) => order.dispute() is :open)
-      .map(((number, order)) => OrderRow(db, number, order)),
-    over_limit: owing.filter(customer => customer.unpaid > customer.limit),
-    days: recent_days(db, start_of_day(now)),
-    riders: riders_since(db, start_of_day(now)),
-  }
+    at_the_shop = db.orders_that_are(:waiting)
+    held = Holds(db, accounts, at_the_shop)
+    on_hold = at_the_shop.count(((_, order)) => held.covers(order))
+
+    Overview {
+      unpaid: owing.sum(customer => customer.unpaid),
+      waiting: at_the_shop.size - on_hold,
+      on_hold,
+      on_the_way: db.orders_that_are(:on_the_way).size,
+      disputes: db.orders_that_are(:refused)
+        .filter(((_, order)) => order.dispute() is :open)
+        .map(((number, order)) => OrderRow(db, held, number, order)),
+      over_limit: owing.filter(customer => customer.unpaid > customer.limit),
+      days: recent_days(db, start_of_day(now)),
+      riders: riders_since(db, start_of_day(now)),
+    }
+  })
 }
 
 fn Tally.new(orders: [Order]) -> Tally {

@@ -10,8 +10,16 @@ with scenarios, test_tabs
 test "a new shop's overview is all zeros" {
   open_shop(() => {
     office = signed_in("manager").open_tab("/")
-    expect office.texts(css(".stats dd"))
-      == ["₦0", "0", "0 more on the way", "₦0", "0 of 0", "In the last 14 days"]
+    expect office.texts(css(".stats dd")) == [
+      "₦0",
+      "0",
+      "0 more on the way",
+      "0",
+      "See held parcels",
+      "₦0",
+      "0 of 0",
+      "In the last 14 days",
+    ]
     expect office.is_visible("No refusal is in dispute, and nobody is over their limit.")
   })
 }
@@ -29,8 +37,8 @@ test "the overview adds up today's cash, what's open, and each day's outcomes" {
     ada.send(Server.parcels.cancel(seen(order(ada, "Power bank"), 1), ""))
 
     office = signed_in("manager").open_tab("/today")
-    expect office.texts(css(".stats dd"))[..5]
-      == ["₦27,500", "2", "1 more on the way", "₦12,500", "2 of 6"]
+    expect office.texts(css(".stats dd"))[..7]
+      == ["₦27,500", "2", "1 more on the way", "0", "See held parcels", "₦12,500", "2 of 6"]
     expect office.texts(css(".riders :is(small, .number)")) == [
       "Carrying 0 · 1 accepted, 0 refused, 0 our fault",
       "₦12,500",
@@ -50,7 +58,7 @@ test "the keyboard can read each day's figures on the chart" {
     live_through(joined("ada"), invited("rex", :rider).0, [:refused, :accepted, :accepted])
     office = signed_in("manager").open_tab("/today")
     office.focus("Sign out")
-    for _ in 0..14 { office.press("tab") }
+    for _ in 0..15 { office.press("tab") }
     wait(1s)
     expect office.texts(css("[role=tooltip]")) == ["Mar 1: 2 accepted, 1 refused, 0 our fault"]
 

@@ -2,12 +2,13 @@
 import fields
 import text_search
 import extra/data_table { Query, ServerPage }
-import server/backend { Staff }
+import server/backend { Request, Staff }
 import ../share/parcel { Dispute, Status }
 import ./account
+import ./holds { Holds }
 import ./order { Order }
 import ./standing
-import ./state { State }
+import ./state { State, read_with_accounts }
 
 pub data OrderRow {
   key number: Int,
@@ -23,36 +24,39 @@ pub data OrderRow {
 
 pub OrderRow is fields.Fields
 
-pub fn OrderRow.new(db: State, number: Int, order: Order) -> OrderRow {
+pub fn OrderRow.new(db: State, held: Holds, number: Int, order: Order) -> OrderRow {
   OrderRow {
     number,
     customer_id: order.customer_id,
     customer: account.name_of(db, order.customer_id),
     area: order.area,
     rider: account.name_of(db, order.rider_id() else ""),
-    status: order.status(),
+    status: held.status_of(order),
     dispute: order.dispute(),
     placed_at: order.placed_at,
     total: order.total,
   }
 }
 
-export query orders(_: Staff, db: State, query: Query) -> ServerPage<OrderRow> {
-  (words, statuses) = (query.search_words(), query.filter_values("status"))
-  var rows = db.orders.all().map(row => OrderRow(db, row.key(), row.value()))
-  rows.retain(row => statuses.is_empty() or statuses.has(row.status.name))
-  rows.retain(row => has_words("{row.number} {row.customer} {row.area} {row.rider}", words))
+export query orders(_: Staff, request: Request, query: Query) -> ServerPage<OrderRow> {
+  read_with_accounts(request, (db, accounts) => {
+    (words, statuses) = (query.search_words(), query.filter_values("status"))
+    held = Holds(db, accounts, db.orders_that_are(:waiting))
+    var rows = db.orders.all().map(row => OrderRow(db, held, row.key(), row.value()))
+    rows.retain(row => statuses.is_empty() or statuses.has(row.status.name))
+    rows.retain(row => has_words("{row.number} {row.customer} {row.area} {row.rider}", words))
 
-  sort = query.order("-number")
-  match sort.field {
-    "customer" => rows.sort_by(row => text_search.fold(row.customer))
-    "area" => rows.sort_by(row => text_search.fold(row.area))
-    "total" => rows.sort_by(row => row.total)
-    else => {}  // They're already in the order of their numbers.
-  }
+    sort = query.order("-number")
+    match sort.field {
+      "customer" => rows.sort_by(row => text_search.fold(row.customer))
+      "area" => rows.sort_by(row => text_search.fold(row.area))
+      "total" => rows.sort_by(row => row.total)
+      else => {}  // They're already in the order of their numbers.
+    }
 
-  if sort.is_descending { rows.reverse() }
-  query.page_of(rows)
+    if sort.is_descending { rows.reverse() }
+    query.page_of(rows)
+  })
 }
 
 pub data CustomerRow {

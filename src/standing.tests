@@ -298,7 +298,8 @@ fn Shop.compare_round(self, who: Who) {
 fn Shop.compare_overview(self) {
   (shown, parcels) = (@client(:manager).send(Server.overview.today()), @model.parcels)
   expect shown.unpaid == Who.all.sum(who => @model.unpaid(who))
-  expect shown.waiting == parcels.count(it => it.status is :waiting)
+  expect shown.waiting == parcels.count(it => @model.status_shown(it) is :waiting)
+  expect shown.on_hold == parcels.count(it => @model.holds(it))
   expect shown.on_the_way == parcels.count(it => it.status is :on_the_way)
   expect shown.disputes.map(it => it.number) == numbers(parcels.filter(it => it.dispute is :open))
   expect shown.over_limit.map(it => (copy it.name, it.unpaid, it.limit)).sorted()

@@ -21,6 +21,11 @@ view OverviewScreen() at "/today" in Shell {
       <dd>"{@today.waiting}"</dd>
       <dd>"{@today.on_the_way} more on the way"</dd>
     </div>
+    <div>
+      <dt>"On hold"</dt>
+      <dd>"{@today.on_hold}"</dd>
+      <dd><a href="/parcels?filter=status:on_hold">"See held parcels"</a></dd>
+    </div>
     <div><dt>"Collected today"</dt><dd>{naira(@today.riders.sum(rider => rider.cash))}</dd></div>
     <div>
       <dt>"Trips lost to refusals"</dt>
