@@ -162,6 +162,24 @@ test "a parcel that's on the way isn't held, and accepting it can end the hold o
   })
 }
 
+test "a parcel that's brought back is held too, and then only the manager can cancel it" {
+  open_shop(() => {
+    (ada, rex) = ada_and_rex()
+    rex.send(Server.parcels.pick_up(seen(dress, 1)))
+    deliver(rex, soap, :refused)
+    rex.send(Server.parcels.bring_back(seen(dress, 2), "Nobody at home"))
+    expect ada.send(Server.orders.mine())[..2].map(it => it.status) == [:on_hold, :on_hold]
+    expect ada.send(Server.parcels.cancel(seen(dress, 3), "")) fails e and e.kind is :forbidden
+    expect ada.open_tab("/orders/{dress}").has_text(css("hgroup"), "only the manager can cancel")
+
+    ada.send(Server.parcels.cancel(seen(rice, 1), ""))
+    expect shown_to(ada, dress) == held_because(dress, "you're ₦13,000 over your limit")
+    signed_in("manager").send(Server.parcels.cancel(seen(dress, 3), "It's over your limit"))
+    allowance = ada.send(Server.customers.my_allowance())
+    expect (allowance.unpaid, allowance.rung) == (0, 1)
+  })
+}
+
 fn set_bottom_rung(manager: TestClient, limit: Limit) {
   saved = manager.send(Server.limits.current())
   var changed = copy saved

@@ -1,6 +1,7 @@
 import test_tabs { css }
 import server/scenarios { becomes_true }
 import ./account { joined, signed_in }
+import ./customers
 import ./helpers { deliver, line_of, live_through, open_shop, order, placing, seen }
 import ./parcels
 import ./people { invited }
@@ -47,6 +48,32 @@ test "a customer who cancels after the rider has set off is told why they can't"
     tab.click("Cancel it")
     rex.send(Server.parcels.pick_up(seen(1001, 1)))
     expect becomes_true(10s, () => tab.is_visible("A rider has already set off with this order."))
+  })
+}
+
+test "once a parcel has left the shop its customer can't cancel it, however it came back" {
+  open_shop(() => {
+    (bo, (rex, _), (tim, _)) = (joined("bo"), invited("rex", :rider), invited("tim", :rider))
+    rex.send(Server.parcels.pick_up(seen(order(bo, "Rechargeable lamp"), 1)))
+    bringer = if each(true, false) { copy rex } else { signed_in("manager") }
+    bringer.send(Server.parcels.bring_back(seen(1001, 2), "Nobody at home"))
+    expect bo.send(Server.parcels.cancel(seen(1001, 3), "")) fails e
+      and e.message
+        == "A rider has already set off with this order once, so only the manager can cancel it."
+    allowance = bo.send(Server.customers.my_allowance())
+    expect (allowance.rung, allowance.left()) == (1, 6_000)
+
+    tab = bo.open_tab("/orders/1001")
+    expect tab.count(css("main button")) == 0
+    expect tab.texts(css("hgroup p")) == [
+      "₦9,000 to pay at the door. A rider has already set off with it once, so only the manager can cancel it.",
+    ]
+
+    tim.send(Server.parcels.pick_up(seen(1001, 3)))
+    tab.reload()
+    expect tab.count(css("main button")) == 0
+    expect tab.texts(css("hgroup p"))
+      == ["₦9,000 to pay at the door. A rider has the parcel, so only the manager can cancel it."]
   })
 }
 
