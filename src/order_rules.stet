@@ -45,6 +45,13 @@ pub fn leaves_only_if_trusted(was: Order?, now: Order?, before: State, tx: Tx) -
     and tx.members.get(id)?.disabled != true
 }
 
+// The log is true and is never rewritten, so it has every trip that the parcel has been on.
+pub fn stays_ordered_once_it_has_left(was: Order?, now: Order?, tx: Tx) -> Bool {
+  (some(earlier), some(later)) = (was, now) else return true
+  is_canceled_by_customer = later.stage is :canceled and later.customer_id == tx.user_id
+  not is_canceled_by_customer or earlier.log.all(entry => entry.step is not :picked_up)
+}
+
 pub fn is_corrected_by_manager(was: Order?, now: Order?, tx: Tx) -> Bool {
   earlier = was else return true
   recorded = earlier.visit() else return true

@@ -47,6 +47,7 @@ data Parcel {
   steps: Int = 1,
   status: Status = :waiting,
   rider: Who? = none,
+  has_left: Bool = false,
   dispute: Dispute = :not_raised,
   day: Int? = none,  // of its visit
 }
@@ -96,13 +97,13 @@ fn Model.status_shown(self, parcel: Parcel) -> Status {
 
 fn Model.allows(self, who: Who, at: Int, act: Act) -> Bool {
   if @disabled.has(who) { return false }
-  Parcel { owner, status, rider, dispute, .. } = @parcels[at]
+  Parcel { owner, status, rider, has_left, dispute, .. } = @parcels[at]
   manages = who != owner and @role(who) is :manager
   rides = who != owner and @role(who) is :rider
   carries = rides and status is :on_the_way and rider == who
   match act {
-    :cancel =>
-      (who == owner and status is :waiting) or (manages and status is :waiting | :on_the_way)
+    :cancel => (who == owner and status is :waiting and not has_left)
+      or (manages and status is :waiting | :on_the_way)
     :pick_up => rides and status is :waiting and not @holds(@parcels[at])
     :bring_back => carries or (manages and status is :on_the_way)
     :record(_) => carries
@@ -122,7 +123,7 @@ fn Model.follow(edit self, who: Who, at: Int, act: Act) {
   parcel.steps += 1
   match act {
     :cancel => (parcel.status, parcel.rider) = (:canceled, none)
-    :pick_up => (parcel.status, parcel.rider) = (:on_the_way, who)
+    :pick_up => (parcel.status, parcel.rider, parcel.has_left) = (:on_the_way, who, true)
     :bring_back => (parcel.status, parcel.rider) = (:waiting, none)
     :record(outcome) | :correct(outcome) => {
       parcel.status = Status.from_name(outcome.name) else panic("each outcome is a status")
@@ -363,6 +364,7 @@ test "they match while people change roles with parcels in their hands" with sce
       :change_role(:tim, :manager),
       :attempt(:tim, 8, :record(:accepted)),
       :attempt(:tim, 8, :bring_back),
+      :attempt(:ada, 8, :cancel),
       :attempt(:tim, 7, :correct(:shop_fault)),
       :attempt(:ada, 9, :cancel),
     ]

@@ -202,6 +202,14 @@ pub State is saved_state.Stored {
     )
     proved require kept_holds
 
+    no_late_cancel = orders.all_changes(
+      before.orders,
+      (_, was, now) => order_rules.stays_ordered_once_it_has_left(was, now, tx),
+    )
+    kept_trips =
+      tx.keeps_rule("a customer never cancels a parcel that has left the shop", no_late_cancel)
+    proved require kept_trips
+
     by_manager = orders.all_changes(
       before.orders,
       (_, was, now) => order_rules.is_corrected_by_manager(was, now, tx),

@@ -119,6 +119,23 @@ test "no parcel is picked up while its customer is over their limit or disabled"
     == if price == 15_001 or is_disabled { some(rule) } else { none }
 }
 
+test "a customer never cancels a parcel that has left the shop" {
+  (user_id, role): (Str, Role) = each(("ada", :customer), ("ada", :manager), ("mo", :manager))
+  var before = State {}, order = rice_for("ada")
+  order.log.push(Entry { user_id: "rex", at: Moment.epoch(), step: :picked_up })
+  order.log.push(Entry { user_id: "rex", at: Moment.epoch(), step: :brought_back, note: "Out" })
+  force(edit before, 1001, order)
+
+  var after = copy before, tx = saved_state.fake_tx(user_id, Moment.epoch(), role.rank())
+  order.stage = :canceled
+  order.log.push(Entry { user_id, at: Moment.epoch(), step: :canceled, note: "A reason" })
+  force(edit after, 1001, order)
+  saved_state.run_rules(before, after, edit tx)
+  rule = "a customer never cancels a parcel that has left the shop"
+  expect tx.broken_rule.map(broken => "{broken.text()}")
+    == if user_id == "ada" { some(rule) } else { none }
+}
+
 test "orders are numbered in one sequence" {
   expect broken_by("bo", :customer, db => force(edit db, each(1000, 1003), rice_for("bo")))
     == "orders are numbered in one sequence"
