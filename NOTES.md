@@ -1,10 +1,5 @@
 # Notes
 
-## Open questions
-The brief leaves these open. Each says what the app does today, and what it could do instead.
-
-- **What if nobody is at home?** That's none of the three outcomes. The rider brings the parcel back, which moves nobody, and the customer may then cancel it. So a customer who doesn't open the door never loses a rung. Instead, only the manager could cancel a parcel that has been out, or a second failed try could count as a refusal.
-
 ## Rules that must always hold
 
 ### The ladder
@@ -19,7 +14,7 @@ The brief leaves these open. Each says what the app does today, and what it coul
 - Nobody places more than 100 orders in a day, counting canceled ones.
 - An order is charged at the prices on the product list when it's placed, and those never change afterward.
 - Every order has the address that its customer gave when placing it, and that never changes.
-- A customer can't cancel while a rider has the parcel.
+- A customer never cancels a parcel that has left the shop. Once any rider has picked it up, only the manager can, however it came back.
 - One rider carries a parcel at a time, and only that rider records what happened at the door.
 - Only the manager can correct a recorded outcome. It keeps its place in the history.
 - Nobody records or corrects the outcome of their own order.
@@ -40,7 +35,7 @@ The brief leaves these open. Each says what the app does today, and what it coul
 | | Sees | Does |
 |-|-|-|
 | A visitor | The ladder | Joins as a customer, or signs in |
-| A customer | What's on sale, and their own orders, rung and history | Orders, cancels an order that's still waiting, and disputes a refusal |
+| A customer | What's on sale, and their own orders, rung and history | Orders, cancels an order that has never left the shop, and disputes a refusal |
 | A rider | The area and contents of waiting parcels that aren't on hold, and the outcomes that they recorded, but not whether one is disputed. A customer's name, address and phone number only while carrying their parcel | Picks up a parcel, brings it back, or records its outcome |
 | The manager | Everything | Keeps the products and the ladder, corrects outcomes, answers disputes, cancels open orders, takes a parcel back from a rider, and gives out roles |
 
@@ -53,6 +48,7 @@ The brief leaves these open. Each says what the app does today, and what it coul
 - A new ladder applies to everyone at once. Each history is replayed on it, so adding or removing a rung can move customers who have been at the top.
 - A history is in the order that its outcomes were first recorded. Parcels accepted at the top aren't saved up, and refusals at the bottom aren't owed.
 - Canceling moves nobody, and neither does bringing a parcel back.
+- An order that has left the shop offers its customer no Cancel button, and says why.
 - A rider may pick up any waiting parcel that isn't on hold. The manager doesn't hand them out.
 - The manager may cancel a parcel that a rider has, and any payment that the rider has taken can't be recorded afterward. The question before it names the rider, and warns of that.
 - Wherever the customer or the manager sees a held order, it says "On hold". Its own screen says why, and how many naira over the limit the customer is, if they are.

@@ -56,6 +56,9 @@ pub fn Order.dispute(self) -> Dispute { @visit()?.dispute else :not_raised }
 
 pub fn Order.is_corrected(self) -> Bool { @log.any(entry => entry.step is :corrected(_)) }
 
+// This stays true once it has been brought back.
+pub fn Order.has_left_the_shop(self) -> Bool { @log.any(entry => entry.step is :picked_up) }
+
 pub fn Order.is_open(self) -> Bool { @stage is :waiting | :on_the_way(_) }
 
 // How much of its customer's limit this order takes up.

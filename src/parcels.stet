@@ -20,7 +20,9 @@ import ./state { State }
 export mutation cancel(user: User, edit db: State, edit tx: Tx, seen: Seen<Version>, note: Note) {
   claim succeeds
     == (unchanged(old db, seen) is some(was)
-      and ((was.customer_id == user.id and was.stage is :waiting)
+      and ((was.customer_id == user.id
+          and was.stage is :waiting
+          and every entry in was.log { entry.step is not :picked_up })
         or (may_manage(user, was)
           and was.stage is :waiting | :on_the_way(_)
           and not note.is_blank())))

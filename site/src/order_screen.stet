@@ -1,7 +1,7 @@
 // One order, for its customer or the manager.
 import ../../share/naira { naira }
-import ../../share/parcel { Hold, Status, Step }
-import ../../src/orders { LogEntry }
+import ../../share/parcel { Hold, Step }
+import ../../src/orders { LogEntry, OrderDetails }
 import ./layout { Shell }
 import ./order_actions { OrderActions }
 import ./order_parts { Doorstep, Receipt, StatusBadge, time_of }
@@ -14,7 +14,7 @@ view OrderScreen(number: Int) at "/orders/{number}" in Shell {
   <header>
     <hgroup>
       <h1>"Order {number} " <StatusBadge status={@summary.status} dispute={@summary.dispute}/></h1>
-      <p>{meaning_of(@summary.status, @summary.total)}</p>
+      <p>{meaning_of(@order)}</p>
     </hgroup>
     <OrderActions order={@order}/>
   </header>
@@ -41,11 +41,14 @@ view OrderScreen(number: Int) at "/orders/{number}" in Shell {
   </div>
 }
 
-fn meaning_of(status: Status, total: Int) -> Text {
-  match status {
-    :waiting | :on_hold => "{naira(total)} to pay at the door. It can be canceled until a rider sets off."
-    :on_the_way => "{naira(total)} to pay at the door. A rider has the parcel."
-    :accepted => "{naira(total)} was paid. An accepted parcel counts as one rung up."
+fn meaning_of(order: OrderDetails) -> Text {
+  total = naira(order.summary.total)
+  match order.summary.status {
+    :waiting | :on_hold if order.log.any(entry => entry.step is :picked_up) =>
+      "{total} to pay at the door. A rider has already set off with it once, so only the manager can cancel it."
+    :waiting | :on_hold => "{total} to pay at the door. It can be canceled until a rider sets off."
+    :on_the_way => "{total} to pay at the door. A rider has the parcel, so only the manager can cancel it."
+    :accepted => "{total} was paid. An accepted parcel counts as one rung up."
     :refused => "A refusal counts as two rungs down."
     :shop_fault => "The shop got this wrong, so it doesn't count on the ladder."
     :canceled => "A canceled order doesn't count on the ladder."
