@@ -1,0 +1,33 @@
+import test_tabs { css }
+import server/scenarios { TestClient }
+import ./account { joined, signed_in }
+import ./helpers { open_shop, order }
+import ./people
+import ./people { invited }
+
+with scenarios, test_tabs
+
+fn someone_who_is(role: Role) -> TestClient {
+  match role {
+    :customer => joined("ada")
+    :rider => invited("rex", :rider).0
+    :manager => signed_in("manager")
+  }
+}
+
+test "the ladder's editor, the shop and the basket give the wrong role the no-permission page" {
+  open_shop(() => {
+    (role, path): (Role, Str) = each(
+      (:customer, "/ladder"),
+      (:rider, "/ladder"),
+      (:rider, "/shop"),
+      (:rider, "/basket"),
+      (:manager, "/shop"),
+      (:manager, "/basket"),
+    )
+
+    no_permission = joined("bo").open_tab("/products").texts(css("main"))
+    expect no_permission[0].starts_with("You don't have permission to do that.")
+    expect someone_who_is(role).open_tab(path).texts(css("main")) == no_permission
+  })
+}
