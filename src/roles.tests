@@ -31,3 +31,28 @@ test "the ladder's editor, the shop and the basket give the wrong role the no-pe
     expect someone_who_is(role).open_tab(path).texts(css("main")) == no_permission
   })
 }
+
+// This reads the menus, so it covers a screen that's added to one later.
+test "a screen in one role's menu opens for that role alone, apart from one's own account and orders" {
+  open_shop(() => {
+    tabs = Role.all.map(role => someone_who_is(role).open_tab("/account"))
+    var wrong = List<Text>()
+    for owner in Role.all {
+      menu = tabs[Int(owner)]
+      paths = menu.texts(css("nav a"))
+        .filter_map(label => menu.attribute(css("nav a", text: label), "href"))
+      expect paths.size >= 2
+      for path in paths {
+        for role in Role.all {
+          tabs[Int(role)].visit(path)
+          is_open = not tabs[Int(role)].is_visible("Go to the first screen")
+          if is_open != (role == owner or path is "/account" | "/orders") {
+            wrong.push("{role.name} at {path}")
+          }
+        }
+      }
+    }
+
+    expect wrong.join(", ") == ""
+  })
+}
