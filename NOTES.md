@@ -64,4 +64,5 @@
 - A sign-in lasts 30 days.
 - Orders are numbered in one sequence, so a customer can tell how busy the shop is.
 - A customer who joins the staff can't order any more, and is still only the customer of their earlier orders. Those are at /orders, which their menu leaves out.
+- A screen that isn't for someone's role gives them the no-permission page. So only the manager opens /ladder, and only a customer opens /shop, /basket and /limit.
 - A parcel whose rider has left stays on the way until the manager takes it back or cancels it.

@@ -18,6 +18,14 @@ pub fn check_role(user: User, role: Role) {
   if roles.with_rank(user.role) != role { fail calls.forbidden("Only a {role.name} can do that.") }
 }
 
+// Staff can't order, so they're shown no limit of their own. This refuses in the words that `Staff`
+// does, so that a customer's screens and the manager's have the same no-permission page.
+pub fn check_may_shop(user: User) {
+  if roles.with_rank(user.role) is not :customer {
+    fail calls.forbidden("You don't have permission to do that.")
+  }
+}
+
 // Everyone who is signed in may see what's on sale. These are by id.
 pub fn products_on_sale(db: State) -> List<(Text, Product)> {
   db.products.all().to_list().filter(((_, product)) => product.is_on_sale)

@@ -128,7 +128,7 @@ const not_for_riders = """
   /_calls/* except /_calls/account/* /_calls/reset/* /_calls/session /_calls/sign_out
   /_calls/products/on_sale /_calls/limits/current /_calls/rounds/today /_calls/parcels/pick_up
   /_calls/parcels/bring_back /_calls/parcels/record /_calls/orders/mine
-  /_calls/customers/my_allowance /_calls/customers/my_moves /_calls/checkout/last_address
+  /_calls/customers/my_moves /_calls/checkout/last_address
   """
 
 const not_for_customers: List<Text> = [

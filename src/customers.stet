@@ -21,7 +21,11 @@ pub data Move {
   to_rung: Int,
 }
 
-export query my_allowance(user: User, db: State) -> Allowance { standing.allowance_of(db, user.id) }
+// The shop, the basket and the limit's screen all await this, which keeps staff out of them.
+export query my_allowance(user: User, db: State) -> Allowance {
+  access.check_may_shop(user)
+  standing.allowance_of(db, user.id)
+}
 
 export query my_moves(user: User, db: State) -> List<Move> { moves_of(db, user, user.id) }
 

@@ -9,6 +9,9 @@ import ./state { State }
 // Visitors may read this too, since it's the shop's offer.
 export query current(_user: User?, db: State) -> Ladder by anyone { db.ladder }
 
+// The editor awaits this in place of `current`, so that it opens only for a manager.
+export query to_edit(_: Staff, db: State) -> Ladder { db.ladder }
+
 // No rung is saved anywhere, so every customer's limit follows at once.
 // allow(mass-assignment): The manager may set the whole ladder.
 export mutation update(_: Staff, edit db: State, change: Edit<Ladder>) -> Ladder {

@@ -15,15 +15,17 @@ fn someone_who_is(role: Role) -> TestClient {
   }
 }
 
-test "the ladder's editor, the shop and the basket give the wrong role the no-permission page" {
+test "the ladder's editor, the shop, the basket and a limit give the wrong role the no-permission page" {
   open_shop(() => {
     (role, path): (Role, Str) = each(
       (:customer, "/ladder"),
       (:rider, "/ladder"),
       (:rider, "/shop"),
       (:rider, "/basket"),
+      (:rider, "/limit"),
       (:manager, "/shop"),
       (:manager, "/basket"),
+      (:manager, "/limit"),
     )
 
     no_permission = joined("bo").open_tab("/products").texts(css("main"))
@@ -54,5 +56,19 @@ test "a screen in one role's menu opens for that role alone, apart from one's ow
     }
 
     expect wrong.join(", ") == ""
+  })
+}
+
+test "a customer who joins the staff keeps their earlier orders, and isn't sent to the shop" {
+  open_shop(() => {
+    (ada, ada_id) = invited("ada")
+    _ = order(ada, "Black soap")
+    signed_in("manager").send(Server.people.set_role(ada_id, each(:rider, :manager)))
+    tab = ada.open_tab("/orders")
+    for button in ["Black soap", "Cancel order", "Cancel it"] { tab.click(button) }
+    tab.visit("/orders")
+    expect tab.texts(css(`[aria-label="Earlier orders"] a`)) == ["Black soap"]
+    expect not tab.is_visible("Go to the shop")
+    expect joined("bo").open_tab("/orders").is_visible("Go to the shop")
   })
 }

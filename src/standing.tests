@@ -251,7 +251,12 @@ fn Shop.play(edit self, event: Event) {
 // ## Comparing them
 
 fn Shop.compare_customer(self, who: Who) {
-  allowance = @client(who).send(Server.customers.my_allowance())
+  allowance = if @model.role(who) is :customer {
+    @client(who).send(Server.customers.my_allowance())
+  } else {
+    @client(:manager).send(Server.customers.one(@ids[Int(who)])).allowance
+  }
+
   expect (allowance.limit(), allowance.unpaid) == (@model.limit(who), @model.unpaid(who))
   expect (@client(who).send(Server.customers.my_moves()).first()?.to_rung else 1) == allowance.rung
   expect @client(who)

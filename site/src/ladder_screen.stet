@@ -9,7 +9,7 @@ import ./layout { Shell }
 import ./limit_parts { LadderChart }
 
 view LadderScreen() at "/ladder" in Shell {
-  live saved = await Server.limits.current()
+  live saved = await Server.limits.to_edit()
   var draft = Draft.of(@saved)
 
   <title>"The ladder"</title>
