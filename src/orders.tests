@@ -1,5 +1,5 @@
 import test_tabs { css }
-import server/scenarios { becomes_true }
+import server/scenarios { becomes_true, wait }
 import ./account { joined, signed_in }
 import ./customers
 import ./helpers { deliver, line_of, live_through, open_shop, order, placing, seen }
@@ -144,6 +144,49 @@ test "the manager takes a parcel back from a rider, and later lets its refusal s
     office.click("Send the answer")
     expect office.texts(css("h1")) == ["Order 1001 Refused"]
     expect office.texts(css("main button")) == ["Correct the outcome"]
+  })
+}
+
+test "the manager is asked before canceling, and is warned of a payment just if a rider has the parcel" {
+  open_shop(() => {
+    (bo, (rex, _), (tim, _)) = (joined("bo"), invited("rex", :rider), invited("tim", :rider))
+    number = order(bo, "Rechargeable lamp")
+    (steps, carrier): (Int, Str?) = each((1, none), (2, "rex"), (3, none), (4, "tim"))
+    if steps > 1 { rex.send(Server.parcels.pick_up(seen(number, 1))) }
+    if steps > 2 {
+      rex.send(Server.parcels.bring_back(seen(number, 2), "Nobody at home"))
+    }
+
+    if steps > 3 { tim.send(Server.parcels.pick_up(seen(number, 3))) }
+
+    office = signed_in("manager").open_tab("/orders/{number}")
+    office.click("Cancel order")
+    expect office.texts(css("dialog .alert")).first() == carrier.map(name => warning_about(name))
+    office.type("Reason", "The lamp is recalled")
+    office.click("Cancel it")
+    expect office.texts(css("h1")) == ["Order {number} Canceled"]
+  })
+}
+
+fn warning_about(rider: Str) -> Text {
+  "{rider} is carrying this parcel. If you cancel it, any payment that they've taken can't be recorded afterward."
+}
+
+test "a parcel that's picked up while the question is open isn't canceled without the warning" {
+  open_shop(() => {
+    (bo, (rex, _)) = (joined("bo"), invited("rex", :rider))
+    number = order(bo, "Rechargeable lamp")
+    (tab, office) =
+      (bo.open_tab("/orders/{number}"), signed_in("manager").open_tab("/orders/{number}"))
+    tab.click("Cancel order")
+    office.click("Cancel order")
+    office.type("Reason", "The lamp is recalled")
+    rex.send(Server.parcels.pick_up(seen(number, 1)))
+    wait(5s)
+    office.click("Cancel it")
+    expect bo.send(Server.orders.details(number)).summary.status is :on_the_way
+    expect office.has_text(css("dialog"), warning_about("rex"))
+    expect not tab.has_text(css("dialog"), "payment")
   })
 }
 

@@ -34,6 +34,14 @@ pub view OrderActions(order: OrderDetails) {
       on.send={await Server.parcels.cancel(@decision.seen, value.note)}
       on.close={@asking = none}
     >
+      if not order.is_own and carrier_of(order) is some(rider) {
+        <p class="alert warning">
+          <span>
+            <bdi>{rider}</bdi>
+            " is carrying this parcel. If you cancel it, any payment that they've taken can't be recorded afterward."
+          </span>
+        </p>
+      }
       <p>"Canceling frees its part of the limit, and doesn't count on the ladder."</p>
     </NoteDialog>
     some(:bring_back) => <NoteDialog
@@ -70,6 +78,12 @@ pub view OrderActions(order: OrderDetails) {
     />
     else => {}
   }
+}
+
+// The name of the rider who has the parcel now.
+fn carrier_of(order: OrderDetails) -> Text? {
+  if order.summary.status is not :on_the_way { return none }
+  order.log.last_where(entry => entry.step is :picked_up)?.name
 }
 
 data Correction { outcome: Outcome, remark: Remark }
