@@ -15,6 +15,9 @@ export query to_edit(_: Staff, db: State) -> Ladder { db.ladder }
 // No rung is saved anywhere, so every customer's limit follows at once.
 // allow(mass-assignment): The manager may set the whole ladder.
 export mutation update(_: Staff, edit db: State, change: Edit<Ladder>) -> Ladder {
+  // So a hold that this starts or ends changes no order or history.
+  claim identical(db.orders, old db.orders)
+
   db.ladder = change.over(db.ladder)
   db.ladder
 }

@@ -86,6 +86,9 @@ export mutation set_disabled(
   id: Text,
   is_disabled: Bool,
 ) {
+  // So the hold that this starts or ends changes no order, history or rung.
+  claim identical(_db, old _db)
+
   if is_disabled {
     members.disable(edit tx, id, members.as_staff(staff), database)
   } else {
