@@ -15,7 +15,7 @@ pub fn hold_on(db: State, accounts: Members, order: Order) -> Hold? {
   }
 
   if order.stage is not :waiting { return none }
-  excess = standing.allowance_of(db, order.customer_id).excess()
+  excess = standing.excess_of(db, order.customer_id)
   is_disabled = accounts.get(order.customer_id)?.disabled == true
   if excess > 0 or is_disabled { Hold { excess, is_disabled } } else { none }
 }

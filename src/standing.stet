@@ -1,6 +1,6 @@
 // Where a customer stands. No rung or limit is saved: each is worked out from their orders.
 import ../share/allowance { Allowance }
-import ../share/ladder { Outcome }
+import ../share/ladder { Outcome, bottom_allows_least }
 import ./history_spec { all_are_numbered, has_no_repeats, is_history_of, is_numbered, visit_for }
 import ./order { Order, Visit }
 import ./state { State }
@@ -25,6 +25,16 @@ pub fn limit_of(db: State, customer_id: Str) -> Int {
   claim result == db.ladder.limits[db.ladder.rung_after(history_of(db, customer_id)) - 1]
 
   allowance_of(db, customer_id).limit()
+}
+
+// How many naira a customer is over their limit, or 0. Every rider's round asks this of everyone
+// who is waiting, so it doesn't replay a history if even the bottom rung would do.
+pub fn excess_of(db: State, customer_id: Str) -> Int {
+  claim result == max(0, unpaid_of(db, customer_id) - limit_of(db, customer_id))
+
+  proof bottom_allows_least(db.ladder, db.ladder.rung_after(history_of(db, customer_id)))
+  if unpaid_of(db, customer_id) <= db.ladder.limit_at(1) { return 0 }
+  allowance_of(db, customer_id).excess()
 }
 
 pub fn unpaid_of(db: State, customer_id: Str) -> Int { db.unpaid.get(customer_id) else 0 }
