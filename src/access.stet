@@ -50,7 +50,7 @@ fn refusal(action: Action, party: Party, order: Order) -> Str? {
   status = order.status()
   match action {
     :cancel if party is :its_customer and status is :waiting and order.has_left_the_shop() =>
-      "A rider has already set off with this order once, so only the manager can cancel it."
+      "This order has already been out with a rider, so only the manager can cancel it."
     :cancel => cancel_refusal(party, status)
     :pick_up => pick_up_refusal(party, status)
     :bring_back => bring_back_refusal(party, status)

@@ -59,14 +59,14 @@ test "once a parcel has left the shop its customer can't cancel it, however it c
     bringer.send(Server.parcels.bring_back(seen(1001, 2), "Nobody at home"))
     expect bo.send(Server.parcels.cancel(seen(1001, 3), "")) fails e
       and e.message
-        == "A rider has already set off with this order once, so only the manager can cancel it."
+        == "This order has already been out with a rider, so only the manager can cancel it."
     allowance = bo.send(Server.customers.my_allowance())
     expect (allowance.rung, allowance.left()) == (1, 6_000)
 
     tab = bo.open_tab("/orders/1001")
     expect tab.count(css("main button")) == 0
     expect tab.texts(css("hgroup p")) == [
-      "₦9,000 to pay at the door. A rider has already set off with it once, so only the manager can cancel it.",
+      "₦9,000 to pay at the door. It has already been out with a rider, so only the manager can cancel it.",
     ]
 
     tim.send(Server.parcels.pick_up(seen(1001, 3)))

@@ -51,7 +51,7 @@ pub view OrderActions(order: OrderDetails) {
       on.send={await Server.parcels.bring_back(@decision.seen, value.note)}
       on.close={@asking = none}
     >
-      <p>"It will wait for any rider to pick it up."</p>
+      <p>"It will wait for any rider to pick it up, unless it's then on hold."</p>
     </NoteDialog>
     some(:dispute) => <NoteDialog
       title="Dispute this refusal"
