@@ -1,5 +1,10 @@
 # Notes
 
+## Open questions
+Each says what the app does today, and what it could do instead.
+
+- **Should the shop's advice mention a hold?** It doesn't, so a customer who is over their limit may read "Pay for your open orders first" while those orders can't be delivered. Each order's own screen explains the hold. Instead, the shop could tell them to cancel something or ask the manager.
+
 ## Rules that must always hold
 
 ### The ladder

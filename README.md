@@ -1,12 +1,12 @@
 # Pay at the Door
 
-A cash-on-delivery shop in which trust is earned one parcel at a time. Each customer stands on a ladder of limits on how much they may have on order unpaid. An accepted parcel is one rung up, a refusal is two down, and the shop's own failures change nothing.
+A cash-on-delivery shop in which trust is earned one parcel at a time. Each customer stands on a ladder of limits on how much they may have on order unpaid. An accepted parcel is one rung up, a refusal is two down, and the shop's own failures change nothing. A waiting parcel is on hold while its customer is over their limit or disabled.
 
 - **Customers** order within their limit, see what would raise it, and can dispute a refusal.
 - **Riders** pick up parcels, record what happened at the door, and see the cash that they've collected.
 - **The manager** keeps the products and the ladder, sees what a new ladder would do before saving it, and corrects outcomes.
 
-NOTES.md has the rules, and the questions that the brief leaves open.
+NOTES.md has the rules, and any questions that are still open.
 
 ## Starting it
 
@@ -24,7 +24,8 @@ For every mutation, including any that's added later (src/state.stet and src/ord
 - Only a customer orders, in their own name and at the listed prices. Orders are numbered in one sequence. None is removed, and its lines and total never change.
 - Nobody places more than 100 orders in a day, counting canceled ones.
 - Every order has an address, which its customer gave and which never changes.
-- A customer can cancel only their own order, and only while it's waiting. A finished order is never opened again.
+- No parcel is picked up while its customer is over their limit or disabled.
+- A customer can cancel only their own order, and only while it's waiting and no rider has ever picked it up. A finished order is never opened again.
 - Only the rider who carries a parcel records its outcome, and only a manager changes that. Neither can do so for their own order.
 - Only a refusal is disputed, by its customer, and only once. Only a manager answers, and a correction never leaves a dispute open.
 - Each change to an order adds one entry to its log, and leaves the earlier ones alone. The entry says truly what was done, by whom and when, and has a reason wherever NOTES.md asks for one.
@@ -34,8 +35,13 @@ From the door to the limit (src/standing.stet, src/history_changes.stet and shar
 - A customer's history has the outcome of each of their parcels, once, and no others. A new outcome comes last, a correction keeps its place, and nothing else changes it.
 - Their limit is that of the rung which the brief gives for that history. The shop's failures never affect it, and correcting a refusal never lowers it.
 
+Holds (src/holds.stet, src/access.stet, src/people.stet and src/limits.stet):
+- A parcel is on hold exactly when it's waiting and its customer is over their limit or disabled. The hold has the right reasons, and the right number of naira. Showing them is only tested.
+- The list that a rider's round is made from has no held parcel, and has every other waiting one that isn't their own.
+- Disabling or enabling someone changes no order, history or rung, and changing the ladder changes no order or history. Nothing is saved for a hold.
+
 What a customer is told (share/allowance.stet):
-- The advice for an amount that's out of reach is enough to bring it in, and never asks for more parcels than it takes. Putting it into words is only tested.
+- The advice for an amount that's out of reach is enough to bring it in, and never asks for more parcels than it takes. It takes no account of holds. Putting it into words is only tested.
 
 That the right requests are taken (src/checkout.stet and src/parcels.stet):
 - An order is refused exactly when it isn't a customer's, is over the limit, would be their 101st of the day, or has a basket that's empty, too long, out of date or lists a product twice. Otherwise it's saved with the lines and the address that were sent.
@@ -44,12 +50,12 @@ That the right requests are taken (src/checkout.stet and src/parcels.stet):
 Who sees what (src/main.stet, src/access.stet and src/privacy.stet):
 - A saved address can be read only through one function, which gives an order's own address, and only to its customer, a manager, or the rider who is carrying it. The area is also copied to the order, for riders to choose by, and that copy isn't covered.
 - The two functions that fetch a customer's orders give just the orders that were asked for, and only to that customer or a manager. That no query goes round them is only tested.
-- Only eight queries can read a saved name, and five of those are meant for the manager. That those five refuse anyone else is only tested. In the other three, a name makes no difference to the reply or the refusal, unless it's for that person, a manager, a rider who is carrying their parcel, or a customer whose order they've handled.
+- Only eight functions can read a saved name, each of which makes one query's reply, and five of those are meant for the manager. That those five refuse anyone else is only tested. In the other three, a name makes no difference to the reply or the refusal, unless it's for that person, a manager, a rider who is carrying their parcel, or a customer whose order they've handled.
 
 A day starts at midnight in Lagos, to the microsecond (src/shop_day.stet).
 
 ### Where the proofs stop
-- They take Stet's store and sign-in on trust, including who is calling, what their role is, and that `Staff` refuses anyone but a manager.
+- They take Stet's store and sign-in on trust, including who is calling, what their role is, who is disabled, and that `Staff` refuses anyone but a manager.
 - They say nothing of a call that panics, runs out of time or meets a full disk. That a valid request gets through the real server is only tested.
 - The rules are about changes, so they don't vouch for rows that an earlier release saved. A new release checks four things of those rows, and won't start if one is false: the totals, the order numbers, that each order has an address, and that no history has a gap or a repeat.
 - The proofs about names and addresses don't cover how long a reply takes, or one that somebody types into a reason.
@@ -60,8 +66,9 @@ A day starts at midnight in Lagos, to the microsecond (src/shop_day.stet).
 
 ## What's only tested
 
-- Limits, orders, each rider's round and cash, and the manager's overview are compared with a plain model (src/standing.tests). Its generated runs have every step of an order, attempts by the wrong person, changes of role, new ladders, passing days and restarts.
-- No route shows a customer's orders to another customer, an outcome to a rider who didn't record it, a dispute to any rider, or a member's email address to anyone but a manager (src/access.tests).
+- Limits, orders, holds, each rider's round and cash, and the manager's overview are compared with a plain model (src/standing.tests). Its generated runs have every step of an order, attempts by the wrong person, changes of role, disabled accounts, new ladders, passing days and restarts.
+- No route shows a customer's orders to another customer, an outcome to a rider who didn't record it, a dispute to any rider, or a member's email address to anyone but a manager (src/access.tests). A rider can tell that a parcel is on hold, though, and may guess why.
+- Each screen in a role's menu, and the basket, opens only for that role, apart from one's own account and orders (src/roles.tests).
 - That the manager's changes to products, the ladder and people are taken, and that only a manager gives out roles.
 - The manager's tables, the preview of a new ladder, and all that the page shows.
 - Races, lost replies and crashes.

@@ -42,6 +42,8 @@ pub fn Holds.new(db: State, accounts: Members, orders: [(Int, Order)]) -> Holds 
   Holds { by_customer }
 }
 
+// This only knows the orders that it was made from, so include each waiting one that you'll ask
+// about.
 pub fn Holds.covers(self, order: Order) -> Bool {
   order.stage is :waiting and @by_customer.get(order.customer_id) == true
 }

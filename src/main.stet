@@ -27,8 +27,8 @@ import ./state { database }
 // Only access.address can look inside a saved address.
 claim never uses private_rows.read_as except [access.address]
 
-// Only these queries can read a name. privacy.stet proves whom the first three tell, and the rest
-// take `Staff`. List another only if it's one kind or the other.
+// Only these can read a name. privacy.stet proves whom the first three tell, and the rest are
+// queries that take `Staff`. List another only if it's one kind or the other.
 claim never uses state.State.name_of except [
   account.me, orders.details_of, rounds.round_of,
   customers.one, overview.today, people.list, registers.customers, registers.orders,
