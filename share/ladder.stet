@@ -98,13 +98,6 @@ pub fn Ladder.parcels_to_reach(self, rung: Int, amount: Int) -> Int? {
   none
 }
 
-pub proof fn bottom_allows_least(ladder: Ladder, rung: Int) {
-  require 1 <= rung <= ladder.top()
-  claim ladder.limit_at(1) <= ladder.limit_at(rung)
-
-  if rung > 1 { bottom_allows_least(ladder, rung - 1) }
-}
-
 // ## What's proved about whole histories
 
 // The brief's rule, for a ladder of `top` rungs.

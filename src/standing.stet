@@ -1,6 +1,6 @@
 // Where a customer stands. No rung or limit is saved: each is worked out from their orders.
 import ../share/allowance { Allowance }
-import ../share/ladder { Outcome, bottom_allows_least }
+import ../share/ladder { Outcome }
 import ./history_spec { all_are_numbered, has_no_repeats, is_history_of, is_numbered, visit_for }
 import ./order { Order, Visit }
 import ./state { State }
@@ -32,7 +32,6 @@ pub fn limit_of(db: State, customer_id: Str) -> Int {
 pub fn excess_of(db: State, customer_id: Str) -> Int {
   claim result == max(0, unpaid_of(db, customer_id) - limit_of(db, customer_id))
 
-  proof bottom_allows_least(db.ladder, db.ladder.rung_after(history_of(db, customer_id)))
   if unpaid_of(db, customer_id) <= db.ladder.limit_at(1) { return 0 }
   allowance_of(db, customer_id).excess()
 }
