@@ -3,7 +3,7 @@
 ## Open questions
 Each says what the app does today, and what it could do instead.
 
-- **Should the shop's advice mention a hold?** It doesn't, so a customer who is over their limit may read "Pay for your open orders first" while those orders can't be delivered. Each order's own screen explains the hold. Instead, the shop could tell them to cancel something or ask the manager.
+- **Should a former rider who is now a customer see their own cash book?** They don't, since customers see none of this, even if they still owe or are owed. The manager still sees and settles it. Instead, anyone with a book could read their own.
 
 ## Rules that must always hold
 
@@ -36,13 +36,30 @@ Each says what the app does today, and what it could do instead.
 - A held parcel still counts as on order, and can be canceled like any waiting parcel.
 - A parcel that's already on the way isn't held. Its rider can still record it or bring it back.
 
+### Cash books
+- A balance is what the rider owes. It's the sum of their book's lines, and no line is ever changed or removed.
+- Each line says truly when it was made, by whom, and what the balance was after it.
+- Whenever a parcel becomes or stops being accepted, exactly one line for its total goes in the book of the rider who recorded it. Nothing else that happens to a parcel makes a line.
+- Only a manager settles cash. A hand-in or a write-off is from ₦1 up to what the rider owes, and a pay-back from ₦1 up to what the shop owes them.
+- Only those three can be reversed, each once, whatever the balance. A reversal adds the opposite line.
+- A write-off and a reversal each need a reason.
+- Settling or reversing is refused if the book has changed since the manager saw it.
+- No manager makes a line in their own book, even by a correction.
+- Nobody but a manager sees another person's book.
+
+### The cash ceiling
+- Only the manager sets, changes or removes the ceiling. It's one for all riders, from ₦1.
+- No pick-up takes a rider past it, even two at once. That counts what they owe, what they're carrying and the parcel. Exactly at the ceiling is fine, and a balance below zero counts as ₦0.
+- A rider who owes nothing and carries nothing may take any one parcel that isn't on hold.
+- The ceiling stops nothing but pick-ups.
+
 ### Who sees and does what
 | | Sees | Does |
 |-|-|-|
 | A visitor | The ladder | Joins as a customer, or signs in |
 | A customer | What's on sale, and their own orders, rung and history | Orders, cancels an order that has never left the shop, and disputes a refusal |
-| A rider | The area and contents of waiting parcels that aren't on hold, and the outcomes that they recorded, but not whether one is disputed. A customer's name, address and phone number only while carrying their parcel | Picks up a parcel, brings it back, or records its outcome |
-| The manager | Everything | Keeps the products and the ladder, corrects outcomes, answers disputes, cancels open orders, takes a parcel back from a rider, and gives out roles |
+| A rider | The area and contents of waiting parcels that aren't on hold, and the outcomes that they recorded, but not whether one is disputed. A customer's name, address and phone number only while carrying their parcel. The ceiling, and their own cash book, with who made each line and the reasons for write-offs and reversals, but never a correction's reason or who the customer was | Picks up a parcel, brings it back, or records its outcome |
+| The manager | Everything | Keeps the products and the ladder, corrects outcomes, answers disputes, cancels open orders, takes a parcel back from a rider, settles other people's cash, keeps the ceiling, and gives out roles |
 
 ## Other rules that a user would notice
 - Money is in whole naira, and days and times are those of Lagos.
@@ -54,14 +71,22 @@ Each says what the app does today, and what it could do instead.
 - A history is in the order that its outcomes were first recorded. Parcels accepted at the top aren't saved up, and refusals at the bottom aren't owed.
 - Canceling moves nobody, and neither does bringing a parcel back.
 - An order that has left the shop offers its customer no Cancel button, and says why.
-- A rider may pick up any waiting parcel that isn't on hold. The manager doesn't hand them out.
+- A rider may pick up any waiting parcel that isn't on hold and that the ceiling allows. The manager doesn't hand them out.
+- A parcel that would take a rider past the ceiling stays on their list, and says by how much.
 - The manager may cancel a parcel that a rider has, and any payment that the rider has taken can't be recorded afterward. The question before it names the rider, and warns of that.
 - Wherever the customer or the manager sees a held order, it says "On hold". Its own screen says why, and how many naira over the limit the customer is, if they are.
+- While a customer has a parcel on hold, the shop, the basket and the limit's screen say so, and how far over the limit they are. They lead to their orders, and tell them to cancel one or ask the manager, in place of any advice to pay for or accept parcels. Someone who is over their limit with nothing waiting gets the usual advice.
 - The manager's first screen counts held parcels apart from those waiting for a rider, and leads to a list of them. The table of parcels filters them apart too.
 - A refusal or a shop's fault ends the order. To try again, the customer places a new one.
 - A customer can read their order's log, with each reason and the name of whoever took each step.
 - A refusal can be disputed at any time, and counts until it's corrected.
-- A day's cash and figures go by the day of the visit, and follow later corrections. A rider's cash is shown only until midnight.
+- A day's cash and figures go by the day of the visit, and follow later corrections. A cash book's balance carries over from day to day, and a correction's line is dated at the correction.
+- A balance below zero is shown as what the shop owes the rider.
+- A shop starts with empty books and no ceiling, and so does one that was saved before there were books. Correcting a parcel from before then still makes its line.
+- Before saving a correction that makes a line, the manager is told the rider and the amount. A manager isn't offered one that would make a line in their own book.
+- The manager's list of books has every rider and anyone else with a book, disabled or not, with the most owed first. A book has its newest line first.
+- The manager's first screen shows the total that riders owe, which isn't reduced by what the shop owes others.
+- A rider's round shows their balance and any ceiling, and leads to their book.
 - An order has up to 50 products, and up to 99 of each. Stock isn't counted.
 - A product is taken off sale, and never deleted.
 - A basket, and the address that's typed for it, stay in one browser until they're ordered or the customer signs out.
@@ -69,5 +94,5 @@ Each says what the app does today, and what it could do instead.
 - A sign-in lasts 30 days.
 - Orders are numbered in one sequence, so a customer can tell how busy the shop is.
 - A customer who joins the staff can't order any more, and is still only the customer of their earlier orders. Those are at /orders, which their menu leaves out.
-- A screen that isn't for someone's role gives them the no-permission page. So only the manager opens /ladder, and only a customer opens /shop, /basket and /limit.
+- A screen that isn't for someone's role gives them the no-permission page. So only the manager opens /ladder and /cash, only a rider opens /book, and only a customer opens /shop, /basket and /limit.
 - A parcel whose rider has left stays on the way until the manager takes it back or cancels it.
