@@ -8,6 +8,7 @@ import server/private_rows
 import server/private_rows { Private }
 import ../share/parcel { Action, Address, Dispute, Status }
 import ../share/product { Product }
+import ./book { Book }
 import ./holds { Holds }
 import ./order { Order }
 import ./roles
@@ -18,12 +19,17 @@ pub fn check_role(user: User, role: Role) {
   if roles.with_rank(user.role) != role { fail calls.forbidden("Only a {role.name} can do that.") }
 }
 
-// Staff can't order, so they're shown no limit of their own. This refuses in the words that `Staff`
-// does, so that a customer's screens and the manager's have the same no-permission page.
+// These are the words that `Staff` refuses in, so that each role's screens have the same
+// no-permission page.
+const no_permission = "You don't have permission to do that."
+
+// Staff can't order, so they're shown no limit of their own.
 pub fn check_may_shop(user: User) {
-  if roles.with_rank(user.role) is not :customer {
-    fail calls.forbidden("You don't have permission to do that.")
-  }
+  if roles.with_rank(user.role) is not :customer { fail calls.forbidden(no_permission) }
+}
+
+pub fn check_is_rider(user: User) {
+  if roles.with_rank(user.role) is not :rider { fail calls.forbidden(no_permission) }
 }
 
 // Everyone who is signed in may see what's on sale. These are by id.
@@ -225,4 +231,17 @@ pub fn carried_parcels(db: State, user: User) -> List<(Int, Order)> {
 
 pub fn recorded_parcels(db: State, user: User, since: Moment) -> List<(Int, Order)> {
   db.orders_visited(since).filter(((_, order)) => party_to(order, user) is :its_rider)
+}
+
+// ## Cash books
+
+// A book's lines are read only once this has given its reader the book.
+pub fn book_to_read(db: State, user: User, rider_id: Str) -> Book {
+  claim succeeds
+    == (user.role >= Role.manager.rank()
+      or (user.role >= Role.rider.rank() and rider_id == user.id))
+  claim if succeeds { result == db.book_of(rider_id) }
+
+  if roles.with_rank(user.role) is not :rider or rider_id != user.id { check_role(user, :manager) }
+  db.book_of(rider_id)
 }

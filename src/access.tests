@@ -123,17 +123,32 @@ test "not even the rider who recorded a refusal can tell that it's disputed" {
   })
 }
 
+test "a rider can't tell why a parcel in their book was corrected" {
+  set_time_limit(5m)
+  two_worlds.run(open_shop, worlds => {
+    (manager, ada, (rex, _)) = (signed_in("manager"), joined("ada"), invited("rex", :rider))
+    deliver(rex, order(ada, "Black soap"), :accepted)
+    _ = worlds.secretly_either(
+      owner: manager,
+      outsiders: [rex, anonymous()],
+      () => manager.post_call(Server.parcels.correct(seen(1001, 3), :shop_fault, "Wrong soap")),
+      () => manager.post_call(Server.parcels.correct(seen(1001, 3), :shop_fault, "Stale soap")),
+    )
+  })
+}
+
 // What a rider may use follows `except`, so that a route that's added later is refused too.
 const not_for_riders = """
   /_calls/* except /_calls/account/* /_calls/reset/* /_calls/session /_calls/sign_out
   /_calls/products/on_sale /_calls/limits/current /_calls/rounds/today /_calls/parcels/pick_up
   /_calls/parcels/bring_back /_calls/parcels/record /_calls/orders/mine
-  /_calls/customers/my_moves /_calls/checkout/last_address
+  /_calls/customers/my_moves /_calls/checkout/last_address /_calls/books/mine
   """
 
 const not_for_customers: List<Text> = [
   "/_calls/people/*",
   "/_calls/rounds/*",
+  "/_calls/books/*",
   "/_calls/overview/*",
   "/_calls/registers/*",
   "/_calls/customers/one",
@@ -159,6 +174,7 @@ fn set_up_users(name: Str) -> Customer {
 }
 
 fn take_every_step(name: Str, customer: TestClient, rider: TestClient, manager: TestClient) {
+  deliver(rider, order(customer, "Black soap"), :accepted)
   number = order(customer, "Black soap", street: "1 {name} Street")
   rider.send(Server.parcels.pick_up(seen(number, 1)))
   rider.send(Server.parcels.bring_back(seen(number, 2), "{name} was out"))

@@ -14,6 +14,7 @@ import server/private_rows
 import server/saved_state
 import ./access
 import ./account
+import ./books
 import ./customers
 import ./orders
 import ./overview
@@ -27,10 +28,10 @@ import ./state { database }
 // Only access.address can look inside a saved address.
 claim never uses private_rows.read_as except [access.address]
 
-// Only these can read a name. privacy.stet proves whom the first three tell, and the rest are
+// Only these can read a name. privacy.stet proves whom the first four tell, and the rest are
 // queries that take `Staff`. List another only if it's one kind or the other.
 claim never uses state.State.name_of except [
-  account.me, orders.details_of, rounds.round_of,
+  account.me, books.page_of, orders.details_of, rounds.round_of,
   customers.one, overview.today, people.list, registers.customers, registers.orders,
 ]
 

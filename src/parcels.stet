@@ -8,6 +8,7 @@ import server/backend { Tx, User }
 import ../share/ladder { Outcome }
 import ../share/parcel { Action, Note, Step, Version }
 import ./access
+import ./book
 import ./history_changes { correction_keeps_its_place, new_outcome_comes_last }
 import ./history_spec { all_are_numbered }
 import ./holds
@@ -101,6 +102,10 @@ export mutation record(
   visit = Visit { rider_id: user.id, at: tx.now, position, outcome }
   spec saved = visit
   move(edit db, tx, seen.value.number, order, :visited(visit), :recorded(outcome), note)
+  if outcome is :accepted {
+    book.add_line(edit db, tx, user.id, :accepted(seen.value.number), order.total)
+  }
+
   proof if all_are_numbered(old db) {
     new_outcome_comes_last(old db, db, order.customer_id, seen.value.number, saved)
   }
@@ -139,10 +144,16 @@ export mutation correct(
   }
 
   check_given(note, "Tell the customer why.")
+  was_accepted = visit.outcome is :accepted
   visit.outcome = outcome
   if visit.dispute is :open { visit.dispute = :answered }
   spec saved = visit
   move(edit db, tx, seen.value.number, order, :visited(visit), :corrected(outcome), note)
+  if was_accepted or outcome is :accepted {
+    amount = if was_accepted { -order.total } else { order.total }
+    book.add_line(edit db, tx, visit.rider_id, :correction(seen.value.number), amount)
+  }
+
   proof if all_are_numbered(old db) {
     correction_keeps_its_place(old db, db, order.customer_id, seen.value.number, saved)
   }

@@ -2,10 +2,12 @@
 // and claims that a query's reply or refusal stays the same. main.stet proves that every other
 // query that reads a name is the manager's. Nothing calls this code, and it doesn't ask access.stet
 // who may see what, so a slip there can't change it.
+import extra/data_table { Query }
 import server/backend { Now, User }
 import server/members { Members }
 import ./account
 import ./account { UserName }
+import ./books
 import ./orders
 import ./roles { Role }
 import ./rounds
@@ -69,6 +71,28 @@ pub fn round_hides_names(
   before = answer(() => rounds.round_of(user, db, accounts, now))
   db.set_name(person_id, other_name)
   after = answer(() => rounds.round_of(user, db, accounts, now))
+  proof_only(may_know or identical(before, after))
+}
+
+// A book tells its rider who made each line, and tells nobody else but a manager anything.
+pub fn book_hides_names(
+  edit db: State,
+  user: User,
+  rider_id: Text,
+  query: Query,
+  person_id: Str,
+  other_name: UserName,
+) -> ProofOnly<Bool> fails nothing {
+  claim result
+
+  spec may_know = person_id == user.id
+    or user.role >= Role.manager.rank()
+    or (user.role >= Role.rider.rank()
+      and any number: Int { db.cash_lines.row((user.id, number))?.user_id == person_id })
+
+  before = answer(() => books.page_of(user, db, rider_id, query))
+  db.set_name(person_id, other_name)
+  after = answer(() => books.page_of(user, db, rider_id, query))
   proof_only(may_know or identical(before, after))
 }
 

@@ -3,6 +3,7 @@ import server/backend
 import server/http
 import ./account
 import ./account_mail
+import ./books
 import ./checkout
 import ./customers
 import ./limits
@@ -25,6 +26,7 @@ pub fn config() -> http.Config {
 // A file's add_routes serves its queries and mutations.
 pub fn add(edit router: backend.Router) {
   account.add_routes(edit router)
+  books.add_routes(edit router)
   checkout.add_routes(edit router)
   customers.add_routes(edit router)
   limits.add_routes(edit router)

@@ -9,6 +9,7 @@ import server/store
 import ../share/ladder { Ladder }
 import ../share/parcel { Address, Line, Status }
 import ../share/product { Product }
+import ./book { Book, CashLine }
 import ./history_spec { all_are_numbered }
 import ./order { Order, OrderIndexes, first_order_number, max_orders_a_day }
 import ./order_rules
@@ -30,6 +31,10 @@ pub type State {
   pub addresses: store.Table<Int, Private<Address>> = store.Table(),
 
   pub unpaid: store.Table<Text, Int> = store.Table(),  // what's on order, by customer id
+
+  // These are by rider id, and each book's lines are numbered from 1.
+  pub books: store.Table<Text, Book> = store.Table(),
+  pub cash_lines: store.Table<(Text, Int), CashLine> = store.Table(),
 }
 
 pub State is store.Tables
@@ -39,6 +44,14 @@ pub fn State.name_of(self, user_id: Str) -> UserName? { @names.get(user_id) }
 
 pub fn State.set_name(edit self, user_id: Str, name: UserName) { @names.put(user_id, name) }
 pub fn State.remove_name(edit self, user_id: Str) { @names.remove(user_id) }
+
+// A book isn't saved until it has a line.
+pub fn State.book_of(self, rider_id: Str) -> Book {
+  // The rules and the mutations both call this, so only this claim would notice a mistake in it.
+  claim result == (@books.row(rider_id) else Book { lines: 0, balance: 0 })
+
+  @books.get(rider_id) else Book {}
+}
 
 pub fn State.orders_that_are(self, status: Status) -> List<(Int, Order)> {
   @orders.all_with_key(it => it.status, status.name).to_list()
@@ -110,7 +123,7 @@ pub State is saved_state.Stored {
   // This runs after every change, whichever mutation made it. If a rule is broken, nothing is
   // saved. Each `proved require` has `stet prove` show that no mutation can break that rule.
   fn rules(before: State, after: State, edit tx: saved_state.Tx) {
-    State { names, products, ladder, orders, addresses, unpaid } = after
+    State { names, products, ladder, orders, addresses, unpaid, books: _, cash_lines: _ } = after
     is_manager = tx.role >= Role.manager.rank()
 
     only_own_name = names.all_changes(before.names, (member_id, _, _) => member_id == tx.user_id)

@@ -1,0 +1,56 @@
+// Cash books, as their rider and the manager see them.
+import calls
+import fields
+import extra/data_table { Query, ServerPage }
+import server/backend { Staff, User }
+import ../share/cash { BookVersion, Kind }
+import ./access
+import ./account
+import ./state { State }
+
+pub data BookLine {
+  key number: Int,
+  at: Moment,
+  kind: Kind,
+  amount: Int,
+  made_by: Text,
+  balance: Int,
+}
+
+pub BookLine is fields.Fields
+
+// `lines` is one page of them, with the newest first.
+pub data BookPage { name: Text, version: BookVersion, balance: Int, lines: ServerPage<BookLine> }
+
+export query mine(user: User, db: State, query: Query) -> BookPage {
+  access.check_is_rider(user)
+  page_of(user, db, user.id, query)
+}
+
+export query one(staff: Staff, db: State, id: Text, query: Query) -> BookPage {
+  page_of(User.of_staff(staff), db, id, query)
+}
+
+pub fn page_of(user: User, db: State, rider_id: Text, query: Query) -> BookPage {
+  book = access.book_to_read(db, user, rider_id)
+  name = db.name_of(rider_id) else fail calls.not_found("We can't find that rider.")
+  numbers = query.page_of(List.filled_by(book.lines, i => book.lines - i))
+  rows = numbers.rows.map(number => {
+    line = db.cash_lines.get((rider_id, number)) else panic("a book's lines have no gap")
+    BookLine {
+      number,
+      at: line.at,
+      kind: line.kind,
+      amount: line.amount,
+      made_by: account.name_of(db, line.user_id),
+      balance: line.balance,
+    }
+  })
+
+  BookPage {
+    name,
+    version: book.version(rider_id),
+    balance: book.balance,
+    lines: ServerPage { rows, total: numbers.total, query: numbers.query },
+  }
+}
