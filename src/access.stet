@@ -6,6 +6,7 @@ import server/backend { User }
 import server/members { Members }
 import server/private_rows
 import server/private_rows { Private }
+import ../share/ladder { Outcome }
 import ../share/parcel { Action, Address, Dispute, Status }
 import ../share/product { Product }
 import ./book { Book }
@@ -118,7 +119,18 @@ table uphold_refusal(party: Party, dispute: Dispute) -> Str? {
 
 // The page offers just these, so it shows no button that the server would refuse.
 pub fn actions(user: User, order: Order) -> List<Action> {
-  Action.all.filter(action => refusal(action, party_to(order, user), order) is none)
+  Action.all
+    .filter(action => refusal(action, party_to(order, user), order) is none)
+    .filter(action => action is not :correct or not corrections(user, order).is_empty())
+}
+
+// The outcomes that `user` may correct this order to.
+pub fn corrections(user: User, order: Order) -> List<Outcome> {
+  visit = order.visit() else return []
+  if refusal(:correct, party_to(order, user), order) is not none { return [] }
+  Outcome.all.filter(outcome => {
+    outcome != visit.outcome and (order.cash_change_to(outcome) == 0 or visit.rider_id != user.id)
+  })
 }
 
 const no_such_order = "We can't find that order."
@@ -244,4 +256,12 @@ pub fn book_to_read(db: State, user: User, rider_id: Str) -> Book {
 
   if roles.with_rank(user.role) is not :rider or rider_id != user.id { check_role(user, :manager) }
   db.book_of(rider_id)
+}
+
+// For a line that a manager makes. They may have been a rider, and so have a book of their own.
+pub fn check_may_write_in(user: User, rider_id: Str) {
+  check_role(user, :manager)
+  if rider_id == user.id {
+    fail calls.forbidden("Only another manager can change your own cash book.")
+  }
 }

@@ -1,5 +1,7 @@
+import test_tabs { css }
 import extra/data_table { Query }
 import server/scenarios { TestClient, kill, start, wait }
+import ../share/ladder { Outcome }
 import ./account { joined, signed_in }
 import ./helpers { deliver, open_shop, order, seen }
 import ./parcels
@@ -7,7 +9,7 @@ import ./people
 import ./people { invited }
 import ./rounds
 
-with scenarios
+with scenarios, test_tabs
 
 pub const rice = 1001  // ₦12,500
 pub const lamp = 1002  // ₦9,000
@@ -61,6 +63,45 @@ test "a correction to or from accepted adds a line that's dated then, and any ot
       (:correction(lamp), -9_000, "Manager", 12_500),
     ]
     expect book.lines.rows[2..] == before and book.lines.rows[1].at >= before[0].at + 48h
+  })
+}
+
+test "the manager is told the rider and the amount before saving a correction that makes a line" {
+  open_shop(() => {
+    _ = rex_after_a_round()
+    (number, outcome, warning): (Int, Str, Str?) = each(
+      (lamp, "Shop's fault", "₦9,000 comes off rex's cash book."),
+      (rice, "Refused", "₦12,500 comes off rex's cash book."),
+      (soap, "Accepted", "₦2,500 goes on rex's cash book."),
+      (soap, "Shop's fault", none),
+    )
+
+    office = signed_in("manager").open_tab("/orders/{number}")
+    office.click("Correct the outcome")
+    office.click(outcome)
+    expect office.texts(css("dialog .alert")).first() == warning
+  })
+}
+
+test "a rider who is made a manager can't correct a parcel in or out of his own book" {
+  open_shop(() => {
+    (rex, rex_id) = rex_after_a_round()
+    signed_in("manager").send(Server.people.set_role(rex_id, :manager))
+    for (number, outcome) in [(rice, Outcome.refused), (soap, Outcome.accepted)] {
+      expect rex.send(Server.parcels.correct(seen(number, 3), outcome, "A mistake")) fails e
+        and e.message == "Only another manager can change your own cash book."
+    }
+
+    tab = rex.open_tab("/orders/{rice}")
+    expect tab.texts(css("main button")) == []
+    tab.visit("/orders/{soap}")
+    tab.click("Correct the outcome")
+    expect tab.texts(css("fieldset label")) == ["Shop's fault"]
+    tab.click("Shop's fault")
+    tab.type("Reason, which the customer will see", "It was wet")
+    tab.click("Save the correction")
+    expect tab.texts(css("h1")) == ["Order {soap} Shop's fault"]
+    expect book_seen_by(rex, rex_id).version.lines == 2
   })
 }
 

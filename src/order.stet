@@ -1,5 +1,6 @@
 // An order, as it's saved.
 import server/store
+import ../share/cash { cash_change }
 import ../share/ladder { Outcome }
 import ../share/parcel { Area, Dispute, Line, Note, Status, Step, Version, status_after, total_of }
 import ./shop_day { start_of_day }
@@ -66,6 +67,11 @@ pub fn Order.unpaid(self) -> Int {
   claim result == if @stage is :visited(_) | :canceled { 0 } else { @total }
 
   if @is_open() { @total } else { 0 }
+}
+
+// What its rider's book gains or loses if this order is given that outcome.
+pub fn Order.cash_change_to(self, outcome: Outcome) -> Int {
+  cash_change(@total, @status(), outcome)
 }
 
 pub fn Order.status(self) -> Status {

@@ -1,6 +1,7 @@
 // Orders, as their customer and the manager see them.
 import server/backend { Request, User }
 import server/members { Members }
+import ../share/ladder { Outcome }
 import ../share/parcel { Action, Address, Dispute, Hold, Line, Status, Step, Version }
 import ./access
 import ./account
@@ -45,6 +46,7 @@ pub data OrderDetails {
   address: Address?,
   log: List<LogEntry>,
   actions: List<Action>,
+  corrections: List<Outcome>,
 }
 
 // The newest come first.
@@ -76,5 +78,6 @@ pub fn details_of(user: User, db: State, accounts: Members, number: Int) -> Orde
       note: entry.note,
     }),
     actions: access.actions(user, order),
+    corrections: access.corrections(user, order),
   }
 }

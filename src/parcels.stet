@@ -126,6 +126,8 @@ export mutation correct(
       and may_manage(user, was)
       and was.stage is :visited(recorded)
       and outcome != recorded.outcome
+      and (recorded.rider_id != user.id
+        or (outcome is not :accepted and recorded.outcome is not :accepted))
       and not note.is_blank())
   claim if succeeds { is_saved(old db, db, seen, :corrected(outcome), note) }
 
@@ -143,14 +145,14 @@ export mutation correct(
     fail calls.invalid("That's what is already recorded.", field: "outcome")
   }
 
+  amount = order.cash_change_to(outcome)
+  if amount != 0 { access.check_may_write_in(user, visit.rider_id) }
   check_given(note, "Tell the customer why.")
-  was_accepted = visit.outcome is :accepted
   visit.outcome = outcome
   if visit.dispute is :open { visit.dispute = :answered }
   spec saved = visit
   move(edit db, tx, seen.value.number, order, :visited(visit), :corrected(outcome), note)
-  if was_accepted or outcome is :accepted {
-    amount = if was_accepted { -order.total } else { order.total }
+  if amount != 0 {
     book.add_line(edit db, tx, visit.rider_id, :correction(seen.value.number), amount)
   }
 

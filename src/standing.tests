@@ -107,7 +107,10 @@ fn Model.allows(self, who: Who, at: Int, act: Act) -> Bool {
     :pick_up => rides and status is :waiting and not @holds(@parcels[at])
     :bring_back => carries or (manages and status is :on_the_way)
     :record(_) => carries
-    :correct(outcome) => manages and @visits.has(at) and status.name != outcome.name
+    :correct(outcome) => manages
+      and @visits.has(at)
+      and status.name != outcome.name
+      and not (rider == who and (status is :accepted or outcome is :accepted))
     :dispute => who == owner and status is :refused and dispute is :not_raised
     :uphold => manages and dispute is :open
   }

@@ -1,7 +1,9 @@
 // The buttons on an order's screen, and the dialog that each one opens.
 import calls
+import ../../share/cash { cash_change }
 import ../../share/ladder { Outcome }
-import ../../share/parcel { Action, Status, status_after }
+import ../../share/naira { naira }
+import ../../share/parcel { Action }
 import ../../src/orders { OrderDetails }
 import ../../src/parcels
 import ./note_dialog { NoteDialog, Remark }
@@ -72,7 +74,7 @@ pub view OrderActions(order: OrderDetails) {
       <p>"The customer can't dispute it again."</p>
     </NoteDialog>
     some(:correct) => <CorrectionDialog
-      status={order.summary.status}
+      order={order}
       on.correct={await Server.parcels.correct(@decision.seen, value.outcome, value.remark.note)}
       on.close={@asking = none}
     />
@@ -88,7 +90,7 @@ fn carrier_of(order: OrderDetails) -> Text? {
 
 data Correction { outcome: Outcome, remark: Remark }
 
-view CorrectionDialog(status: Status, on.correct: Correction, on.close) {
+view CorrectionDialog(order: OrderDetails, on.correct: Correction, on.close) {
   var chosen: Outcome? = none
 
   <NoteDialog
@@ -104,7 +106,7 @@ view CorrectionDialog(status: Status, on.correct: Correction, on.close) {
     <p>"The customer's rung is worked out again, as if this had been recorded at the time."</p>
     <fieldset>
       <legend>"What really happened?"</legend>
-      for outcome in Outcome.all if status_after(outcome) != status {
+      for outcome in order.corrections {
         <label>
           <input
             type="radio"
@@ -116,5 +118,24 @@ view CorrectionDialog(status: Status, on.correct: Correction, on.close) {
         </label>
       }
     </fieldset>
+    if order.corrections.size == 1 {
+      <p class="muted">"You recorded this parcel, so only another manager can make it accepted."</p>
+    }
+    if @chosen is some(outcome) { <CashWarning order={order} outcome={outcome}/> }
   </NoteDialog>
+}
+
+view CashWarning(order: OrderDetails, outcome: Outcome) {
+  change = cash_change(order.summary.total, order.summary.status, outcome)
+  recording = order.log.first_where(entry => entry.step is :recorded(_)) else return
+
+  if change != 0 {
+    <p class="alert warning" role="status">
+      <span>
+        "{naira(change.abs())} {if change > 0 { "goes on" } else { "comes off" }} "
+        <bdi>{recording.name}</bdi>
+        "'s cash book."
+      </span>
+    </p>
+  }
 }
