@@ -2,7 +2,7 @@
 import ../share/ladder { Outcome }
 import ../share/parcel { Dispute, Note }
 import ./order { Entry, Stage }
-import ./state { broken_by, force, rice_for }
+import ./state { broken_by, force, force_line, rice_for }
 
 const wrong_person = "only the right person moves an order on"
 const with_rex = Stage.on_the_way("rex")
@@ -31,7 +31,13 @@ fn broken_by_move(
   step: Step = :placed,
   note: Note = "A reason",
 ) -> Text? {
-  broken_by(user_id, role, stage: from, db => force(edit db, 1001, logged(to, user_id, step, note)))
+  broken_by(user_id, role, stage: from, db => {
+    force(edit db, 1001, logged(to, user_id, step, note))
+    if step is :recorded(:accepted) { force_line(edit db, user_id, "rex", :accepted(1001), 4_000) }
+    if step is :corrected(:accepted) {
+      force_line(edit db, user_id, "rex", :correction(1001), 4_000)
+    }
+  })
 }
 
 test "a customer cancels only their own order, and only while it's waiting" {

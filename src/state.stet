@@ -10,6 +10,7 @@ import ../share/ladder { Ladder }
 import ../share/parcel { Address, Line, Status }
 import ../share/product { Product }
 import ./book { Book, CashLine }
+import ./cash_rules
 import ./history_spec { all_are_numbered }
 import ./order { Order, OrderIndexes, first_order_number, max_orders_a_day }
 import ./order_rules
@@ -123,7 +124,7 @@ pub State is saved_state.Stored {
   // This runs after every change, whichever mutation made it. If a rule is broken, nothing is
   // saved. Each `proved require` has `stet prove` show that no mutation can break that rule.
   fn rules(before: State, after: State, edit tx: saved_state.Tx) {
-    State { names, products, ladder, orders, addresses, unpaid, books: _, cash_lines: _ } = after
+    State { names, products, ladder, orders, addresses, unpaid, books: _, cash_lines } = after
     is_manager = tx.role >= Role.manager.rank()
 
     only_own_name = names.all_changes(before.names, (member_id, _, _) => member_id == tx.user_id)
@@ -261,6 +262,48 @@ pub State is saved_state.Stored {
       orders.all_changes(before.orders, (_, was, now) => order_rules.is_dated_now(was, now, tx))
     kept_times = tx.keeps_rule("a step is dated when it's taken", true_times)
     proved require kept_times
+
+    same_lines = cash_lines.all_old_rows(before.cash_lines, _ => false)
+    kept_lines = tx.keeps_rule("no line is ever changed or removed", same_lines)
+    proved require kept_lines
+
+    come_last = cash_lines.all_changes(before.cash_lines, (key, _, now) => {
+      now is some(line) and cash_rules.ends_its_book(key, line, before, after)
+    })
+
+    kept_order = tx.keeps_rule("a new line ends its book, with the balance after it", come_last)
+    proved require kept_order
+
+    are_signed = cash_lines.all_changes(before.cash_lines, (_, _, now) => {
+      now is some(line) and line.user_id == tx.user_id and line.at == tx.now
+    })
+
+    kept_signed = tx.keeps_rule("a line says truly who made it and when", are_signed)
+    proved require kept_signed
+
+    right_makers = cash_lines.all_changes(before.cash_lines, (_, _, now) => {
+      now is some(line) and cash_rules.is_by_the_right_person(line, tx)
+    })
+
+    kept_makers =
+      tx.keeps_rule("only a manager settles or corrects cash, and never their own", right_makers)
+    proved require kept_makers
+
+    have_lines = orders.all_changes(
+      before.orders,
+      (number, _, _) => cash_rules.has_its_line(number, before, after),
+    )
+    kept_cash =
+      tx.keeps_rule("a parcel that becomes or stops being accepted gets a line", have_lines)
+    proved require kept_cash
+
+    match_parcels = cash_lines.all_changes(before.cash_lines, (_, _, now) => {
+      now is some(line) and cash_rules.matches_its_parcel(line, before, after)
+    })
+
+    kept_amounts =
+      tx.keeps_rule("a parcel's line is for the change in what was paid", match_parcels)
+    proved require kept_amounts
   }
 
   // These are proved too, and a release tests them on the rows that it starts with.
@@ -294,6 +337,30 @@ pub State is saved_state.Stored {
 
     kept_addresses = checks.keeps_rule("every order has an address", have_addresses)
     proved require kept_addresses
+
+    balances_add_up = after.cash_lines.totals_match(
+      before.cash_lines,
+      key: line => line.rider_id,
+      amount: line => line.amount,
+      totals: after.books,
+      totals_before: before.books,
+      total: book => book.balance,
+    )
+
+    kept_balances = checks.keeps_rule("a balance is the sum of its book's lines", balances_add_up)
+    proved require kept_balances
+
+    lines_add_up = after.cash_lines.totals_match(
+      before.cash_lines,
+      key: line => line.rider_id,
+      amount: _ => 1,
+      totals: after.books,
+      totals_before: before.books,
+      total: book => book.lines,
+    )
+
+    kept_counts = checks.keeps_rule("a book counts its lines", lines_add_up)
+    proved require kept_counts
 
     // The claim on `standing.history_of` rests on this. It replays every history, so it's only
     // tested at a start, when `before` is empty. After that it's proved of each change.

@@ -1,13 +1,17 @@
 // These tests break each rule in `State.rules` on purpose. The mutations never do, so nothing else
 // would notice if a rule were weakened or removed.
 
+import ../share/cash { Kind }
 import ../share/parcel { Quantity }
 import ../share/product { Price }
+import ./book
 import ./order { Entry, Stage, Visit }
 
 const rice = Product { name: "Rice", price: 4_000 }
 const home = Address { street: "1 Bode Thomas Street", area: "Yaba", phone: "08031234567" }
 const elsewhere = Address { ..home, street: "9 Awolowo Road" }
+
+pub fn new_shop() -> State { State {} }
 
 // Ada's limit is ₦15,000. She has order 1001, which is for rice.
 fn sample_state(stage: Stage, bags: Quantity = 1) -> State {
@@ -30,6 +34,11 @@ pub fn force(edit db: State, number: Int, order: Order) {
   change = order.unpaid() - (db.orders.get(number)?.unpaid() else 0)
   db.unpaid.put(order.customer_id, standing.unpaid_of(db, order.customer_id) + change)
   db.orders.put(number, order)
+}
+
+// Adds a line to a book in the same way.
+pub fn force_line(edit db: State, user_id: Str, rider_id: Str, kind: Kind, amount: Int) {
+  book.add_line(edit db, saved_state.fake_tx(user_id, Moment.epoch(), 0), rider_id, kind, amount)
 }
 
 // Returns the name of the rule that this edit of the sample breaks, if any.

@@ -1,0 +1,117 @@
+// Like state.tests, these break each rule on purpose. Order 1001 is Ada's, for ₦4,000.
+import server/saved_state
+import ../share/cash { Kind }
+import ../share/ladder { Outcome }
+import ./order { Entry, Visit }
+import ./state { force, force_line, new_shop, rice_for }
+
+// Rex has collected ₦4,000 for order 1001, and Bo has refused order 1002.
+fn sample() -> State {
+  var db = new_shop()
+  for (number, customer_id, outcome) in [(1001, "ada", Outcome.accepted), (1002, "bo", :refused)] {
+    visit = Visit { rider_id: "rex", at: Moment.epoch(), position: 0, outcome }
+    force(edit db, number, Order { ..rice_for(customer_id), stage: :visited(visit) })
+  }
+
+  force_line(edit db, "rex", "rex", :accepted(1001), 4_000)
+  db
+}
+
+// Returns the name of the rule that this edit of the sample breaks, if any.
+fn broken_by(user_id: Str, role: Role, make_edit: fn(edit State)) -> Text? {
+  before = sample()
+  var after = copy before, tx = saved_state.fake_tx(user_id, Moment.epoch(), role.rank())
+  make_edit(edit after)
+  saved_state.run_rules(before, after, edit tx)
+  tx.broken_rule.map(rule => "{rule.text()}")
+}
+
+// This makes no line.
+fn correct(edit db: State, user_id: Str, number: Int, outcome: Outcome) {
+  _ = db.orders.update(number, order => {
+    if edit order.stage is :visited(visit) { visit.outcome = outcome }
+    order.log.push(Entry { user_id, at: Moment.epoch(), step: :corrected(outcome), note: "Why" })
+  })
+}
+
+// The manager corrects order 1001 to refused, and makes this line.
+fn broken_by_line(rider_id: Str, kind: Kind, amount: Int) -> Text? {
+  broken_by("mo", :manager, db => {
+    correct(edit db, "mo", 1001, :refused)
+    force_line(edit db, "mo", rider_id, kind, amount)
+  })
+}
+
+// The same with the right line, which is then spoiled.
+fn broken_by_spoiling(spoil: fn(edit CashLine)) -> Text? {
+  broken_by("mo", :manager, db => {
+    correct(edit db, "mo", 1001, :refused)
+    force_line(edit db, "mo", "rex", :correction(1001), -4_000)
+    _ = db.cash_lines.update(("rex", 2), line => spoil(edit line))
+  })
+}
+
+test "a balance is the sum of its book's lines, and a book counts them" {
+  expect broken_by("mo", :manager, db => db.books.put("rex", Book { lines: 1, balance: 0 }))
+    == "a balance is the sum of its book's lines"
+  expect broken_by("mo", :manager, db => db.books.put("rex", Book { lines: 0, balance: 4_000 }))
+    == "a book counts its lines"
+}
+
+test "no line is ever changed or removed" {
+  broken = broken_by("mo", :manager, db => {
+    if each(true, false) {
+      _ = db.cash_lines.update(("rex", 1), line => { line.kind = :accepted(1002) })
+    } else {
+      db.cash_lines.remove(("rex", 1))
+      db.books.remove("rex")
+    }
+  })
+
+  expect broken == "no line is ever changed or removed"
+}
+
+test "a new line has the balance after it, its time and its maker" {
+  expect broken_by_spoiling(line => { line.balance = 1 })
+    == "a new line ends its book, with the balance after it"
+
+  rule = "a line says truly who made it and when"
+  expect broken_by_spoiling(line => { line.user_id = "rex" }) == rule
+  expect broken_by_spoiling(line => { line.at = Moment.epoch() - 24h }) == rule
+}
+
+test "a parcel that becomes or stops being accepted gets a line in its rider's book" {
+  rule = "a parcel that becomes or stops being accepted gets a line"
+  expect broken_by_line("rex", :correction(1001), -4_000) is none
+  expect broken_by_line("tim", :correction(1001), -4_000) == rule
+  expect broken_by_line("rex", :correction(1002), -4_000) == rule
+  expect broken_by("mo", :manager, db => correct(edit db, "mo", 1001, :shop_fault)) == rule
+  expect broken_by("mo", :manager, db => correct(edit db, "mo", 1002, :accepted)) == rule
+  expect broken_by("mo", :manager, db => correct(edit db, "mo", 1002, :shop_fault)) is none
+}
+
+test "a parcel gets just one line, for its total, and none unless its cash has changed" {
+  rule = "a parcel's line is for the change in what was paid"
+  expect broken_by_line("rex", :correction(1001), each(-3_999, 0, 4_000)) == rule
+  expect broken_by("mo", :manager, db => {
+    force_line(edit db, "mo", "rex", :correction(1001), each(-4_000, 0))
+  }) == rule
+
+  twice = broken_by("mo", :manager, db => {
+    correct(edit db, "mo", 1001, :refused)
+    for _ in 0..2 { force_line(edit db, "mo", "rex", :correction(1001), -4_000) }
+  })
+
+  expect twice == "a new line ends its book, with the balance after it"
+}
+
+const wrong_person = "only a manager settles or corrects cash, and never their own"
+
+test "no manager makes a line in their own book by a correction" {
+  broken = broken_by("rex", :manager, db => {
+    correct(edit db, "rex", 1001, :refused)
+    force_line(edit db, "rex", "rex", :correction(1001), -4_000)
+  })
+
+  expect broken == wrong_person
+}
