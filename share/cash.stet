@@ -1,17 +1,26 @@
 // What both the page and the server know about a rider's cash. A form shows the message that
 // follows each `where`.
 import ./ladder { Outcome }
-import ./parcel { Status }
+import ./parcel { Note, Status }
+
+pub type Amount = Int where 1 <= it, "Enter a whole number of naira, from ₦1."
 
 // Why a line is in a book. A correction's reason stays in its order's log, which no rider can read.
-pub type Kind = accepted(order: Int) | correction(order: Int)
+pub type Kind =
+  | accepted(order: Int)
+  | correction(order: Int)
+  | hand_in
+  | write_off(reason: Note)
+  | pay_back
+  | reversal(line: Int, reason: Note)
 
 // The number of the order that brought the line, if one did.
 pub fn Kind.order(self) -> Int? {
-  match self {
-    :accepted(order) | :correction(order) => order
-  }
+  if self is :accepted(order) | :correction(order) { order } else { none }
 }
+
+// Only these can be reversed.
+pub fn Kind.is_settlement(self) -> Bool { self is :hand_in | :write_off(_) | :pay_back }
 
 // A book as someone saw it. Lines are only ever added, so `lines` tells whether it has changed.
 pub data BookVersion { rider_id: Text, lines: Int }

@@ -7,6 +7,8 @@ import ./parcels
 import ./people { invited }
 import ./reset
 import ./rounds
+import ./settling
+import ./settling { at_line, each_way_to_settle }
 
 with scenarios
 
@@ -28,7 +30,7 @@ test "each route keeps users apart" {
 test "only the manager can tell what a member's email address is" {
   set_time_limit(5m)
   two_worlds.run(open_shop, worlds => {
-    (manager, (bo, _)) = (signed_in("manager"), invited("bo"))
+    (manager, (bo, bo_id)) = (signed_in("manager"), invited("bo"))
     _ = worlds.secretly_either(
       owner: manager,
       outsiders: [bo, anonymous()],
@@ -36,6 +38,7 @@ test "only the manager can tell what a member's email address is" {
       () => manager.post_call(Server.people.invite("Ann", "amy@example.com", :customer)),
     )
 
+    try_to_settle([bo, anonymous()], bo_id)
     _ = order(bo, "Black soap")
   })
 }
@@ -62,7 +65,7 @@ test "another customer, or a rider who isn't carrying it, can't tell where a par
 test "only a rider who is carrying their parcel can tell what a customer's name is" {
   set_time_limit(5m)
   two_worlds.run(open_shop, worlds => {
-    (manager, bo, (rex, _), (tim, _), since) = (
+    (manager, bo, (rex, rex_id), (tim, _), since) = (
       signed_in("manager"),
       joined("bo"),
       invited("rex", :rider),
@@ -86,6 +89,7 @@ test "only a rider who is carrying their parcel can tell what a customer's name 
     _ = rex.send(Server.rounds.today())
     tim.send(Server.parcels.pick_up(seen(1002, 3)))
     rex.send(Server.parcels.pick_up(seen(order(bo, "Black soap"), 1)))
+    try_to_settle([bo, rex, anonymous()], rex_id)
   })
 }
 
@@ -126,7 +130,7 @@ test "not even the rider who recorded a refusal can tell that it's disputed" {
 test "a rider can't tell why a parcel in their book was corrected" {
   set_time_limit(5m)
   two_worlds.run(open_shop, worlds => {
-    (manager, ada, (rex, _)) = (signed_in("manager"), joined("ada"), invited("rex", :rider))
+    (manager, ada, (rex, rex_id)) = (signed_in("manager"), joined("ada"), invited("rex", :rider))
     deliver(rex, order(ada, "Black soap"), :accepted)
     _ = worlds.secretly_either(
       owner: manager,
@@ -134,7 +138,34 @@ test "a rider can't tell why a parcel in their book was corrected" {
       () => manager.post_call(Server.parcels.correct(seen(1001, 3), :shop_fault, "Wrong soap")),
       () => manager.post_call(Server.parcels.correct(seen(1001, 3), :shop_fault, "Stale soap")),
     )
+
+    try_to_settle([rex, anonymous()], rex_id)
   })
+}
+
+test "another rider or a customer can't tell what's in a rider's book" {
+  set_time_limit(5m)
+  two_worlds.run(open_shop, worlds => {
+    (manager, ada, (rex, rex_id), (tim, _)) =
+      (signed_in("manager"), joined("ada"), invited("rex", :rider), invited("tim", :rider))
+    deliver(rex, order(ada, "Black soap"), :accepted)
+    _ = worlds.secretly_either(
+      owner: manager,
+      outsiders: [ada, tim, anonymous()],
+      () => manager.post_call(Server.settling.hand_in(at_line(rex_id, 1), 2_500)),
+      () => manager.post_call(Server.settling.write_off(at_line(rex_id, 1), 100, "Lost")),
+    )
+
+    deliver(tim, order(ada, "Black soap"), :accepted)
+    try_to_settle([ada, tim, anonymous()], rex_id)
+  })
+}
+
+// two_worlds can't make up these calls' arguments by itself.
+fn try_to_settle(outsiders: [TestClient], rider_id: Str) {
+  for outsider in outsiders {
+    for call in each_way_to_settle(at_line(rider_id, 2)) { _ = outsider.post_call(call) }
+  }
 }
 
 // What a rider may use follows `except`, so that a route that's added later is refused too.
@@ -149,6 +180,7 @@ const not_for_customers: List<Text> = [
   "/_calls/people/*",
   "/_calls/rounds/*",
   "/_calls/books/*",
+  "/_calls/settling/*",
   "/_calls/overview/*",
   "/_calls/registers/*",
   "/_calls/customers/one",

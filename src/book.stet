@@ -1,5 +1,6 @@
 // A rider's cash book, as it's saved.
 import server/backend { Tx }
+import server/store
 import ../share/cash { BookVersion, Kind }
 import ./state { State }
 
@@ -14,6 +15,16 @@ pub data CashLine {
   kind: Kind,
   amount: Int,
   balance: Int,
+}
+
+pub data CashLineIndexes {
+  reverses: store.Index<(Text, Int)>,  // by the key of the line that it reverses
+}
+
+pub CashLineIndexes is store.Indexes<(Text, Int), CashLine> {
+  fn add_keys(edit self, _key: (Text, Int), line: CashLine) {
+    if line.kind is :reversal(number, _) { @reverses.add((line.rider_id, number)) }
+  }
 }
 
 pub fn Book.version(self, rider_id: Str) -> BookVersion { BookVersion { rider_id, lines: @lines } }

@@ -50,3 +50,24 @@ pub fn matches_its_parcel(line: CashLine, before: State, after: State) -> Bool {
     and now?.visit()?.rider_id == line.rider_id
     and (line.kind is :accepted(_)) == (was?.visit() is none)
 }
+
+pub fn settles_only_what_is_owed(line: CashLine, before: State) -> Bool {
+  balance = before.book_of(line.rider_id).balance
+  match line.kind {
+    :hand_in | :write_off(_) => line.amount < 0 and balance + line.amount >= 0
+    :pay_back => line.amount > 0 and balance + line.amount <= 0
+    :accepted(_) | :correction(_) | :reversal(_, _) => true
+  }
+}
+
+pub fn reverses_a_settlement_once(line: CashLine, before: State) -> Bool {
+  :reversal(number, _) = line.kind else return true
+  before.cash_lines.get((line.rider_id, number)) is some(reversed)
+    and reversed.kind is :hand_in | :write_off(_) | :pay_back
+    and line.amount + reversed.amount == 0
+    and not before.is_reversed(line.rider_id, number)
+}
+
+pub fn gives_its_reason(line: CashLine) -> Bool {
+  if line.kind is :write_off(reason) | :reversal(_, reason) { not reason.is_blank() } else { true }
+}

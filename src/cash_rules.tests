@@ -5,7 +5,8 @@ import ../share/ladder { Outcome }
 import ./order { Entry, Visit }
 import ./state { force, force_line, new_shop, rice_for }
 
-// Rex has collected ₦4,000 for order 1001, and Bo has refused order 1002.
+// Rex has collected ₦4,000 for order 1001, and Bo has refused order 1002. The shop owes Tim ₦500,
+// after two hand-ins of which the first is reversed.
 fn sample() -> State {
   var db = new_shop()
   for (number, customer_id, outcome) in [(1001, "ada", Outcome.accepted), (1002, "bo", :refused)] {
@@ -14,6 +15,8 @@ fn sample() -> State {
   }
 
   force_line(edit db, "rex", "rex", :accepted(1001), 4_000)
+  for _ in 0..2 { force_line(edit db, "mo", "tim", :hand_in, -500) }
+  force_line(edit db, "mo", "tim", :reversal(1, "Twice"), 500)
   db
 }
 
@@ -114,4 +117,39 @@ test "no manager makes a line in their own book by a correction" {
   })
 
   expect broken == wrong_person
+}
+
+fn broken_by_settling(rider_id: Str, kind: Kind, amount: Int) -> Text? {
+  broken_by("mo", :manager, db => force_line(edit db, "mo", rider_id, kind, amount))
+}
+
+test "only a manager settles cash, and never their own" {
+  (user_id, role): (Str, Role) =
+    each(("rex", :rider), ("rex", :manager), ("tim", :rider), ("ada", :customer))
+  expect broken_by(user_id, role, db => force_line(edit db, user_id, "rex", :hand_in, -1))
+    == wrong_person
+}
+
+test "no more is settled than is owed" {
+  (rule, kind) = ("no more is settled than is owed", each(Kind.hand_in, :write_off("Lost")))
+  expect broken_by_settling("rex", kind, each(-1, -4_000)) is none
+  expect broken_by_settling("rex", kind, each(-4_001, 0, 1)) == rule
+  expect broken_by_settling("tim", :pay_back, 500) is none
+  expect broken_by_settling("tim", :pay_back, each(501, 0, -1)) == rule
+  expect broken_by_settling("rex", :pay_back, 1) == rule
+}
+
+test "a reversal is the opposite of a settlement that hasn't been reversed" {
+  rule = "a reversal undoes a settlement, and only once"
+  expect broken_by_settling("tim", :reversal(2, "Why"), 500) is none
+  expect broken_by_settling("tim", :reversal(2, "Why"), each(-500, 499)) == rule
+  expect broken_by_settling("tim", :reversal(each(1, 4), "Why"), 500) == rule
+  expect broken_by_settling("tim", :reversal(3, "Why"), -500) == rule
+  expect broken_by_settling("rex", :reversal(1, "Why"), -4_000) == rule
+}
+
+test "a write-off or a reversal has a reason" {
+  rule = "a write-off or a reversal has a reason"
+  expect broken_by_settling("rex", :write_off(" "), -1) == rule
+  expect broken_by_settling("tim", :reversal(2, ""), 500) == rule
 }

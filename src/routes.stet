@@ -15,6 +15,7 @@ import ./products
 import ./registers
 import ./reset
 import ./rounds
+import ./settling
 import ./state { database }
 
 pub fn config() -> http.Config {
@@ -38,6 +39,7 @@ pub fn add(edit router: backend.Router) {
   registers.add_routes(edit router)
   reset.add_routes(edit router)
   rounds.add_routes(edit router)
+  settling.add_routes(edit router)
   backend.add_sign_out(edit router, database)
   router.background(() => account_mail.send_codes(database))
   router.background(() => account_mail.send_links(database))

@@ -9,7 +9,7 @@ import server/store
 import ../share/ladder { Ladder }
 import ../share/parcel { Address, Line, Status }
 import ../share/product { Product }
-import ./book { Book, CashLine }
+import ./book { Book, CashLine, CashLineIndexes }
 import ./cash_rules
 import ./history_spec { all_are_numbered }
 import ./order { Order, OrderIndexes, first_order_number, max_orders_a_day }
@@ -35,7 +35,8 @@ pub type State {
 
   // These are by rider id, and each book's lines are numbered from 1.
   pub books: store.Table<Text, Book> = store.Table(),
-  pub cash_lines: store.Table<(Text, Int), CashLine> = store.Table(),
+  pub cash_lines: store.Table<(Text, Int), CashLine, store.InMemory, CashLineIndexes> =
+    store.Table(),
 }
 
 pub State is store.Tables
@@ -52,6 +53,18 @@ pub fn State.book_of(self, rider_id: Str) -> Book {
   claim result == (@books.row(rider_id) else Book { lines: 0, balance: 0 })
 
   @books.get(rider_id) else Book {}
+}
+
+pub fn State.is_reversed(self, rider_id: Text, number: Int) -> Bool {
+  // The rules and the mutations both call this, so only this claim would notice a mistake in it.
+  claim result == any key: (Text, Int) {
+    @cash_lines.row(key) is some(line)
+      and line.rider_id == rider_id
+      and line.kind is :reversal(reversed, _)
+      and reversed == number
+  }
+
+  @cash_lines.count_by(it => it.reverses, (rider_id, number)) > 0
 }
 
 pub fn State.orders_that_are(self, status: Status) -> List<(Int, Order)> {
@@ -304,6 +317,27 @@ pub State is saved_state.Stored {
     kept_amounts =
       tx.keeps_rule("a parcel's line is for the change in what was paid", match_parcels)
     proved require kept_amounts
+
+    settle_fairly = cash_lines.all_changes(before.cash_lines, (_, _, now) => {
+      now is some(line) and cash_rules.settles_only_what_is_owed(line, before)
+    })
+
+    kept_settling = tx.keeps_rule("no more is settled than is owed", settle_fairly)
+    proved require kept_settling
+
+    reverse_fairly = cash_lines.all_changes(before.cash_lines, (_, _, now) => {
+      now is some(line) and cash_rules.reverses_a_settlement_once(line, before)
+    })
+
+    kept_reversals = tx.keeps_rule("a reversal undoes a settlement, and only once", reverse_fairly)
+    proved require kept_reversals
+
+    are_explained = cash_lines.all_changes(before.cash_lines, (_, _, now) => {
+      now is some(line) and cash_rules.gives_its_reason(line)
+    })
+
+    kept_explained = tx.keeps_rule("a write-off or a reversal has a reason", are_explained)
+    proved require kept_explained
   }
 
   // These are proved too, and a release tests them on the rows that it starts with.
