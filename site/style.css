@@ -255,6 +255,9 @@ address svg { flex: none; margin-top: .2em; color: var(--muted-foreground) }
 .door-buttons button { min-height: 2.75rem }
 .door-buttons :is(.primary, .ghost) { grid-column: 1 / -1 }
 
+/* Cash books */
+.book small { display: block; color: var(--muted-foreground); font-weight: normal }
+
 /* The manager's overview */
 .days {
   display: flex;

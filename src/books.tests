@@ -8,6 +8,8 @@ import ./parcels
 import ./people
 import ./people { invited }
 import ./rounds
+import ./settling
+import ./settling { at_line }
 
 with scenarios, test_tabs
 
@@ -123,6 +125,69 @@ test "another rider or a customer can't see a book, and nor can its rider once h
     expect rex.send(Server.books.mine(Query {})) fails e and e.kind is :forbidden
     for other in [tim, signed_in("ada"), rex] {
       expect book_seen_by(other, rex_id) fails e and e.kind is :forbidden
+    }
+  })
+}
+
+// ## On the page
+
+// Rex's book then has a line of each kind, and the shop owes him ₦8,000.
+pub fn fill_the_book(id: Str) {
+  manager = signed_in("manager")
+  manager.send(Server.settling.hand_in(at_line(id, 2), 20_000))
+  manager.send(Server.settling.write_off(at_line(id, 3), 1_500, "A torn note"))
+  signed_in("cy").send(Server.parcels.dispute(seen(soap, 3), "Rex was rude"))
+  manager.send(Server.parcels.correct(seen(lamp, 3), :shop_fault, "It was broken"))
+  manager.send(Server.settling.pay_back(at_line(id, 5), 1_000))
+  manager.send(Server.settling.reverse_line(at_line(id, 6), 6, "Never paid"))
+  manager.send(Server.settling.pay_back(at_line(id, 7), 1_000))
+}
+
+test "a rider's round leads to his book, which has no correction's reason, dispute or customer" {
+  open_shop(() => {
+    (rex, id) = rex_after_a_round()
+    fill_the_book(id)
+    tab = rex.open_tab("/round")
+    expect tab.texts(css(".stats :is(dt, dd)"))[4..6] == ["The shop owes you", "₦8,000"]
+    tab.click("See your cash book")
+    expect tab.texts(css(".stats :is(dt, dd)")) == ["The shop owes you", "₦8,000"]
+    expect tab.texts(css("tbody td:nth-child(-n+3)")).chunks(3).map(cells => cells.join(" | ")) == [
+      "8. Pay-back | +₦1,000 | Shop owes ₦8,000",
+      "7. Reversal of line 6 Never paid | −₦1,000 | Shop owes ₦9,000",
+      "6. Pay-back | +₦1,000 | Shop owes ₦8,000",
+      "5. Order 1002 corrected from accepted | −₦9,000 | Shop owes ₦9,000",
+      "4. Write-off A torn note | −₦1,500 | ₦0",
+      "3. Hand-in | −₦20,000 | ₦1,500",
+      "2. Order 1002 accepted | +₦9,000 | ₦21,500",
+      "1. Order 1001 accepted | +₦12,500 | ₦12,500",
+    ]
+    expect tab.texts(css("tbody td:nth-child(4)")).all(it => it.starts_with("Mar 1, 2027"))
+    expect tab.texts(css("tbody bdi"))[5..] == ["Manager", "rex", "rex"]
+    expect tab.count(css("tbody :is(a, button)")) == 0
+    for secret in ["It was broken", "Rex was rude", "dispute", `"ada"`, `"bo"`, `"cy"`] {
+      expect not tab.received_text().contains(secret)
+    }
+  })
+}
+
+test "the manager pages through a whole book, whose parcels lead to their orders" {
+  open_shop(() => {
+    (_, id) = rex_after_a_round()
+    office = signed_in("manager").open_tab("/cash/{id}?page_size=1")
+    expect office.texts(css("h1, .stats :is(dt, dd), tbody a"))
+      == ["rex's cash book", "They owe", "₦21,500", "Order 1002 accepted"]
+    office.click("Next page")
+    office.click("Order 1001 accepted")
+    expect office.texts(css("h1")) == ["Order 1001 Accepted"]
+  })
+}
+
+test "a new rider's book is empty, and only a manager opens one by its address" {
+  open_shop(() => {
+    ((_, id), (tim, _)) = (rex_after_a_round(), invited("tim", :rider))
+    expect tim.open_tab("/book").is_visible("This book has no lines yet.")
+    for other in [tim, signed_in("ada")] {
+      expect other.open_tab("/cash/{id}").is_visible("You don't have permission to do that.")
     }
   })
 }

@@ -25,7 +25,13 @@ pub data Stop { key number: Int, parcel: Parcel, name: Text, address: Address }
 pub data DoneParcel { key number: Int, status: Status, lines: List<Line>, total: Int, area: Text }
 
 // `cash` is what the rider has collected today, for the parcels in `done`.
-pub data Round { waiting: List<Parcel>, stops: List<Stop>, done: List<DoneParcel>, cash: Int }
+pub data Round {
+  waiting: List<Parcel>,
+  stops: List<Stop>,
+  done: List<DoneParcel>,
+  cash: Int,
+  balance: Int,
+}
 
 export query today(user: User, request: Request, now: Now) -> Round {
   read_with_accounts(request, (db, accounts) => round_of(user, db, accounts, now))
@@ -43,7 +49,8 @@ pub fn round_of(user: User, db: State, accounts: Members, now: Now) -> Round {
   done = access.recorded_parcels(db, user, start_of_day(now))
     .map(((number, order)) => DoneParcel(number, order))
   cash = done.filter(parcel => parcel.status is :accepted).sum(parcel => parcel.total)
-  Round { waiting, stops, done: done.reversed(), cash }
+  balance = access.book_to_read(db, user, user.id).balance
+  Round { waiting, stops, done: done.reversed(), cash, balance }
 }
 
 fn Parcel.new(number: Int, order: Order) -> Parcel {

@@ -21,14 +21,15 @@ test "a rider learns whom a parcel is for only while they carry it" {
     tab.click("Pick up 1001")
     expect tab.texts(css("address p"))
       == ["adaeze", "12 Herbert Macaulay Way, Yaba", "0803 123 4567"]
-    expect tab.texts(css(".stats dd")) == ["₦12,500", "₦0"]
+    expect tab.texts(css(".stats dd")) == ["₦12,500", "₦0", "₦0", "See your cash book"]
     expect becomes_true(10s, () => other.is_visible("No parcels are waiting."))
     expect not other.received_text().contains("Macaulay")
 
     tab.click("Accepted and paid")
     expect tab.is_visible("Have you collected ₦12,500 from adaeze?")
     tab.click("Yes, it's paid")
-    expect tab.texts(css(".stats dd")) == ["₦0", "₦12,500"] and tab.count(css("address")) == 0
+    expect tab.texts(css(".stats dd")) == ["₦0", "₦12,500", "₦12,500", "See your cash book"]
+    expect tab.count(css("address")) == 0
   })
 }
 
@@ -83,7 +84,7 @@ test "a day's cash is the rider's own accepted parcels, since midnight in Lagos"
     deliver(rex, order(ada, "Rechargeable lamp"), :accepted)
 
     tab = rex.open_tab("/round")
-    expect tab.texts(css(".stats dd")) == ["₦0", "₦11,500"]
+    expect tab.texts(css(".stats dd")) == ["₦0", "₦11,500", "₦24,000", "See your cash book"]
     expect tab.texts(css(".recorded :is(.number, .badge)"))
       == ["₦9,000", "Accepted", "₦3,800", "Refused", "₦2,500", "Accepted"]
   })

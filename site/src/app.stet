@@ -5,6 +5,7 @@ import site
 import ../../src/account
 import ./layout { Layout, Shell }
 import ./account_screen
+import ./book_screens
 import ./checkout_screen
 import ./customer_screen
 import ./ladder_screen

@@ -42,6 +42,7 @@ pub view Shell(children: view()) in Layout {
           }
           :rider => {
             <NavLink to="round"><Icon name={icons.motorbike}/>"Your round"</NavLink>
+            <NavLink to="book"><Icon name={icons.wallet}/>"Cash book"</NavLink>
             <NavLink to="account"><Icon name={icons.user}/>"Account"</NavLink>
           }
           :manager => {

@@ -4,6 +4,7 @@ import text_search
 import ../../share/naira { naira }
 import ../../src/parcels
 import ../../src/rounds { DoneParcel, Parcel }
+import ./cash_parts { BalanceFigure }
 import ./layout { Shell }
 import ./order_parts { StatusBadge, Thumbnail, contents_of, time_of }
 import ./stop_card { StopCard }
@@ -16,6 +17,9 @@ view RoundScreen() at "/round" in Shell {
   <dl class="stats">
     <div><dt>"To collect"</dt><dd>{naira(@round.stops.sum(stop => stop.parcel.total))}</dd></div>
     <div><dt>"Collected today"</dt><dd>{naira(@round.cash)}</dd></div>
+    <BalanceFigure balance={@round.balance} is_own={true}>
+      <dd><a href="/book">"See your cash book"</a></dd>
+    </BalanceFigure>
   </dl>
   if @round.stops.is_empty() {
     <p class="empty">"You aren't carrying anything. Pick up a parcel to see where it goes."</p>
