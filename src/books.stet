@@ -2,11 +2,13 @@
 import calls
 import fields
 import extra/data_table { Query, ServerPage }
-import server/backend { Staff, User }
+import server/backend { Request, Staff, User }
 import ../share/cash { BookVersion, Kind }
 import ./access
 import ./account
-import ./state { State }
+import ./roles
+import ./roles { Role }
+import ./state { State, read_with_accounts }
 
 pub data BookLine {
   key number: Int,
@@ -53,4 +55,23 @@ pub fn page_of(user: User, db: State, rider_id: Text, query: Query) -> BookPage 
     balance: book.balance,
     lines: ServerPage { rows, total: numbers.total, query: numbers.query },
   }
+}
+
+pub data BookRow { key id: Text, name: Text, role: Role, is_disabled: Bool, balance: Int }
+
+pub BookRow is fields.Fields
+
+// Every rider, and anyone else who has a book.
+export query list(_: Staff, request: Request) -> List<BookRow> {
+  read_with_accounts(request, (db, accounts) => {
+    accounts.list().items
+      .filter(member => roles.with_rank(member.role) is :rider or db.books.has(member.id))
+      .map(member => BookRow {
+        id: member.id,
+        name: account.name_of(db, member.id),
+        role: roles.with_rank(member.role),
+        is_disabled: member.disabled,
+        balance: db.book_of(member.id).balance,
+      })
+  })
 }

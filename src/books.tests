@@ -191,3 +191,34 @@ test "a new rider's book is empty, and only a manager opens one by its address" 
     }
   })
 }
+
+test "the first screen has what riders owe, and leads to a list with the most owed first" {
+  open_shop(() => {
+    ((_, id), (tim, _), manager) =
+      (rex_after_a_round(), invited("tim", :rider), signed_in("manager"))
+    _ = invited("uche", :rider)
+    manager.send(Server.settling.hand_in(at_line(id, 2), 21_500))
+    deliver(tim, order(signed_in("ada"), "Shea butter"), :accepted)
+    manager.send(Server.parcels.correct(seen(lamp, 3), :shop_fault, "It was broken"))
+
+    office = manager.open_tab("/")
+    expect office.texts(css(".stats div:last-child > *"))[..2] == ["Riders owe", "₦3,800"]
+    office.click("See the cash books")
+    expect office.texts(css("tbody td"))
+      == ["tim", "₦3,800", "uche", "₦0", "rex", "Shop owes ₦9,000"]
+    office.click("rex")
+    expect office.texts(css("h1, .stats :is(dt, dd)"))
+      == ["rex's cash book", "The shop owes them", "₦9,000"]
+  })
+}
+
+test "someone with a book stays in the list when they change role or are disabled" {
+  open_shop(() => {
+    ((_, id), manager, role) =
+      (rex_after_a_round(), signed_in("manager"), each(Role.manager, :customer))
+    manager.send(Server.people.set_role(id, role))
+    manager.send(Server.people.set_disabled(id, true))
+    expect manager.open_tab("/cash").texts(css("tbody td"))
+      == ["rex Now a {role.name} Disabled", "₦21,500"]
+  })
+}

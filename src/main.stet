@@ -32,7 +32,7 @@ claim never uses private_rows.read_as except [access.address]
 // queries that take `Staff`. List another only if it's one kind or the other.
 claim never uses state.State.name_of except [
   account.me, books.page_of, orders.details_of, rounds.round_of,
-  customers.one, overview.today, people.list, registers.customers, registers.orders,
+  books.list, customers.one, overview.today, people.list, registers.customers, registers.orders,
 ]
 
 fn main() {

@@ -19,6 +19,7 @@ pub data Overview {
   waiting: Int,  // for a rider, so not those on hold
   on_hold: Int,
   on_the_way: Int,
+  riders_owe: Int,  // with nothing taken off for what the shop owes others
   disputes: List<OrderRow>,
   over_limit: List<CustomerRow>,
   days: List<Day>,         // with today last
@@ -40,6 +41,7 @@ export query today(_: Staff, request: Request, now: Now) -> Overview {
       waiting: at_the_shop.size - on_hold,
       on_hold,
       on_the_way: db.orders_that_are(:on_the_way).size,
+      riders_owe: db.books.all().values().sum(book => max(0, book.balance)),
       disputes: db.orders_that_are(:refused)
         .filter(((_, order)) => order.dispute() is :open)
         .map(((number, order)) => OrderRow(db, held, number, order)),

@@ -19,6 +19,8 @@ test "a new shop's overview is all zeros" {
       "₦0",
       "0 of 0",
       "In the last 14 days",
+      "₦0",
+      "See the cash books",
     ]
     expect office.is_visible("No refusal is in dispute, and nobody is over their limit.")
   })
@@ -58,7 +60,7 @@ test "the keyboard can read each day's figures on the chart" {
     live_through(joined("ada"), invited("rex", :rider).0, [:refused, :accepted, :accepted])
     office = signed_in("manager").open_tab("/today")
     office.focus("Sign out")
-    for _ in 0..15 { office.press("tab") }
+    for _ in 0..16 { office.press("tab") }
     wait(1s)
     expect office.texts(css("[role=tooltip]")) == ["Mar 1: 2 accepted, 1 refused, 0 our fault"]
 

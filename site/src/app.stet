@@ -6,6 +6,7 @@ import ../../src/account
 import ./layout { Layout, Shell }
 import ./account_screen
 import ./book_screens
+import ./cash_screen
 import ./checkout_screen
 import ./customer_screen
 import ./ladder_screen

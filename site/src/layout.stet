@@ -48,6 +48,7 @@ pub view Shell(children: view()) in Layout {
           :manager => {
             <NavLink to="today"><Icon name={icons.gauge}/>"Today"</NavLink>
             <NavLink to="parcels"><Icon name={icons.package}/>"Parcels"</NavLink>
+            <NavLink to="cash"><Icon name={icons.wallet}/>"Cash"</NavLink>
             <NavLink to="customers"><Icon name={icons.users}/>"Customers"</NavLink>
             <NavLink to="products"><Icon name={icons.tag}/>"Products"</NavLink>
             <NavLink to="ladder">

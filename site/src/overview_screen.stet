@@ -32,6 +32,11 @@ view OverviewScreen() at "/today" in Shell {
       <dd>"{@refusals} of {@visits}"</dd>
       <dd>"In the last {@today.days.size} days"</dd>
     </div>
+    <div>
+      <dt>"Riders owe"</dt>
+      <dd>{naira(@today.riders_owe)}</dd>
+      <dd><a href="/cash">"See the cash books"</a></dd>
+    </div>
   </dl>
   <div class="columns">
     <ToDecide today={@today}/>
