@@ -129,7 +129,7 @@ pub fn corrections(user: User, order: Order) -> List<Outcome> {
   visit = order.visit() else return []
   if refusal(:correct, party_to(order, user), order) is not none { return [] }
   Outcome.all.filter(outcome => {
-    outcome != visit.outcome and (order.cash_change_to(outcome) == 0 or visit.rider_id != user.id)
+    outcome != visit.outcome and (order.cash_change_to(outcome) == 0 or may_write_in(user, visit.rider_id))
   })
 }
 
@@ -259,9 +259,12 @@ pub fn book_to_read(db: State, user: User, rider_id: Str) -> Book {
 }
 
 // For a line that a manager makes. They may have been a rider, and so have a book of their own.
+pub fn may_write_in(user: User, rider_id: Str) -> Bool {
+  roles.with_rank(user.role) is :manager and rider_id != user.id
+}
+
 pub fn check_may_write_in(user: User, rider_id: Str) {
-  check_role(user, :manager)
-  if rider_id == user.id {
+  if not may_write_in(user, rider_id) {
     fail calls.forbidden("Only another manager can change your own cash book.")
   }
 }

@@ -17,12 +17,19 @@ pub data BookLine {
   amount: Int,
   made_by: Text,
   balance: Int,
+  is_reversed: Bool,
 }
 
 pub BookLine is fields.Fields
 
 // `lines` is one page of them, with the newest first.
-pub data BookPage { name: Text, version: BookVersion, balance: Int, lines: ServerPage<BookLine> }
+pub data BookPage {
+  name: Text,
+  version: BookVersion,
+  balance: Int,
+  may_settle: Bool,
+  lines: ServerPage<BookLine>,
+}
 
 export query mine(user: User, db: State, query: Query) -> BookPage {
   access.check_is_rider(user)
@@ -46,6 +53,7 @@ pub fn page_of(user: User, db: State, rider_id: Text, query: Query) -> BookPage 
       amount: line.amount,
       made_by: account.name_of(db, line.user_id),
       balance: line.balance,
+      is_reversed: db.is_reversed(rider_id, number),
     }
   })
 
@@ -53,6 +61,7 @@ pub fn page_of(user: User, db: State, rider_id: Text, query: Query) -> BookPage 
     name,
     version: book.version(rider_id),
     balance: book.balance,
+    may_settle: access.may_write_in(user, rider_id),
     lines: ServerPage { rows, total: numbers.total, query: numbers.query },
   }
 }

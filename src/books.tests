@@ -154,7 +154,7 @@ test "a rider's round leads to his book, which has no correction's reason, dispu
     expect tab.texts(css("tbody td:nth-child(-n+3)")).chunks(3).map(cells => cells.join(" | ")) == [
       "8. Pay-back | +₦1,000 | Shop owes ₦8,000",
       "7. Reversal of line 6 Never paid | −₦1,000 | Shop owes ₦9,000",
-      "6. Pay-back | +₦1,000 | Shop owes ₦8,000",
+      "6. Pay-back Reversed | +₦1,000 | Shop owes ₦8,000",
       "5. Order 1002 corrected from accepted | −₦9,000 | Shop owes ₦9,000",
       "4. Write-off A torn note | −₦1,500 | ₦0",
       "3. Hand-in | −₦20,000 | ₦1,500",

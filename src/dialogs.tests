@@ -5,6 +5,8 @@ import ./account { joined, signed_in }
 import ./helpers { deliver, open_shop, order, seen }
 import ./parcels
 import ./people { invited }
+import ./settling
+import ./settling { at_line }
 
 with scenarios, test_tabs
 
@@ -21,14 +23,19 @@ table Opening  | who: Str  | address: Str   | button: Str                     | 
   add_product  | "manager" | "/products"    | "New product"                   | "Description"
   edit_product | "manager" | "/products"    | "Edit Black soap"               | "Description"
   invite       | "manager" | "/people"      | "Invite someone"                | "Their name"
+  hand_in      | "manager" | "/cash"        | "Record a hand-in"              | "Amount, in naira"
+  write_off    | "manager" | "/cash"        | "Write some off"                | "Reason, which the rider will see"
+  reverse_line | "manager" | "/cash"        | "Reverse line 2"                | "Reason, which the rider will see"
 }
 
 fn set_up_orders() {
-  (ada, (rex, _)) = (joined("ada"), invited("rex", :rider))
+  (ada, (rex, rex_id)) = (joined("ada"), invited("rex", :rider))
   for _ in 0..4 { _ = order(ada, "Black soap") }
   rex.send(Server.parcels.pick_up(seen(1002, 1)))
   for number in [1003, 1004] { deliver(rex, number, :refused) }
   ada.send(Server.parcels.dispute(seen(1004, 3), "Nobody came"))
+  deliver(rex, order(joined("bo"), "Black soap"), :accepted)
+  signed_in("manager").send(Server.settling.hand_in(at_line(rex_id, 1), 500))
 }
 
 test "Escape closes a dialog at once if nothing is typed, and otherwise asks first" {
@@ -36,6 +43,7 @@ test "Escape closes a dialog at once if nothing is typed, and otherwise asks fir
     set_up_orders()
     opening = Opening.all[each(0..Opening.all.size)]
     tab = signed_in(opening.who).open_tab(opening.address)
+    if opening.address == "/cash" { tab.click("rex") }
     tab.click(opening.button)
     tab.press("escape")
     expect tab.count(css("dialog")) == 0

@@ -1,5 +1,6 @@
 import tasks
-import server/scenarios { TestClient, kill, start, wait }
+import test_tabs { BrowserTab, css }
+import server/scenarios { becomes_true, kill, start, wait }
 import ./account { signed_in }
 import ./books { book_seen_by, figures, lamp, rex_after_a_round }
 import ./helpers { open_shop, seen }
@@ -7,7 +8,7 @@ import ./parcels
 import ./people
 import ./people { invited }
 
-with scenarios
+with scenarios, test_tabs
 
 // A book as it's seen once it has this many lines.
 pub fn at_line(rider_id: Str, lines: Int) -> Seen<BookVersion> {
@@ -157,5 +158,97 @@ test "only a manager settles cash, never their own, and even for someone who is 
     manager.send(Server.people.set_disabled(id, true))
     manager.send(Server.settling.hand_in(at_line(id, 2), 21_500))
     expect book_seen_by(manager, id).balance == 0
+  })
+}
+
+// ## On the page
+
+const reason_field = "Reason, which the rider will see"
+
+fn balances(tab: BrowserTab) -> List<Text> { tab.texts(css("tbody td:nth-child(3)")) }
+
+fn record_hand_in(tab: BrowserTab, amount: Str) {
+  tab.click("Record a hand-in")
+  tab.type("Amount, in naira", amount)
+  tab.click("Save the hand-in")
+}
+
+test "the manager records a hand-in and a write-off, and is told what's wrong with an amount" {
+  open_shop(() => {
+    (_, id) = rex_after_a_round()
+    office = signed_in("manager").open_tab("/cash/{id}")
+    expect office.texts(css("main header button")) == ["Record a hand-in", "Write some off"]
+    record_hand_in(office, "20,000")
+
+    (amount, problem) = each(
+      ("1501", "That's more than the ₦1,500 that they owe."),
+      ("0", "Enter a whole number of naira, from ₦1."),
+      ("2.50", "Enter a whole number."),
+    )
+    record_hand_in(office, amount)
+    expect office.has_text(css("dialog"), problem)
+      and office.texts(css(".owed")) == ["rex owes ₦1,500."]
+    office.click("Go back")
+
+    office.click("Write some off")
+    office.type("Amount, in naira", "1500")
+    office.click("Save the write-off")
+    expect office.is_visible("Say why it's being written off.")
+    office.type(reason_field, "A torn note")
+    office.click("Save the write-off")
+    expect balances(office) == ["₦0", "₦1,500", "₦21,500", "₦12,500"]
+    expect office.texts(css("main header button")) == []
+  })
+}
+
+test "a pay-back whose reply is lost is saved once, and can be reversed once" {
+  open_shop(() => {
+    ((_, id), manager) = (rex_after_a_round(), signed_in("manager"))
+    manager.send(Server.settling.hand_in(at_line(id, 2), 21_500))
+    manager.send(Server.parcels.correct(seen(lamp, 3), :shop_fault, "It was broken"))
+    office = manager.open_tab("/cash/{id}")
+    expect office.texts(css("main header button")) == ["Record a pay-back"]
+    office.click("Record a pay-back")
+    expect office.texts(css(".owed")) == ["The shop owes rex ₦9,000."]
+    office.type("Amount, in naira", "4000")
+    office.set_network(:lost_reply(1))
+    office.click("Save the pay-back")
+    wait(45s)
+
+    office.click("Reverse line 5")
+    expect office.is_visible("That line stays in the book, and a new one of −₦4,000 undoes it.")
+    office.type(reason_field, "Never paid")
+    office.click("Reverse it")
+    expect balances(office)[..4]
+      == ["Shop owes ₦9,000", "Shop owes ₦5,000", "Shop owes ₦9,000", "₦0"]
+    expect office.count(css("tbody button")) == 1 and office.is_visible("Reverse line 3")
+  })
+}
+
+test "a manager whose open book has just changed is stopped, though their screen has followed it" {
+  open_shop(() => {
+    (_, id) = rex_after_a_round()
+    (first, second) = (
+      signed_in("manager").open_tab("/cash/{id}"),
+      invited("mo", :manager).0.open_tab("/cash/{id}"),
+    )
+    second.click("Record a hand-in")
+    second.type("Amount, in naira", "10000")
+    record_hand_in(first, "10000")
+    expect becomes_true(10s, () => second.texts(css(".owed")) == ["rex owes ₦11,500."])
+    second.click("Save the hand-in")
+    expect second.has_text(css("dialog"), "changed")
+    expect balances(second) == ["₦11,500", "₦21,500", "₦12,500"]
+  })
+}
+
+test "a manager's own book has no buttons" {
+  open_shop(() => {
+    ((rex, id), manager) = (rex_after_a_round(), signed_in("manager"))
+    manager.send(Server.settling.hand_in(at_line(id, 2), 500))
+    manager.send(Server.people.set_role(id, :manager))
+    tab = rex.open_tab("/cash/{id}")
+    expect tab.is_visible("This is your own book, so only another manager can settle it.")
+    expect tab.count(css("main header button, tbody button")) == 0
   })
 }

@@ -1,10 +1,12 @@
-// How a rider's balance is worded.
+// How a rider's cash is worded.
 import ../../share/naira { naira }
 
 // For a list of balances, in which a plain amount is what the rider owes.
 pub fn balance_text(balance: Int) -> Text {
   if balance < 0 { "Shop owes {naira(-balance)}" } else { naira(balance) }
 }
+
+pub fn signed(amount: Int) -> Text { "{if amount < 0 { "−" } else { "+" }}{naira(amount.abs())}" }
 
 // One of a `stats` list's figures.
 pub view BalanceFigure(balance: Int, is_own: Bool, children: view() = view() {}) {
