@@ -33,3 +33,19 @@ pub fn cash_change(total: Int, status: Status, outcome: Outcome) -> Int {
     else => 0
   }
 }
+
+// What a rider has of the shop's, in cash and in parcels, and the most that they may set off with.
+pub data Purse { balance: Int, carrying: Int, ceiling: Amount? }
+
+// How far past the ceiling a parcel would take its rider, or none if they may pick it up.
+pub fn Purse.excess_with(self, total: Int) -> Int? {
+  claim if result is some(excess) {
+    excess > 0 and @ceiling is some(most) and most + excess == max(0, @balance) + @carrying + total
+  }
+
+  // A dear parcel is never stuck.
+  claim if @balance <= 0 and @carrying == 0 { result is none }
+
+  (ceiling, held) = (try @ceiling, max(0, @balance) + @carrying)
+  if held == 0 or held + total <= ceiling { none } else { held + total - ceiling }
+}

@@ -129,7 +129,8 @@ pub fn corrections(user: User, order: Order) -> List<Outcome> {
   visit = order.visit() else return []
   if refusal(:correct, party_to(order, user), order) is not none { return [] }
   Outcome.all.filter(outcome => {
-    outcome != visit.outcome and (order.cash_change_to(outcome) == 0 or may_write_in(user, visit.rider_id))
+    outcome != visit.outcome
+      and (order.cash_change_to(outcome) == 0 or may_write_in(user, visit.rider_id))
   })
 }
 

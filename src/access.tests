@@ -180,6 +180,7 @@ const not_for_customers: List<Text> = [
   "/_calls/people/*",
   "/_calls/rounds/*",
   "/_calls/books/*",
+  "/_calls/ceiling/*",
   "/_calls/settling/*",
   "/_calls/overview/*",
   "/_calls/registers/*",

@@ -1,5 +1,5 @@
-// How the cash books may change, for `State.rules`. These don't use access.stet, or the code that
-// works out a line's amount, so a slip there can't change them.
+// How the cash books may change, and what the ceiling allows, for `State.rules`. These don't use
+// access.stet, or the code that works out a line's amount, so a slip there can't change them.
 import server/saved_state { Tx }
 import ./book { Book, CashLine }
 import ./order { Order }
@@ -70,4 +70,12 @@ pub fn reverses_a_settlement_once(line: CashLine, before: State) -> Bool {
 
 pub fn gives_its_reason(line: CashLine) -> Bool {
   if line.kind is :write_off(reason) | :reversal(_, reason) { not reason.is_blank() } else { true }
+}
+
+// This goes by what the rider carries afterward, so it covers a change that picks up several.
+pub fn leaves_within_the_ceiling(was: Order?, now: Order?, before: State, after: State) -> Bool {
+  (some(earlier), some(later), some(ceiling)) = (was, now, before.ceiling) else return true
+  (:waiting, :on_the_way(rider_id)) = (earlier.stage, later.stage) else return true
+  (owed, carrying) = (max(0, before.book_of(rider_id).balance), after.carried_by(rider_id))
+  owed + carrying <= ceiling or (owed == 0 and carrying == later.total)
 }

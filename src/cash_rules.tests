@@ -1,6 +1,6 @@
 // Like state.tests, these break each rule on purpose. Order 1001 is Ada's, for ₦4,000.
 import server/saved_state
-import ../share/cash { Kind }
+import ../share/cash { Amount, Kind }
 import ../share/ladder { Outcome }
 import ./order { Entry, Visit }
 import ./state { force, force_line, new_shop, rice_for }
@@ -152,4 +152,33 @@ test "a write-off or a reversal has a reason" {
   rule = "a write-off or a reversal has a reason"
   expect broken_by_settling("rex", :write_off(" "), -1) == rule
   expect broken_by_settling("tim", :reversal(2, ""), 500) == rule
+}
+
+test "only the manager changes the ceiling" {
+  expect broken_by("mo", :manager, db => db.ceiling = 1) is none
+  expect broken_by("rex", each(:rider, :customer), db => db.ceiling = 1)
+    == "only the manager changes the ceiling"
+}
+
+// In one change, a rider picks up this many parcels of ₦4,000.
+fn broken_by_picking_up(rider_id: Str, parcels: Int, ceiling: Amount) -> Text? {
+  var before = sample()
+  before.ceiling = ceiling
+  for i in 0..parcels { force(edit before, 1003 + i, rice_for("cy")) }
+
+  var after = copy before, tx = saved_state.fake_tx(rider_id, Moment.epoch(), Role.rider.rank())
+  var order = Order { ..rice_for("cy"), stage: :on_the_way(rider_id) }
+  order.log.push(Entry { user_id: rider_id, at: Moment.epoch(), step: :picked_up })
+  for i in 0..parcels { force(edit after, 1003 + i, order) }
+  saved_state.run_rules(before, after, edit tx)
+  tx.broken_rule.map(rule => "{rule.text()}")
+}
+
+test "no pick-up takes a rider past the ceiling, unless they owed nothing and carried nothing" {
+  rule = "no pick-up takes a rider past the ceiling"
+  expect broken_by_picking_up("rex", 1, 8_000) is none
+  expect broken_by_picking_up("rex", 1, 7_999) == rule
+  expect broken_by_picking_up("tim", 1, 1) is none
+  expect broken_by_picking_up("tim", 2, 8_000) is none
+  expect broken_by_picking_up("tim", 2, each(1, 7_999)) == rule
 }

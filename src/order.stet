@@ -88,6 +88,7 @@ pub data OrderIndexes {
   customer_and_day: store.Index<(Text, Moment)>,  // by the midnight before it was placed
   status: store.Index<Text>,                      // by the Status's name
   visited_at: store.Index<Moment>,
+  carrier: store.Index<Text>,  // by rider id, while it's on the way
 }
 
 pub OrderIndexes is store.Indexes<Int, Order> {
@@ -96,5 +97,6 @@ pub OrderIndexes is store.Indexes<Int, Order> {
     @customer_and_day.add((order.customer_id, start_of_day(order.placed_at)))
     @status.add(order.status().name)
     if order.visit() is some(visit) { @visited_at.add(visit.at) }
+    if order.stage is :on_the_way(rider_id) { @carrier.add(rider_id) }
   }
 }

@@ -6,9 +6,11 @@
 import calls { Seen }
 import server/backend { Tx, User }
 import ../share/ladder { Outcome }
+import ../share/naira { naira }
 import ../share/parcel { Action, Note, Step, Version }
 import ./access
 import ./book
+import ./ceiling
 import ./history_changes { correction_keeps_its_place, new_outcome_comes_last }
 import ./history_spec { all_are_numbered }
 import ./holds
@@ -39,7 +41,8 @@ export mutation pick_up(user: User, edit db: State, edit tx: Tx, seen: Seen<Vers
     == (unchanged(old db, seen) is some(was)
       and may_deliver(user, was)
       and was.stage is :waiting
-      and not holds.is_held(old db, (old tx).members, was))
+      and not holds.is_held(old db, (old tx).members, was)
+      and has_room_for(old db, user, was))
   claim if succeeds { is_saved(old db, db, seen, :picked_up, "") }
 
   order = order_as_seen(:pick_up, db, user, seen)
@@ -47,6 +50,10 @@ export mutation pick_up(user: User, edit db: State, edit tx: Tx, seen: Seen<Vers
   // The reason is the customer's business, so the rider isn't told it.
   if holds.hold_on(db, tx.members, order) is not none {
     fail calls.forbidden("That parcel is on hold.")
+  }
+
+  if ceiling.purse_of(db, user.id).excess_with(order.total) is some(excess) {
+    fail calls.forbidden("That parcel would take you {naira(excess)} over the cash ceiling.")
   }
 
   move(edit db, tx, seen.value.number, order, :on_the_way(user.id), :picked_up, "")
@@ -233,6 +240,12 @@ spec fn may_manage(user: User, order: Order) -> Bool {
 
 spec fn may_deliver(user: User, order: Order) -> Bool {
   user.id != order.customer_id and Role.rider.rank() <= user.role < Role.manager.rank()
+}
+
+spec fn has_room_for(db: State, user: User, order: Order) -> Bool {
+  most = db.ceiling else return true
+  (balance, carrying) = (db.book_of(user.id).balance, db.carried_by(user.id))
+  (balance <= 0 and carrying == 0) or max(0, balance) + carrying + order.total <= most
 }
 
 // Whether this order, and no other, has one more entry in its log, with this step and note.

@@ -4,6 +4,7 @@ import server/http
 import ./account
 import ./account_mail
 import ./books
+import ./ceiling
 import ./checkout
 import ./customers
 import ./limits
@@ -28,6 +29,7 @@ pub fn config() -> http.Config {
 pub fn add(edit router: backend.Router) {
   account.add_routes(edit router)
   books.add_routes(edit router)
+  ceiling.add_routes(edit router)
   checkout.add_routes(edit router)
   customers.add_routes(edit router)
   limits.add_routes(edit router)

@@ -6,6 +6,7 @@ import server/members
 import server/private_rows { Private }
 import server/saved_state
 import server/store
+import ../share/cash { Amount }
 import ../share/ladder { Ladder }
 import ../share/parcel { Address, Line, Status }
 import ../share/product { Product }
@@ -26,6 +27,7 @@ pub type State {
   names: store.Table<Text, UserName> = store.Table(),        // by user id
   pub products: store.Table<Text, Product> = store.Table(),  // by id
   pub ladder: Ladder = Ladder { limits: [15_000, 25_000, 50_000, 80_000, 120_000, 200_000] },
+  pub ceiling: Amount? = none,
 
   // Both of these are by the order's number.
   pub orders: store.Table<Int, Order, store.InMemory, OrderIndexes> = store.Table(),
@@ -69,6 +71,11 @@ pub fn State.is_reversed(self, rider_id: Text, number: Int) -> Bool {
 
 pub fn State.orders_that_are(self, status: Status) -> List<(Int, Order)> {
   @orders.all_with_key(it => it.status, status.name).to_list()
+}
+
+// The total of the parcels that a rider has on the way.
+pub fn State.carried_by(self, rider_id: Text) -> Int {
+  @orders.all_with_key(it => it.carrier, rider_id).to_list().sum(row => row.1.total)
 }
 
 pub fn State.orders_visited(self, since: Moment) -> List<(Int, Order)> {
@@ -137,7 +144,8 @@ pub State is saved_state.Stored {
   // This runs after every change, whichever mutation made it. If a rule is broken, nothing is
   // saved. Each `proved require` has `stet prove` show that no mutation can break that rule.
   fn rules(before: State, after: State, edit tx: saved_state.Tx) {
-    State { names, products, ladder, orders, addresses, unpaid, books: _, cash_lines } = after
+    State { names, products, ladder, ceiling, orders, addresses, unpaid, books: _, cash_lines } =
+      after
     is_manager = tx.role >= Role.manager.rank()
 
     only_own_name = names.all_changes(before.names, (member_id, _, _) => member_id == tx.user_id)
@@ -153,6 +161,10 @@ pub State is saved_state.Stored {
     kept_ladder =
       tx.keeps_rule("only the manager changes the ladder", ladder == before.ladder or is_manager)
     proved require kept_ladder
+
+    kept_ceiling =
+      tx.keeps_rule("only the manager changes the ceiling", ceiling == before.ceiling or is_manager)
+    proved require kept_ceiling
 
     // A limit can fall below what's already on order, so only a total that goes up is limited.
     within_limit = unpaid.all_changes(before.unpaid, (customer_id, old_total, new_total) => {
@@ -228,6 +240,13 @@ pub State is saved_state.Stored {
       are_trusted,
     )
     proved require kept_holds
+
+    stay_under = orders.all_changes(
+      before.orders,
+      (_, was, now) => cash_rules.leaves_within_the_ceiling(was, now, before, after),
+    )
+    kept_under = tx.keeps_rule("no pick-up takes a rider past the ceiling", stay_under)
+    proved require kept_under
 
     no_late_cancel = orders.all_changes(
       before.orders,

@@ -36,11 +36,15 @@ view BookScreen(id: Text, edit page: Int = 1, edit page_size: Int = 25) at "/cas
   <header>
     <hgroup>
       <h1><bdi>{@book.name}</bdi>"'s cash book"</h1>
-      if not @book.may_settle { <p>"This is your own book, so only another manager can settle it."</p> }
+      if not @book.may_settle {
+        <p>"This is your own book, so only another manager can settle it."</p>
+      }
     </hgroup>
     <div class="row">
       for choice in Settlement.all if @book.may_settle and choice.is_possible(@book.balance) {
-        <button class.primary={choice is not :write_off} on.click={@settling = choice}>{choice.title}</button>
+        <button class.primary={choice is not :write_off} on.click={@settling = choice}>
+          {choice.title}
+        </button>
       }
     </div>
   </header>
@@ -104,7 +108,11 @@ view BookLines(
         "at" => "{time_of(line.at)}"
         "made_by" => <bdi>{line.made_by}</bdi>
         else => if line.kind.is_settlement() and not line.is_reversed {
-          <button class="ghost small" aria-label="Reverse line {line.number}" on.click={on.reverse(line)}>
+          <button
+            class="ghost small"
+            aria-label="Reverse line {line.number}"
+            on.click={on.reverse(line)}
+          >
             "Reverse"
           </button>
         }

@@ -10,7 +10,8 @@ view CashScreen() at "/cash" in Shell {
     data_table.column("name", "Rider"),
     data_table.column("balance", "Owes", cell_class: "card-top"),
   ]
-  live table = data_table.table(@riders, row => copy row.id, @columns, default_sort: "-balance,name")
+  live table =
+    data_table.table(@riders, row => copy row.id, @columns, default_sort: "-balance,name")
 
   <title>"Cash"</title>
   <hgroup>

@@ -8,10 +8,10 @@ import ./form_dialog { FormDialog, dialog_form }
 import ./layout { Field }
 import ./note_dialog { NoteDialog, Remark }
 
-pub table Settlement | title: Str | accept: Str {
-  hand_in | "Record a hand-in" | "Save the hand-in"
-  write_off | "Write some off" | "Save the write-off"
-  pay_back | "Record a pay-back" | "Save the pay-back"
+pub table Settlement | title: Str          | accept: Str {
+  hand_in            | "Record a hand-in"  | "Save the hand-in"
+  write_off          | "Write some off"    | "Save the write-off"
+  pay_back           | "Record a pay-back" | "Save the pay-back"
 }
 
 pub fn Settlement.is_possible(self, balance: Int) -> Bool {
@@ -38,9 +38,17 @@ pub view SettleDialog(settlement: Settlement, book: BookPage, on.send: Sum, on.c
           <bdi>{book.name}</bdi> " owes {naira(book.balance)}."
         }
       </p>
-      <Field label="Amount, in naira" name="amount" inputmode="numeric" autocomplete="off" required/>
+      <Field
+        label="Amount, in naira"
+        name="amount"
+        inputmode="numeric"
+        autocomplete="off"
+        required
+      />
       if settlement is :write_off {
-        <div><label>"Reason, which the rider will see" <textarea name="note"></textarea></label></div>
+        <div>
+          <label>"Reason, which the rider will see" <textarea name="note"></textarea></label>
+        </div>
       }
       <footer>
         <button type="button" on.click={on.close()}>"Go back"</button>

@@ -1,0 +1,100 @@
+import tasks
+import server/scenarios { TestClient }
+import ./account { joined, signed_in }
+import ./books { book_seen_by, lamp, rex_after_a_round }
+import ./helpers { open_shop, order, seen }
+import ./parcels
+import ./people
+import ./people { invited }
+import ./rounds
+import ./settling
+import ./settling { at_line }
+
+with scenarios
+
+pub fn set_ceiling(manager: TestClient, ceiling: Amount?) {
+  _ = manager.send(Server.ceiling.update(Edit.of(manager.send(Server.ceiling.current()), ceiling)))
+}
+
+fn pick_up(rider: TestClient, number: Int) { rider.send(Server.parcels.pick_up(seen(number, 1))) }
+
+fn over_by(amount: Str) -> Text { "That parcel would take you {amount} over the cash ceiling." }
+
+test "the ceiling counts what a rider owes and carries, and stops nothing but a pick-up" {
+  open_shop(() => {
+    ((rex, id), (tim, _), manager) =
+      (rex_after_a_round(), invited("tim", :rider), signed_in("manager"))
+    set_ceiling(manager, 30_000)
+    parcels = ["Shea butter", "Suya spice", "Black soap"].map(name => order(signed_in("ada"), name))
+    for number in parcels[..2] { pick_up(rex, number) }
+    expect pick_up(rex, parcels[2]) fails e and e.message == over_by("₦2,000")
+    for rider in [copy rex, tim] {
+      expect rider.send(Server.rounds.today()).waiting.map(it => it.number) == [parcels[2]]
+    }
+
+    manager.send(Server.settling.hand_in(at_line(id, 2), 1_999))
+    expect pick_up(rex, parcels[2]) fails e and e.message == over_by("₦1")
+    manager.send(Server.settling.hand_in(at_line(id, 3), 1))
+    pick_up(rex, parcels[2])
+
+    set_ceiling(manager, 10_000)
+    for number in parcels {
+      rex.send(Server.parcels.record(seen(number, 2), :accepted, ""))
+    }
+
+    expect book_seen_by(manager, id).balance == 30_000
+  })
+}
+
+test "a rider with nothing who asks for two parcels at once gets one, however dear it is" {
+  open_shop(() => {
+    ((tim, _), manager) = (invited("tim", :rider), signed_in("manager"))
+    set_ceiling(manager, 10_000)
+    parcels = [order(joined("ada"), "Ofada rice"), order(joined("bo"), "Rechargeable lamp")]
+    simulate(only: [], () => {
+      statuses =
+        tasks.map(parcels, it => tim.post_call(Server.parcels.pick_up(seen(it, 1))).status())
+      expect statuses.sorted() == [200, 403]
+      set_ceiling(manager, none)
+      pick_up(tim, if statuses[0] == 200 { parcels[1] } else { parcels[0] })
+      expect tim.send(Server.rounds.today()).stops.size == 2
+    })
+  })
+}
+
+test "what the shop owes a rider gives him no more room, and counts as owing nothing" {
+  open_shop(() => {
+    ((rex, id), manager) = (rex_after_a_round(), signed_in("manager"))
+    manager.send(Server.settling.hand_in(at_line(id, 2), 21_500))
+    manager.send(Server.parcels.correct(seen(lamp, 3), :shop_fault, "It was broken"))
+    set_ceiling(manager, 10_000)
+    pick_up(rex, order(signed_in("ada"), "Ofada rice"))
+    expect pick_up(rex, order(signed_in("ada"), "Black soap")) fails e
+      and e.message == over_by("₦5,000")
+  })
+}
+
+test "a rider with nothing still can't take a parcel that's on hold" {
+  open_shop(() => {
+    ((ada, ada_id), (tim, _), manager) =
+      (invited("ada"), invited("tim", :rider), signed_in("manager"))
+    set_ceiling(manager, 10_000)
+    number = order(ada, "Ofada rice")
+    manager.send(Server.people.set_disabled(ada_id, true))
+    expect pick_up(tim, number) fails e and e.message == "That parcel is on hold."
+  })
+}
+
+test "only a manager sets the ceiling, and not over a change that they haven't seen" {
+  open_shop(() => {
+    (manager, setting) =
+      (signed_in("manager"), Server.ceiling.update(Edit<Amount?>.of(none, 5_000)))
+    for other in [joined("ada"), invited("rex", :rider).0] {
+      expect other.send(setting) fails e and e.kind is :forbidden
+    }
+
+    expect manager.send(Server.ceiling.current()) is none
+    set_ceiling(manager, Int.max_value())
+    expect manager.send(setting) fails e and e.code == "changed_elsewhere"
+  })
+}
