@@ -1,5 +1,6 @@
 import tasks
-import server/scenarios { TestClient }
+import test_tabs { css }
+import server/scenarios { TestClient, becomes_true }
 import ./account { joined, signed_in }
 import ./books { book_seen_by, lamp, rex_after_a_round }
 import ./helpers { open_shop, order, seen }
@@ -10,7 +11,7 @@ import ./rounds
 import ./settling
 import ./settling { at_line }
 
-with scenarios
+with scenarios, test_tabs
 
 pub fn set_ceiling(manager: TestClient, ceiling: Amount?) {
   _ = manager.send(Server.ceiling.update(Edit.of(manager.send(Server.ceiling.current()), ceiling)))
@@ -96,5 +97,63 @@ test "only a manager sets the ceiling, and not over a change that they haven't s
     expect manager.send(Server.ceiling.current()) is none
     set_ceiling(manager, Int.max_value())
     expect manager.send(setting) fails e and e.code == "changed_elsewhere"
+  })
+}
+
+// ## On the page
+
+test "a parcel that's over the ceiling stays on the list, and says by how much until cash is handed in" {
+  open_shop(() => {
+    ((rex, id), (tim, _), manager) =
+      (rex_after_a_round(), invited("tim", :rider), signed_in("manager"))
+    set_ceiling(manager, 30_000)
+    for name in ["Shea butter", "Suya spice", "Black soap"] { _ = order(signed_in("ada"), name) }
+    tab = rex.open_tab("/round")
+    expect tab.texts(css(".stats :is(dt, dd)"))[4..9]
+      == ["You owe", "₦21,500", "See your cash book", "Cash ceiling", "₦30,000"]
+    for button in ["Pick up 1004", "Pick up 1005"] { tab.click(button) }
+    expect tab.texts(css(".waiting .danger"))
+      == ["This would take you ₦2,000 over the cash ceiling."]
+    expect tab.is_disabled("Pick up 1006") and tim.open_tab("/round").is_enabled("Pick up 1006")
+
+    manager.send(Server.settling.hand_in(at_line(id, 2), 2_000))
+    expect becomes_true(10s, () => tab.count(css(".waiting .danger")) == 0)
+    tab.click("Pick up 1006")
+    expect tab.count(css(".stop")) == 3
+  })
+}
+
+test "the manager sets the ceiling, changes it and removes it" {
+  open_shop(() => {
+    manager = signed_in("manager")
+    (office, round) = (manager.open_tab("/cash"), invited("rex", :rider).0.open_tab("/round"))
+    typed: List<(Text, Int?)> = [
+      ("0", none),
+      ("30,000", 30_000),
+      ("2.50", 30_000),
+      ("1", 1),
+      ("9007199254740991", 9_007_199_254_740_991),
+      ("", none),
+    ]
+
+    for (text, saved) in typed {
+      office.type("Ceiling, in naira", text)
+      office.click("Save the ceiling")
+      expect manager.send(Server.ceiling.current()) == saved
+      expect becomes_true(10s, () => round.is_visible("Cash ceiling") == (saved is not none))
+    }
+  })
+}
+
+test "the largest ceiling that the server takes breaks no screen" {
+  open_shop(() => {
+    ((rex, _), manager) = (rex_after_a_round(), signed_in("manager"))
+    set_ceiling(manager, Int.max_value())
+    _ = order(signed_in("ada"), "Black soap")
+    rex.open_tab("/round").click("Pick up 1004")
+    office = manager.open_tab("/cash")
+    office.type("Ceiling, in naira", "")
+    office.click("Save the ceiling")
+    expect manager.send(Server.ceiling.current()) is none
   })
 }

@@ -1,9 +1,11 @@
 // A rider's day.
 import server/backend { Now, Request, User }
 import server/members { Members }
+import ../share/cash { Purse }
 import ../share/parcel { Address, Line, Status, Version }
 import ./access
 import ./account
+import ./ceiling
 import ./order { Order }
 import ./shop_day { start_of_day }
 import ./state { State, read_with_accounts }
@@ -30,7 +32,7 @@ pub data Round {
   stops: List<Stop>,
   done: List<DoneParcel>,
   cash: Int,
-  balance: Int,
+  purse: Purse,
 }
 
 export query today(user: User, request: Request, now: Now) -> Round {
@@ -49,8 +51,7 @@ pub fn round_of(user: User, db: State, accounts: Members, now: Now) -> Round {
   done = access.recorded_parcels(db, user, start_of_day(now))
     .map(((number, order)) => DoneParcel(number, order))
   cash = done.filter(parcel => parcel.status is :accepted).sum(parcel => parcel.total)
-  balance = access.book_to_read(db, user, user.id).balance
-  Round { waiting, stops, done: done.reversed(), cash, balance }
+  Round { waiting, stops, done: done.reversed(), cash, purse: ceiling.purse_of(db, user.id) }
 }
 
 fn Parcel.new(number: Int, order: Order) -> Parcel {

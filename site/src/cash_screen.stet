@@ -1,11 +1,16 @@
-// The manager's list of cash books.
+// The manager's list of cash books, and the ceiling.
+import editing { Draft }
 import extra/data_table { DataTable }
+import widgets/toasts
+import ../../share/cash { Amount }
 import ../../src/books { BookRow }
+import ../../src/ceiling
 import ./cash_parts { balance_text }
 import ./layout { Shell }
 
 view CashScreen() at "/cash" in Shell {
   live riders = await Server.books.list()
+  live saved_ceiling = await Server.ceiling.current()
   live columns = [
     data_table.column("name", "Rider"),
     data_table.column("balance", "Owes", cell_class: "card-top"),
@@ -30,4 +35,32 @@ view CashScreen() at "/cash" in Shell {
       }
     }
   </DataTable>
+  <CeilingForm saved={@saved_ceiling}/>
+}
+
+view CeilingForm(saved: Amount?) {
+  var draft = Draft.of(saved)
+
+  <form
+    class="card"
+    edits={edit @draft}
+    key="ceiling"
+    on.submit={
+      await Server.ceiling.update(form)
+      toasts.show("The ceiling is saved.", kind: :success)
+    }
+  >
+    <h2>"The cash ceiling"</h2>
+    <p class="muted">
+      "A pick-up is refused if what the rider owes, what they're carrying and that parcel come to more. Someone who owes nothing and carries nothing may still take any one parcel."
+    </p>
+    <div>
+      <label>
+        "Ceiling, in naira"
+        <input inputmode="numeric" placeholder="None" value={edit @draft}/>
+      </label>
+    </div>
+    <p class="muted">"Leave it blank for no ceiling."</p>
+    <footer><button class="primary">"Save the ceiling"</button></footer>
+  </form>
 }

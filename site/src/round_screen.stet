@@ -1,6 +1,7 @@
 // A rider's round: what they're carrying, what's waiting, and what they've done today.
 import calls
 import text_search
+import ../../share/cash { Purse }
 import ../../share/naira { naira }
 import ../../src/parcels
 import ../../src/rounds { DoneParcel, Parcel }
@@ -17,9 +18,12 @@ view RoundScreen() at "/round" in Shell {
   <dl class="stats">
     <div><dt>"To collect"</dt><dd>{naira(@round.stops.sum(stop => stop.parcel.total))}</dd></div>
     <div><dt>"Collected today"</dt><dd>{naira(@round.cash)}</dd></div>
-    <BalanceFigure balance={@round.balance} is_own={true}>
+    <BalanceFigure balance={@round.purse.balance} is_own={true}>
       <dd><a href="/book">"See your cash book"</a></dd>
     </BalanceFigure>
+    if @round.purse.ceiling is some(ceiling) {
+      <div><dt>"Cash ceiling"</dt><dd>{naira(ceiling)}</dd><dd>"For what you owe and carry"</dd></div>
+    }
   </dl>
   if @round.stops.is_empty() {
     <p class="empty">"You aren't carrying anything. Pick up a parcel to see where it goes."</p>
@@ -29,12 +33,12 @@ view RoundScreen() at "/round" in Shell {
     </ul>
   }
   <div class="columns">
-    <WaitingParcels parcels={@round.waiting}/>
+    <WaitingParcels parcels={@round.waiting} purse={@round.purse}/>
     <RecordedParcels parcels={@round.done}/>
   </div>
 }
 
-view WaitingParcels(parcels: List<Parcel>) {
+view WaitingParcels(parcels: List<Parcel>, purse: Purse) {
   var area = ""
   live shown = parcels.filter(parcel => text_search.contains(parcel.area, @area.trim()))
 
@@ -45,12 +49,12 @@ view WaitingParcels(parcels: List<Parcel>) {
     }
     if @shown.is_empty() { <p class="muted">"No parcels are waiting."</p> }
     <ul class="list orders waiting">
-      for parcel in @shown { <WaitingRow parcel={parcel}/> }
+      for parcel in @shown { <WaitingRow parcel={parcel} excess={purse.excess_with(parcel.total)}/> }
     </ul>
   </section>
 }
 
-view WaitingRow(parcel: Parcel) {
+view WaitingRow(parcel: Parcel, excess: Int?) {
   live decision = calls.deciding_on(parcel.version)
 
   <li>
@@ -62,9 +66,13 @@ view WaitingRow(parcel: Parcel) {
       if parcel.tries > 0 {
         <small class="warning">"Brought back {parcel.tries.with_noun("time", "times")}"</small>
       }
+      if excess is some(over) {
+        <small class="danger">"This would take you {naira(over)} over the cash ceiling."</small>
+      }
     </div>
     <button
       aria-label="Pick up {parcel.number}"
+      disabled={excess is not none}
       on.click={await Server.parcels.pick_up(@decision.seen)}
     >
       "Pick up"
