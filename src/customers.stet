@@ -3,8 +3,9 @@ import calls
 import server/backend { Request, Staff, User }
 import ../share/allowance { Allowance }
 import ../share/ladder { Outcome }
-import ../share/parcel { Dispute }
+import ../share/parcel { Dispute, Hold }
 import ./access
+import ./holds
 import ./order { Visit }
 import ./orders { OrderSummary, summaries_of }
 import ./standing
@@ -25,6 +26,18 @@ pub data Move {
 export query my_allowance(user: User, db: State) -> Allowance {
   access.check_may_shop(user)
   standing.allowance_of(db, user.id)
+}
+
+// Why the user's waiting parcels are on hold, or none if none is. A hold covers them all.
+export query my_hold(user: User, request: Request) -> Hold? {
+  access.check_may_shop(user)
+  read_with_accounts(request, (db, accounts) => {
+    // Whoever is signed in isn't disabled, so this spares most customers a walk of their orders.
+    if standing.excess_of(db, user.id) == 0 { return none }
+    own = access.orders_of(db, user, user.id)
+    (_, waiting) = try own.first_where(((_, order)) => order.stage is :waiting)
+    holds.hold_on(db, accounts, waiting)
+  })
 }
 
 export query my_moves(user: User, db: State) -> List<Move> { moves_of(db, user, user.id) }

@@ -244,3 +244,54 @@ test "the manager's first screen counts held parcels apart, and leads to a list 
     expect office.texts(css(".row-link")) == ["{others}"]
   })
 }
+
+// ## Advice
+
+const notice = "Your waiting parcels are on hold, because you're ₦25,500 over your limit. Cancel an order or ask the manager. See your orders"
+
+test "during a hold, the shop, the basket and the limit's screen advise canceling in place of paying" {
+  open_shop(() => {
+    (ada, rex) = ada_and_rex()
+    tab = ada.open_tab("/shop")
+    tab.click("Add Shea butter")
+    deliver(rex, soap, :refused)
+    (path, usual_advice) = each(
+      ("/shop", "Pay for your open orders first"),
+      ("/basket", "pay for your open orders first"),
+      ("/limit", "Accept your next parcel"),
+    )
+
+    tab.visit(path)
+    expect tab.texts(css(".hold")) == [notice]
+    for advice in ["pay for your", "accept your next", "accept this", "more parcel"] {
+      expect not tab.screen().lower_ascii().contains(advice)
+    }
+
+    for button in ["See your orders", "Ankara dress", "Cancel order", "Cancel it"] {
+      tab.click(button)
+    }
+
+    tab.visit(path)
+    expect tab.count(css(".hold")) == 0 and tab.screen().contains(usual_advice)
+  })
+}
+
+test "each product that's out of reach, and an empty basket, have the advice for a hold too" {
+  open_shop(() => {
+    (ada, rex) = ada_and_rex()
+    deliver(rex, soap, :refused)
+    expect ada.open_tab("/shop").texts(css(".obstacle"))
+      == List.filled(12, Text("Cancel an order or ask the manager"))
+    expect ada.open_tab("/basket").texts(css(".hold")) == [notice]
+  })
+}
+
+test "a customer who is over their limit with every parcel on the way gets the usual advice" {
+  open_shop(() => {
+    (ada, rex) = ada_and_rex()
+    for number in [dress, rice] { rex.send(Server.parcels.pick_up(seen(number, 1))) }
+    deliver(rex, soap, :refused)
+    tab = ada.open_tab("/shop")
+    expect tab.count(css(".hold")) == 0 and tab.screen().contains("Pay for your open orders first")
+  })
+}

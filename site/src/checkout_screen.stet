@@ -13,13 +13,14 @@ import ../../src/orders
 import ../../src/products
 import ./basket
 import ./layout { Field, Shell }
-import ./limit_parts { LimitMeter, more_parcels }
+import ./limit_parts { HoldNotice, LimitMeter, hold_advice, more_parcels }
 import ./order_parts { StatusBadge }
 import ./shop_screen { Stepper }
 
 view CheckoutScreen() at "/basket" in Shell {
   live on_sale = await Server.products.on_sale()
   live allowance = await Server.customers.my_allowance()
+  live hold = await Server.customers.my_hold()
   live last_address = await Server.checkout.last_address()
   live my_orders = await Server.orders.mine()
   live lines = basket.lines_among(@on_sale)
@@ -40,6 +41,7 @@ view CheckoutScreen() at "/basket" in Shell {
 
   <title>"Your basket"</title>
   <h1>"Your basket"</h1>
+  <HoldNotice hold={@hold}/>
   if basket.has_lost_products(@on_sale) {
     <div class="alert warning row">
       <span>"Something that you chose is no longer on sale, and has been left out."</span>
@@ -69,7 +71,7 @@ view CheckoutScreen() at "/basket" in Shell {
         <p class="total">
           <span>"To pay at the door"</span><strong class="number">{naira(@total)}</strong>
         </p>
-        <LimitCheck allowance={@allowance} total={@total}/>
+        <LimitCheck allowance={@allowance} total={@total} has_hold={@hold is not none}/>
       </section>
       <form
         class="card"
@@ -83,7 +85,7 @@ view CheckoutScreen() at "/basket" in Shell {
         <h2>"Where should we bring it?"</h2>
         <AddressFields address={edit @draft}/>
         <drafts.Autosave name="address"/>
-        <p class="muted stakes">{stakes_for(@allowance)}</p>
+        if @hold is none { <p class="muted stakes">{stakes_for(@allowance)}</p> }
         <button class="primary" disabled={@allowance.reach(@total) is not :now}>
           "Place order"
         </button>
@@ -104,28 +106,29 @@ view BasketLine(line: Line) {
   </li>
 }
 
-view LimitCheck(allowance: Allowance, total: Int) {
+view LimitCheck(allowance: Allowance, total: Int, has_hold: Bool) {
   <LimitMeter allowance={allowance} basket={total}/>
   <p class="legend">
     <span><i class="on-order"></i>"On order {naira(allowance.unpaid)}"</span>
     <span><i class="in-basket"></i>"This basket {naira(total)}"</span>
     <span class="end">"Limit {naira(allowance.limit())}"</span>
   </p>
-  if remedy_for(total, allowance) is some(remedy) {
+  if remedy_for(total, allowance, has_hold) is some(remedy) {
     <p class="alert danger" role="status">
       "That's {naira(-allowance.spare_after(total))} over your limit. {remedy}"
     </p>
   }
 }
 
-fn remedy_for(total: Int, allowance: Allowance) -> Text? {
+fn remedy_for(total: Int, allowance: Allowance, has_hold: Bool) -> Text? {
   match allowance.reach(total) {
     :now => none
+    :beyond_the_ladder => "Even our highest limit doesn't cover it, so take something out."
+    _ if has_hold => "{hold_advice}."
     :after_open_orders => "Take something out, or pay for your open orders first."
     :after_accepting(parcels) => "Take something out, or accept {more_parcels(parcels)} first."
     :after_accepting_and_paying(parcels) =>
       "Take something out, or accept {more_parcels(parcels)} and leave nothing unpaid."
-    :beyond_the_ladder => "Even our highest limit doesn't cover it, so take something out."
   }
 }
 

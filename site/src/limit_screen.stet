@@ -4,22 +4,26 @@ import ../../share/allowance { Allowance }
 import ../../share/naira { naira }
 import ../../src/customers
 import ./layout { Shell }
-import ./limit_parts { CustomersLadder, History, LimitFigures }
+import ./limit_parts { CustomersLadder, History, HoldNotice, LimitFigures }
 
 view LimitScreen() at "/limit" in Shell {
   live allowance = await Server.customers.my_allowance()
+  live hold = await Server.customers.my_hold()
   live moves = await Server.customers.my_moves()
 
   <title>"Your limit"</title>
   <div class="banner">
-    <h1>{what_would_raise(@allowance)}</h1>
+    <h1>
+      if @hold is none { "{what_would_raise(@allowance)}" } else { "You're over your limit." }
+    </h1>
     <p>"Your limit is how much you can have on order before you've paid."</p>
   </div>
+  <HoldNotice hold={@hold}/>
   <LimitFigures allowance={@allowance}/>
   <div class="columns">
     <section class="card stack">
       <h2>"Your place on the ladder"</h2>
-      <CustomersLadder allowance={@allowance} here="You're here"/>
+      <CustomersLadder allowance={@allowance} here="You're here" advises={@hold is none}/>
       <LadderRules/>
     </section>
     <section class="card stack">

@@ -22,7 +22,9 @@ view RoundScreen() at "/round" in Shell {
       <dd><a href="/book">"See your cash book"</a></dd>
     </BalanceFigure>
     if @round.purse.ceiling is some(ceiling) {
-      <div><dt>"Cash ceiling"</dt><dd>{naira(ceiling)}</dd><dd>"For what you owe and carry"</dd></div>
+      <div>
+        <dt>"Cash ceiling"</dt><dd>{naira(ceiling)}</dd><dd>"For what you owe and carry"</dd>
+      </div>
     }
   </dl>
   if @round.stops.is_empty() {
@@ -49,7 +51,9 @@ view WaitingParcels(parcels: List<Parcel>, purse: Purse) {
     }
     if @shown.is_empty() { <p class="muted">"No parcels are waiting."</p> }
     <ul class="list orders waiting">
-      for parcel in @shown { <WaitingRow parcel={parcel} excess={purse.excess_with(parcel.total)}/> }
+      for parcel in @shown {
+        <WaitingRow parcel={parcel} excess={purse.excess_with(parcel.total)}/>
+      }
     </ul>
   </section>
 }

@@ -9,12 +9,13 @@ import ../../src/customers
 import ../../src/products { ListedProduct }
 import ./basket
 import ./layout { Shell }
-import ./limit_parts { LimitMeter, more_parcels }
+import ./limit_parts { HoldNotice, LimitMeter, hold_advice, more_parcels }
 import ./limit_screen { what_would_raise }
 
 view ShopScreen(edit search: Text = "", edit category: Category? = none) at "/shop" in Shell {
   live on_sale = await Server.products.on_sale()
   live allowance = await Server.customers.my_allowance()
+  live hold = await Server.customers.my_hold()
   live lines = basket.lines_among(@on_sale)
   live categories = Category.all.filter(it => @on_sale.any(listed => listed.product.category == it))
   live shown = @on_sale.filter(listed => is_match(listed.product, @search, @category))
@@ -22,8 +23,12 @@ view ShopScreen(edit search: Text = "", edit category: Category? = none) at "/sh
   <title>"Shop"</title>
   <div class="banner">
     <h1>"You can order {naira(@allowance.left())} now, and pay at the door."</h1>
-    <p>"{what_would_raise(@allowance)} " <a href="/limit">"See your ladder"</a></p>
+    <p>
+      if @hold is none { "{what_would_raise(@allowance)} " }
+      <a href="/limit">"See your ladder"</a>
+    </p>
   </div>
+  <HoldNotice hold={@hold}/>
   <div class="finder">
     <input type="search" aria-label="Search" placeholder="Search the shop" value={edit @search}/>
     <div class="chips" role="group" aria-label="Categories">
@@ -41,7 +46,9 @@ view ShopScreen(edit search: Text = "", edit category: Category? = none) at "/sh
     <p class="empty">"We have nothing like that. Try another word or category."</p>
   }
   <ul class="products">
-    for listed in @shown { <ProductCard listed={listed} allowance={@allowance}/> }
+    for listed in @shown {
+      <ProductCard listed={listed} allowance={@allowance} has_hold={@hold is not none}/>
+    }
   </ul>
   if not @lines.is_empty() {
     <BasketBar total={total_of(@lines)} allowance={@allowance}/>
@@ -53,9 +60,9 @@ fn is_match(product: Product, search: Str, category: Category?) -> Bool {
     and text_search.contains("{product.name} {product.description}", search.trim())
 }
 
-view ProductCard(listed: ListedProduct, allowance: Allowance) {
+view ProductCard(listed: ListedProduct, allowance: Allowance, has_hold: Bool) {
   live product = listed.product
-  live obstacle = obstacle_to(@product.price, allowance)
+  live obstacle = obstacle_to(@product.price, allowance, has_hold)
 
   <li class="card product" class.locked={@obstacle is not none}>
     <div class="picture {@product.category.name}" aria-hidden="true">{@product.picture.emoji}</div>
@@ -77,14 +84,15 @@ view ProductCard(listed: ListedProduct, allowance: Allowance) {
 }
 
 // What has to happen before an order of this much can be placed, or none if it can be now.
-fn obstacle_to(amount: Int, allowance: Allowance) -> Text? {
+fn obstacle_to(amount: Int, allowance: Allowance, has_hold: Bool) -> Text? {
   match allowance.reach(amount) {
     :now => none
+    :beyond_the_ladder => "Above our highest limit"
+    _ if has_hold => Text(hold_advice)
     :after_open_orders => "Pay for your open orders first"
     :after_accepting(parcels) => "Accept {more_parcels(parcels)} first"
     :after_accepting_and_paying(parcels) =>
       "Accept {more_parcels(parcels)}, and leave nothing unpaid"
-    :beyond_the_ladder => "Above our highest limit"
   }
 }
 
