@@ -1,10 +1,14 @@
 // Plays generated days against the real server and a plain model of the brief and NOTES.md, which
 // shares none of the server's code.
 import calls { Edit, ExportCall }
+import extra/data_table { Query }
 import server/scenarios { TestClient, kill, start, wait }
+import ../share/cash { Amount, Kind }
 import ../share/ladder { Ladder, Limit }
 import ../share/parcel { Dispute, Status }
 import ./account { signed_in }
+import ./books
+import ./ceiling { set_ceiling }
 import ./customers
 import ./helpers { line_of, open_shop, placing, seen }
 import ./limits
@@ -16,6 +20,8 @@ import ./people
 import ./people { invited }
 import ./roles { Role }
 import ./rounds
+import ./settling
+import ./settling { at_line }
 
 type Who = ada | bo | rex | tim | manager
 type Bars = Int where 1 <= it <= 8  // of black soap, at ₦2,500
@@ -24,7 +30,10 @@ type Rungs = Int where 2 <= it <= 5
 
 type Act = cancel | pick_up | bring_back | record(Outcome) | correct(Outcome) | dispute | uphold
 
-// A u8 chooses among the people or the parcels that the event could apply to.
+type Settlement = hand_in | write_off | pay_back
+type Part = one_naira | half | all | one_too_many  // of what's owed, whichever way
+
+// A u8 chooses among the people, the parcels or the lines that the event could apply to.
 type Event =
   | place(choice: u8, bars: Bars)
   | place_and_pick_up(choice: u8)
@@ -35,6 +44,10 @@ type Event =
   | change_role(who: Who, role: Role)
   | set_disabled(who: Who, is_disabled: Bool)
   | change_ladder(rungs: Rungs)
+  | settle(choice: u8, settlement: Settlement, part: Part)
+  | attempt_to_settle(who: Who, choice: u8)
+  | reverse_line(choice: u8)
+  | change_ceiling(bars: Bars?)
   | pass(hours: Hours)
   | restart
 
@@ -52,12 +65,16 @@ data Parcel {
   day: Int? = none,  // of its visit
 }
 
+data Entry { rider: Who, maker: Who, day: Int, kind: Kind, amount: Int }
+
 data Model {
   limits: List<Limit> = [15_000, 25_000, 50_000, 80_000, 120_000, 200_000],
   roles: List<Role> = [:customer, :customer, :rider, :rider, :manager],  // by Who
   disabled: List<Who> = [],
   parcels: List<Parcel> = [],
-  visits: List<Int> = [],  // places in `parcels`, in the order that they were recorded
+  visits: List<Int> = [],     // places in `parcels`, in the order that they were recorded
+  entries: List<Entry> = [],  // in everyone's cash books
+  ceiling: Int? = none,
   hour: Int = 10,  // since the first midnight in Lagos. A scene starts just after 10:00 there.
 }
 
@@ -95,6 +112,27 @@ fn Model.status_shown(self, parcel: Parcel) -> Status {
   if @holds(parcel) { :on_hold } else { parcel.status }
 }
 
+fn Model.book(self, who: Who) -> List<Entry> { @entries.filter(it => it.rider == who) }
+
+fn Model.balance(self, who: Who) -> Int { @book(who).sum(it => it.amount) }
+
+fn Model.write(edit self, rider: Who, maker: Who, kind: Kind, amount: Int) {
+  @entries.push(Entry { rider, maker, day: @today(), kind, amount })
+}
+
+// How far over the ceiling a parcel would take a rider, if it's refused for that.
+fn Model.over_ceiling(self, who: Who, total: Int) -> Int? {
+  most = try @ceiling
+  owed = if @balance(who) < 0 { 0 } else { @balance(who) }
+  if owed == 0 and @carried_by(who).is_empty() { return none }
+  over = owed + @carried_by(who).sum(it => it.total) + total - most
+  if over > 0 { over } else { none }
+}
+
+fn Model.may_settle(self, who: Who, rider: Who) -> Bool {
+  not @disabled.has(who) and @role(who) is :manager and who != rider
+}
+
 fn Model.allows(self, who: Who, at: Int, act: Act) -> Bool {
   if @disabled.has(who) { return false }
   Parcel { owner, status, rider, has_left, dispute, .. } = @parcels[at]
@@ -104,7 +142,10 @@ fn Model.allows(self, who: Who, at: Int, act: Act) -> Bool {
   match act {
     :cancel => (who == owner and status is :waiting and not has_left)
       or (manages and status is :waiting | :on_the_way)
-    :pick_up => rides and status is :waiting and not @holds(@parcels[at])
+    :pick_up => rides
+      and status is :waiting
+      and not @holds(@parcels[at])
+      and @over_ceiling(who, @parcels[at].total) is none
     :bring_back => carries or (manages and status is :on_the_way)
     :record(_) => carries
     :correct(outcome) => manages
@@ -120,6 +161,15 @@ fn Model.follow(edit self, who: Who, at: Int, act: Act) {
   if act is :record(_) {
     @visits.push(at)
     @parcels[at].day = @today()
+  }
+
+  Parcel { number, total, status, rider, .. } = copy @parcels[at]
+  match (act, rider) {
+    (:record(:accepted), _) => @write(who, who, :accepted(number), total)
+    (:correct(:accepted), some(recorder)) => @write(recorder, who, :correction(number), total)
+    (:correct(_), some(recorder)) if status is :accepted =>
+      @write(recorder, who, :correction(number), -total)
+    else => {}
   }
 
   edit parcel = @parcels[at]
@@ -210,6 +260,48 @@ fn Shop.place_and(edit self, choice: u8, acts: [Act]) {
   for act in acts { @do_allowed([at], choice / 2, act) }
 }
 
+// Sends a call that adds a line, if the model allows it.
+fn Shop.try_line(edit self, is_allowed: Bool, entry: Entry, call: ExportCall<()>) {
+  if is_allowed and @model.may_settle(entry.maker, entry.rider) {
+    @client(entry.maker).send(call)
+    @model.entries.push(entry)
+  } else {
+    expect @client(entry.maker).send(call) fails e and e.kind is :invalid | :forbidden | :signed_out
+  }
+}
+
+fn Shop.settle(edit self, maker: Who, choice: u8, settlement: Settlement, part: Part) {
+  rider = chosen(@model.entries, choice)?.rider else return
+  (balance, book) = (@model.balance(rider), at_line(@ids[Int(rider)], @model.book(rider).size))
+  amount = Amount.of(match part {
+    :one_naira => 1
+    :half => balance.abs() / 2
+    :all => balance.abs()
+    :one_too_many => balance.abs() + 1
+  }) else return
+
+  (kind, change, most, call): (Kind, Int, Int, ExportCall<()>) = match settlement {
+    :hand_in => (:hand_in, -amount, balance, Server.settling.hand_in(book, amount))
+    :write_off =>
+      (:write_off("Why"), -amount, balance, Server.settling.write_off(book, amount, "Why"))
+    :pay_back => (:pay_back, amount, -balance, Server.settling.pay_back(book, amount))
+  }
+
+  @try_line(amount <= most, Entry { rider, maker, day: @model.today(), kind, amount: change }, call)
+}
+
+fn Shop.reverse_line(edit self, choice: u8) {
+  rider = chosen(@model.entries, choice)?.rider else return
+  book = @model.book(rider)
+  number = book.size - Int(choice) % book.size
+  (line, kind) = (book[number - 1], Kind.reversal(number, "Why"))
+  @try_line(
+    line.kind is :hand_in | :write_off(_) | :pay_back and not book.any(it => it.kind == kind),
+    Entry { rider, maker: :manager, day: @model.today(), kind, amount: -line.amount },
+    Server.settling.reverse_line(at_line(@ids[Int(rider)], book.size), number, "Why"),
+  )
+}
+
 fn Shop.play(edit self, event: Event) {
   (manager, places) = (@client(:manager), List.filled_by(@model.parcels.size, i => i))
   match event {
@@ -233,6 +325,13 @@ fn Shop.play(edit self, event: Event) {
       @model.limits = List.filled_by(rungs, i => Limit((i + 1) * 5_000))
       change = Edit.of(manager.send(Server.limits.current()), Ladder { limits: @model.limits })
       _ = manager.send(Server.limits.update(change))
+    }
+    :settle(choice, settlement, part) => @settle(:manager, choice, settlement, part)
+    :attempt_to_settle(who, choice) => @settle(who, choice, :hand_in, :one_naira)
+    :reverse_line(choice) => @reverse_line(choice)
+    :change_ceiling(bars) => {
+      set_ceiling(manager, bars.map(count => Amount(count * 2_500)))
+      @model.ceiling = bars.map(count => count * 2_500)
     }
     :pass(hours) => {
       week = @model.today() / 7
@@ -261,6 +360,12 @@ fn Shop.compare_customer(self, who: Who) {
   }
 
   expect (allowance.limit(), allowance.unpaid) == (@model.limit(who), @model.unpaid(who))
+  if @model.role(who) is :customer {
+    has_hold = @model.parcels.any(it => it.owner == who and @model.holds(it))
+    expect @client(who).send(Server.customers.my_hold())?.excess
+      == if has_hold { some(@model.unpaid(who) - @model.limit(who)) } else { none }
+  }
+
   expect (@client(who).send(Server.customers.my_moves()).first()?.to_rung else 1) == allowance.rung
   expect @client(who)
       .send(Server.orders.mine())
@@ -302,6 +407,28 @@ fn Shop.compare_round(self, who: Who) {
     == @model.carried_by(who).map(it => (it.number, Text(it.owner.name)))
   expect round.done.map(it => it.number).sorted() == numbers(@model.done_today_by(who))
   expect round.cash == cash(@model.done_today_by(who))
+  expect (round.purse.balance, round.purse.ceiling) == (@model.balance(who), @model.ceiling)
+  for parcel in round.waiting {
+    expect round.purse.excess_with(parcel.total) == @model.over_ceiling(who, parcel.total)
+  }
+}
+
+fn Shop.compare_books(self) {
+  listed = Who.all.filter(who => @model.role(who) is :rider or not @model.book(who).is_empty())
+  expect @client(:manager).send(Server.books.list()).map(it => (copy it.name, it.balance)).sorted()
+    == listed.map(who => (Text(who.name), @model.balance(who)))
+
+  for who in listed {
+    (book, query) = (@model.book(who), Query { page_size: 100 })
+    lines = @client(:manager).send(Server.books.one(@ids[Int(who)], query)).lines.rows.reversed()
+    expect lines.size == book.size
+    for i, line in lines {
+      expect (line.kind, line.amount) == (book[i].kind, book[i].amount)
+      expect line.made_by.lower_ascii() == book[i].maker.name
+      expect line.balance == book[..i + 1].sum(it => it.amount)
+      expect 24h * book[i].day <= line.at - first_midnight < 24h * (book[i].day + 1)
+    }
+  }
 }
 
 fn Shop.compare_overview(self) {
@@ -310,6 +437,7 @@ fn Shop.compare_overview(self) {
   expect shown.waiting == parcels.count(it => @model.status_shown(it) is :waiting)
   expect shown.on_hold == parcels.count(it => @model.holds(it))
   expect shown.on_the_way == parcels.count(it => it.status is :on_the_way)
+  expect shown.riders_owe == Who.all.map(who => @model.balance(who)).filter(it => it > 0).sum()
   expect shown.disputes.map(it => it.number) == numbers(parcels.filter(it => it.dispute is :open))
   expect shown.over_limit.map(it => (copy it.name, it.unpaid, it.limit)).sorted()
     == Who.all
@@ -340,11 +468,12 @@ fn play_and_compare(events: [Event]) {
       }
 
       shop.compare_overview()
+      shop.compare_books()
     }
   })
 }
 
-test "every limit and total matches a plain model, after any run of events" (events: [Event; 40])
+test "every limit and total matches a plain model, after any run of events" (events: [Event; 55])
     with scenarios {
   set_time_limit(5m)
   play_and_compare(events)
@@ -409,5 +538,33 @@ test "they match as each cause of a hold comes and goes" with scenarios {
     :attempt(:tim, 3, :pick_up),
     :attempt(:ada, 1, :cancel),
     :attempt(:tim, 3, :pick_up),
+  ])
+}
+
+test "they match as cash is settled, reversed and corrected under a ceiling" with scenarios {
+  play_and_compare([
+    Event.place_and_visit(0, :accepted),
+    :place_and_visit(1, :accepted),
+    :change_ceiling(2),
+    :place(0, 1),
+    :attempt(:rex, 2, :pick_up),
+    :settle(0, :hand_in, :half),
+    :attempt(:rex, 2, :pick_up),  // This takes him exactly to the ceiling.
+    :settle(0, :write_off, :one_too_many),
+    :settle(0, :write_off, :all),
+    :attempt(:manager, 0, :correct(:refused)),
+    :pass(24),
+    :settle(0, :pay_back, :half),
+    :reverse_line(0),
+    :reverse_line(1),
+    :reverse_line(4),
+    :change_role(:rex, :manager),
+    :attempt(:rex, 0, :correct(:accepted)),
+    :attempt(:rex, 0, :correct(:shop_fault)),
+    :attempt(:manager, 0, :correct(:accepted)),
+    :attempt_to_settle(:rex, 0),
+    :restart,
+    :change_role(:tim, :manager),
+    :attempt_to_settle(:tim, 0),
   ])
 }
