@@ -256,6 +256,7 @@ address svg { flex: none; margin-top: .2em; color: var(--muted-foreground) }
 .door-buttons :is(.primary, .ghost) { grid-column: 1 / -1 }
 
 /* Cash books */
+.waiting .danger { color: var(--destructive) }
 .book small { display: block; color: var(--muted-foreground); font-weight: normal }
 
 /* The manager's overview */
