@@ -46,6 +46,8 @@ pub fn Purse.excess_with(self, total: Int) -> Int? {
   // A dear parcel is never stuck.
   claim if @balance <= 0 and @carrying == 0 { result is none }
 
-  (ceiling, held) = (try @ceiling, max(0, @balance) + @carrying)
-  if held == 0 or held + total <= ceiling { none } else { held + total - ceiling }
+  ceiling = try @ceiling
+  if @balance <= 0 and @carrying == 0 { return none }
+  held = max(0, @balance) + @carrying + total
+  if held > ceiling { held - ceiling } else { none }
 }

@@ -265,6 +265,7 @@ pub fn may_write_in(user: User, rider_id: Str) -> Bool {
 }
 
 pub fn check_may_write_in(user: User, rider_id: Str) {
+  check_role(user, :manager)
   if not may_write_in(user, rider_id) {
     fail calls.forbidden("Only another manager can change your own cash book.")
   }

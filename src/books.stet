@@ -41,6 +41,17 @@ export query one(staff: Staff, db: State, id: Text, query: Query) -> BookPage {
 }
 
 pub fn page_of(user: User, db: State, rider_id: Text, query: Query) -> BookPage {
+  // Only a manager or the book's own rider gets a page, and each line on it is from that book.
+  claim if succeeds {
+    (user.role >= Role.manager.rank() or (user.role >= Role.rider.rank() and rider_id == user.id))
+      and result.balance == db.book_of(rider_id).balance
+      and every row in result.lines.rows {
+        db.cash_lines.row((rider_id, row.number)) is some(saved)
+          and (row.at, row.kind, row.amount, row.balance)
+            == (saved.at, saved.kind, saved.amount, saved.balance)
+      }
+  }
+
   book = access.book_to_read(db, user, rider_id)
   name = db.name_of(rider_id) else fail calls.not_found("We can't find that rider.")
   numbers = query.page_of(List.filled_by(book.lines, i => book.lines - i))

@@ -11,6 +11,7 @@ import ../share/parcel { Action, Note, Step, Version }
 import ./access
 import ./book
 import ./ceiling
+import ./ceiling { carries_one_more }
 import ./history_changes { correction_keeps_its_place, new_outcome_comes_last }
 import ./history_spec { all_are_numbered }
 import ./holds
@@ -57,6 +58,8 @@ export mutation pick_up(user: User, edit db: State, edit tx: Tx, seen: Seen<Vers
   }
 
   move(edit db, tx, seen.value.number, order, :on_the_way(user.id), :picked_up, "")
+  proof carries_one_more(old db, db, user.id, seen.value.number)
+  prove db.carried_by(user.id) == (old db).carried_by(user.id) + order.total
 }
 
 // For another try, as when nobody was at home.
