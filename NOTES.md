@@ -84,7 +84,9 @@ Each says what the app does today, and what it could do instead.
 - A balance below zero is shown as what the shop owes the rider.
 - A shop starts with empty books and no ceiling, and so does one that was saved before there were books. Correcting a parcel from before then still makes its line.
 - Before saving a correction that makes a line, the manager is told the rider and the amount. A manager isn't offered one that would make a line in their own book.
-- The manager's list of books has every rider and anyone else with a book, disabled or not, with the most owed first. A book has its newest line first.
+- The manager's list of books has every rider and anyone else with a book, disabled or not, with the most owed first. A book has its newest line first, and is read a page at a time.
+- A book's lines are numbered from 1. A reversal names the line that it undoes, and that line is marked as reversed.
+- A hand-in and a pay-back take no reason.
 - The manager's first screen shows the total that riders owe, which isn't reduced by what the shop owes others.
 - A rider's round shows their balance and any ceiling, and leads to their book.
 - An order has up to 50 products, and up to 99 of each. Stock isn't counted.

@@ -1,10 +1,10 @@
 # Pay at the Door
 
-A cash-on-delivery shop in which trust is earned one parcel at a time. Each customer stands on a ladder of limits on how much they may have on order unpaid. An accepted parcel is one rung up, a refusal is two down, and the shop's own failures change nothing. A waiting parcel is on hold while its customer is over their limit or disabled.
+A cash-on-delivery shop in which trust is earned one parcel at a time. Each customer stands on a ladder of limits on how much they may have on order unpaid. An accepted parcel is one rung up, a refusal is two down, and the shop's own failures change nothing. A waiting parcel is on hold while its customer is over their limit or disabled. Each rider has a cash book, and the manager may set a ceiling on how much of the shop's money they set off with.
 
 - **Customers** order within their limit, see what would raise it, and can dispute a refusal.
-- **Riders** pick up parcels, record what happened at the door, and see the cash that they've collected.
-- **The manager** keeps the products and the ladder, sees what a new ladder would do before saving it, and corrects outcomes.
+- **Riders** pick up parcels, record what happened at the door, and read their own cash book.
+- **The manager** keeps the products and the ladder, sees what a new ladder would do before saving it, corrects outcomes, and settles the riders' cash under Cash.
 
 NOTES.md has the rules, and any questions that are still open.
 
@@ -29,7 +29,14 @@ For every mutation, including any that's added later (src/state.stet and src/ord
 - Only the rider who carries a parcel records its outcome, and only a manager changes that. Neither can do so for their own order.
 - Only a refusal is disputed, by its customer, and only once. Only a manager answers, and a correction never leaves a dispute open.
 - Each change to an order adds one entry to its log, and leaves the earlier ones alone. The entry says truly what was done, by whom and when, and has a reason wherever NOTES.md asks for one.
-- Only a manager changes the products, the ladder or someone else's name.
+- Only a manager changes the products, the ladder, the ceiling or someone else's name.
+
+For every mutation too, about cash (src/state.stet and src/cash_rules.stet):
+- A balance is the sum of its book's lines, and no line is ever changed or removed. A new line comes last, and says truly who made it, when, and what the balance then was.
+- Whenever a parcel becomes or stops being accepted, exactly one line for its total goes in the book of the rider who recorded it. A parcel gets no other line.
+- Every line but a rider's own delivery is made by a manager, and never in their own book.
+- A hand-in or a write-off is for ₦1 up to what the rider owes, and a pay-back for ₦1 up to what the shop owes them. A reversal is the opposite of one of those that hasn't been reversed before. A write-off or a reversal has a reason.
+- No pick-up takes a rider past the ceiling, unless they owed nothing and carried nothing. What they carry is the sum of their parcels that are on the way. As with orders, that covers two at once.
 
 From the door to the limit (src/standing.stet, src/history_changes.stet and share/ladder.stet):
 - A customer's history has the outcome of each of their parcels, once, and no others. A new outcome comes last, a correction keeps its place, and nothing else changes it.
@@ -41,36 +48,39 @@ Holds (src/holds.stet, src/access.stet, src/people.stet and src/limits.stet):
 - Disabling or enabling someone changes no order, history or rung, and changing the ladder changes no order or history. Nothing is saved for a hold.
 
 What a customer is told (share/allowance.stet):
-- The advice for an amount that's out of reach is enough to bring it in, and never asks for more parcels than it takes. It takes no account of holds. Putting it into words is only tested.
+- The advice for an amount that's out of reach is enough to bring it in, and never asks for more parcels than it takes. Putting it into words is only tested, and so is replacing it during a hold.
 
-That the right requests are taken (src/checkout.stet and src/parcels.stet):
+That the right requests are taken (src/checkout.stet, src/parcels.stet and src/settling.stet):
 - An order is refused exactly when it isn't a customer's, is over the limit, would be their 101st of the day, or has a basket that's empty, too long, out of date or lists a product twice. Otherwise it's saved with the lines and the address that were sent.
-- Canceling, picking up, bringing back, recording, correcting, disputing and upholding are each taken exactly when NOTES.md allows it and the order hasn't changed since it was seen. Each is saved as it was asked for, and changes no other order.
+- Canceling, picking up, bringing back, recording, correcting, disputing and upholding are each taken exactly when NOTES.md allows it and the order hasn't changed since it was seen. Each is saved as it was asked for, and changes no other order. So the ceiling stops none of them but a pick-up.
+- A hand-in, a write-off, a pay-back and a reversal are each taken exactly when NOTES.md allows it and the book hasn't changed since it was seen. Each is saved as it was asked for, and adds no other line.
 
-Who sees what (src/main.stet, src/access.stet and src/privacy.stet):
+Who sees what (src/main.stet, src/access.stet, src/books.stet and src/privacy.stet):
 - A saved address can be read only through one function, which gives an order's own address, and only to its customer, a manager, or the rider who is carrying it. The area is also copied to the order, for riders to choose by, and that copy isn't covered.
 - The two functions that fetch a customer's orders give just the orders that were asked for, and only to that customer or a manager. That no query goes round them is only tested.
-- Only eight functions can read a saved name, each of which makes one query's reply, and five of those are meant for the manager. That those five refuse anyone else is only tested. In the other three, a name makes no difference to the reply or the refusal, unless it's for that person, a manager, a rider who is carrying their parcel, or a customer whose order they've handled.
+- The function that makes a page of a cash book answers only a manager or that book's rider, and its balance and each line on it are that book's. That a page leaves no line out, and that no other query shows someone another's cash, are only tested.
+- Only ten functions can read a saved name, each of which makes one query's reply, and six of those are meant for the manager. That those six refuse anyone else is only tested. In the other four, a name makes no difference to the reply or the refusal, unless it's for that person, a manager, a rider who is carrying their parcel or in whose book they've made a line, or a customer whose order they've handled.
 
 A day starts at midnight in Lagos, to the microsecond (src/shop_day.stet).
 
 ### Where the proofs stop
 - They take Stet's store and sign-in on trust, including who is calling, what their role is, who is disabled, and that `Staff` refuses anyone but a manager.
 - They say nothing of a call that panics, runs out of time or meets a full disk. That a valid request gets through the real server is only tested.
-- The rules are about changes, so they don't vouch for rows that an earlier release saved. A new release checks four things of those rows, and won't start if one is false: the totals, the order numbers, that each order has an address, and that no history has a gap or a repeat.
+- The rules are about changes, so they don't vouch for rows that an earlier release saved. A new release checks six things of those rows, and won't start if one is false: the totals, the order numbers, that each order has an address, that no history has a gap or a repeat, and each book's balance and count of lines.
 - The proofs about names and addresses don't cover how long a reply takes, or one that somebody types into a reason.
 
 ## What's checked at run time
 
-- Each ladder, product, name, address and reason is checked against its type as it comes in. That's what makes each rung allow more than the one below it.
+- Each ladder, product, name, address, amount and reason is checked against its type as it comes in. That's what makes each rung allow more than the one below it.
 
 ## What's only tested
 
-- Limits, orders, holds, each rider's round and cash, and the manager's overview are compared with a plain model (src/standing.tests). Its generated runs have every step of an order, attempts by the wrong person, changes of role, disabled accounts, new ladders, passing days and restarts.
-- No route shows a customer's orders to another customer, an outcome to a rider who didn't record it, a dispute to any rider, or a member's email address to anyone but a manager (src/access.tests). A rider can tell that a parcel is on hold, though, and may guess why.
+- Limits, orders, holds, each rider's round and cash book, the ceiling, and the manager's overview are compared with a plain model (src/standing.tests). Its generated runs have every step of an order, settling and reversing, attempts by the wrong person, changes of role, disabled accounts, new ladders and ceilings, passing days and restarts.
+- No route shows a customer's orders to another customer, an outcome to a rider who didn't record it, a dispute or a correction's reason to any rider, a cash book to another rider or a customer, or a member's email address to anyone but a manager (src/access.tests). A rider can tell that a parcel is on hold, though, and may guess why. They may also guess at a dispute from a correction in their book.
 - Each screen in a role's menu, and the basket, opens only for that role, apart from one's own account and orders (src/roles.tests).
-- That the manager's changes to products, the ladder and people are taken, and that only a manager gives out roles.
-- The manager's tables, the preview of a new ladder, and all that the page shows.
+- That the manager's changes to products, the ladder, the ceiling and people are taken, and that only a manager gives out roles.
+- That a shop saved before there were cash books opens, with empty books and no ceiling (test/upgrade.py).
+- The manager's tables, the total that riders owe, the preview of a new ladder, and all that the page shows.
 - Races, lost replies and crashes.
 
 ## The code
@@ -85,6 +95,6 @@ Stet's pages are experimental, and have been tried mostly in Chromium.
 For a hosting service, run `stet release --verify --target x86_64-linux-gnu` and then `stet deploy docker`, which adds a Dockerfile and out/backup. Ship everything in out/, and give it these settings. `stet doc DEPLOY BACKUPS` has the rest.
 - HOST=0.0.0.0 serves other machines, and PORT is 8080 by default. HOSTS lists the names that people call it by, separated by commas, such as notes.example.com or a router's nas.lan or nas.fritz.box. The server refuses any other, apart from an address or a local name such as localhost.
 - STET_BEHIND_PROXY=https says that a proxy in front of it handles TLS. With no proxy, as on a local network, set it to `none`. Passwords and cookies then travel unencrypted.
-- DATA is the folder that it saves in, which has to be on a disk that lasts. After the first start, set DATA_THERE=1, so that it won't start empty if that disk is missing. Back it up with `out/backup --from FOLDER --to NEW_FOLDER`, and never with cp.
+- DATA is the folder that it saves in, which has to be on a disk that lasts. After the first start, set DATA_THERE=1, so that it won't start empty if that disk is missing. Back it up with `out/backup --from FOLDER --to NEW_FOLDER`, and never with cp. A release from before the cash books won't start on data that has a line or a ceiling, so back up before that update.
 - ADMIN_EMAIL and ADMIN_PASSWORD add a manager. Use an address that's yours, since its mail can reset the password. If no manager can sign in, a new address adds another. Any manager can demote or disable the others.
 - SMTP is the mail relay's HOST:PORT, and SMTP_LOGIN is user:password@HOST if it needs a login. MAIL_FROM is the sender's address, and SITE_URL is where a mail's links lead.

@@ -79,6 +79,8 @@ pub fn State.carried_by(self, rider_id: Text) -> Int {
   claim result == sum_of_totals(on_the_way_with(@orders.entries(), rider_id))
 
   rows = @orders.all_with_key(it => it.carrier, rider_id).to_list()
+
+  // The index gives the same rows as the claim's filter, and in the same order.
   spec carried = on_the_way_with(@orders.entries(), rider_id)
   prove every i in 1..rows.size { rows[i - 1].0 < rows[i].0 }
   prove every row in rows {
@@ -103,6 +105,7 @@ pub fn State.carried_by(self, rider_id: Text) -> Int {
   rows.sum(row => row.1.total)
 }
 
+// What the claim above means.
 pub spec fn on_the_way_with(rows: [(Int, Order)], rider_id: Text) -> [(Int, Order)] {
   rows.filter(row => row.1.stage == :on_the_way(rider_id))
 }
