@@ -3,7 +3,7 @@
 ## Open questions
 Each says what the app does today, and what it could do instead.
 
-- **Should a former rider who is now a customer see their own cash book?** They don't, since customers see none of this, even if they still owe or are owed. The manager still sees and settles it. Instead, anyone with a book could read their own.
+- **Should "Write off small balances" cover the book of the manager who uses it?** It was asked to cover every book that owes little enough, but no manager makes a line in their own book. So a manager who used to ride is told that theirs is left out, and another manager can write it off. Instead, small balances could be an exception to that rule.
 
 ## Rules that must always hold
 
@@ -43,9 +43,14 @@ Each says what the app does today, and what it could do instead.
 - Only a manager settles cash. A hand-in or a write-off is from ₦1 up to what the rider owes, and a pay-back from ₦1 up to what the shop owes them.
 - Only those three can be reversed, each once, whatever the balance. A reversal adds the opposite line.
 - A write-off and a reversal each need a reason.
-- Settling or reversing is refused if the book has changed since the manager saw it.
-- No manager makes a line in their own book, even by a correction.
+- No book is settled, and none of its lines reversed, if it has changed since the manager saw it.
+- No manager makes a line in their own book, even by a correction or by writing off small balances.
 - Nobody but a manager sees another person's book.
+
+### Small balances
+- Only a manager sees which books an amount covers, or writes them off.
+- Only books that the manager was shown are written off, each once, and for exactly the amount that was shown.
+- A book that owes more than the amount, owes nothing, or is owed by the shop gets no line.
 
 ### The cash ceiling
 - Only the manager sets, changes or removes the ceiling. It's one for all riders, from ₦1.
@@ -84,9 +89,14 @@ Each says what the app does today, and what it could do instead.
 - A balance below zero is shown as what the shop owes the rider.
 - A shop starts with empty books and no ceiling, and so does one that was saved before there were books. Correcting a parcel from before then still makes its line.
 - Before saving a correction that makes a line, the manager is told the rider and the amount. A manager isn't offered one that would make a line in their own book.
-- The manager's list of books has every rider and anyone else with a book, disabled or not, with the most owed first. A book has its newest line first, and is read a page at a time.
+- The manager's list of books has every rider and anyone else with a book, disabled or not, with the most owed first, and by name among equals. A book has its newest line first, and is read a page at a time.
 - A book's lines are numbered from 1. A reversal names the line that it undoes, and that line is marked as reversed.
 - A hand-in and a pay-back take no reason.
+- "Write off small balances" takes an amount from ₦1, and one reason. It covers each book that owes from ₦1 up to and including that amount, whatever its owner's role, and disabled or not.
+- Before that's saved, the manager sees each name and amount, in the same order as the list of books, and the total. Going back keeps what they typed. If no book is covered, there's nothing to confirm.
+- Each of those books gets an ordinary write-off of its whole balance, which can be reversed by itself. One that has gained a line since it was shown is skipped, even if it owes the same again, and the rest go through. One that has only since become small enough isn't added.
+- The manager is then told how many books were written off, their total, and whose were skipped.
+- A former rider who is now a customer doesn't see their book, even if they still owe or are owed. The manager still sees and settles it.
 - The manager's first screen shows the total that riders owe, which isn't reduced by what the shop owes others.
 - A rider's round shows their balance and any ceiling, and leads to their book.
 - An order has up to 50 products, and up to 99 of each. Stock isn't counted.
