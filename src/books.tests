@@ -222,3 +222,16 @@ test "someone with a book stays in the list when they change role or are disable
       == ["rex Now a {role.name} Disabled", "₦21,500"]
   })
 }
+
+test "the list has no digit in its headings, and goes by name among those who owe the same" {
+  open_shop(() => {
+    for i, name in ["Vic", "ben", "Ẹniọla", "Ade"] {
+      signed_in("manager").send(Server.people.invite(name, "rider{i}@example.com", :rider))
+    }
+
+    _ = rex_after_a_round()
+    office = signed_in("manager").open_tab("/cash")
+    expect office.texts(css("tbody a")) == ["rex", "Ade", "ben", "Ẹniọla", "Vic"]
+    expect office.texts(css("thead th")) == ["Rider", "Owes"]
+  })
+}

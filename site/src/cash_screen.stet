@@ -1,6 +1,7 @@
 // The manager's list of cash books, and the ceiling.
 import editing { Draft }
 import extra/data_table { DataTable }
+import extra/text_order
 import widgets/toasts
 import ../../share/cash { Amount }
 import ../../src/books { BookRow }
@@ -15,8 +16,10 @@ view CashScreen() at "/cash" in Shell {
     data_table.column("name", "Rider"),
     data_table.column("balance", "Owes", cell_class: "card-top"),
   ]
-  live table =
-    data_table.table(@riders, row => copy row.id, @columns, default_sort: "-balance,name")
+
+  // A table that sorts by two columns numbers their headings, so it's given the rows by name.
+  live by_name = @riders.sorted_by(row => text_order.sort_key(row.name))
+  live table = data_table.table(@by_name, row => copy row.id, @columns, default_sort: "-balance")
 
   <title>"Cash"</title>
   <hgroup>
