@@ -182,6 +182,7 @@ const not_for_customers: List<Text> = [
   "/_calls/books/*",
   "/_calls/ceiling/*",
   "/_calls/settling/*",
+  "/_calls/small_balances/*",
   "/_calls/overview/*",
   "/_calls/registers/*",
   "/_calls/customers/one",

@@ -23,6 +23,7 @@ import ./privacy
 import ./registers
 import ./rounds
 import ./routes
+import ./small_balances
 import ./state { database }
 
 // Only access.address can look inside a saved address.
@@ -33,6 +34,7 @@ claim never uses private_rows.read_as except [access.address]
 claim never uses state.State.name_of except [
   account.me, books.page_of, orders.details_of, rounds.round_of,
   books.list, customers.one, overview.today, people.list, registers.customers, registers.orders,
+  small_balances.preview,
 ]
 
 fn main() {

@@ -17,6 +17,7 @@ import ./registers
 import ./reset
 import ./rounds
 import ./settling
+import ./small_balances
 import ./state { database }
 
 pub fn config() -> http.Config {
@@ -42,6 +43,7 @@ pub fn add(edit router: backend.Router) {
   reset.add_routes(edit router)
   rounds.add_routes(edit router)
   settling.add_routes(edit router)
+  small_balances.add_routes(edit router)
   backend.add_sign_out(edit router, database)
   router.background(() => account_mail.send_codes(database))
   router.background(() => account_mail.send_links(database))
