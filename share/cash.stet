@@ -5,6 +5,8 @@ import ./parcel { Note, Status }
 
 pub type Amount = Int where 1 <= it, "Enter a whole number of naira, from ₦1."
 
+pub type Reason = Note where not it.is_blank(), "Say why they're being written off."
+
 // Why a line is in a book. A correction's reason stays in its order's log, which no rider can read.
 pub type Kind =
   | accepted(order: Int)
