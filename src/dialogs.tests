@@ -26,6 +26,7 @@ table Opening  | who: Str  | address: Str   | button: Str                     | 
   hand_in      | "manager" | "/cash"        | "Record a hand-in"              | "Amount, in naira"
   write_off    | "manager" | "/cash"        | "Write some off"                | "Reason, which the rider will see"
   reverse_line | "manager" | "/cash"        | "Reverse line 2"                | "Reason, which the rider will see"
+  small_change | "manager" | "/cash"        | "Write off small balances"      | "Reason, which the riders will see"
 }
 
 fn set_up_orders() {
@@ -43,7 +44,7 @@ test "Escape closes a dialog at once if nothing is typed, and otherwise asks fir
     set_up_orders()
     opening = Opening.all[each(0..Opening.all.size)]
     tab = signed_in(opening.who).open_tab(opening.address)
-    if opening.address == "/cash" { tab.click("rex") }
+    if opening is :hand_in | :write_off | :reverse_line { tab.click("rex") }
     tab.click(opening.button)
     tab.press("escape")
     expect tab.count(css("dialog")) == 0

@@ -1,10 +1,12 @@
 import calls { ExportCall }
 import tasks
+import test_tabs { BrowserTab, css }
 import extra/data_table { Query }
-import server/scenarios { TestClient, kill, start }
+import server/scenarios { TestClient, becomes_true, kill, start, wait }
 import ./account { joined, signed_in }
 import ./books
 import ./books { book_seen_by, figures }
+import ./ceiling { set_ceiling }
 import ./helpers { deliver, open_shop, order, seen }
 import ./overview
 import ./parcels
@@ -13,7 +15,7 @@ import ./people { invited }
 import ./settling
 import ./settling { at_line }
 
-with scenarios
+with scenarios, test_tabs
 
 data Rider { client: TestClient, id: Text }
 data Shop { manager: TestClient, rex: Rider, tim: Rider, uche: Rider, vic: Rider, wale: Rider }
@@ -205,5 +207,141 @@ test "neither a rider nor a customer can see which books would be covered, or wr
     }
 
     expect shop.books() == at_first
+  })
+}
+
+// ## On the page
+
+const amount_field = "Up to, in naira"
+const reason_field = "Reason, which the riders will see"
+
+fn ask(office: BrowserTab, amount: Str, why: Str = reason) {
+  office.click("Write off small balances")
+  office.type(amount_field, amount)
+  office.type(reason_field, why)
+  office.click("Show the books")
+}
+
+fn listed(office: BrowserTab) -> Text { office.texts(css("dialog :is(li, .total) > *")).join(" ") }
+fn told(office: BrowserTab) -> List<Text> { office.texts(css("main > .alert p")) }
+fn rows(office: BrowserTab) -> Text { office.texts(css("tbody td")).join(" ") }
+
+test "the manager sees the books and their total, goes back, asks again and confirms" {
+  with_small_change(shop => {
+    office = shop.manager.open_tab("/cash")
+    expect rows(office) == "uche ₦201 tim ₦200 rex ₦50 vic ₦0 wale Shop owes ₦100"
+    expect office.texts(css("thead th")) == ["Rider", "Owes"]
+    ask(office, "200")
+    expect listed(office) == "tim ₦200 rex ₦50 Total ₦250"
+    expect office.is_focused(css("h2", text: "Write off 2 books?"))
+    office.click("Go back")
+    expect shop.books() == at_first
+    expect (office.value(amount_field), office.value(reason_field)) == ("200", reason)
+    expect office.is_focused(amount_field)
+
+    office.click("Show the books")
+    office.click("Write off ₦250")
+    expect told(office) == ["Wrote off 2 books, for ₦250 in all."]
+    expect office.count(css("dialog")) == 0
+    expect rows(office) == "uche ₦201 rex ₦0 tim ₦0 vic ₦0 wale Shop owes ₦100"
+    office.click("tim")
+    expect office.texts(css("tbody tr:first-child td"))[..3]
+      == ["3. Write-off No small change", "−₦200", "₦0"]
+    office.click("Today")
+    expect office.texts(css(".stats div:last-child > *"))[..2] == ["Riders owe", "₦201"]
+  })
+}
+
+test "a smaller amount shows fewer books, and with none there's nothing to confirm" {
+  with_small_change(shop => {
+    office = shop.manager.open_tab("/cash")
+    ask(office, "199")
+    expect listed(office) == "rex ₦50 Total ₦50"
+    office.click("Go back")
+    office.type(amount_field, "49")
+    office.click("Show the books")
+    expect office.is_visible("No book is covered") and listed(office) == ""
+    expect office.texts(css("dialog button")) == ["Go back"]
+  })
+}
+
+test "a bad amount or a blank reason is refused before any book is shown" {
+  with_small_change(shop => {
+    (amount, why, problem) = each(
+      ("0", "Why", "Enter a whole number of naira, from ₦1."),
+      ("2.50", "Why", "Enter a whole number."),
+      ("200", "", "Say why they're being written off."),
+      ("200", " \n", "Say why they're being written off."),
+    )
+    office = shop.manager.open_tab("/cash")
+    ask(office, amount, why: why)
+    expect office.has_text(css("dialog"), problem) and listed(office) == ""
+  })
+}
+
+test "what's shown doesn't follow later changes, and the manager is told whose book was skipped" {
+  with_small_change(shop => {
+    office = shop.manager.open_tab("/cash")
+    ask(office, "200")
+    deliver(shop.tim.client, order(signed_in("ada"), "Shea butter"), :accepted)
+    invited("mo", :manager).0.send(Server.settling.hand_in(at_line(shop.uche.id, 2), 1))
+    expect becomes_true(10s, () => rows(office).starts_with("tim ₦4,000 uche ₦200"))
+    expect listed(office) == "tim ₦200 rex ₦50 Total ₦250"
+
+    office.click("Write off ₦250")
+    expect told(office)
+      == ["Wrote off 1 book, for ₦50 in all.", "tim's book was skipped, because it had changed."]
+    expect shop.books() == [(3, 0), (3, 4_000), (3, 200), (2, 0), (4, -100)]
+  })
+}
+
+test "a write-off whose reply is lost is saved once, and isn't reported as skipped" {
+  with_small_change(shop => {
+    office = shop.manager.open_tab("/cash")
+    ask(office, "200")
+    office.set_network(:lost_reply(1))
+    office.click("Write off ₦250")
+    wait(45s)
+    expect told(office) == ["Wrote off 2 books, for ₦250 in all."] and shop.books() == written_off
+  })
+}
+
+test "once the manager has confirmed, they can't go back or close the dialog before they're told" {
+  with_small_change(shop => {
+    office = shop.manager.open_tab("/cash")
+    ask(office, "200")
+    office.set_network(:late_request(5s))
+    office.click("Write off ₦250")
+    office.click("Go back")
+    office.press("escape")
+    expect office.texts(css("dialog h2")) == ["Write off 2 books?"] and told(office) == []
+    wait(45s)
+    expect told(office) == ["Wrote off 2 books, for ₦250 in all."] and shop.books() == written_off
+  })
+}
+
+test "a manager is told that their own small balance is left out" {
+  with_small_change(shop => {
+    shop.manager.send(Server.people.set_role(shop.tim.id, :manager))
+    office = shop.tim.client.open_tab("/cash")
+    ask(office, "200")
+    expect office.is_visible("Your own book is left out, since only another manager can settle it.")
+    office.click("Write off ₦50")
+    expect shop.books()[..2] == [(3, 0), (2, 200)]
+  })
+}
+
+test "a rider whose small balance is written off can take a parcel that's dearer than the ceiling" {
+  with_small_change(shop => {
+    set_ceiling(shop.manager, 10_000)
+    number = order(joined("bo"), "Ofada rice")
+    (round, office) = (shop.rex.client.open_tab("/round"), shop.manager.open_tab("/cash"))
+    expect round.texts(css(".waiting .danger"))
+      == ["This would take you ₦2,550 over the cash ceiling."]
+    ask(office, "200")
+    office.click("Write off ₦250")
+    expect becomes_true(10s, () => round.is_enabled("Pick up {number}"))
+    round.click("Pick up {number}")
+    expect round.count(css(".stop")) == 1
   })
 }
