@@ -22,6 +22,8 @@ import ./roles { Role }
 import ./rounds
 import ./settling
 import ./settling { at_line }
+import ./small_balances
+import ./small_balances { Report, confirming }
 
 type Who = ada | bo | rex | tim | manager
 type Bars = Int where 1 <= it <= 8  // of black soap, at ₦2,500
@@ -47,6 +49,8 @@ type Event =
   | settle(choice: u8, settlement: Settlement, part: Part)
   | attempt_to_settle(who: Who, choice: u8)
   | reverse_line(choice: u8)
+  | look_at_small_balances(choice: u8, part: Part)
+  | confirm_small_balances
   | change_ceiling(bars: Bars?)
   | pass(hours: Hours)
   | restart
@@ -189,7 +193,15 @@ fn Model.follow(edit self, who: Who, at: Int, act: Act) {
 
 // ## Playing an event on both
 
-data Shop { clients: List<TestClient>, ids: List<Text>, model: Model = Model {} }
+// The small balances that a manager has been shown, each with its book as it then was.
+data Offer { maker: Who, books: List<(Who, List<Entry>)>, call: ExportCall<Report> }
+
+data Shop {
+  clients: List<TestClient>,
+  ids: List<Text>,
+  model: Model = Model {},
+  offer: Offer? = none,
+}
 
 fn Shop.new() -> Shop {
   cast = [invited("ada"), invited("bo"), invited("rex", :rider), invited("tim", :rider)]
@@ -270,16 +282,19 @@ fn Shop.try_line(edit self, is_allowed: Bool, entry: Entry, call: ExportCall<()>
   }
 }
 
-fn Shop.settle(edit self, maker: Who, choice: u8, settlement: Settlement, part: Part) {
-  rider = chosen(@model.entries, choice)?.rider else return
-  (balance, book) = (@model.balance(rider), at_line(@ids[Int(rider)], @model.book(rider).size))
-  amount = Amount.of(match part {
+fn Part.of(self, balance: Int) -> Amount? {
+  Amount.of(match self {
     :one_naira => 1
     :half => balance.abs() / 2
     :all => balance.abs()
     :one_too_many => balance.abs() + 1
-  }) else return
+  })
+}
 
+fn Shop.settle(edit self, maker: Who, choice: u8, settlement: Settlement, part: Part) {
+  rider = chosen(@model.entries, choice)?.rider else return
+  (balance, book) = (@model.balance(rider), at_line(@ids[Int(rider)], @model.book(rider).size))
+  amount = part.of(balance) else return
   (kind, change, most, call): (Kind, Int, Int, ExportCall<()>) = match settlement {
     :hand_in => (:hand_in, -amount, balance, Server.settling.hand_in(book, amount))
     :write_off =>
@@ -300,6 +315,43 @@ fn Shop.reverse_line(edit self, choice: u8) {
     Entry { rider, maker: :manager, day: @model.today(), kind, amount: -line.amount },
     Server.settling.reverse_line(at_line(@ids[Int(rider)], book.size), number, "Why"),
   )
+}
+
+fn Shop.look_at_small_balances(edit self, choice: u8, part: Part) {
+  maker = chosen(@model.enabled().filter(who => @model.role(who) is :manager), choice) else return
+  up_to = part.of(@model.balance(chosen(@model.entries, choice)?.rider else maker)) else return
+  covered = Who.all
+    .filter(who => who != maker and @model.balance(who) > 0 and @model.balance(who) <= up_to)
+    .sorted_by(who => (-@model.balance(who), Text(who.name)))
+
+  shown = @client(maker).send(Server.small_balances.preview(up_to))
+  expect shown.books.map(it => (copy it.name, it.balance))
+    == covered.map(who => (Text(who.name), @model.balance(who)))
+  expect shown.total == covered.sum(who => @model.balance(who))
+  books = covered.map(who => (who, @model.book(who)))
+  @offer = Offer { maker, books, call: confirming(up_to, shown.books) }
+}
+
+// The offer stays, so it may be confirmed again.
+fn Shop.confirm_small_balances(edit self) {
+  Offer { maker, books, call } = copy @offer else return
+  if @model.disabled.has(maker) or @model.role(maker) is not :manager {
+    expect @client(maker).send(call) fails e and e.kind is :forbidden | :signed_out
+    return
+  }
+
+  var expected = Report {}
+  for (rider, book) in books {
+    if @model.book(rider) == book {
+      expected.books += 1
+      expected.total += @model.balance(rider)
+      @model.write(rider, maker, :write_off("No small change"), -@model.balance(rider))
+    } else {
+      expected.skipped.push(@ids[Int(rider)])
+    }
+  }
+
+  expect @client(maker).send(call) == expected
 }
 
 fn Shop.play(edit self, event: Event) {
@@ -329,6 +381,8 @@ fn Shop.play(edit self, event: Event) {
     :settle(choice, settlement, part) => @settle(:manager, choice, settlement, part)
     :attempt_to_settle(who, choice) => @settle(who, choice, :hand_in, :one_naira)
     :reverse_line(choice) => @reverse_line(choice)
+    :look_at_small_balances(choice, part) => @look_at_small_balances(choice, part)
+    :confirm_small_balances => @confirm_small_balances()
     :change_ceiling(bars) => {
       set_ceiling(manager, bars.map(count => Amount(count * 2_500)))
       @model.ceiling = bars.map(count => count * 2_500)
@@ -566,5 +620,26 @@ test "they match as cash is settled, reversed and corrected under a ceiling" wit
     :restart,
     :change_role(:tim, :manager),
     :attempt_to_settle(:tim, 0),
+  ])
+}
+
+test "they match as books and roles change between seeing small balances and confirming"
+    with scenarios {
+  play_and_compare([
+    Event.place_and_visit(0, :accepted),
+    :place_and_visit(2, :accepted),  // Rex and Tim each owe ₦2,500.
+    :look_at_small_balances(0, :all),
+    :settle(1, :hand_in, :half),
+    :restart,
+    :confirm_small_balances,  // Tim's is skipped.
+    :confirm_small_balances,
+    :reverse_line(0),
+    :change_role(:rex, :manager),
+    :look_at_small_balances(0, :all),  // Rex looks, and isn't shown his own.
+    :change_role(:rex, :customer),
+    :confirm_small_balances,
+    :change_role(:rex, :manager),
+    :set_disabled(:tim, true),
+    :confirm_small_balances,
   ])
 }
