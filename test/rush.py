@@ -40,11 +40,15 @@ def eventually(attempt):
     raise TimeoutError(LOG.read_text())
 
 
+def mailed_codes():
+    return re.findall(r"mail: +([\w-]+)\n", LOG.read_text())
+
+
 def join(name):
-    person = Person()
+    person, earlier = Person(), len(mailed_codes())
     details = dict(name=name, email=f"{name}@example.com", password=PASSWORD)
     person.call("account/join", **details, code=None)
-    code = eventually(lambda: re.findall(r"mail: +([\w-]+)\n", LOG.read_text())[-1])
+    code = eventually(lambda: mailed_codes()[earlier])
     person.call("account/join", **details, code=code)
     return person
 
