@@ -30,7 +30,9 @@ view CashScreen() at "/cash" in Shell {
       <h1>"Cash"</h1>
       <p>"What each rider owes. Open a book to read it, or to settle it."</p>
     </hgroup>
-    <button on.click={(@is_writing_off, @receipt) = (true, none)}>"Write off small balances"</button>
+    <button on.click={(@is_writing_off, @receipt) = (true, none)}>
+      "Write off small balances"
+    </button>
   </header>
   if @receipt is some(receipt) { <ReceiptNotice receipt={receipt}/> }
   <DataTable table={@table} label="Cash books" empty="There are no riders yet.">

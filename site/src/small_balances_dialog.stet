@@ -14,7 +14,10 @@ pub data Receipt { books: Int, total: Int, skipped: List<Text> }
 
 pub fn carry_out(plan: Plan) -> Receipt {
   books = plan.preview.books
-  shown = Map.of(books, it => (copy it.rider_id, ShownBook { lines: it.lines, balance: it.balance }))
+  shown =
+    Map.of(books, it => (copy it.rider_id, ShownBook { lines: it.lines, balance: it.balance }))
+
+  // allow(unchecked-edit): No refresh changes a Plan, and a book that has changed is only skipped.
   report = await Server.small_balances.write_off(plan.up_to, Seen.of(shown), plan.reason)
   skipped_ids = Set.of(report.skipped)
   skipped = books.filter(it => skipped_ids.has(it.rider_id)).map(it => copy it.name)
@@ -33,7 +36,14 @@ pub view SmallBalancesDialog(on.confirm: Plan, on.close) {
     <form id={dialog_form} hidden={@plan is not none} on.submit={await ask(form)}>
       <h2>"Write off small balances"</h2>
       <p>"This covers each book that owes up to the amount. You'll see them before it's saved."</p>
-      <Field label="Up to, in naira" name="up_to" inputmode="numeric" autocomplete="off" autofocus={@plan is none} required/>
+      <Field
+        label="Up to, in naira"
+        name="up_to"
+        inputmode="numeric"
+        autocomplete="off"
+        autofocus={@plan is none}
+        required
+      />
       <div>
         <label>"Reason, which the riders will see" <textarea name="reason"></textarea></label>
       </div>
@@ -74,7 +84,9 @@ view PlanForm(plan: Plan, on.back, on.confirm) {
     } else {
       <ul class="list" aria-label="Books to write off">
         for book in @books {
-          <li><bdi class="grow">{book.name}</bdi><span class="number">"{naira(book.balance)}"</span></li>
+          <li>
+            <bdi class="grow">{book.name}</bdi><span class="number">"{naira(book.balance)}"</span>
+          </li>
         }
       </ul>
       <p class="total"><span>"Total"</span><strong>"{naira(plan.preview.total)}"</strong></p>
@@ -91,7 +103,9 @@ view PlanForm(plan: Plan, on.back, on.confirm) {
 pub view ReceiptNotice(receipt: Receipt) {
   <div role="alert" class="alert {if receipt.skipped.is_empty() { "success" } else { "warning" }}">
     <div class="grow">
-      <p>"Wrote off {receipt.books.with_noun("book", "books")}, for {naira(receipt.total)} in all."</p>
+      <p>
+        "Wrote off {receipt.books.with_noun("book", "books")}, for {naira(receipt.total)} in all."
+      </p>
       for i, name in receipt.skipped key i {
         <p><bdi>{name}</bdi>"'s book was skipped, because it had changed."</p>
       }
