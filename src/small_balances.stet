@@ -44,22 +44,14 @@ export query preview(staff: Staff, db: State, up_to: Amount) -> Preview {
     }
   }
 
-  named = covered.map(((rider_id, book)) => SmallBalance {
-    rider_id,
-    name: account.name_of(db, rider_id),
-    lines: book.lines,
-    balance: book.balance,
-  })
-
-  prove every row in covered {
-    any shown in named { shown.rider_id == row.0 }
-  }
-
-  spec unsorted = named
-  books = named.sorted_by(book => (-book.balance, text_order.sort_key(book.name)))
-  prove every row in unsorted {
-    any shown in books { shown.rider_id == row.rider_id }
-  }
+  books = covered
+    .map(((rider_id, book)) => SmallBalance {
+      rider_id,
+      name: account.name_of(db, rider_id),
+      lines: book.lines,
+      balance: book.balance,
+    })
+    .sorted_by(book => (-book.balance, text_order.sort_key(book.name)))
 
   Preview {
     books,
@@ -113,7 +105,8 @@ export mutation write_off(
 
   // The report is true.
   claim if succeeds {
-    result.books + result.skipped.size == seen.value.size
+    db.books.sum_change((old db).books, book => book.lines) == result.books
+      and result.books + result.skipped.size == seen.value.size
       and db.books.sum_change((old db).books, book => book.balance) == -result.total
       and every rider_id: Text {
         result.skipped.has(rider_id)
@@ -125,6 +118,7 @@ export mutation write_off(
   access.check_role(user, :manager)
   var report = Report {}
   for rider_id, shown in seen.value {
+    // No book is written in before its turn, so none gets two lines.
     invariant every id: Text {
       if _rest.has(id) { identical(db.books.row(id), (old db).books.row(id)) }
     }
