@@ -265,13 +265,16 @@ test "a smaller amount shows fewer books, and with none there's nothing to confi
   })
 }
 
-test "a bad amount or a blank reason is refused before any book is shown" {
+const too_long: Text = "ọ".repeat(301)
+
+test "a bad amount or a bad reason is refused before any book is shown" {
   with_small_change(shop => {
-    (amount, why, problem) = each(
+    (amount, why, problem): (Str, Str, Str) = each(
       ("0", "Why", "Enter a whole number of naira, from ₦1."),
       ("2.50", "Why", "Enter a whole number."),
       ("200", "", "Say why they're being written off."),
       ("200", " \n", "Say why they're being written off."),
+      ("200", too_long, "Keep this to 300 characters."),
     )
     office = shop.manager.open_tab("/cash")
     ask(office, amount, why: why)
