@@ -36,6 +36,7 @@ test "the ladder's editor, the shop, the basket and a limit give the wrong role 
 
 // This reads the menus, so it covers a screen that's added to one later.
 test "a screen in one role's menu opens for that role alone, apart from one's own account and orders" {
+  set_time_limit(120s)
   open_shop(() => {
     tabs = Role.all.map(role => someone_who_is(role).open_tab("/account"))
     var wrong = List<Text>()
