@@ -4,7 +4,7 @@ A cash-on-delivery shop in which trust is earned one parcel at a time. Each cust
 
 - **Customers** order within their limit, see what would raise it, and can dispute a refusal.
 - **Riders** pick up parcels, record what happened at the door, and read their own cash book.
-- **The manager** keeps the products and the ladder, sees what a new ladder would do before saving it, corrects outcomes, and settles the riders' cash under Cash.
+- **The manager** keeps the products and the ladder, sees what a new ladder would do before saving it, corrects outcomes, and settles the riders' cash under Cash, where small balances can be written off in one go.
 
 NOTES.md has the rules, and any questions that are still open.
 
@@ -55,11 +55,17 @@ That the right requests are taken (src/checkout.stet, src/parcels.stet and src/s
 - Canceling, picking up, bringing back, recording, correcting, disputing and upholding are each taken exactly when NOTES.md allows it and the order hasn't changed since it was seen. Each is saved as it was asked for, and changes no other order. So the ceiling stops none of them but a pick-up.
 - A hand-in, a write-off, a pay-back and a reversal are each taken exactly when NOTES.md allows it and the book hasn't changed since it was seen. Each is saved as it was asked for, and adds no other line.
 
+Writing off small balances (src/small_balances.stet):
+- The preview has every book that owes from ₦1 up to the amount, apart from the manager's own, and no other. Each has its true balance, the most owed comes first, and the total is their sum. Their names, and that none is listed twice, are only tested.
+- A confirmation is taken from a manager, and from nobody else. Each book in it that's covered and unchanged gets one write-off, with the reason given, for exactly the amount in the confirmation, and then owes nothing. No other line is made. That the page confirms just the books and amounts that it showed is only tested.
+- Whatever a browser sends, a book that owes more than the amount, owes nothing or is owed by the shop stays as it is.
+- The reply has the true count and total, and says just which books were skipped. Putting that into words, with their names, is only tested.
+
 Who sees what (src/main.stet, src/access.stet, src/books.stet and src/privacy.stet):
 - A saved address can be read only through one function, which gives an order's own address, and only to its customer, a manager, or the rider who is carrying it. The area is also copied to the order, for riders to choose by, and that copy isn't covered.
 - The two functions that fetch a customer's orders give just the orders that were asked for, and only to that customer or a manager. That no query goes round them is only tested.
 - The function that makes a page of a cash book answers only a manager or that book's rider, and its balance and each line on it are that book's. That a page leaves no line out, and that no other query shows someone another's cash, are only tested.
-- Only ten functions can read a saved name, each of which makes one query's reply, and six of those are meant for the manager. That those six refuse anyone else is only tested. In the other four, a name makes no difference to the reply or the refusal, unless it's for that person, a manager, a rider who is carrying their parcel or in whose book they've made a line, or a customer whose order they've handled.
+- Only eleven functions can read a saved name, each of which makes one query's reply, and seven of those are meant for the manager. That those seven refuse anyone else is only tested. In the other four, a name makes no difference to the reply or the refusal, unless it's for that person, a manager, a rider who is carrying their parcel or in whose book they've made a line, or a customer whose order they've handled.
 
 A day starts at midnight in Lagos, to the microsecond (src/shop_day.stet).
 
@@ -75,7 +81,7 @@ A day starts at midnight in Lagos, to the microsecond (src/shop_day.stet).
 
 ## What's only tested
 
-- Limits, orders, holds, each rider's round and cash book, the ceiling, and the manager's overview are compared with a plain model (src/standing.tests). Its generated runs have every step of an order, settling and reversing, attempts by the wrong person, changes of role, disabled accounts, new ladders and ceilings, passing days and restarts.
+- Limits, orders, holds, each rider's round and cash book, the ceiling, and the manager's overview are compared with a plain model (src/standing.tests). Its generated runs have every step of an order, settling and reversing, writing off small balances, attempts by the wrong person, changes of role, disabled accounts, new ladders and ceilings, passing days and restarts.
 - No route shows a customer's orders to another customer, an outcome to a rider who didn't record it, a dispute or a correction's reason to any rider, a cash book to another rider or a customer, or a member's email address to anyone but a manager (src/access.tests). A rider can tell that a parcel is on hold, though, and may guess why. They may also guess at a dispute from a correction in their book.
 - Each screen in a role's menu, and the basket, opens only for that role, apart from one's own account and orders (src/roles.tests).
 - That the manager's changes to products, the ladder, the ceiling and people are taken, and that only a manager gives out roles.
@@ -87,7 +93,7 @@ A day starts at midnight in Lagos, to the microsecond (src/shop_day.stet).
 
 src/ is the server. Start at state.stet for the data and its rules, and access.stet for who may do what. site/src/ is the page, and share/ has what both use.
 
-The page uses Stet's look, data table, dialogs, toasts, tooltips, drafts, icons and avatar. It leaves out `uploads`, since a product's picture is an emoji, which costs no mobile data. It leaves out `tabs`, since the shop's categories filter one list and don't switch panels. Stet has no part for charts here, so the ladder and the daily chart are plain markup.
+The page uses Stet's look, data table, dialogs, toasts, tooltips, drafts, icons and avatar. It leaves out `uploads`, since a product's picture is an emoji, which costs no mobile data. It leaves out `tabs`, since the shop's categories filter one list and don't switch panels. The preview of small balances is a plain list and not a data table, so that no search or paging can hide a book that's about to be written off. Stet has no part for charts here, so the ladder and the daily chart are plain markup.
 
 ## Putting it online
 Stet's pages are experimental, and have been tried mostly in Chromium.
