@@ -19,7 +19,9 @@ Open http://127.0.0.1:8081 and sign in with those, as the manager. Add products,
 
 ## What's proved
 
-For every mutation, including any that's added later (src/state.stet and src/order_rules.stet):
+The proofs cover the server, and the arithmetic that it shares with the page. It's only tested that the page shows their answers rightly, and sends just what a person saw and chose.
+
+For every change that's saved, even by code that's added later (src/state.stet and src/order_rules.stet):
 - No order takes a customer past the limit that their history gives, and nobody orders while they're over it. What they have on order is the sum of their open orders. The store makes one change at a time, so that covers two orders at once.
 - Only a customer orders, in their own name and at the listed prices. Orders are numbered in one sequence. None is removed, and its lines and total never change.
 - Nobody places more than 100 orders in a day, counting canceled ones.
@@ -31,7 +33,7 @@ For every mutation, including any that's added later (src/state.stet and src/ord
 - Each change to an order adds one entry to its log, and leaves the earlier ones alone. The entry says truly what was done, by whom and when, and has a reason wherever NOTES.md asks for one.
 - Only a manager changes the products, the ladder, the ceiling or someone else's name.
 
-For every mutation too, about cash (src/state.stet and src/cash_rules.stet):
+For every change too, about cash (src/state.stet and src/cash_rules.stet):
 - A balance is the sum of its book's lines, and no line is ever changed or removed. A new line comes last, and says truly who made it, when, and what the balance then was.
 - Whenever a parcel becomes or stops being accepted, exactly one line for its total goes in the book of the rider who recorded it. A parcel gets no other line.
 - Every line but a rider's own delivery is made by a manager, and never in their own book.
@@ -40,40 +42,40 @@ For every mutation too, about cash (src/state.stet and src/cash_rules.stet):
 
 From the door to the limit (src/standing.stet, src/history_changes.stet and share/ladder.stet):
 - A customer's history has the outcome of each of their parcels, once, and no others. A new outcome comes last, a correction keeps its place, and nothing else changes it.
-- Their limit is that of the rung which the brief gives for that history. The shop's failures never affect it, and correcting a refusal never lowers it.
+- Their limit follows from that history: one rung up for each accepted parcel and two down for each refusal, never past the top or the bottom. The shop's failures never affect it, and correcting a refusal never lowers it.
 
 Holds (src/holds.stet, src/access.stet, src/people.stet and src/limits.stet):
-- A parcel is on hold exactly when it's waiting and its customer is over their limit or disabled. The hold has the right reasons, and the right number of naira. Showing them is only tested.
-- The list that a rider's round is made from has no held parcel, and has every other waiting one that isn't their own.
+- A parcel is on hold exactly when it's waiting and its customer is over their limit or disabled. The hold says truly which of those it is, and by how many naira they're over.
+- A rider's list of waiting parcels has none that's on hold, and misses no other but their own orders. That their round passes that list on unchanged is only tested.
 - Disabling or enabling someone changes no order, history or rung, and changing the ladder changes no order or history. Nothing is saved for a hold.
 
 What a customer is told (share/allowance.stet):
-- The advice for an amount that's out of reach is enough to bring it in, and never asks for more parcels than it takes. Putting it into words is only tested, and so is replacing it during a hold.
+- A customer who follows the advice for an amount that's out of reach then has room for it. If it says to accept a number of parcels, no fewer would do. But it may say to pay for all their open orders when paying for one would be enough.
 
 That the right requests are taken (src/checkout.stet, src/parcels.stet and src/settling.stet):
-- An order is refused exactly when it isn't a customer's, is over the limit, would be their 101st of the day, or has a basket that's empty, too long, out of date or lists a product twice. Otherwise it's saved with the lines and the address that were sent.
+- An order is refused exactly when it isn't a customer's, is over the limit, would be their 101st of the day, or has a basket that's empty, has over 50 products, is out of date or lists a product twice. Otherwise it's saved with the lines and the address that were sent.
 - Canceling, picking up, bringing back, recording, correcting, disputing and upholding are each taken exactly when NOTES.md allows it and the order hasn't changed since it was seen. Each is saved as it was asked for, and changes no other order. So the ceiling stops none of them but a pick-up.
 - A hand-in, a write-off, a pay-back and a reversal are each taken exactly when NOTES.md allows it and the book hasn't changed since it was seen. Each is saved as it was asked for, and adds no other line.
 
 Writing off small balances (src/small_balances.stet):
 - The preview has every book that owes from ₦1 up to the amount, apart from the manager's own, and no other. Each has its true balance, the most owed comes first, and the total is their sum. Their names, and that none is listed twice, are only tested.
-- A confirmation is taken from a manager, and from nobody else. Each book in it that's covered and unchanged gets one write-off, with the reason given, for exactly the amount in the confirmation, and then owes nothing. No other line is made. That the page confirms just the books and amounts that it showed is only tested.
-- Whatever a browser sends, a book that owes more than the amount, owes nothing or is owed by the shop stays as it is.
-- The reply has the true count and total, and says just which books were skipped. Putting that into words, with their names, is only tested.
+- Only a manager can confirm. Each book that they confirm gets one write-off, for exactly the balance that they confirmed and with their reason, and then owes nothing. It's skipped if it has changed or isn't covered. No other line is made.
+- Whichever books are confirmed, one that owes nothing, is owed by the shop or owes more than the amount stays as it is. That amount is the one sent with the confirmation, since the server keeps no preview.
+- The reply has the true count and total, and says just which books were skipped.
 
 Who sees what (src/main.stet, src/access.stet, src/books.stet and src/privacy.stet):
-- A saved address can be read only through one function, which gives an order's own address, and only to its customer, a manager, or the rider who is carrying it. The area is also copied to the order, for riders to choose by, and that copy isn't covered.
-- The two functions that fetch a customer's orders give just the orders that were asked for, and only to that customer or a manager. That no query goes round them is only tested.
-- The function that makes a page of a cash book answers only a manager or that book's rider, and its balance and each line on it are that book's. That a page leaves no line out, and that no other query shows someone another's cash, are only tested.
-- Only eleven functions can read a saved name, each of which makes one query's reply, and seven of those are meant for the manager. That those seven refuse anyone else is only tested. In the other four, a name makes no difference to the reply or the refusal, unless it's for that person, a manager, a rider who is carrying their parcel or in whose book they've made a line, or a customer whose order they've handled.
+- An order's street and phone number are given only to its customer, a manager, or the rider who is carrying it. Its area isn't private, since riders choose parcels by it.
+- A customer's orders are given in full only to them or a manager. That's proved of the two functions that fetch them, and that no query goes round those is only tested.
+- A cash book is given only to its rider or a manager, with its true balance and only its own lines. That no line is left out, and that no other query shows someone another's cash, are only tested.
+- A person's name is given only to themselves, a manager, a rider who is carrying their parcel or in whose book they've made a line, or a customer whose order they've handled. That's proved of the account, an order, a round and a cash book. It's also proved that only seven other queries can read a name, but that those seven answer only a manager is only tested.
 
 A day starts at midnight in Lagos, to the microsecond (src/shop_day.stet).
 
 ### Where the proofs stop
 - They take Stet's store and sign-in on trust, including who is calling, what their role is, who is disabled, and that `Staff` refuses anyone but a manager.
 - They say nothing of a call that panics, runs out of time or meets a full disk. That a valid request gets through the real server is only tested.
-- The rules are about changes, so they don't vouch for rows that an earlier release saved. A new release checks six things of those rows, and won't start if one is false: the totals, the order numbers, that each order has an address, that no history has a gap or a repeat, and each book's balance and count of lines.
-- The proofs about names and addresses don't cover how long a reply takes, or one that somebody types into a reason.
+- The rules about changes don't vouch for data that an earlier release saved. A new release checks six things of that data, and won't start if one is false: the totals, the order numbers, that each order has an address, that no history has a gap or a repeat, and each book's balance and count of lines.
+- The proofs about names and addresses don't cover one that somebody types into a reason, or what can be guessed from how long a reply takes.
 
 ## What's checked at run time
 
