@@ -83,3 +83,113 @@ test "an invitation is still its sender's after its role is changed" {
     expect not accept(code)
   })
 }
+
+// ## Against a plain model
+
+const cast: List<Text> = ["ann", "bo", "cy", "dee", "eve", "fay", "gus", "hal"]
+
+// A u8 chooses among the people, or the links, that the event could apply to.
+type Event =
+  | invite(by: u8, whom: u8, role: Role)
+  | invite_and_accept(by: u8, whom: u8)  // as a manager
+  | accept(link: u8)
+  | withdraw(by: u8, whom: u8)
+  | set_role(by: u8, whom: u8, role: Role)
+  | set_disabled(by: u8, whom: u8, is_disabled: Bool)
+  | restart
+
+// `sender` is none once they've accepted, and `code` is none once their link has ended.
+data Account { role: Role, sender: Text? = none, code: Text? = none, is_disabled: Bool = false }
+
+fn Account.can_manage(self) -> Bool { @role is :manager and @sender is none and not @is_disabled }
+
+// The accounts are by name, and `links` has every code that was ever mailed.
+data Model { accounts: Map<Text, Account>, links: List<Text> = [] }
+
+fn Model.managers(self) -> List<Text> { @accounts.keys().filter(it => @accounts[it].can_manage()) }
+
+// Chooses someone whose account, or lack of one, fits, and a manager other than them. The first
+// manager isn't in the cast, so there always is one. They come last, as small numbers are
+// likeliest.
+fn Model.choose(self, by: u8, whom: u8, fits: fn(Account?) -> Bool) -> (Text, Text)? {
+  names = cast.filter(it => fits(copy @accounts.get(it)))
+  if names.is_empty() { return none }
+  name = names[Int(whom) % names.size]
+  managers = @managers().filter(it => it != name).reversed()
+  (copy managers[Int(by) % managers.size], copy name)
+}
+
+fn Model.invite(edit self, by: u8, whom: u8, role: Role) -> Text? {
+  (sender, name) =
+    try @choose(by, whom, it => it is none or (it?.sender is not none and it?.is_disabled == false))
+  code = invite(signed_in(sender), name, role)
+  @accounts[name] = Account { role, sender, code }
+  @links.push(code)
+  code
+}
+
+fn Model.accept(edit self, code: Text) {
+  owner = @accounts.keys().first_where(name => @accounts[name].code == code)
+  expect accept(code) == (owner is not none)
+  if owner is some(name) { @accounts[name] = Account { role: @accounts[name].role } }
+}
+
+fn Model.play(edit self, event: Event) {
+  match event {
+    :invite(by, whom, role) => _ = @invite(by, whom, role)
+    :invite_and_accept(by, whom) => if @invite(by, whom, :manager) is some(code) { @accept(code) }
+    :accept(link) => if not @links.is_empty() { @accept(copy @links[Int(link) % @links.size]) }
+    :withdraw(by, whom) => {
+      (manager, name) = @choose(by, whom, it => it?.sender is not none) else return
+      signed_in(manager).send(Server.people.withdraw(id_of(signed_in(manager), name)))
+      @accounts.retain((other, _) => other != name)
+    }
+    :set_role(by, whom, role) => {
+      (manager, name) = @choose(by, whom, it => it is not none) else return
+      signed_in(manager).send(Server.people.set_role(id_of(signed_in(manager), name), role))
+      @accounts[name].role = role
+    }
+    :set_disabled(by, whom, is_disabled) => {
+      (manager, name) = @choose(by, whom, it => it is not none) else return
+      id = id_of(signed_in(manager), name)
+      signed_in(manager).send(Server.people.set_disabled(id, is_disabled))
+      @accounts[name].is_disabled = is_disabled
+      if is_disabled { @accounts[name].code = none }
+    }
+    :restart => {
+      kill()
+      start([])
+    }
+  }
+
+  // Whatever has happened, an invitation lasts only while its sender can manage the shop.
+  managers = @managers()
+  @accounts.retain((_, it) => it.sender is none or managers.has(it.sender else ""))
+}
+
+test "an invitation lasts just as long as its sender is a manager, after any run of events" (
+  events: [Event; 40],
+) {
+  set_time_limit(3m)
+  play(() => {
+    var model = Model { accounts: Map() }
+    model.accounts["manager"] = Account { role: :manager }
+
+    // Each run starts with a manager who has invited another, and ends by disabling that one.
+    opening: List<Event> = [
+      :invite_and_accept(0, 0), :invite_and_accept(0, 0), :invite(0, 0, :manager),
+    ]
+    for event in opening + events + [Event.set_disabled(0, 1, true)] {
+      model.play(event)
+      listed = signed_in("manager").send(Server.people.list())
+      expect listed.size == model.accounts.size
+      for person in listed {
+        account = model.accounts[person.name.lower_ascii()]
+        expect (person.role, person.is_invited, person.is_disabled)
+          == (account.role, account.sender is not none, account.is_disabled)
+      }
+    }
+
+    for code in copy model.links { model.accept(code) }
+  })
+}
