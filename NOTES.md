@@ -3,6 +3,7 @@
 ## Open questions
 Each says what the app does today, and what it could do instead.
 
+- **Should the update itself withdraw invitations whose sender isn't known?** One of them may be from a manager who was removed before senders were recorded. It works until it expires, a week after it was sent, or until it's withdrawn or another manager is removed. Instead, they could all go at the update, and be sent again.
 - **Should "Write off small balances" cover the book of the manager who uses it?** It was asked to cover every book that owes little enough, but no manager makes a line in their own book. So a manager who used to ride is told that theirs is left out, and another manager can write it off. Instead, small balances could be an exception to that rule.
 
 ## Rules that must always hold
@@ -58,6 +59,11 @@ Each says what the app does today, and what it could do instead.
 - A rider who owes nothing and carries nothing may take any one parcel that isn't on hold.
 - The ceiling stops nothing but pick-ups.
 
+### Invitations
+- Nobody gets in by an invitation once its sender has been removed as a manager. Disabling a manager, or giving them another role, withdraws each of theirs that hasn't been accepted, whatever its role.
+- An invitation belongs to whoever sent it last, and changing its role doesn't move it. One whose sender isn't known goes when any manager is removed.
+- Other invitations stay, and so do accounts that were already accepted.
+
 ### Who sees and does what
 | | Sees | Does |
 |-|-|-|
@@ -104,6 +110,8 @@ Each says what the app does today, and what it could do instead.
 - A basket, and the address that's typed for it, stay in one browser until they're ordered or the customer signs out.
 - A basket that's the same as an open order gets a warning, and can still be ordered.
 - A sign-in lasts 30 days.
+- A manager's dialog under People says that removing them withdraws their invitations. Restoring them brings none back, but each address can be invited again.
+- Someone who is invited as a manager doesn't count as one until they accept, so disabling or demoting them withdraws nothing.
 - Orders are numbered in one sequence, so a customer can tell how busy the shop is.
 - A customer who joins the staff can't order any more, and is still only the customer of their earlier orders. Those are at /orders, which their menu leaves out.
 - A screen that isn't for someone's role gives them the no-permission page. So only the manager opens /ladder and /cash, only a rider opens /book, and only a customer opens /shop, /basket and /limit.

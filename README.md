@@ -31,7 +31,7 @@ For every change that's saved, even by code that's added later (src/state.stet a
 - Only the rider who carries a parcel records its outcome, and only a manager changes that. Neither can do so for their own order.
 - Only a refusal is disputed, by its customer, and only once. Only a manager answers, and a correction never leaves a dispute open.
 - Each change to an order adds one entry to its log, and leaves the earlier ones alone. The entry says truly what was done, by whom and when, and has a reason wherever NOTES.md asks for one.
-- Only a manager changes the products, the ladder, the ceiling or someone else's name.
+- Only a manager changes the products, the ladder, the ceiling or someone else's name. A manager can record only themselves as an invitation's sender.
 
 For every change too, about cash (src/state.stet and src/cash_rules.stet):
 - A balance is the sum of its book's lines, and no line is ever changed or removed. A new line comes last, and says truly who made it, when, and what the balance then was.
@@ -87,7 +87,8 @@ A day starts at midnight in Lagos, to the microsecond (src/shop_day.stet).
 - No route shows a customer's orders to another customer, an outcome to a rider who didn't record it, a dispute or a correction's reason to any rider, a cash book to another rider or a customer, or a member's email address to anyone but a manager (src/access.tests). A rider can tell that a parcel is on hold, though, and may guess why. They may also guess at a dispute from a correction in their book.
 - Each screen in a role's menu, and the basket, opens only for that role, apart from one's own account and orders (src/roles.tests).
 - That the manager's changes to products, the ladder, the ceiling and people are taken, and that only a manager gives out roles.
-- That a shop saved before there were cash books opens, with empty books and no ceiling (test/upgrade.py).
+- That removing a manager withdraws their invitations, and no others. Drawn runs of inviting, accepting, changing roles, disabling and restarting are compared with a plain model (src/invitations.tests). src/main.stet lets no other code invite, disable or demote anyone.
+- That a shop saved before there were cash books opens, with empty books and no ceiling, and that an invitation whose sender isn't known goes when any manager is removed (test/upgrade.py).
 - The manager's tables, the total that riders owe, the preview of a new ladder, and all that the page shows.
 - Races, lost replies and crashes.
 
@@ -103,6 +104,7 @@ Stet's pages are experimental, and have been tried mostly in Chromium.
 For a hosting service, run `stet release --verify --target x86_64-linux-gnu` and then `stet deploy docker`, which adds a Dockerfile and out/backup. Ship everything in out/, and give it these settings. `stet doc DEPLOY BACKUPS` has the rest.
 - HOST=0.0.0.0 serves other machines, and PORT is 8080 by default. HOSTS lists the names that people call it by, separated by commas, such as notes.example.com or a router's nas.lan or nas.fritz.box. The server refuses any other, apart from an address or a local name such as localhost.
 - STET_BEHIND_PROXY=https says that a proxy in front of it handles TLS. With no proxy, as on a local network, set it to `none`. Passwords and cookies then travel unencrypted.
-- DATA is the folder that it saves in, which has to be on a disk that lasts. After the first start, set DATA_THERE=1, so that it won't start empty if that disk is missing. Back it up with `out/backup --from FOLDER --to NEW_FOLDER`, and never with cp. A release from before the cash books won't start on data that has a line or a ceiling, so back up before that update.
+- DATA is the folder that it saves in, which has to be on a disk that lasts. After the first start, set DATA_THERE=1, so that it won't start empty if that disk is missing. Back it up with `out/backup --from FOLDER --to NEW_FOLDER`, and never with cp. A release from before the cash books won't start on data that has a line or a ceiling, and nor will one from before invitations had senders on data that has one, so back up before those updates.
 - ADMIN_EMAIL and ADMIN_PASSWORD add a manager. Use an address that's yours, since its mail can reset the password. If no manager can sign in, a new address adds another. Any manager can demote or disable the others.
+- Removing a manager withdraws their invitations that haven't been accepted. **An account that was already accepted stays,** even if it's a second one of their own, so look through People afterward. Do that after the update that began recording senders too, since it doesn't withdraw the invitations of a manager who was removed before it.
 - SMTP is the mail relay's HOST:PORT, and SMTP_LOGIN is user:password@HOST if it needs a login. MAIL_FROM is the sender's address, and SITE_URL is where a mail's links lead.

@@ -1,5 +1,7 @@
 // What becomes of a manager's invitations when that manager is removed.
 import calls { ExportCall }
+import tasks
+import test_tabs { css }
 import server/scenarios { TestClient, anonymous, checkpoint, kill, start }
 import ./account { mailed_code, signed_in }
 import ./main { play }
@@ -81,6 +83,61 @@ test "an invitation is still its sender's after its role is changed" {
     expect invitees(uche) == ["a"]
     uche.send(removing(mo_id, :disabled))
     expect not accept(code)
+  })
+}
+
+test "no invitation is left by a manager who sends one just as they're removed" {
+  play(() => {
+    ((mo, mo_id), (uche, _)) = (invited("mo", :manager), invited("uche", :manager))
+    managers = [mo, copy uche]
+    attempts = [
+      Server.people.invite("a", "a@example.com", :manager),
+      removing(mo_id, each(Removal.disabled, :made_a_rider)),
+    ]
+    simulate(only: [], () => {
+      replies = tasks.map_index(2, i => managers[i].post_call(attempts[i]))
+      expect replies[1].status() == 200 and invitees(uche) == []
+    })
+  })
+}
+
+test "a link that's used just as its sender is removed either comes first or is refused" {
+  play(() => {
+    ((mo, mo_id), (uche, _)) = (invited("mo", :manager), invited("uche", :manager))
+    callers = [anonymous(), copy uche]
+    attempts = [
+      Server.reset.set_password(invite(mo, "a", :rider), "a-password"),
+      removing(mo_id, :disabled),
+    ]
+    simulate(only: [], () => {
+      replies = tasks.map_index(2, i => callers[i].post_call(attempts[i]))
+      expect replies[1].status() == 200 and invitees(uche) == []
+      expect uche.send(Server.people.list()).any(it => it.name == "a")
+        == (replies[0].status() == 200)
+    })
+  })
+}
+
+test "a manager's dialog says what will be withdrawn, and People then stops listing it"
+    with test_tabs {
+  play(() => {
+    ((mo, _), _) = (invited("mo", :manager), invited("rex", :rider))
+    _ = invite(mo, "a", :manager)
+    office = signed_in("manager").open_tab("/people")
+    for name in ["rex", "a"] {
+      office.click("Manage {name}@example.com")
+      expect not office.has_text(css("dialog"), "withdraws")
+      office.click("Done")
+    }
+
+    office.click("Manage mo@example.com")
+    expect office.has_text(
+      css("dialog"),
+      "withdraws every invitation of theirs that hasn't been accepted",
+    )
+    office.click(each("Disable", "Make them a customer"))
+    office.click("Done")
+    expect not office.is_visible("a@example.com") and office.is_visible("rex@example.com")
   })
 }
 

@@ -10,6 +10,8 @@ import server/compression
 import server/config
 import server/earlier_pages
 import server/http
+import server/members
+import server/password_reset
 import server/private_rows
 import server/saved_state
 import ./access
@@ -36,6 +38,12 @@ claim never uses state.State.name_of except [
   books.list, customers.one, overview.today, people.list, registers.customers, registers.orders,
   small_balances.preview,
 ]
+
+// Only these can remove a manager, and they withdraw that manager's invitations. Inviting someone
+// sets a role too, but only of an account that can't have sent any.
+claim never uses members.disable except [people.set_disabled]
+claim never uses members.set_role except [people.set_role, people.Invitation.save]
+claim never uses password_reset.invite except [people.Invitation.save]
 
 fn main() {
   system.private_file_modes()  // so that this machine's other users can't read what it saves

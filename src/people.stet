@@ -65,6 +65,7 @@ Invitation is backend.Change {
     member = password_reset.invite(edit tx, @email, members.as_staff(staff), database)
     members.set_role(edit tx, member.id, @role.rank(), members.as_staff(staff), database)
     db.set_name(member.id, @name)
+    db.inviters.put(member.id, tx.user_id)
   }
 }
 
@@ -72,24 +73,41 @@ Invitation is backend.Change {
 export mutation withdraw(staff: Staff, edit db: State, edit tx: Tx, id: Text) {
   members.withdraw_invitation(edit tx, id, members.as_staff(staff), database)
   db.remove_name(id)
+  db.inviters.remove(id)
 }
 
-export mutation set_role(staff: Staff, edit _db: State, edit tx: Tx, id: Text, role: Role) {
+// A manager who is being removed could otherwise come back by a link of their own. An invitation
+// whose sender isn't known may be theirs too. Someone who hasn't accepted yet can't have sent any.
+fn withdraw_invitations_from(staff: Staff, edit db: State, edit tx: Tx, id: Text) {
+  leaver = tx.members.get(id) else return
+  if leaver.invited or roles.with_rank(leaver.role) is not :manager { return }
+
+  for member in tx.members.list().items {
+    if member.invited and (db.inviters.get(member.id) else id) == id {
+      withdraw(staff, edit db, edit tx, member.id)
+    }
+  }
+}
+
+export mutation set_role(staff: Staff, edit db: State, edit tx: Tx, id: Text, role: Role) {
+  if role is not :manager { withdraw_invitations_from(staff, edit db, edit tx, id) }
   members.set_role(edit tx, id, role.rank(), members.as_staff(staff), database)
 }
 
 // For someone who has left. They're signed out and can't sign in, and their rows stay.
 export mutation set_disabled(
   staff: Staff,
-  edit _db: State,
+  edit db: State,
   edit tx: Tx,
   id: Text,
   is_disabled: Bool,
 ) {
   // So the hold that this starts or ends changes no order, history or rung.
-  claim identical(_db, old _db)
+  claim db.differs_only_in_people(old db)
+  claim is_disabled or identical(db, old db)
 
   if is_disabled {
+    withdraw_invitations_from(staff, edit db, edit tx, id)
     members.disable(edit tx, id, members.as_staff(staff), database)
   } else {
     members.enable(edit tx, id, members.as_staff(staff), database)

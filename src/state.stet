@@ -39,6 +39,9 @@ pub type State {
   pub books: store.Table<Text, Book> = store.Table(),
   pub cash_lines: store.Table<(Text, Int), CashLine, store.InMemory, CashLineIndexes> =
     store.Table(),
+
+  // Who last invited each account, by its id. An invitation from before this was kept has no row.
+  pub inviters: store.Table<Text, Text> = store.Table(),
 }
 
 pub State is store.Tables
@@ -48,6 +51,10 @@ pub fn State.name_of(self, user_id: Str) -> UserName? { @names.get(user_id) }
 
 pub fn State.set_name(edit self, user_id: Str, name: UserName) { @names.put(user_id, name) }
 pub fn State.remove_name(edit self, user_id: Str) { @names.remove(user_id) }
+
+pub spec fn State.differs_only_in_people(self, before: State) -> Bool {
+  identical(self, State { ..before, names: @names, inviters: @inviters })
+}
 
 // A book isn't saved until it has a line.
 pub fn State.book_of(self, rider_id: Str) -> Book {
@@ -178,14 +185,32 @@ pub State is saved_state.Stored {
   // This runs after every change, whichever mutation made it. If a rule is broken, nothing is
   // saved. Each `proved require` has `stet prove` show that no mutation can break that rule.
   fn rules(before: State, after: State, edit tx: saved_state.Tx) {
-    State { names, products, ladder, ceiling, orders, addresses, unpaid, books: _, cash_lines } =
-      after
+    State {
+      names,
+      products,
+      ladder,
+      ceiling,
+      orders,
+      addresses,
+      unpaid,
+      books: _,
+      cash_lines,
+      inviters,
+    } = after
+
     is_manager = tx.role >= Role.manager.rank()
 
     only_own_name = names.all_changes(before.names, (member_id, _, _) => member_id == tx.user_id)
     kept_names =
       tx.keeps_rule("only the manager can set someone else's name", only_own_name or is_manager)
     proved require kept_names
+
+    true_inviters = inviters.all_changes(before.inviters, (_, _, inviter_id) => {
+      is_manager and (inviter_id is none or inviter_id == tx.user_id)
+    })
+
+    kept_inviters = tx.keeps_rule("a manager invites only in their own name", true_inviters)
+    proved require kept_inviters
 
     same_products = products.all_changes(before.products, (_, _, _) => false)
     kept_products =

@@ -63,6 +63,13 @@ test "only the manager can set someone else's name" {
   expect broken_by("mo", :manager, db => db.names.put("ada", "Ada")) is none
 }
 
+test "a manager invites only in their own name" {
+  rule = "a manager invites only in their own name"
+  expect broken_by("mo", :manager, db => db.inviters.put("ada", "mo")) is none
+  expect broken_by("mo", :manager, db => db.inviters.put("ada", "uche")) == rule
+  expect broken_by("bo", each(:customer, :rider), db => db.inviters.put("ada", "bo")) == rule
+}
+
 test "only the manager changes the products" {
   rule = "only the manager changes the products"
   cheap = Product { ..rice, price: 1 }

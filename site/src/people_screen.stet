@@ -94,6 +94,11 @@ view PersonDialog(person: Person, on.close) {
   <dialog.Dialog aria-label="Manage {person.name}" on.close={on.close()}>
     <div class="stack">
       <h2>"{person.name} is a {person.role.name}"</h2>
+      if person.role is :manager and not person.is_invited {
+        <p class="alert warning">
+          "Disabling them or giving them another role withdraws every invitation of theirs that hasn't been accepted, and any older one whose sender isn't known. Restoring them brings none back."
+        </p>
+      }
       <div class="row">
         for role in Role.all if role != person.role key role {
           <button on.click={await Server.people.set_role(person.id, role)}>
