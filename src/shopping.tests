@@ -1,8 +1,8 @@
 // A customer's way through the shop, on the page.
-import calls { Edit }
-import test_tabs { BrowserTab, css }
+import calls { Edit, Seen }
+import test_tabs { BrowserTab, css, open_tab }
 import server/scenarios { TestClient, becomes_true, wait }
-import ../share/parcel { Line, Status }
+import ../share/parcel { Address, Line, Status }
 import ../share/product { Product }
 import ./account { joined, sign_in_by_form, signed_in }
 import ./helpers { deliver, line_of, live_through, open_shop, order, placing, seen }
@@ -10,6 +10,7 @@ import ./people { invited }
 import ./orders
 import ./parcels
 import ./products
+import ./checkout
 
 with scenarios, test_tabs
 
@@ -139,6 +140,38 @@ test "a typed address is still there after going back for something else" {
     tab.click("Add Rechargeable lamp")
     tab.click("Check out")
     expect (tab.value("Street address"), tab.value("Area and city")) == ("4 Allen Avenue", "Ikeja")
+  })
+}
+
+const ikeja = Address { street: "4 Allen Avenue", area: "Ikeja", phone: "0803 123 4567" }
+const ibadan = Address { street: "9 Mum Road", area: "Ibadan", phone: "0805 765 4321" }
+
+fn order_soap_to(customer: TestClient, address: Address) -> Int {
+  customer.send(Server.checkout.place(Seen.of([line_of(customer, "Black soap")]), address))
+}
+
+fn parts_of(address: Address) -> List<Text> { [address.street, address.area, address.phone] }
+
+const address_labels: List<Text> = ["Street address", "Area and city", "Phone"]
+
+fn address_shown(tab: BrowserTab) -> List<Text> { address_labels.map(label => tab.value(label)) }
+
+test "an open basket keeps its address when another device orders to a different one" {
+  open_shop(() => {
+    ada = joined("ada")
+    deliver(invited("rex", :rider).0, order_soap_to(ada, ikeja), :accepted)
+    phone = ada.open_tab("/shop")
+    for button in ["Add Shea butter", "Check out"] { phone.click(button) }
+    _ = order_soap_to(ada, ibadan)
+    wait(5s)
+    expect address_shown(phone) == parts_of(ikeja)
+    phone.click("Place order")
+    expect ada.send(Server.orders.details(1003)).address == ikeja
+
+    laptop = open_tab("/shop", browser: "laptop")
+    sign_in_by_form(laptop, "ada", "a-password")
+    for button in ["Add Suya spice", "Check out"] { laptop.click(button) }
+    expect address_shown(laptop) == parts_of(ikeja)
   })
 }
 
