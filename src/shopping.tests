@@ -1,7 +1,7 @@
 // A customer's way through the shop, on the page.
 import calls { Edit, Seen }
 import test_tabs { BrowserTab, css, open_tab }
-import server/scenarios { TestClient, becomes_true, wait }
+import server/scenarios { TestClient, becomes_true, kill, start, wait }
 import ../share/parcel { Address, Line, Status }
 import ../share/product { Product }
 import ./account { joined, sign_in_by_form, signed_in }
@@ -173,6 +173,92 @@ test "an open basket keeps its address when another device orders to a different
     for button in ["Add Suya spice", "Check out"] { laptop.click(button) }
     expect address_shown(laptop) == parts_of(ikeja)
   })
+}
+
+// What can happen while a basket is open. Only the first two are done to its address.
+type Meanwhile =
+  | retypes(part: u8)
+  | types_and_undoes(part: u8)
+  | orders_elsewhere
+  | orders_elsewhere_while_offline
+  | orders_elsewhere_while_hidden
+  | empties_and_refills_in_another_tab
+  | price_changes
+  | server_restarts
+
+test "an order goes where its basket began, or where the customer typed, whatever else happens" (
+  events: [Meanwhile; 6],
+) {
+  set_time_limit(2m)
+  open_shop(() => {
+    ada = joined("ada")
+    var chosen: List<Text> = ["", "", ""]
+    if each(true, false) {
+      _ = order_soap_to(ada, ikeja)
+      chosen = parts_of(ikeja)
+    }
+
+    tab = ada.open_tab("/shop")
+    for button in ["Add Shea butter", "Check out"] { tab.click(button) }
+    for i, event in [Meanwhile.orders_elsewhere][..] + events {
+      match event {
+        :retypes(part) => {
+          chosen[part % 3] = "0701 000 000{i}"
+          tab.type(address_labels[part % 3], chosen[part % 3])
+        }
+        :types_and_undoes(part) => {
+          tab.type(address_labels[part % 3], "Oops")
+          tab.type(address_labels[part % 3], chosen[part % 3])
+        }
+        :orders_elsewhere => order_and_cancel(ada, i)
+        :orders_elsewhere_while_offline => {
+          tab.set_network(:offline)
+          order_and_cancel(ada, i)
+          wait(1m)
+          tab.set_network(:ok)
+        }
+        :orders_elsewhere_while_hidden => {
+          tab.hide()
+          order_and_cancel(ada, i)
+          tab.show()
+        }
+        :empties_and_refills_in_another_tab => {
+          other = ada.open_tab("/shop")
+          for button in ["One fewer Shea butter", "Add Shea butter"] { other.click(button) }
+          other.close()
+        }
+        :price_changes => change_soap(soap => soap.price = 2_000)
+        :server_restarts => {
+          kill()
+          start([])
+        }
+      }
+
+      wait(10s)
+      expect address_shown(tab) == chosen
+    }
+
+    for part in 0..3 {
+      if chosen[part] != "" { continue }
+      chosen[part] = copy parts_of(ikeja)[part]
+      tab.type(address_labels[part], chosen[part])
+    }
+
+    // Refilling the basket stops the first press.
+    for _ in 0..2 {
+      if tab.address() == "/basket" { tab.click("Place order") }
+    }
+
+    latest = copy ada.send(Server.orders.mine())[0]
+    expect latest.total == 3_800
+    expect ada.send(Server.orders.details(latest.number)).address.map(it => parts_of(it)) == chosen
+  })
+}
+
+// Each `n` gives another street, area and phone number.
+fn order_and_cancel(customer: TestClient, n: Int) {
+  address = Address { street: "{n} Mum Road", area: "Ibadan {n}", phone: "0805 765 432{n}" }
+  customer.send(Server.parcels.cancel(seen(order_soap_to(customer, address), 1), ""))
 }
 
 test "a basket that's over the limit says by how much, and what to do" {
