@@ -20,6 +20,7 @@ Each says what the app does today, and what it could do instead.
 - Nobody places more than 100 orders in a day, counting canceled ones.
 - An order is charged at the prices on the product list when it's placed, and those never change afterward.
 - Every order has the address that its customer gave when placing it, and that never changes.
+- While the basket's screen is open, its street, area and phone number change only when the customer changes them there. It opens with the latest order's address, or with what was typed.
 - A customer never cancels a parcel that has left the shop. Once any rider has picked it up, only the manager can, however it came back.
 - One rider carries a parcel at a time, and only that rider records what happened at the door.
 - Only the manager can correct a recorded outcome. It keeps its place in the history.

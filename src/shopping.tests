@@ -175,6 +175,51 @@ test "an open basket keeps its address when another device orders to a different
   })
 }
 
+test "a basket that's opened again starts with the latest address, and never shows an older one" {
+  open_shop(() => {
+    ada = joined("ada")
+    _ = order_soap_to(ada, ikeja)
+    tab = ada.open_tab("/shop")
+    for button in ["Add Shea butter", "Check out", "Shop"] { tab.click(button) }
+    _ = order_soap_to(ada, ibadan)
+    if each(true, false) { tab.set_network(:late_reply(1s), only: "last_address") }
+    if each(true, false) { tab.back() } else { tab.click("Check out") }
+    expect becomes_true(10s, () => tab.is_visible("Street address"))
+    expect address_shown(tab) == parts_of(ibadan)
+  })
+}
+
+test "Back finds a typed address, and offers it if another device has ordered since" {
+  open_shop(() => {
+    ada = joined("ada")
+    _ = order_soap_to(ada, ibadan)
+    tab = checking_out(ada, ["Shea butter"])
+    tab.click("Shop")
+    has_ordered = each(true, false)
+    if has_ordered { order_and_cancel(ada, 1) }
+    tab.back()
+    wait(10s)
+    if has_ordered { tab.click("Continue here") }
+    expect address_shown(tab) == parts_of(ikeja)
+  })
+}
+
+test "a basket that's gone back to in an outage can be ordered once that's over" {
+  open_shop(() => {
+    ada = joined("ada")
+    _ = order_soap_to(ada, ikeja)
+    tab = ada.open_tab("/shop")
+    for button in ["Add Shea butter", "Check out", "Shop"] { tab.click(button) }
+    tab.set_network(:offline)
+    tab.back()
+    wait(each(5s, 2m))
+    tab.set_network(:ok)
+    wait(30s)
+    tab.click("Place order")
+    expect ada.send(Server.orders.details(1002)).address == ikeja
+  })
+}
+
 // What can happen while a basket is open. Only the first two are done to its address.
 type Meanwhile =
   | retypes(part: u8)

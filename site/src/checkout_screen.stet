@@ -29,8 +29,22 @@ view CheckoutScreen() at "/basket" in Shell {
     order => order.status.is_open() and contents(order.lines) == contents(@lines)
   )
   live decision = calls.deciding_on(@lines)
+
+  // A preset follows what it reads, and an order from another device changes `last_address`.
+  var first_address = @last_address
   var draft =
-    Draft<Address>.blank().preset((edit new) => if @last_address is some(last) { new.set(last) })
+    Draft<Address>.blank().preset((edit new) => if @first_address is some(first) { new.set(first) })
+
+  // Back opens a screen with its old results. So the form then waits for the latest address, and
+  // makes do with the old one if the server can't be reached.
+  var is_catching_up = router.arrival is :back_forward
+
+  task catch_up {
+    run while @is_catching_up
+
+    @first_address = await Server.checkout.last_address() catch _ { @last_address }
+    @is_catching_up = false
+  }
 
   fn finish(number: Int, ordered: List<Line>) {
     basket.take_out(ordered)
@@ -73,23 +87,25 @@ view CheckoutScreen() at "/basket" in Shell {
         </p>
         <LimitCheck allowance={@allowance} total={@total} has_hold={@hold is not none}/>
       </section>
-      <form
-        class="card"
-        edits={edit @draft}
-        key="address"
-        on.submit={
-          seen = @decision.seen
-          finish(await Server.checkout.place(seen, form), seen.value)
-        }
-      >
-        <h2>"Where should we bring it?"</h2>
-        <AddressFields address={edit @draft}/>
-        <drafts.Autosave name="address"/>
-        if @hold is none { <p class="muted stakes">{stakes_for(@allowance)}</p> }
-        <button class="primary" disabled={@allowance.reach(@total) is not :now}>
-          "Place order"
-        </button>
-      </form>
+      if not @is_catching_up {
+        <form
+          class="card"
+          edits={edit @draft}
+          key="address"
+          on.submit={
+            seen = @decision.seen
+            finish(await Server.checkout.place(seen, form), seen.value)
+          }
+        >
+          <h2>"Where should we bring it?"</h2>
+          <AddressFields address={edit @draft}/>
+          <drafts.Autosave name="address"/>
+          if @hold is none { <p class="muted stakes">{stakes_for(@allowance)}</p> }
+          <button class="primary" disabled={@allowance.reach(@total) is not :now}>
+            "Place order"
+          </button>
+        </form>
+      }
     </div>
   }
 }
