@@ -1,5 +1,6 @@
 // Steps that many scenes share.
 import calls { ExportCall, Seen }
+import test_tabs { BrowserTab, css }
 import server/scenarios { TestClient }
 import ../share/ladder { Outcome }
 import ../share/parcel { Address, Line, Quantity, Street, Version }
@@ -51,3 +52,5 @@ pub fn deliver(rider: TestClient, number: Int, outcome: Outcome) {
 pub fn live_through(customer: TestClient, rider: TestClient, history: [Outcome]) {
   for outcome in history { deliver(rider, order(customer, "Black soap"), outcome) }
 }
+
+pub fn toasts_on(tab: BrowserTab) -> List<Text> { tab.texts(css(".toast")) }

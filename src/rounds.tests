@@ -1,9 +1,9 @@
 import calls { Seen }
-import test_tabs { css }
-import server/scenarios { anonymous, becomes_true, checkpoint, wait }
+import test_tabs { BrowserTab, css }
+import server/scenarios { TestClient, anonymous, becomes_true, checkpoint, wait }
 import ./account { joined, mailed_code, signed_in }
 import ./checkout
-import ./helpers { deliver, line_of, open_shop, order, seen }
+import ./helpers { deliver, line_of, open_shop, order, seen, toasts_on }
 import ./orders
 import ./parcels
 import ./people { invited }
@@ -150,6 +150,54 @@ test "a rider who is beaten to a parcel is told so" {
     tab.click("Pick up 1001")
     tim.send(Server.parcels.pick_up(seen(number, 1)))
     expect becomes_true(10s, () => tab.is_visible("That parcel is no longer waiting."))
+  })
+}
+
+// ## Picking up
+
+// Ada's orders 1001 to 1006 are waiting, each a black soap for Yaba. The tab is Rex's round.
+fn with_six_waiting(scene: fn(BrowserTab, TestClient, TestClient)) {
+  open_shop(() => {
+    (ada, (rex, _), (tim, _)) = (joined("ada"), invited("rex", :rider), invited("tim", :rider))
+    for _ in 0..6 { _ = order(ada, "Black soap") }
+    scene(rex.open_tab("/round"), ada, tim)
+  })
+}
+
+fn question(tab: BrowserTab) -> List<Text> { tab.texts(css("dialog :is(h2, p)")) }
+fn carried(tab: BrowserTab) -> List<Text> { tab.texts(css(".stop h2")) }
+
+fn is_untouched(customer: TestClient, number: Int) -> Bool {
+  details = customer.send(Server.orders.details(number))
+  details.log.map(it => it.step) == [:placed] and details.actions == [:cancel]
+}
+
+test "a pick-up asks first, and the question stays about its parcel as the list moves" {
+  with_six_waiting((tab, ada, tim) => {
+    tab.click("Pick up 1002")
+    expect question(tab) == ["Pick up order 1002?", "₦2,500 · Yaba"]
+    tab.click("No")
+    expect is_untouched(ada, 1002) and toasts_on(tab) == []
+
+    tab.click("Pick up 1002")
+    tim.send(Server.parcels.pick_up(seen(1001, 1)))
+    expect becomes_true(10s, () => tab.count(css(".waiting li")) == 5)
+    expect question(tab) == ["Pick up order 1002?", "₦2,500 · Yaba"]
+    tab.click("Yes, pick it up")
+    expect toasts_on(tab) == ["You've picked up order 1002."] and carried(tab) == ["Order 1002"]
+  })
+}
+
+test "a rider whose parcel is taken while they're being asked gets no other" {
+  with_six_waiting((tab, ada, tim) => {
+    tab.click("Pick up 1001")
+    expect is_untouched(ada, 1001)
+    tim.send(Server.parcels.pick_up(seen(1001, 1)))
+    expect becomes_true(10s, () => tab.count(css(".waiting li")) == 5)
+    tab.click("Yes, pick it up")
+    expect toasts_on(tab) == ["You didn't get order 1001. That parcel is no longer waiting."]
+    expect carried(tab) == []
+    for number in 1002..=1006 { expect is_untouched(ada, number) }
   })
 }
 
