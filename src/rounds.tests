@@ -2,11 +2,13 @@ import calls { Seen }
 import test_tabs { BrowserTab, css }
 import server/scenarios { TestClient, anonymous, becomes_true, checkpoint, wait }
 import ./account { joined, mailed_code, signed_in }
+import ./ceiling { set_ceiling }
 import ./checkout
 import ./helpers { deliver, line_of, open_shop, order, seen, toasts_on }
 import ./orders
 import ./parcels
-import ./people { invited }
+import ./people { id_of, invited }
+import ./people
 import ./reset
 
 with scenarios, test_tabs
@@ -198,6 +200,80 @@ test "a rider whose parcel is taken while they're being asked gets no other" {
     expect toasts_on(tab) == ["You didn't get order 1001. That parcel is no longer waiting."]
     expect carried(tab) == []
     for number in 1002..=1006 { expect is_untouched(ada, number) }
+  })
+}
+
+// Any row can move under a finger. This finds the buttons by itself, so it covers later ones too.
+test "no tap on a parcel saves anything until a question has named that parcel" {
+  with_six_waiting((tab, ada, _) => {
+    signed_in("rex").send(Server.parcels.pick_up(seen(1001, 1)))
+    tab.reload()
+    before = ada.send(Server.orders.mine())
+    for (row, number) in [(".stop", 1001), (".waiting li:last-child", 1006)] {
+      labels = tab.texts(css("{row} button"))
+      expect not labels.is_empty()
+      for label in labels {
+        tab.click(css("{row} button", text: label))
+        expect ada.send(Server.orders.mine()) == before
+        expect tab.has_text(css("dialog"), "rder {number}")
+        tab.press("escape")
+      }
+    }
+  })
+}
+
+// What can happen between the question about order 1002 and its answer.
+table Meanwhile    | refusal: Str? {
+  others_taken     | none
+  taken            | "That parcel is no longer waiting."
+  all_taken        | "That parcel is no longer waiting."
+  brought_back     | "This order has just changed. Please look again."
+  canceled         | "That parcel is no longer waiting."
+  held             | "That parcel is on hold."
+  past_the_ceiling | "That parcel would take you ₦1 over the cash ceiling."
+}
+
+type Connection = good | loses_the_reply | slow_so_they_leave
+
+test "a rider gets the parcel that they said yes to or none, and is told truly which" {
+  with_six_waiting((tab, ada, tim) => {
+    (meanwhile, manager) = (Meanwhile.all[each(0..Meanwhile.all.size)], signed_in("manager"))
+    rex = signed_in("rex")
+    rex.send(Server.parcels.pick_up(seen(1006, 1)))
+    tab.reload()
+    tab.click("Pick up 1002")
+    expect is_untouched(ada, 1002)
+
+    match meanwhile {
+      :others_taken => for n in [1001, 1003, 1004, 1005] {
+        tim.send(Server.parcels.pick_up(seen(n, 1)))
+      }
+      :taken => tim.send(Server.parcels.pick_up(seen(1002, 1)))
+      :all_taken => for n in 1001..=1005 { tim.send(Server.parcels.pick_up(seen(n, 1))) }
+      :brought_back => {
+        tim.send(Server.parcels.pick_up(seen(1002, 1)))
+        tim.send(Server.parcels.bring_back(seen(1002, 2), "Nobody at home"))
+      }
+      :canceled => ada.send(Server.parcels.cancel(seen(1002, 1), ""))
+      :held => manager.send(Server.people.set_disabled(id_of(manager, "ada"), true))
+      :past_the_ceiling => set_ceiling(manager, 4_999)
+    }
+
+    wait(10s)
+    expect question(tab) == ["Pick up order 1002?", "₦2,500 · Yaba"]
+    connection = each(Connection.good, :loses_the_reply, :slow_so_they_leave)
+    if connection is :loses_the_reply { tab.set_network(:lost_reply(1)) }
+    if connection is :slow_so_they_leave { tab.set_network(:late_request(5s)) }
+    tab.click("Yes, pick it up")
+    if connection is :slow_so_they_leave { tab.click("Cash book") }
+
+    (told, numbers): (Text, List<Int>) = match meanwhile.refusal {
+      some(reason) => ("You didn't get order 1002. {reason}", [1006])
+      none => ("You've picked up order 1002.", [1002, 1006])
+    }
+
+    expect becomes_true(45s, () => toasts_on(tab) == [told])
+    expect rex.send(Server.rounds.today()).stops.map(it => it.number) == numbers
   })
 }
 
