@@ -22,6 +22,7 @@ Each says what the app does today, and what it could do instead.
 - Every order has the address that its customer gave when placing it, and that never changes.
 - While the basket's screen is open, its street, area and phone number change only when the customer changes them there. It opens with the latest order's address, or with what was typed.
 - A customer never cancels a parcel that has left the shop. Once any rider has picked it up, only the manager can, however it came back.
+- Each step on a rider's round asks first, and the question names its order. It stays about that parcel however the list changes.
 - One rider carries a parcel at a time, and only that rider records what happened at the door.
 - Only the manager can correct a recorded outcome. It keeps its place in the history.
 - Nobody records or corrects the outcome of their own order.
@@ -84,6 +85,7 @@ Each says what the app does today, and what it could do instead.
 - Canceling moves nobody, and neither does bringing a parcel back.
 - An order that has left the shop offers its customer no Cancel button, and says why.
 - A rider may pick up any waiting parcel that isn't on hold and that the ceiling allows. The manager doesn't hand them out.
+- The question before a pick-up gives the order's number, total and area. After a yes, a message says that the rider has that order, or that they didn't get it and why. A parcel that has been out and back since they tapped it is refused too.
 - A parcel that would take a rider past the ceiling stays on their list, and says by how much.
 - The manager may cancel a parcel that a rider has, and any payment that the rider has taken can't be recorded afterward. The question before it names the rider, and warns of that.
 - Wherever the customer or the manager sees a held order, it says "On hold". Its own screen says why, and how many naira over the limit the customer is, if they are.

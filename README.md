@@ -96,7 +96,7 @@ A day starts at midnight in Lagos, to the microsecond (src/shop_day.stet).
 
 src/ is the server. Start at state.stet for the data and its rules, and access.stet for who may do what. site/src/ is the page, and share/ has what both use.
 
-The page uses Stet's look, data table, dialogs, toasts, tooltips, drafts, icons and avatar. It leaves out `uploads`, since a product's picture is an emoji, which costs no mobile data. It leaves out `tabs`, since the shop's categories filter one list and don't switch panels. The preview of small balances is a plain list and not a data table, so that no search or paging can hide a book that's about to be written off. Stet has no part for charts here, so the ladder and the daily chart are plain markup.
+The page uses Stet's look, data table, dialogs, toasts, tooltips, drafts, icons and avatar. It leaves out `uploads`, since a product's picture is an emoji, which costs no mobile data. It leaves out `tabs`, since the shop's categories filter one list and don't switch panels. The preview of small balances is a plain list and not a data table, so that no search or paging can hide a book that's about to be written off. The question before a pick-up is a plain dialog, since `dialog.confirm` drops its question when that parcel's row leaves the list. Stet has no part for charts here, so the ladder and the daily chart are plain markup.
 
 ## Putting it online
 Stet's pages are experimental, and have been tried mostly in Chromium.

@@ -3,7 +3,7 @@ import test_tabs { css }
 import server/scenarios { TestClient, becomes_true }
 import ./account { joined, signed_in }
 import ./books { book_seen_by, lamp, rex_after_a_round }
-import ./helpers { open_shop, order, seen }
+import ./helpers { open_shop, order, pick_up_on, seen }
 import ./parcels
 import ./people
 import ./people { invited }
@@ -111,14 +111,14 @@ test "a parcel that's over the ceiling stays on the list, and says by how much u
     tab = rex.open_tab("/round")
     expect tab.texts(css(".stats :is(dt, dd)"))[4..9]
       == ["You owe", "₦21,500", "See your cash book", "Cash ceiling", "₦30,000"]
-    for button in ["Pick up 1004", "Pick up 1005"] { tab.click(button) }
+    for number in [1004, 1005] { pick_up_on(tab, number) }
     expect tab.texts(css(".waiting .danger"))
       == ["This would take you ₦2,000 over the cash ceiling."]
     expect tab.is_disabled("Pick up 1006") and tim.open_tab("/round").is_enabled("Pick up 1006")
 
     manager.send(Server.settling.hand_in(at_line(id, 2), 2_000))
     expect becomes_true(10s, () => tab.count(css(".waiting .danger")) == 0)
-    tab.click("Pick up 1006")
+    pick_up_on(tab, 1006)
     expect tab.count(css(".stop")) == 3
   })
 }
@@ -150,7 +150,7 @@ test "the largest ceiling that the server takes breaks no screen" {
     ((rex, _), manager) = (rex_after_a_round(), signed_in("manager"))
     set_ceiling(manager, Int.max_value())
     _ = order(signed_in("ada"), "Black soap")
-    rex.open_tab("/round").click("Pick up 1004")
+    pick_up_on(rex.open_tab("/round"), 1004)
     office = manager.open_tab("/cash")
     office.type("Ceiling, in naira", "")
     office.click("Save the ceiling")

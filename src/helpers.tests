@@ -53,4 +53,10 @@ pub fn live_through(customer: TestClient, rider: TestClient, history: [Outcome])
   for outcome in history { deliver(rider, order(customer, "Black soap"), outcome) }
 }
 
-pub fn toasts_on(tab: BrowserTab) -> List<Text> { tab.texts(css(".toast")) }
+pub fn toasts_on(tab: BrowserTab) -> List<Text> { tab.texts(css(".toast > :not(button)")) }
+
+// Has a rider pick up a parcel on their round's screen.
+pub fn pick_up_on(tab: BrowserTab, number: Int) {
+  tab.click("Pick up {number}")
+  tab.click("Yes, pick it up")
+}

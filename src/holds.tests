@@ -5,7 +5,7 @@ import server/scenarios { TestClient, becomes_true, kill, start }
 import ../share/ladder { Limit }
 import ./account { joined, signed_in }
 import ./customers
-import ./helpers { deliver, live_through, open_shop, order, seen }
+import ./helpers { deliver, live_through, open_shop, order, pick_up_on, seen }
 import ./limits
 import ./orders
 import ./parcels
@@ -54,14 +54,14 @@ test "a rider whose list is out of date is told that a parcel is on hold, and no
     _ = (order(ada, "Black soap"), order(ada, "Power bank"))
     tab = invited("tim", :rider).0.open_tab("/round")
     tab.set_network(:late_request(2s))
-    tab.click("Pick up 1003")
+    pick_up_on(tab, 1003)
     if each(true, false) {
       deliver(rex, 1002, :refused)
     } else {
       manager.send(Server.people.set_disabled(ada_id, true))
     }
 
-    expect becomes_true(10s, () => tab.is_visible(on_hold))
+    expect becomes_true(10s, () => tab.is_visible("You didn't get order 1003. {on_hold}"))
     expect becomes_true(10s, () => tab.is_visible("No parcels are waiting."))
     expect tab.count(css(".stop")) == 0
   })

@@ -1,10 +1,11 @@
 import calls { Seen }
+import test_server
 import test_tabs { BrowserTab, css }
 import server/scenarios { TestClient, anonymous, becomes_true, checkpoint, wait }
 import ./account { joined, mailed_code, signed_in }
 import ./ceiling { set_ceiling }
 import ./checkout
-import ./helpers { deliver, line_of, open_shop, order, seen, toasts_on }
+import ./helpers { deliver, line_of, open_shop, order, pick_up_on, seen, toasts_on }
 import ./orders
 import ./parcels
 import ./people { id_of, invited }
@@ -20,7 +21,7 @@ test "a rider learns whom a parcel is for only while they carry it" {
     expect tab.texts(css(".waiting strong")) == ["₦12,500 · Yaba"]
     expect not tab.received_text().contains("adaeze")
 
-    tab.click("Pick up 1001")
+    pick_up_on(tab, 1001)
     expect tab.texts(css("address p"))
       == ["adaeze", "12 Herbert Macaulay Way, Yaba", "0803 123 4567"]
     expect tab.texts(css(".stats dd")) == ["₦12,500", "₦0", "₦0", "See your cash book"]
@@ -113,7 +114,9 @@ test "nothing that a customer types can turn round the amount that a rider reads
     _ = ada.send(Server.checkout.place(Seen.of([line_of(ada, "Ofada rice")]), address))
 
     tab = invited("rex", :rider).0.open_tab("/round")
-    for button in ["Pick up 1001", "Accepted and paid", "Yes, it's paid", "Your round"] {
+    for button in [
+      "Pick up 1001", "Yes, pick it up", "Accepted and paid", "Yes, it's paid", "Your round",
+    ] {
       for line in tab.texts(css("h2, p, small, strong")) {
         expect not (line.cut_text(flip).1 else "").contains("₦")
       }
@@ -149,9 +152,10 @@ test "a rider who is beaten to a parcel is told so" {
     expect tab.count(css(".waiting li")) == 0
     tab.type("Area", "yaba")
     tab.set_network(:late_request(2s))
-    tab.click("Pick up 1001")
+    pick_up_on(tab, 1001)
     tim.send(Server.parcels.pick_up(seen(number, 1)))
-    expect becomes_true(10s, () => tab.is_visible("That parcel is no longer waiting."))
+    told = "You didn't get order 1001. That parcel is no longer waiting."
+    expect becomes_true(10s, () => tab.is_visible(told))
   })
 }
 
@@ -197,8 +201,8 @@ test "a rider whose parcel is taken while they're being asked gets no other" {
     tim.send(Server.parcels.pick_up(seen(1001, 1)))
     expect becomes_true(10s, () => tab.count(css(".waiting li")) == 5)
     tab.click("Yes, pick it up")
-    expect toasts_on(tab) == ["You didn't get order 1001. That parcel is no longer waiting."]
-    expect carried(tab) == []
+    expect tab.is_visible("You didn't get order 1001. That parcel is no longer waiting.")
+    expect carried(tab) == [] and question(tab) == []
     for number in 1002..=1006 { expect is_untouched(ada, number) }
   })
 }
@@ -240,7 +244,7 @@ test "a rider gets the parcel that they said yes to or none, and is told truly w
     (meanwhile, manager) = (Meanwhile.all[each(0..Meanwhile.all.size)], signed_in("manager"))
     rex = signed_in("rex")
     rex.send(Server.parcels.pick_up(seen(1006, 1)))
-    tab.reload()
+    for link in ["Cash book", "Your round"] { tab.click(link) }
     tab.click("Pick up 1002")
     expect is_untouched(ada, 1002)
 
@@ -265,15 +269,52 @@ test "a rider gets the parcel that they said yes to or none, and is told truly w
     if connection is :loses_the_reply { tab.set_network(:lost_reply(1)) }
     if connection is :slow_so_they_leave { tab.set_network(:late_request(5s)) }
     tab.click("Yes, pick it up")
-    if connection is :slow_so_they_leave { tab.click("Cash book") }
+    if connection is :slow_so_they_leave { tab.back() }
 
     (told, numbers): (Text, List<Int>) = match meanwhile.refusal {
       some(reason) => ("You didn't get order 1002. {reason}", [1006])
       none => ("You've picked up order 1002.", [1002, 1006])
     }
 
-    expect becomes_true(45s, () => toasts_on(tab) == [told])
+    expect becomes_true(45s, () => tab.is_visible(told))
+    expect tab.screen().contains("You've picked up") != tab.screen().contains("didn't get")
+    wait(10s)
     expect rex.send(Server.rounds.today()).stops.map(it => it.number) == numbers
+  })
+}
+
+test "a rider who already has the parcel, or may have, isn't told that they didn't get it" {
+  with_six_waiting((tab, _, _) => {
+    tab.click("Pick up 1001")
+    is_lost = each(false, true)
+    if is_lost {
+      tab.set_network(:lost_reply(test_server.every_time))
+    } else {
+      signed_in("rex").send(Server.parcels.pick_up(seen(1001, 1)))
+    }
+
+    tab.click("Yes, pick it up")
+    if is_lost { wait(2m) }
+    expect tab.is_visible(
+      if is_lost {
+        "This may or may not have been saved. Please check."
+      } else {
+        "You've picked up order 1001."
+      }
+    )
+    expect not tab.screen().contains("didn't get") and carried(tab) == ["Order 1001"]
+  })
+}
+
+test "a rider who says yes to several on a slow connection is told about each" {
+  with_six_waiting((tab, _, tim) => {
+    tab.set_network(:late_request(1s))
+    for number in 1001..=1003 { pick_up_on(tab, number) }
+    for number in 1001..=1002 { tim.send(Server.parcels.pick_up(seen(number, 1))) }
+    expect becomes_true(10s, () => toasts_on(tab) == ["You've picked up order 1003."])
+    for number in 1001..=1002 {
+      expect tab.screen().contains("You didn't get order {number}.")
+    }
   })
 }
 

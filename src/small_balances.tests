@@ -7,7 +7,7 @@ import ./account { joined, signed_in }
 import ./books
 import ./books { book_seen_by, figures }
 import ./ceiling { set_ceiling }
-import ./helpers { deliver, open_shop, order, seen }
+import ./helpers { deliver, open_shop, order, pick_up_on, seen }
 import ./overview
 import ./parcels
 import ./people
@@ -344,7 +344,7 @@ test "a rider whose small balance is written off can take a parcel that's dearer
     ask(office, "200")
     office.click("Write off ₦250")
     expect becomes_true(10s, () => round.is_enabled("Pick up {number}"))
-    round.click("Pick up {number}")
+    pick_up_on(round, number)
     expect round.count(css(".stop")) == 1
   })
 }

@@ -1,6 +1,8 @@
 // A rider's round: what they're carrying, what's waiting, and what they've done today.
-import calls
+import calls { CallError, Seen }
 import text_search
+import widgets/dialog
+import widgets/toasts
 import ../../share/cash { Purse }
 import ../../share/naira { naira }
 import ../../src/parcels
@@ -12,6 +14,29 @@ import ./stop_card { StopCard }
 
 view RoundScreen() at "/round" in Shell {
   live round = await Server.rounds.today()
+
+  // The parcel as it was tapped. `dialog.confirm` would drop its question if that row left the
+  // list.
+  var asking: Parcel? = none
+
+  action pick_up(parcel: Parcel) {
+    overlap if running
+
+    number = parcel.number
+    @asking = none
+
+    // allow(unchecked-edit): No refresh changes `asking`, so this is the version that they saw.
+    await Server.parcels.pick_up(Seen.of(parcel.version)) catch error {
+      if error.kind is :uncertain { fail error }
+
+      // They may already have it, as from another tab.
+      if not @round.stops.any(stop => stop.number == number) {
+        fail CallError { ..error, message: "You didn't get order {number}. {error.message}" }
+      }
+    }
+
+    toasts.show("You've picked up order {number}.", kind: :success)
+  }
 
   <title>"Your round"</title>
   <h1>"Your round"</h1>
@@ -35,12 +60,31 @@ view RoundScreen() at "/round" in Shell {
     </ul>
   }
   <div class="columns">
-    <WaitingParcels parcels={@round.waiting} purse={@round.purse}/>
+    <WaitingParcels parcels={@round.waiting} purse={@round.purse} on.pick_up={@asking = value}/>
     <RecordedParcels parcels={@round.done}/>
   </div>
+  if @asking is some(parcel) {
+    <PickUpDialog parcel={parcel} on.confirm={pick_up(parcel)} on.close={@asking = none}/>
+  }
 }
 
-view WaitingParcels(parcels: List<Parcel>, purse: Purse) {
+view PickUpDialog(parcel: Parcel, on.confirm, on.close) {
+  <dialog.Dialog aria-label="Pick up order {parcel.number}?" on.close={on.close()}>
+    <form on.submit={on.confirm()}>
+      <h2>"Pick up order {parcel.number}?"</h2>
+      <p>{heading_of(parcel)}</p>
+      <footer>
+        <button type="button" on.click={on.close()}>"No"</button>
+        <button class="primary">"Yes, pick it up"</button>
+      </footer>
+    </form>
+  </dialog.Dialog>
+}
+
+// The amount comes first, since a customer's text can reverse whatever follows it.
+fn heading_of(parcel: Parcel) -> Text { "{naira(parcel.total)} · {parcel.area}" }
+
+view WaitingParcels(parcels: List<Parcel>, purse: Purse, on.pick_up: Parcel) {
   var area = ""
   live shown = parcels.filter(parcel => text_search.contains(parcel.area, @area.trim()))
 
@@ -52,19 +96,20 @@ view WaitingParcels(parcels: List<Parcel>, purse: Purse) {
     if @shown.is_empty() { <p class="muted">"No parcels are waiting."</p> }
     <ul class="list orders waiting">
       for parcel in @shown {
-        <WaitingRow parcel={parcel} excess={purse.excess_with(parcel.total)}/>
+        <WaitingRow
+          parcel={parcel}
+          excess={purse.excess_with(parcel.total)}
+          on.pick_up={on.pick_up(parcel)}
+        />
       }
     </ul>
   </section>
 }
 
-view WaitingRow(parcel: Parcel, excess: Int?) {
-  live decision = calls.deciding_on(parcel.version)
-
+view WaitingRow(parcel: Parcel, excess: Int?, on.pick_up) {
   <li>
     <div class="grow">
-      // The amount comes first, since a customer's text can reverse whatever follows it.
-      <strong>"{naira(parcel.total)} · {parcel.area}"</strong>
+      <strong>{heading_of(parcel)}</strong>
       <small>{contents_of(parcel.lines)}</small>
       <small>"Order {parcel.number} · {time_of(parcel.placed_at)}"</small>
       if parcel.tries > 0 {
@@ -77,7 +122,7 @@ view WaitingRow(parcel: Parcel, excess: Int?) {
     <button
       aria-label="Pick up {parcel.number}"
       disabled={excess is not none}
-      on.click={await Server.parcels.pick_up(@decision.seen)}
+      on.click={on.pick_up()}
     >
       "Pick up"
     </button>

@@ -27,7 +27,7 @@ pub view StopCard(stop: Stop) {
   fn accept() {
     // The amount comes first, since a customer's text can reverse whatever follows it.
     question = "Have you collected {naira(stop.parcel.total)} from {stop.name}?"
-    detail = "Only the manager can change this afterward."
+    detail = "It's for order {stop.number}. Only the manager can change this afterward."
     if await dialog.confirm(question, detail: detail, accept: "Yes, it's paid") {
       await record(:accepted, "")
     }
@@ -60,7 +60,7 @@ pub view StopCard(stop: Stop) {
         on.close={@setback = none}
       >
         <p>
-          "This moves the customer down two rungs. If the goods were wrong or damaged, go back and choose “Shop's fault”."
+          "This ends order {stop.number}, and moves the customer down two rungs. If the goods were wrong or damaged, go back and choose “Shop's fault”."
         </p>
       </NoteDialog>
       some(:shop_fault) => <NoteDialog
@@ -71,7 +71,7 @@ pub view StopCard(stop: Stop) {
         on.send={await record(:shop_fault, value.note)}
         on.close={@setback = none}
       >
-        <p>"This ends the order, and the customer's limit stays as it is."</p>
+        <p>"This ends order {stop.number}, and the customer's limit stays as it is."</p>
       </NoteDialog>
       some(:try_again) => <NoteDialog
         title="Bring it back"
@@ -81,7 +81,9 @@ pub view StopCard(stop: Stop) {
         on.send={await Server.parcels.bring_back(@decision.seen, value.note)}
         on.close={@setback = none}
       >
-        <p>"The parcel will wait at the shop again, and the customer's limit stays as it is."</p>
+        <p>
+          "Order {stop.number} will wait at the shop again, and the customer's limit stays as it is."
+        </p>
       </NoteDialog>
       none => {}
     }
