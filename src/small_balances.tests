@@ -292,8 +292,7 @@ test "what's shown doesn't follow later changes, and the manager is told whose b
     expect listed(office) == "tim ₦200 rex ₦50 Total ₦250"
 
     office.click("Write off ₦250")
-    expect told(office)
-      == ["Wrote off 1 book, for ₦50 in all.", "tim's book was skipped, because it had changed."]
+    expect told(office) == one_skipped
     expect shop.books() == [(3, 0), (3, 4_000), (3, 200), (2, 0), (4, -100)]
   })
 }
@@ -320,6 +319,29 @@ test "once the manager has confirmed, they can't go back or close the dialog bef
     expect office.texts(css("dialog h2")) == ["Write off 2 books?"] and told(office) == []
     wait(45s)
     expect told(office) == ["Wrote off 2 books, for ₦250 in all."] and shop.books() == written_off
+  })
+}
+
+const one_skipped: List<Text> = [
+  "Wrote off 1 book, for ₦50 in all.",
+  "tim's book was skipped, because it had changed.",
+]
+
+test "a manager who presses Back while it's being saved is still told whose book was skipped" {
+  with_small_change(shop => {
+    office = shop.manager.open_tab("/today")
+    office.click("Cash")
+    ask(office, "200")
+    deliver(shop.tim.client, order(signed_in("ada"), "Shea butter"), :accepted)
+    office.set_network(:late_request(5s))
+    office.click("Write off ₦250")
+    office.back()
+    for pause in [6s, 1m] {
+      wait(pause)
+      expect office.texts(css("h1")) == ["Today"] and told(office) == one_skipped
+    }
+
+    expect shop.books()[..2] == [(3, 0), (3, 4_000)]
   })
 }
 
