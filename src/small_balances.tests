@@ -345,6 +345,43 @@ test "a manager who presses Back while it's being saved is still told whose book
   })
 }
 
+// Where the manager is when the answer comes. Some of these screens have no menu.
+type Whereabouts = still_there | back_at(Text) | back_and_forward
+
+test "wherever the manager has gone, they're told just what was saved until they dismiss it" {
+  set_time_limit(2m)
+  with_small_change(shop => {
+    whereabouts =
+      each(Whereabouts.still_there, :back_and_forward, :back_at("/people"), :back_at("/nowhere"))
+    office = shop.manager.open_tab(if whereabouts is :back_at(path) { path } else { "/today" })
+    if whereabouts == :back_at("/nowhere") { office.click("Go to the first screen") }
+    office.click("Cash")
+    ask(office, "200")
+
+    var lines = List<Text>(), saved = List<Int>()
+    for (name, id, balance) in [("tim", copy shop.tim.id, 200), ("rex", copy shop.rex.id, 50)] {
+      if each(true, false) {
+        shop.manager.send(Server.settling.hand_in(at_line(id, 2), 1))
+        lines.push("{name}'s book was skipped, because it had changed.")
+      } else {
+        saved.push(balance)
+      }
+    }
+
+    lines.insert(0, "Wrote off {saved.size.with_noun("book", "books")}, for ₦{saved.sum()} in all.")
+    office.set_network(each(:late_request(5s), :lost_reply(1)))
+    office.click("Write off ₦250")
+    if whereabouts is not :still_there { office.back() }
+    if whereabouts is :back_and_forward { office.forward() }
+    if whereabouts == :back_at("/nowhere") { office.back() }
+    wait(2m)
+    if whereabouts is :back_at(path) { expect office.address() == path }
+    expect told(office) == lines
+    office.click("Dismiss")
+    expect told(office) == []
+  })
+}
+
 test "a manager is told that their own small balance is left out" {
   with_small_change(shop => {
     shop.manager.send(Server.people.set_role(shop.tim.id, :manager))
