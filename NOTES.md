@@ -4,7 +4,6 @@
 Each says what the app does today, and what it could do instead.
 
 - **Should the update itself withdraw invitations whose sender isn't known?** One of them may be from a manager who was removed before senders were recorded. It works until it expires, a week after it was sent, or until it's withdrawn or another manager is removed. Instead, they could all go at the update, and be sent again.
-- **Should "Write off small balances" cover the book of the manager who uses it?** It was asked to cover every book that owes little enough, but no manager makes a line in their own book. So a manager who used to ride is told that theirs is left out, and another manager can write it off. Instead, small balances could be an exception to that rule.
 
 ## Rules that must always hold
 
@@ -47,7 +46,7 @@ Each says what the app does today, and what it could do instead.
 - Only those three can be reversed, each once, whatever the balance. A reversal adds the opposite line.
 - A write-off and a reversal each need a reason.
 - No book is settled, and none of its lines reversed, if it has changed since the manager saw it.
-- No manager makes a line in their own book, even by a correction or by writing off small balances.
+- No manager makes a line in their own book, even by a correction or by writing off small balances. They're told that theirs is left out, and another manager can write it off.
 - Nobody but a manager sees another person's book.
 
 ### Small balances
@@ -104,7 +103,7 @@ Each says what the app does today, and what it could do instead.
 - "Write off small balances" takes an amount from ₦1, and one reason. It covers each book that owes from ₦1 up to and including that amount, whatever its owner's role, and disabled or not.
 - Before that's saved, the manager sees each name and amount, in the same order as the list of books, and the total. Going back keeps what they typed. If no book is covered, there's nothing to confirm.
 - Each of those books gets an ordinary write-off of its whole balance, which can be reversed by itself. One that has gained a line since it was shown is skipped, even if it owes the same again, and the rest go through. One that has only since become small enough isn't added.
-- The manager is then told how many books were written off, their total, and whose were skipped.
+- The manager is then told how many books were written off, their total, and whose were skipped. That's on whichever screen they've reached, and it stays until they dismiss it.
 - A former rider who is now a customer doesn't see their book, even if they still owe or are owed. The manager still sees and settles it.
 - The manager's first screen shows the total that riders owe, which isn't reduced by what the shop owes others.
 - A rider's round shows their balance and any ceiling, and leads to their book.

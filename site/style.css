@@ -15,6 +15,17 @@
 .sign-in-again::backdrop { background: var(--background) }
 fieldset[name=code] { display: contents }
 
+/* A report may have a line for each of many books, and mustn't cover a phone's menu. */
+.toast > :not(button) {
+  max-height: 40dvh;
+  overflow-y: auto;
+  overflow-wrap: anywhere;
+  white-space: pre-line;
+}
+@media (width < 52rem) {
+  .toasts { --toasts-inset: auto 1rem 5rem auto }
+}
+
 .emoji { margin-inline-end: .5em }
 .pair { display: grid; grid-template-columns: 1fr 1fr; gap: 1rem }
 

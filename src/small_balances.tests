@@ -2,16 +2,17 @@ import calls { ExportCall }
 import tasks
 import test_tabs { BrowserTab, css }
 import extra/data_table { Query }
-import server/scenarios { TestClient, becomes_true, kill, start, wait }
-import ./account { joined, signed_in }
+import server/scenarios { TestClient, anonymous, becomes_true, checkpoint, kill, start, wait }
+import ./account { joined, mailed_code, sign_in_by_form, signed_in }
 import ./books
 import ./books { book_seen_by, figures }
 import ./ceiling { set_ceiling }
-import ./helpers { deliver, open_shop, order, pick_up_on, seen }
+import ./helpers { deliver, open_shop, order, pick_up_on, seen, toasts_on }
 import ./overview
 import ./parcels
 import ./people
 import ./people { invited }
+import ./reset
 import ./settling
 import ./settling { at_line }
 
@@ -223,7 +224,12 @@ fn ask(office: BrowserTab, amount: Str, why: Str = reason) {
 }
 
 fn listed(office: BrowserTab) -> Text { office.texts(css("dialog :is(li, .total) > *")).join(" ") }
-fn told(office: BrowserTab) -> List<Text> { office.texts(css("main > .alert p")) }
+
+// The report's sentences.
+fn told(office: BrowserTab) -> List<Text> {
+  toasts_on(office).flat_map(it => it.replace(". ", ".\n").lines().map(line => Text(line)))
+}
+
 fn rows(office: BrowserTab) -> Text { office.texts(css("tbody td")).join(" ") }
 
 test "the manager sees the books and their total, goes back, asks again and confirms" {
@@ -379,6 +385,29 @@ test "wherever the manager has gone, they're told just what was saved until they
     expect told(office) == lines
     office.click("Dismiss")
     expect told(office) == []
+  })
+}
+
+test "a skipped rider's name can't turn the report round, and is hidden while they're signed out" {
+  with_small_change(shop => {
+    since = checkpoint()
+    shop.manager.send(Server.people.invite("Sam\u{202e}", "sam@example.com", :rider))
+    anonymous().send(Server.reset.set_password(mailed_code("sam", since), "a-password"))
+    deliver(signed_in("sam"), order(signed_in("ada"), "Black soap"), :accepted)
+    (mo, mo_id) = invited("mo", :manager)
+    office = mo.open_tab("/cash")
+    ask(office, "2500")
+    deliver(signed_in("sam"), order(signed_in("ada"), "Black soap"), :accepted)
+    office.click("Write off ₦2,951")
+    expect told(office)[1]
+      == "\u{2068}Sam\u{202e}\u{2069}'s book was skipped, because it had changed."
+
+    shop.manager.send(Server.people.set_disabled(mo_id, true))
+    expect becomes_true(1m, () => office.is_visible("Your session has ended."))
+    expect told(office) == []
+    shop.manager.send(Server.people.set_disabled(mo_id, false))
+    sign_in_by_form(office, "mo", "a-password")
+    expect told(office).size == 2
   })
 }
 

@@ -8,7 +8,7 @@ import ../../src/books { BookRow }
 import ../../src/ceiling
 import ./cash_parts { balance_text }
 import ./layout { Shell }
-import ./small_balances_dialog { Receipt, ReceiptNotice, SmallBalancesDialog, carry_out }
+import ./small_balances_dialog { SmallBalancesDialog }
 
 view CashScreen() at "/cash" in Shell {
   live riders = await Server.books.list()
@@ -22,7 +22,6 @@ view CashScreen() at "/cash" in Shell {
   live by_name = @riders.sorted_by(row => text_order.sort_key(row.name))
   live table = data_table.table(@by_name, row => copy row.id, @columns, default_sort: "-balance")
   var is_writing_off = false
-  var receipt: Receipt? = none
 
   <title>"Cash"</title>
   <header>
@@ -30,11 +29,8 @@ view CashScreen() at "/cash" in Shell {
       <h1>"Cash"</h1>
       <p>"What each rider owes. Open a book to read it, or to settle it."</p>
     </hgroup>
-    <button on.click={(@is_writing_off, @receipt) = (true, none)}>
-      "Write off small balances"
-    </button>
+    <button on.click={@is_writing_off = true}>"Write off small balances"</button>
   </header>
-  if @receipt is some(receipt) { <ReceiptNotice receipt={receipt}/> }
   <DataTable table={@table} label="Cash books" empty="There are no riders yet.">
     view cell(row, field) {
       match field {
@@ -48,12 +44,7 @@ view CashScreen() at "/cash" in Shell {
     }
   </DataTable>
   <CeilingForm saved={@saved_ceiling}/>
-  if @is_writing_off {
-    <SmallBalancesDialog
-      on.confirm={@receipt = await carry_out(value)}
-      on.close={@is_writing_off = false}
-    />
-  }
+  if @is_writing_off { <SmallBalancesDialog on.close={@is_writing_off = false}/> }
 }
 
 view CeilingForm(saved: Amount?) {

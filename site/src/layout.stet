@@ -15,7 +15,9 @@ pub view Layout(children: view()) {
   // An invisible screen keeps its typing and its scroll position.
   <div class.signed-out={Server.session_ended}>children()</div>
   <dialog.ConfirmDialog/>
-  <toasts.ToastList/>
+
+  // A toast may be as private as the screen, and some stay until they're dismissed.
+  if not Server.session_ended { <toasts.ToastList/> }
 
   // The last title wins, and the screen's may be private.
   if Server.session_ended { <title>"Sign in again"</title> }

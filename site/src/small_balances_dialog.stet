@@ -1,5 +1,6 @@
 // Where the manager writes off small balances, and what they're told afterward.
 import calls { Seen }
+import widgets/toasts
 import ../../share/cash { Amount, Reason }
 import ../../share/naira { naira }
 import ../../src/small_balances { Preview, ShownBook }
@@ -7,12 +8,10 @@ import ./form_dialog { FormDialog, dialog_form }
 import ./layout { Field }
 
 // The preview is kept as it first came, so what's confirmed is what was read.
-pub data Plan { up_to: Amount, reason: Reason, preview: Preview }
+data Plan { up_to: Amount, reason: Reason, preview: Preview }
 
-// `skipped` has names.
-pub data Receipt { books: Int, total: Int, skipped: List<Text> }
-
-pub fn carry_out(plan: Plan) -> Receipt {
+// The manager may be on any screen by the time that the answer comes, so they're told in a toast.
+fn carry_out(plan: Plan) {
   books = plan.preview.books
   shown =
     Map.of(books, it => (copy it.rider_id, ShownBook { lines: it.lines, balance: it.balance }))
@@ -20,11 +19,23 @@ pub fn carry_out(plan: Plan) -> Receipt {
   // allow(unchecked-edit): No refresh changes a Plan, and a book that has changed is only skipped.
   report = await Server.small_balances.write_off(plan.up_to, Seen.of(shown), plan.reason)
   skipped_ids = Set.of(report.skipped)
-  skipped = books.filter(it => skipped_ids.has(it.rider_id)).map(it => copy it.name)
-  Receipt { books: report.books, total: report.total, skipped }
+  var text =
+    "Wrote off {report.books.with_noun("book", "books")}, for {naira(report.total)} in all."
+  for book in books {
+    if skipped_ids.has(book.rider_id) {
+      text.add("\n{isolated(book.name)}'s book was skipped, because it had changed.")
+    }
+  }
+
+  toasts.show(text, kind: if skipped_ids.is_empty() { :success } else { :warning }, duration: 0s)
 }
 
-pub view SmallBalancesDialog(on.confirm: Plan, on.close) {
+// A toast can't hold a <bdi>. These marks stop a name from reversing what follows it.
+fn isolated(name: Str) -> Text {
+  if name.is_ascii() { Text(name) } else { "\u{2068}{name}\u{2069}" }
+}
+
+pub view SmallBalancesDialog(on.close) {
   var plan: Plan? = none
 
   fn ask(up_to: Amount, reason: Reason) {
@@ -57,7 +68,7 @@ pub view SmallBalancesDialog(on.confirm: Plan, on.close) {
         plan={plan}
         on.back={@plan = none}
         on.confirm={
-          await on.confirm(plan)
+          await carry_out(plan)
           await on.close()
         }
       />
@@ -98,17 +109,4 @@ view PlanForm(plan: Plan, on.back, on.confirm) {
       }
     </footer>
   </form>
-}
-
-pub view ReceiptNotice(receipt: Receipt) {
-  <div role="alert" class="alert {if receipt.skipped.is_empty() { "success" } else { "warning" }}">
-    <div class="grow">
-      <p>
-        "Wrote off {receipt.books.with_noun("book", "books")}, for {naira(receipt.total)} in all."
-      </p>
-      for i, name in receipt.skipped key i {
-        <p><bdi>{name}</bdi>"'s book was skipped, because it had changed."</p>
-      }
-    </div>
-  </div>
 }
