@@ -55,6 +55,28 @@ test "the overview adds up today's cash, what's open, and each day's outcomes" {
   })
 }
 
+test "Today doesn't say that no rider has been out when the only trip was brought back" {
+  open_shop(() => {
+    ((rex, _), number) = (invited("rex", :rider), order(joined("ada"), "Black soap"))
+    (office, figures) =
+      (signed_in("manager").open_tab("/today"), css(".riders :is(small, .number)"))
+    rex.send(Server.parcels.pick_up(seen(number, 1)))
+    wait(5s)
+    expect office.texts(figures) == ["Carrying 1 · 0 accepted, 0 refused, 0 our fault", "₦0"]
+
+    rex.send(Server.parcels.bring_back(seen(number, 2), "Nobody at home"))
+    wait(5s)
+    expect office.texts(css("section:has(.riders) > p"))
+      == ["Nothing has been collected today, and no parcel is on the way."]
+
+    rex.send(Server.parcels.pick_up(seen(number, 3)))
+    rex.send(Server.parcels.record(seen(number, 4), :refused, "Changed their mind"))
+    wait(5s)
+    expect office.texts(figures) == ["Carrying 0 · 0 accepted, 1 refused, 0 our fault", "₦0"]
+    expect office.count(css("section:has(.riders) > p")) == 0
+  })
+}
+
 test "the keyboard can read each day's figures on the chart" {
   open_shop(() => {
     live_through(joined("ada"), invited("rex", :rider).0, [:refused, :accepted, :accepted])
