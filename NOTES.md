@@ -65,6 +65,10 @@ Each says what the app does today, and what it could do instead.
 - An invitation belongs to whoever sent it last, and changing its role doesn't move it. One whose sender isn't known goes when any manager is removed.
 - Other invitations stay, and so do accounts that were already accepted.
 
+### The screens
+- What's saved is what the person saw and chose, or they're told how it differs.
+- No screen says that there's nothing where there is something. To a rider, a parcel on hold isn't waiting.
+
 ### Who sees and does what
 | | Sees | Does |
 |-|-|-|
@@ -106,6 +110,7 @@ Each says what the app does today, and what it could do instead.
 - The manager is then told how many books were written off, their total, and whose were skipped. That's on whichever screen they've reached, and it stays until they dismiss it.
 - A former rider who is now a customer doesn't see their book, even if they still owe or are owed. The manager still sees and settles it.
 - The manager's first screen shows the total that riders owe, which isn't reduced by what the shop owes others.
+- The manager's first screen lists each rider who is carrying a parcel or has recorded an outcome today. With none, it says only "Nothing has been collected today, and no parcel is on the way."
 - A rider's round shows their balance and any ceiling, and leads to their book.
 - An order has up to 50 products, and up to 99 of each. Stock isn't counted.
 - A product is taken off sale, and never deleted.

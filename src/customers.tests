@@ -12,7 +12,7 @@ test "a new customer sees the bottom rung, and what would raise it" {
     tab = joined("ada").open_tab("/limit")
     expect tab.is_visible("Accept your next parcel, and your limit rises to ₦25,000.")
     expect tab.texts(css(".stats dd")) == ["₦15,000", "Rung 1 of 6", "₦0", "₦15,000"]
-    expect tab.is_visible("No parcel has reached the door yet.")
+    expect tab.is_visible("No parcel has been accepted or refused yet.")
   })
 }
 

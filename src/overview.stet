@@ -23,7 +23,7 @@ pub data Overview {
   disputes: List<OrderRow>,
   over_limit: List<CustomerRow>,
   days: List<Day>,         // with today last
-  riders: List<RiderDay>,  // those who have worked today
+  riders: List<RiderDay>,  // those who carry a parcel, or have recorded one today
 }
 
 export query today(_: Staff, request: Request, now: Now) -> Overview {

@@ -84,7 +84,9 @@ pub view LimitFigures(allowance: Allowance) {
 }
 
 pub view History(moves: List<Move>) {
-  if moves.is_empty() { <p class="muted">"No parcel has reached the door yet."</p> }
+  if moves.is_empty() {
+    <p class="muted">"No parcel has been accepted or refused yet."</p>
+  }
   <ul class="list orders history">
     for move in moves {
       <li>

@@ -86,9 +86,7 @@ view Riders(riders: List<RiderDay>) {
   <section class="card stack">
     <h2>"What each rider has collected"</h2>
     if riders.is_empty() {
-      <p class="muted">
-        "No rider has been out today. You can add riders under " <a href="/people">"People"</a>"."
-      </p>
+      <p class="muted">"Nothing has been collected today, and no parcel is on the way."</p>
     }
     <ul class="list orders riders">
       for rider in riders {

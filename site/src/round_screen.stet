@@ -90,10 +90,14 @@ view WaitingParcels(parcels: List<Parcel>, purse: Purse, on.pick_up: Parcel) {
 
   <section class="card stack">
     <h2>"Waiting at the shop"</h2>
-    if not parcels.is_empty() {
+    if parcels.is_empty() {
+      <p class="muted">"No parcels are waiting."</p>
+    } else {
       <input type="search" aria-label="Area" placeholder="Find an area" value={edit @area}/>
+      if @shown.is_empty() {
+        <p class="muted">"No waiting parcel matches that search."</p>
+      }
     }
-    if @shown.is_empty() { <p class="muted">"No parcels are waiting."</p> }
     <ul class="list orders waiting">
       for parcel in @shown {
         <WaitingRow
