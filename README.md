@@ -89,6 +89,8 @@ A day starts at midnight in Lagos, to the microsecond (src/shop_day.stet).
 - That the manager's changes to products, the ladder, the ceiling and people are taken, and that only a manager gives out roles.
 - That removing a manager withdraws their invitations, and no others. Drawn runs of inviting, accepting, changing roles, disabling and restarting are compared with a plain model (src/invitations.tests). src/main.stet lets no other code invite, disable or demote anyone.
 - That a shop saved before there were cash books opens, with empty books and no ceiling, and that an invitation whose sender isn't known goes when any manager is removed (test/upgrade.py).
+- That an open basket keeps its address (src/shopping.tests), that a rider is asked about one parcel and told whether they got it (src/rounds.tests), and that the report on small balances reaches any screen (src/small_balances.tests).
+- That no screen says there's nothing where there is something, for each fate of one parcel and for a search that matches nothing (src/denials.tests).
 - The manager's tables, the total that riders owe, the preview of a new ladder, and all that the page shows.
 - Races, lost replies and crashes.
 
