@@ -46,7 +46,7 @@ Each says what the app does today, and what it could do instead.
 - Only those three can be reversed, each once, whatever the balance. A reversal adds the opposite line.
 - A write-off and a reversal each need a reason.
 - No book is settled, and none of its lines reversed, if it has changed since the manager saw it.
-- No manager makes a line in their own book, even by a correction or by writing off small balances. They're told that theirs is left out, and another manager can write it off.
+- No manager makes a line in their own book, even by a correction or by writing off small balances.
 - Nobody but a manager sees another person's book.
 
 ### Small balances
@@ -104,7 +104,7 @@ Each says what the app does today, and what it could do instead.
 - The manager's list of books has every rider and anyone else with a book, disabled or not, with the most owed first, and by name among equals. A book has its newest line first, and is read a page at a time.
 - A book's lines are numbered from 1. A reversal names the line that it undoes, and that line is marked as reversed.
 - A hand-in and a pay-back take no reason.
-- "Write off small balances" takes an amount from ₦1, and one reason. It covers each book that owes from ₦1 up to and including that amount, whatever its owner's role, and disabled or not.
+- "Write off small balances" takes an amount from ₦1, and one reason. It covers each book that owes from ₦1 up to and including that amount, whatever its owner's role, and disabled or not. A manager is told if their own is left out, and another manager can write it off.
 - Before that's saved, the manager sees each name and amount, in the same order as the list of books, and the total. Going back keeps what they typed. If no book is covered, there's nothing to confirm.
 - Each of those books gets an ordinary write-off of its whole balance, which can be reversed by itself. One that has gained a line since it was shown is skipped, even if it owes the same again, and the rest go through. One that has only since become small enough isn't added.
 - The manager is then told how many books were written off, their total, and whose were skipped. That's on whichever screen they've reached, and it stays until they dismiss it.

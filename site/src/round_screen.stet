@@ -15,8 +15,7 @@ import ./stop_card { StopCard }
 view RoundScreen() at "/round" in Shell {
   live round = await Server.rounds.today()
 
-  // The parcel as it was tapped. `dialog.confirm` would drop its question if that row left the
-  // list.
+  // The parcel as it was tapped. `dialog.confirm` would drop its question if that row went.
   var asking: Parcel? = none
 
   action pick_up(parcel: Parcel) {
