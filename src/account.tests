@@ -1,7 +1,7 @@
 // Scenes get their users from `joined`, `signed_in` and `join_by_form`, and from people.tests.
 import test_tabs { BrowserTab, open_tab }
 import server/scenarios {
-  Checkpoint, Reply, TestClient, anonymous, as_user, becomes_true, checkpoint, last_as_reply,
+  Checkpoint, Reply, TestClient, anonymous, as_user, becomes_true, checkpoint, last_as_reply, wait,
 }
 import ./main { play }
 import ./people { invited }
@@ -78,5 +78,19 @@ test "nobody joins without the code that was mailed to their address" with scena
     refusal = if anyone_may_join { "That code is wrong" } else { "You need an invitation" }
     expect post_join("bo", code).contains(refusal)
     expect anonymous().send(Server.account.sign_in("bo@example.com", "a-password")) fails _
+  })
+}
+
+test "a sign-in lasts 30 days, even if it's used on the 29th" with scenarios, test_tabs {
+  play(() => {
+    ada = joined("ada")
+    wait(24h * 29)
+    tab = ada.open_tab("/shop")
+    expect tab.is_visible("Sign out")
+    tab.close()
+
+    wait(24h * 2)
+    expect ada.send(Server.account.me()) fails e and e.kind is :signed_out
+    expect ada.open_tab("/shop").is_visible("Sign in")
   })
 }

@@ -107,6 +107,28 @@ test "a rider who is made a manager can't correct a parcel in or out of his own 
   })
 }
 
+test "a correction goes by the rider who recorded the parcel, and not one who had it before" {
+  open_shop(() => {
+    ((rex, _), (tim, tim_id), manager) =
+      (invited("rex", :rider), invited("tim", :rider), signed_in("manager"))
+    number = order(joined("ada"), "Ofada rice")
+    rex.send(Server.parcels.pick_up(seen(number, 1)))
+    rex.send(Server.parcels.bring_back(seen(number, 2), "Nobody at home"))
+    tim.send(Server.parcels.pick_up(seen(number, 3)))
+    tim.send(Server.parcels.record(seen(number, 4), :refused, "No cash"))
+    manager.send(Server.people.set_role(tim_id, :manager))
+
+    (office, tims) = (manager.open_tab("/orders/{number}"), tim.open_tab("/orders/{number}"))
+    for tab in [copy office, copy tims] { tab.click("Correct the outcome") }
+    expect office.texts(css("fieldset label")) == ["Accepted", "Shop's fault"]
+    office.click("Accepted")
+    expect office.texts(css("dialog .alert")) == ["₦12,500 goes on tim's cash book."]
+    expect tims.texts(css("fieldset label")) == ["Shop's fault"]
+    why = "You recorded this parcel, so only another manager can make it accepted."
+    expect tims.is_visible(why) and not office.is_visible(why)
+  })
+}
+
 test "a book is read a page at a time, with the newest line first" {
   open_shop(() => {
     (rex, _) = rex_after_a_round()

@@ -1,8 +1,8 @@
-// What becomes of a manager's invitations when that manager is removed.
+// How an invitation ends: it's withdrawn, it expires, or its sender is removed as a manager.
 import calls { ExportCall }
 import tasks
-import test_tabs { css }
-import server/scenarios { TestClient, anonymous, checkpoint, kill, start }
+import test_tabs { css, open_tab }
+import server/scenarios { TestClient, anonymous, checkpoint, kill, start, wait }
 import ./account { mailed_code, signed_in }
 import ./main { play }
 import ./people
@@ -138,6 +138,39 @@ test "a manager's dialog says what will be withdrawn, and People then stops list
     office.click(each("Disable", "Make them a customer"))
     office.click("Done")
     expect not office.is_visible("a@example.com") and office.is_visible("rex@example.com")
+  })
+}
+
+test "only an invitee's dialog can withdraw an invitation, and People then stops listing them"
+    with test_tabs {
+  play(() => {
+    (manager, _) = (signed_in("manager"), invited("rex", :rider))
+    _ = invite(manager, "ann", :rider)
+    office = manager.open_tab("/people")
+    office.click("Manage rex@example.com")
+    expect not office.is_visible("Withdraw the invitation")
+    office.click("Done")
+
+    office.click("Manage ann@example.com")
+    office.click("Withdraw the invitation")
+    expect office.count(css("dialog")) == 0
+    expect not office.is_visible("ann@example.com") and office.is_visible("rex@example.com")
+  })
+}
+
+test "an invitation's link works after six days, and not after eight" with test_tabs {
+  play(() => {
+    manager = signed_in("manager")
+    (early, late) = (invite(manager, "ann", :rider), invite(manager, "bo", :rider))
+    wait(24h * 6)
+    expect accept(early)
+    expect signed_in("ann").send(Server.account.me()).role is :rider
+
+    wait(24h * 2)
+    tab = open_tab("/reset#{late}")
+    tab.type("Password", "a-password")
+    tab.click("Set password")
+    expect tab.is_visible("This link has been used or has expired.")
   })
 }
 

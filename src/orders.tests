@@ -4,6 +4,7 @@ import ./account { joined, signed_in }
 import ./customers
 import ./helpers { deliver, line_of, live_through, open_shop, order, placing, seen }
 import ./parcels
+import ./people
 import ./people { invited }
 
 with scenarios, test_tabs
@@ -108,6 +109,25 @@ test "a customer disputes a refusal, and reads the manager's correction in the l
       "Manager corrected it to “Shop's fault”",
       "Sorry about that",
     ]
+  })
+}
+
+test "a customer who is made a manager can't answer or correct their own disputed refusal" {
+  open_shop(() => {
+    ((ada, ada_id), (rex, _), manager) =
+      (invited("ada"), invited("rex", :rider), signed_in("manager"))
+    live_through(ada, rex, [:refused])
+    ada.send(Server.parcels.dispute(seen(1001, 3), "Nobody came"))
+    manager.send(Server.people.set_role(ada_id, :manager))
+
+    tab = ada.open_tab("/orders/1001")
+    expect tab.texts(css("h1, main button")) == ["Order 1001 Refused, disputed"]
+    expect manager.open_tab("/orders/1001").texts(css("main button"))
+      == ["Correct the outcome", "Let the refusal stand"]
+    expect ada.send(Server.parcels.uphold(seen(1001, 4), "It stands")) fails e
+      and e.message == "You can't answer your own dispute."
+    expect ada.send(Server.parcels.correct(seen(1001, 4), :accepted, "I paid")) fails e
+      and e.message == "You can't correct your own order."
   })
 }
 

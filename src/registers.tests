@@ -1,7 +1,8 @@
 import test_tabs { css }
 import server/scenarios { wait }
 import ./account { joined, signed_in }
-import ./helpers { live_through, open_shop, order }
+import ./helpers { live_through, open_shop, order, seen }
+import ./parcels
 import ./people { invited }
 
 with scenarios, test_tabs
@@ -32,6 +33,25 @@ test "the table of parcels can be sorted, searched and filtered" {
     office.type(css("input[type=search]"), "ZAIN")
     wait(2s)
     expect office.texts(css(".row-link")) == ["1004"]
+  })
+}
+
+test "the table of parcels has 25 to a page, and Back returns to the same page" {
+  open_shop(() => {
+    ada = joined("ada")
+    for _ in 0..30 {
+      ada.send(Server.parcels.cancel(seen(order(ada, "Black soap"), 1), ""))
+    }
+
+    office = signed_in("manager").open_tab("/parcels")
+    expect office.texts(css(".row-link")) == List.filled_by(25, i => "{1030 - i}")
+    office.click("Next page")
+    last_five: List<Text> = ["1005", "1004", "1003", "1002", "1001"]
+    expect office.texts(css(".row-link")) == last_five
+    office.click("1003")
+    expect office.texts(css("h1")) == ["Order 1003 Canceled"]
+    office.back()
+    expect office.texts(css(".row-link")) == last_five
   })
 }
 

@@ -4,6 +4,8 @@ import ./account { joined, signed_in }
 import ./helpers { open_shop, order }
 import ./people
 import ./people { invited }
+import ./settling
+import ./settling { at_line }
 
 with scenarios, test_tabs
 
@@ -31,6 +33,24 @@ test "the ladder's editor, the shop, the basket and a limit give the wrong role 
     no_permission = joined("bo").open_tab("/products").texts(css("main"))
     expect no_permission[0].starts_with("You don't have permission to do that.")
     expect someone_who_is(role).open_tab(path).texts(css("main")) == no_permission
+  })
+}
+
+test "the round, the cash screens, the shop and a hand-in each refuse the wrong role in set words" {
+  open_shop(() => {
+    (ada, (rex, rex_id), manager) = (joined("ada"), invited("rex", :rider), signed_in("manager"))
+    for other in [copy ada, manager] {
+      expect other.open_tab("/round").texts(css("h1")) == ["Only a rider can do that."]
+    }
+
+    for tab in [ada.open_tab("/book"), ada.open_tab("/cash"), rex.open_tab("/shop")] {
+      expect tab.texts(css("h1")) == ["You don't have permission to do that."]
+    }
+
+    for other in [rex, ada] {
+      expect other.send(Server.settling.hand_in(at_line(rex_id, 0), 1)) fails e
+        and e.message == "Only a manager can do that."
+    }
   })
 }
 

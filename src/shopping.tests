@@ -306,6 +306,27 @@ fn order_and_cancel(customer: TestClient, n: Int) {
   customer.send(Server.parcels.cancel(seen(order_soap_to(customer, address), 1), ""))
 }
 
+test "the top rung's limit is within reach, and ₦1 more isn't" {
+  open_shop(() => {
+    manager = signed_in("manager")
+    manager.send(Server.products.add(Product { name: "Freezer", price: 200_000 }))
+    manager.send(Server.products.add(Product { name: "Generator", price: 200_001 }))
+    tab = joined("ada").open_tab("/shop")
+    expect tab.texts(css(".product:nth-last-child(-n+2) :is(h2, .obstacle)"))
+      == ["Freezer", "Accept 5 more parcels first", "Generator", "Above our highest limit"]
+
+    for button in ["Add Ofada rice", "Check out"] { tab.click(button) }
+    for _ in 1..16 { tab.click("One more Ofada rice") }
+    expect tab.texts(css(".alert"))
+      == ["That's ₦185,000 over your limit. Take something out, or accept 5 more parcels first."]
+    tab.click("One more Ofada rice")
+    expect tab.texts(css(".alert")) == [
+      "That's ₦197,500 over your limit. Even our highest limit doesn't cover it, so take something out.",
+    ]
+    expect tab.is_disabled("Place order")
+  })
+}
+
 test "a basket that's over the limit says by how much, and what to do" {
   open_shop(() => {
     (ada, (rex, _)) = (joined("ada"), invited("rex", :rider))
