@@ -10,8 +10,8 @@ import ../share/naira { naira }
 import ../share/parcel { Action, Note, Step, Version }
 import ./access
 import ./book
+import ./carrying_spec { carries_one_more }
 import ./ceiling
-import ./ceiling { carries_one_more }
 import ./history_changes { correction_keeps_its_place, new_outcome_comes_last }
 import ./history_spec { all_are_numbered }
 import ./holds

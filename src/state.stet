@@ -11,6 +11,7 @@ import ../share/ladder { Ladder }
 import ../share/parcel { Address, Line, Status }
 import ../share/product { Product }
 import ./book { Book, CashLine, CashLineIndexes }
+import ./carrying_spec { index_has_what_is_carried, on_the_way_with, sum_of_totals }
 import ./cash_rules
 import ./history_spec { all_are_numbered }
 import ./order { Order, OrderIndexes, first_order_number, max_orders_a_day }
@@ -86,38 +87,9 @@ pub fn State.carried_by(self, rider_id: Text) -> Int {
   claim result == sum_of_totals(on_the_way_with(@orders.entries(), rider_id))
 
   rows = @orders.all_with_key(it => it.carrier, rider_id).to_list()
-
-  // The index gives the same rows as the claim's filter, and in the same order.
-  spec carried = on_the_way_with(@orders.entries(), rider_id)
-  prove every i in 1..rows.size { rows[i - 1].0 < rows[i].0 }
-  prove every row in rows {
-    any other in carried { identical(other, row) }
-  }
-
-  prove every number: Int {
-    @orders.row(number)?.stage != :on_the_way(rider_id) or any row in rows { row.0 == number }
-  }
-
-  prove every (number, order) in rows { identical(@orders.row(number), some(order)) }
-  prove every (number, order) in carried {
-    identical(@orders.row(number), some(order)) and order.stage == :on_the_way(rider_id)
-  }
-
-  prove carried.strictly_sorted((a, b) => a.0 < b.0)
-  prove every row in carried {
-    any other in rows { identical(other, row) }
-  }
-
-  proof same_members_sorted(rows, carried, (a, b) => a.0 < b.0)
+  proof index_has_what_is_carried(self, rider_id, rows)
   rows.sum(row => row.1.total)
 }
-
-// What the claim above means.
-pub spec fn on_the_way_with(rows: [(Int, Order)], rider_id: Text) -> [(Int, Order)] {
-  rows.filter(row => row.1.stage == :on_the_way(rider_id))
-}
-
-pub spec fn sum_of_totals(rows: [(Int, Order)]) -> Int { rows.sum(row => row.1.total) }
 
 pub fn State.orders_visited(self, since: Moment) -> List<(Int, Order)> {
   @orders.all_by(it => it.visited_at).from(since).to_list()
