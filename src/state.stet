@@ -166,7 +166,7 @@ pub State is saved_state.Stored {
       addresses,
       unpaid,
       books: _,
-      cash_lines,
+      cash_lines: _,
       inviters,
     } = after
 
@@ -272,13 +272,6 @@ pub State is saved_state.Stored {
     )
     proved require kept_holds
 
-    stay_under = orders.all_changes(
-      before.orders,
-      (_, was, now) => cash_rules.leaves_within_the_ceiling(was, now, before, after),
-    )
-    kept_under = tx.keeps_rule("no pick-up takes a rider past the ceiling", stay_under)
-    proved require kept_under
-
     no_late_cancel = orders.all_changes(
       before.orders,
       (_, was, now) => order_rules.stays_ordered_once_it_has_left(was, now, tx),
@@ -326,68 +319,11 @@ pub State is saved_state.Stored {
     kept_times = tx.keeps_rule("a step is dated when it's taken", true_times)
     proved require kept_times
 
-    same_lines = cash_lines.all_old_rows(before.cash_lines, _ => false)
-    kept_lines = tx.keeps_rule("no line is ever changed or removed", same_lines)
-    proved require kept_lines
-
-    come_last = cash_lines.all_changes(before.cash_lines, (key, _, now) => {
-      now is some(line) and cash_rules.ends_its_book(key, line, before, after)
-    })
-
-    kept_order = tx.keeps_rule("a new line ends its book, with the balance after it", come_last)
-    proved require kept_order
-
-    are_signed = cash_lines.all_changes(before.cash_lines, (_, _, now) => {
-      now is some(line) and line.user_id == tx.user_id and line.at == tx.now
-    })
-
-    kept_signed = tx.keeps_rule("a line says truly who made it and when", are_signed)
-    proved require kept_signed
-
-    right_makers = cash_lines.all_changes(before.cash_lines, (_, _, now) => {
-      now is some(line) and cash_rules.is_by_the_right_person(line, tx)
-    })
-
-    kept_makers =
-      tx.keeps_rule("only a manager settles or corrects cash, and never their own", right_makers)
-    proved require kept_makers
-
-    have_lines = orders.all_changes(
-      before.orders,
-      (number, _, _) => cash_rules.has_its_line(number, before, after),
-    )
-    kept_cash =
-      tx.keeps_rule("a parcel that becomes or stops being accepted gets a line", have_lines)
-    proved require kept_cash
-
-    match_parcels = cash_lines.all_changes(before.cash_lines, (_, _, now) => {
-      now is some(line) and cash_rules.matches_its_parcel(line, before, after)
-    })
-
-    kept_amounts =
-      tx.keeps_rule("a parcel's line is for the change in what was paid", match_parcels)
-    proved require kept_amounts
-
-    settle_fairly = cash_lines.all_changes(before.cash_lines, (_, _, now) => {
-      now is some(line) and cash_rules.settles_only_what_is_owed(line, before)
-    })
-
-    kept_settling = tx.keeps_rule("no more is settled than is owed", settle_fairly)
-    proved require kept_settling
-
-    reverse_fairly = cash_lines.all_changes(before.cash_lines, (_, _, now) => {
-      now is some(line) and cash_rules.reverses_a_settlement_once(line, before)
-    })
-
-    kept_reversals = tx.keeps_rule("a reversal undoes a settlement, and only once", reverse_fairly)
-    proved require kept_reversals
-
-    are_explained = cash_lines.all_changes(before.cash_lines, (_, _, now) => {
-      now is some(line) and cash_rules.gives_its_reason(line)
-    })
-
-    kept_explained = tx.keeps_rule("a write-off or a reversal has a reason", are_explained)
-    proved require kept_explained
+    // ## Cash
+    cash_rules.keep_line_rules(before, after, edit tx)
+    cash_rules.keep_parcel_rules(before, after, edit tx)
+    cash_rules.keep_settling_rules(before, after, edit tx)
+    cash_rules.keep_ceiling_rule(before, after, edit tx)
   }
 
   // These are proved too, and a release tests them on the rows that it starts with.
