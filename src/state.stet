@@ -1,5 +1,6 @@
-// What the server saves, and the rules that it follows. Rows are held in memory, and each change is
-// synced to a log on disk before the reply is sent.
+// What the server saves, and the rules that it follows. Those about orders and cash are written out
+// in order_rules.stet and cash_rules.stet. Rows are held in memory, and each change is synced to a
+// log on disk before the reply is sent.
 import error
 import server/backend { Request }
 import server/members
@@ -14,7 +15,7 @@ import ./book { Book, CashLine, CashLineIndexes }
 import ./carrying_spec { index_has_what_is_carried, on_the_way_with, sum_of_totals }
 import ./cash_rules
 import ./history_spec { all_are_numbered }
-import ./order { Order, OrderIndexes, first_order_number, max_orders_a_day }
+import ./order { Order, OrderIndexes, first_order_number }
 import ./order_rules
 import ./roles { Role }
 import ./shop_day { start_of_day }
@@ -155,23 +156,26 @@ pub State is saved_state.Stored {
   staff_role = Role.manager.rank()  // The lowest rank for an export that takes `Staff`.
 
   // This runs after every change, whichever mutation made it. If a rule is broken, nothing is
-  // saved. Each `proved require` has `stet prove` show that no mutation can break that rule.
+  // saved. Each `proved require`, here or in a group of rules that this calls, has `stet prove`
+  // show that no mutation can break that rule.
   fn rules(before: State, after: State, edit tx: saved_state.Tx) {
+    // A new field won't compile until it's listed here, so that its rules aren't forgotten.
     State {
       names,
+      inviters,
       products,
       ladder,
       ceiling,
-      orders,
-      addresses,
-      unpaid,
+      orders: _,
+      addresses: _,
+      unpaid: _,
       books: _,
       cash_lines: _,
-      inviters,
     } = after
 
     is_manager = tx.role >= Role.manager.rank()
 
+    // ## People
     only_own_name = names.all_changes(before.names, (member_id, _, _) => member_id == tx.user_id)
     kept_names =
       tx.keeps_rule("only the manager can set someone else's name", only_own_name or is_manager)
@@ -184,6 +188,7 @@ pub State is saved_state.Stored {
     kept_inviters = tx.keeps_rule("a manager invites only in their own name", true_inviters)
     proved require kept_inviters
 
+    // ## What the manager keeps
     same_products = products.all_changes(before.products, (_, _, _) => false)
     kept_products =
       tx.keeps_rule("only the manager changes the products", same_products or is_manager)
@@ -197,127 +202,11 @@ pub State is saved_state.Stored {
       tx.keeps_rule("only the manager changes the ceiling", ceiling == before.ceiling or is_manager)
     proved require kept_ceiling
 
-    // A limit can fall below what's already on order, so only a total that goes up is limited.
-    within_limit = unpaid.all_changes(before.unpaid, (customer_id, old_total, new_total) => {
-      total = new_total else 0
-      total <= (old_total else 0) or total <= standing.limit_of(before, customer_id)
-    })
-
-    kept_limit = tx.keeps_rule("no order takes a customer past their limit", within_limit)
-    proved require kept_limit
-
-    // The rule above would let a customer who is over their limit swap one order for another.
-    // It has already tested a total that goes up, so that history isn't replayed again.
-    orders_fit = orders.all_changes(before.orders, (_, was, now) => {
-      (none, some(order)) = (was, now) else return true
-      (id, total) = (order.customer_id, unpaid.get(order.customer_id) else 0)
-      total > (before.unpaid.get(id) else 0) or total <= standing.limit_of(before, id)
-    })
-
-    kept_fit = tx.keeps_rule("nobody orders while they're over their limit", orders_fit)
-    proved require kept_fit
-
-    few_orders = orders.all_changes(before.orders, (_, was, now) => {
-      (none, some(order)) = (was, now) else return true
-      after.orders_that_day(order.customer_id, order.placed_at) <= max_orders_a_day
-    })
-
-    kept_few = tx.keeps_rule("nobody places more than 100 orders in a day", few_orders)
-    proved require kept_few
-
-    own_orders = orders.all_changes(before.orders, (_, was, now) => {
-      order_rules.is_placed_by_its_customer(was, now, tx)
-    })
-
-    kept_own_orders = tx.keeps_rule("only a customer orders, and in their own name", own_orders)
-    proved require kept_own_orders
-
-    fair_prices = orders.all_new_values(
-      before.orders,
-      order => order.lines,
-      lines => lines.all(line => before.sells(line)),
-    )
-
-    kept_prices = tx.keeps_rule("an order is charged at the listed prices", fair_prices)
-    proved require kept_prices
-
-    own_address = addresses.all_changes(before.addresses, (number, _, address) => {
-      address?.owner == tx.user_id and orders.get(number)?.customer_id == tx.user_id
-    })
-
-    kept_address = tx.keeps_rule("only its customer says where an order goes", own_address)
-    proved require kept_address
-
-    same_addresses = addresses.all_old_rows(before.addresses, _ => false)
-    kept_addresses = tx.keeps_rule("an order's address never changes", same_addresses)
-    proved require kept_addresses
-
-    same_terms =
-      orders.all_changes(before.orders, (_, was, now) => order_rules.keeps_its_terms(was, now))
-    kept_terms = tx.keeps_rule("an order is never removed, and its terms never change", same_terms)
-    proved require kept_terms
-
-    moves_are_allowed =
-      orders.all_changes(before.orders, (_, was, now) => order_rules.moves_as_allowed(was, now, tx))
-    kept_moves = tx.keeps_rule("only the right person moves an order on", moves_are_allowed)
-    proved require kept_moves
-
-    are_trusted = orders.all_changes(
-      before.orders,
-      (_, was, now) => order_rules.leaves_only_if_trusted(was, now, before, tx),
-    )
-    kept_holds = tx.keeps_rule(
-      "no parcel is picked up while its customer is over their limit or disabled",
-      are_trusted,
-    )
-    proved require kept_holds
-
-    no_late_cancel = orders.all_changes(
-      before.orders,
-      (_, was, now) => order_rules.stays_ordered_once_it_has_left(was, now, tx),
-    )
-    kept_trips =
-      tx.keeps_rule("a customer never cancels a parcel that has left the shop", no_late_cancel)
-    proved require kept_trips
-
-    by_manager = orders.all_changes(
-      before.orders,
-      (_, was, now) => order_rules.is_corrected_by_manager(was, now, tx),
-    )
-    kept_outcomes = tx.keeps_rule("only the manager corrects a recorded outcome", by_manager)
-    proved require kept_outcomes
-
-    fair_disputes =
-      orders.all_changes(before.orders, (_, was, now) => order_rules.is_disputed_once(was, now, tx))
-    kept_disputes = tx.keeps_rule("only a refusal is disputed, and only once", fair_disputes)
-    proved require kept_disputes
-
-    history_grows = orders.all_changes(
-      before.orders,
-      (_, was, now) => order_rules.joins_end_of_history(was, now, before),
-    )
-    kept_history = tx.keeps_rule("a new outcome goes at the end of the history", history_grows)
-    proved require kept_history
-
-    are_logged =
-      orders.all_changes(before.orders, (_, was, now) => order_rules.is_logged(was, now, tx))
-    kept_log = tx.keeps_rule("every step is logged, and the log is never rewritten", are_logged)
-    proved require kept_log
-
-    true_steps =
-      orders.all_changes(before.orders, (_, was, now) => order_rules.logs_the_step_taken(was, now))
-    kept_steps = tx.keeps_rule("the log names the step that was taken", true_steps)
-    proved require kept_steps
-
-    has_reasons =
-      orders.all_changes(before.orders, (_, _, now) => order_rules.gives_its_reason(now, tx))
-    kept_reasons = tx.keeps_rule("a step that needs a reason has one", has_reasons)
-    proved require kept_reasons
-
-    true_times =
-      orders.all_changes(before.orders, (_, was, now) => order_rules.is_dated_now(was, now, tx))
-    kept_times = tx.keeps_rule("a step is dated when it's taken", true_times)
-    proved require kept_times
+    // ## Orders
+    order_rules.keep_limit_rules(before, after, edit tx)
+    order_rules.keep_term_rules(before, after, edit tx)
+    order_rules.keep_step_rules(before, after, edit tx)
+    order_rules.keep_log_rules(before, after, edit tx)
 
     // ## Cash
     cash_rules.keep_line_rules(before, after, edit tx)
@@ -328,6 +217,7 @@ pub State is saved_state.Stored {
 
   // These are proved too, and a release tests them on the rows that it starts with.
   fn invariants(before: State, after: State, edit checks: saved_state.Checks) {
+    // ## Orders
     adds_up = after.orders.totals_match(
       before.orders,
       key: order => order.customer_id,
@@ -358,6 +248,7 @@ pub State is saved_state.Stored {
     kept_addresses = checks.keeps_rule("every order has an address", have_addresses)
     proved require kept_addresses
 
+    // ## Cash
     balances_add_up = after.cash_lines.totals_match(
       before.cash_lines,
       key: line => line.rider_id,
@@ -382,6 +273,7 @@ pub State is saved_state.Stored {
     kept_counts = checks.keeps_rule("a book counts its lines", lines_add_up)
     proved require kept_counts
 
+    // ## Histories
     // The claim on `standing.history_of` rests on this. It replays every history, so it's only
     // tested at a start, when `before` is empty. After that it's proved of each change.
     are_numbered = before.orders.size() > 0 or standing.has_numbered_histories(after)
