@@ -1,13 +1,12 @@
 // Like state.tests, these break each rule on purpose. Order 1001 is Ada's, for ₦4,000.
-import server/saved_state
 import ../share/cash { Amount, Kind }
 import ../share/ladder { Outcome }
 import ./order { Entry, Visit }
-import ./state { force, force_line, new_shop, rice_for }
+import ./state { broken_by, force, force_line, new_shop, rice_for }
 
 // Rex has collected ₦4,000 for order 1001, and Bo has refused order 1002. The shop owes Tim ₦500,
 // after two hand-ins of which the first is reversed.
-fn sample() -> State {
+fn two_books() -> State {
   var db = new_shop()
   for (number, customer_id, outcome) in [(1001, "ada", Outcome.accepted), (1002, "bo", :refused)] {
     visit = Visit { rider_id: "rex", at: Moment.epoch(), position: 0, outcome }
@@ -20,13 +19,8 @@ fn sample() -> State {
   db
 }
 
-// Returns the name of the rule that this edit of the sample breaks, if any.
-fn broken_by(user_id: Str, role: Role, make_edit: fn(edit State)) -> Text? {
-  before = sample()
-  var after = copy before, tx = saved_state.fake_tx(user_id, Moment.epoch(), role.rank())
-  make_edit(edit after)
-  saved_state.run_rules(before, after, edit tx)
-  tx.broken_rule.map(rule => "{rule.text()}")
+fn broken_by_manager(make_edit: fn(edit State)) -> Text? {
+  broken_by("mo", :manager, before: two_books(), make_edit)
 }
 
 // This makes no line.
@@ -39,7 +33,7 @@ fn correct(edit db: State, user_id: Str, number: Int, outcome: Outcome) {
 
 // The manager corrects order 1001 to refused, and makes this line.
 fn broken_by_line(rider_id: Str, kind: Kind, amount: Int) -> Text? {
-  broken_by("mo", :manager, db => {
+  broken_by_manager(db => {
     correct(edit db, "mo", 1001, :refused)
     force_line(edit db, "mo", rider_id, kind, amount)
   })
@@ -47,7 +41,7 @@ fn broken_by_line(rider_id: Str, kind: Kind, amount: Int) -> Text? {
 
 // The same with the right line, which is then spoiled.
 fn broken_by_spoiling(spoil: fn(edit CashLine)) -> Text? {
-  broken_by("mo", :manager, db => {
+  broken_by_manager(db => {
     correct(edit db, "mo", 1001, :refused)
     force_line(edit db, "mo", "rex", :correction(1001), -4_000)
     _ = db.cash_lines.update(("rex", 2), line => spoil(edit line))
@@ -55,14 +49,14 @@ fn broken_by_spoiling(spoil: fn(edit CashLine)) -> Text? {
 }
 
 test "a balance is the sum of its book's lines, and a book counts them" {
-  expect broken_by("mo", :manager, db => db.books.put("rex", Book { lines: 1, balance: 0 }))
+  expect broken_by_manager(db => db.books.put("rex", Book { lines: 1, balance: 0 }))
     == "a balance is the sum of its book's lines"
-  expect broken_by("mo", :manager, db => db.books.put("rex", Book { lines: 0, balance: 4_000 }))
+  expect broken_by_manager(db => db.books.put("rex", Book { lines: 0, balance: 4_000 }))
     == "a book counts its lines"
 }
 
 test "no line is ever changed or removed" {
-  broken = broken_by("mo", :manager, db => {
+  broken = broken_by_manager(db => {
     if each(true, false) {
       _ = db.cash_lines.update(("rex", 1), line => { line.kind = :accepted(1002) })
     } else {
@@ -88,19 +82,19 @@ test "a parcel that becomes or stops being accepted gets a line in its rider's b
   expect broken_by_line("rex", :correction(1001), -4_000) is none
   expect broken_by_line("tim", :correction(1001), -4_000) == rule
   expect broken_by_line("rex", :correction(1002), -4_000) == rule
-  expect broken_by("mo", :manager, db => correct(edit db, "mo", 1001, :shop_fault)) == rule
-  expect broken_by("mo", :manager, db => correct(edit db, "mo", 1002, :accepted)) == rule
-  expect broken_by("mo", :manager, db => correct(edit db, "mo", 1002, :shop_fault)) is none
+  expect broken_by_manager(db => correct(edit db, "mo", 1001, :shop_fault)) == rule
+  expect broken_by_manager(db => correct(edit db, "mo", 1002, :accepted)) == rule
+  expect broken_by_manager(db => correct(edit db, "mo", 1002, :shop_fault)) is none
 }
 
 test "a parcel gets just one line, for its total, and none unless its cash has changed" {
   rule = "a parcel's line is for the change in what was paid"
   expect broken_by_line("rex", :correction(1001), each(-3_999, 0, 4_000)) == rule
-  expect broken_by("mo", :manager, db => {
+  expect broken_by_manager(db => {
     force_line(edit db, "mo", "rex", :correction(1001), each(-4_000, 0))
   }) == rule
 
-  twice = broken_by("mo", :manager, db => {
+  twice = broken_by_manager(db => {
     correct(edit db, "mo", 1001, :refused)
     for _ in 0..2 { force_line(edit db, "mo", "rex", :correction(1001), -4_000) }
   })
@@ -111,7 +105,7 @@ test "a parcel gets just one line, for its total, and none unless its cash has c
 const wrong_person = "only a manager settles or corrects cash, and never their own"
 
 test "no manager makes a line in their own book by a correction" {
-  broken = broken_by("rex", :manager, db => {
+  broken = broken_by("rex", :manager, before: two_books(), db => {
     correct(edit db, "rex", 1001, :refused)
     force_line(edit db, "rex", "rex", :correction(1001), -4_000)
   })
@@ -120,14 +114,18 @@ test "no manager makes a line in their own book by a correction" {
 }
 
 fn broken_by_settling(rider_id: Str, kind: Kind, amount: Int) -> Text? {
-  broken_by("mo", :manager, db => force_line(edit db, "mo", rider_id, kind, amount))
+  broken_by_manager(db => force_line(edit db, "mo", rider_id, kind, amount))
 }
 
 test "only a manager settles cash, and never their own" {
   (user_id, role): (Str, Role) =
     each(("rex", :rider), ("rex", :manager), ("tim", :rider), ("ada", :customer))
-  expect broken_by(user_id, role, db => force_line(edit db, user_id, "rex", :hand_in, -1))
-    == wrong_person
+  expect broken_by(
+    user_id,
+    role,
+    before: two_books(),
+    db => force_line(edit db, user_id, "rex", :hand_in, -1),
+  ) == wrong_person
 }
 
 test "no more is settled than is owed" {
@@ -155,23 +153,22 @@ test "a write-off or a reversal has a reason" {
 }
 
 test "only the manager changes the ceiling" {
-  expect broken_by("mo", :manager, db => db.ceiling = 1) is none
-  expect broken_by("rex", each(:rider, :customer), db => db.ceiling = 1)
+  expect broken_by_manager(db => db.ceiling = 1) is none
+  expect broken_by("rex", each(:rider, :customer), before: two_books(), db => db.ceiling = 1)
     == "only the manager changes the ceiling"
 }
 
 // In one change, a rider picks up this many parcels of ₦4,000.
 fn broken_by_picking_up(rider_id: Str, parcels: Int, ceiling: Amount) -> Text? {
-  var before = sample()
+  var before = two_books()
   before.ceiling = ceiling
   for i in 0..parcels { force(edit before, 1003 + i, rice_for("cy")) }
 
-  var after = copy before, tx = saved_state.fake_tx(rider_id, Moment.epoch(), Role.rider.rank())
   var order = Order { ..rice_for("cy"), stage: :on_the_way(rider_id) }
   order.log.push(Entry { user_id: rider_id, at: Moment.epoch(), step: :picked_up })
-  for i in 0..parcels { force(edit after, 1003 + i, order) }
-  saved_state.run_rules(before, after, edit tx)
-  tx.broken_rule.map(rule => "{rule.text()}")
+  broken_by(rider_id, :rider, before: before, db => {
+    for i in 0..parcels { force(edit db, 1003 + i, order) }
+  })
 }
 
 test "no pick-up takes a rider past the ceiling, unless they owed nothing and carried nothing" {

@@ -2,7 +2,7 @@
 import ../share/ladder { Outcome }
 import ../share/parcel { Dispute, Note }
 import ./order { Entry, Stage }
-import ./state { broken_by, force, force_line, rice_for }
+import ./state { broken_by, force, force_line, one_order, rice_for }
 
 const wrong_person = "only the right person moves an order on"
 const with_rex = Stage.on_the_way("rex")
@@ -31,7 +31,7 @@ fn broken_by_move(
   step: Step = :placed,
   note: Note = "A reason",
 ) -> Text? {
-  broken_by(user_id, role, stage: from, db => {
+  broken_by(user_id, role, before: one_order(stage: from), db => {
     force(edit db, 1001, logged(to, user_id, step, note))
     if step is :recorded(:accepted) { force_line(edit db, user_id, "rex", :accepted(1001), 4_000) }
     if step is :corrected(:accepted) {
@@ -77,7 +77,12 @@ test "a new outcome goes at the end of the history" {
 
 test "an order is never removed, and its terms never change" {
   rule = "an order is never removed, and its terms never change"
-  expect broken_by("mo", :manager, stage: visited(:refused), db => db.orders.remove(1001)) == rule
+  expect broken_by(
+    "mo",
+    :manager,
+    before: one_order(stage: visited(:refused)),
+    db => db.orders.remove(1001),
+  ) == rule
   larger = Order { ..rice_for("ada", bags: 2), log: logged(:waiting, "mo", :brought_back).log }
   expect broken_by("mo", :manager, db => force(edit db, 1001, larger)) == rule
 }

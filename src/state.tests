@@ -1,5 +1,6 @@
 // These tests break each rule in `State.rules` on purpose. The mutations never do, so nothing else
-// would notice if a rule were weakened or removed.
+// would notice if a rule were weakened or removed. order_rules.tests and cash_rules.tests have
+// more, and share the helpers here, since only this file can build a State.
 
 import ../share/cash { Kind }
 import ../share/parcel { Quantity }
@@ -14,7 +15,7 @@ const elsewhere = Address { ..home, street: "9 Awolowo Road" }
 pub fn new_shop() -> State { State {} }
 
 // Ada's limit is ₦15,000. She has order 1001, which is for rice.
-fn sample_state(stage: Stage, bags: Quantity = 1) -> State {
+pub fn one_order(stage: Stage = :waiting, bags: Quantity = 1) -> State {
   var sample = State {}
   sample.products.insert("rice", rice)
   force(edit sample, 1001, Order { ..rice_for("ada", bags), stage })
@@ -41,16 +42,20 @@ pub fn force_line(edit db: State, user_id: Str, rider_id: Str, kind: Kind, amoun
   book.add_line(edit db, saved_state.fake_tx(user_id, Moment.epoch(), 0), rider_id, kind, amount)
 }
 
-// Returns the name of the rule that this edit of the sample breaks, if any.
+// Returns the name of the rule that someone breaks by this edit, if any.
 pub fn broken_by(
   user_id: Str,
   role: Role,
-  stage: Stage = :waiting,
-  bags: Quantity = 1,
+  before: State = one_order(),
   make_edit: fn(edit State),
 ) -> Text? {
-  before = sample_state(stage, bags)
-  var after = copy before, tx = saved_state.fake_tx(user_id, Moment.epoch(), role.rank())
+  var tx = saved_state.fake_tx(user_id, Moment.epoch(), role.rank())
+  broken_in(edit tx, before, make_edit)
+}
+
+// The same, for a test that has put accounts in its Tx.
+pub fn broken_in(edit tx: saved_state.Tx, before: State, make_edit: fn(edit State)) -> Text? {
+  var after = copy before
   make_edit(edit after)
   saved_state.run_rules(before, after, edit tx)
   tx.broken_rule.map(rule => "{rule.text()}")
@@ -92,7 +97,7 @@ test "no order takes a customer past their limit" {
 }
 
 test "a customer who is over their limit can't swap one order for another" {
-  broken = broken_by("ada", :customer, bags: 5, db => {
+  broken = broken_by("ada", :customer, before: one_order(bags: 5), db => {
     force(edit db, 1002, rice_for("ada", bags: 4))
     force(edit db, 1001, Order { ..rice_for("ada", bags: 5), stage: :canceled })
   })
@@ -108,11 +113,12 @@ test "nobody places more than 100 orders in a day" {
     force(edit before, 1001 + i, Order { ..rice_for("ada"), stage: :canceled })
   }
 
-  var after = copy before, tx = saved_state.fake_tx("ada", Moment.epoch(), Role.customer.rank())
-  force(edit after, 1001 + earlier, rice_for("ada"))
-  saved_state.run_rules(before, after, edit tx)
-  expect tx.broken_rule.map(rule => "{rule.text()}")
-    == if earlier == 100 { some("nobody places more than 100 orders in a day") } else { none }
+  expect broken_by(
+    "ada",
+    :customer,
+    before: before,
+    db => force(edit db, 1001 + earlier, rice_for("ada")),
+  ) == if earlier == 100 { some("nobody places more than 100 orders in a day") } else { none }
 }
 
 test "no parcel is picked up while its customer is over their limit or disabled" {
@@ -127,11 +133,8 @@ test "no parcel is picked up while its customer is over their limit or disabled"
   force(edit before, 1001, order)
   order.stage = :on_the_way("rex")
   order.log.push(Entry { user_id: "rex", at: Moment.epoch(), step: :picked_up })
-  var after = copy before
-  force(edit after, 1001, order)
-  saved_state.run_rules(before, after, edit tx)
   rule = "no parcel is picked up while its customer is over their limit or disabled"
-  expect tx.broken_rule.map(broken => "{broken.text()}")
+  expect broken_in(edit tx, before, db => force(edit db, 1001, order))
     == if price == 15_001 or is_disabled { some(rule) } else { none }
 }
 
@@ -142,13 +145,10 @@ test "a customer never cancels a parcel that has left the shop" {
   order.log.push(Entry { user_id: "rex", at: Moment.epoch(), step: :brought_back, note: "Out" })
   force(edit before, 1001, order)
 
-  var after = copy before, tx = saved_state.fake_tx(user_id, Moment.epoch(), role.rank())
   order.stage = :canceled
   order.log.push(Entry { user_id, at: Moment.epoch(), step: :canceled, note: "A reason" })
-  force(edit after, 1001, order)
-  saved_state.run_rules(before, after, edit tx)
   rule = "a customer never cancels a parcel that has left the shop"
-  expect tx.broken_rule.map(broken => "{broken.text()}")
+  expect broken_by(user_id, role, before: before, db => force(edit db, 1001, order))
     == if user_id == "ada" { some(rule) } else { none }
 }
 
@@ -185,7 +185,7 @@ test "an order is charged at the listed prices" {
 test "a release won't start on a history that has a gap or a repeat" {
   (positions, is_fine) =
     each(([1, 0], true), ([0, 0], false), ([0, 2], false), ([1, 2], false), ([-1, 0], false))
-  var db = sample_state(:waiting)
+  var db = one_order()
   for i, position in positions {
     visit = Visit { rider_id: "rex", at: Moment.epoch(), position, outcome: :accepted }
     force(edit db, 1002 + i, Order { ..rice_for("bo"), stage: :visited(visit) })
@@ -208,8 +208,12 @@ test "only its customer says where an order goes" {
 
 test "not even its customer can change an order's address" {
   stage = each(Stage.waiting, :on_the_way("rex"), :canceled)
-  expect broken_by("ada", :customer, stage, db => db.addresses.put(1001, Private("ada", elsewhere)))
-    == "an order's address never changes"
+  expect broken_by(
+    "ada",
+    :customer,
+    before: one_order(stage: stage),
+    db => db.addresses.put(1001, Private("ada", elsewhere)),
+  ) == "an order's address never changes"
 }
 
 test "every order has an address" {
