@@ -1,8 +1,13 @@
 // Like state.tests, these break each rule on purpose. Order 1001 is Ada's.
+import server/members
+import server/saved_state
 import ../share/ladder { Outcome }
 import ../share/parcel { Dispute, Note }
+import ../share/product { Price }
 import ./order { Entry, Stage }
-import ./state { broken_by, force, force_line, one_order, rice_for }
+import ./state {
+  broken_by, broken_in, database, force, force_line, home, new_shop, one_order, rice_for,
+}
 
 const wrong_person = "only the right person moves an order on"
 const with_rex = Stage.on_the_way("rex")
@@ -40,6 +45,128 @@ fn broken_by_move(
   })
 }
 
+// ## How much a customer may order
+
+test "no order takes a customer past their limit" {
+  expect broken_by("ada", :customer, db => force(edit db, 1002, rice_for("ada", bags: 2))) is none
+  expect broken_by("ada", :customer, db => force(edit db, 1002, rice_for("ada", bags: 3)))
+    == "no order takes a customer past their limit"
+}
+
+test "a customer who is over their limit can't swap one order for another" {
+  broken = broken_by("ada", :customer, before: one_order(bags: 5), db => {
+    force(edit db, 1002, rice_for("ada", bags: 4))
+    force(edit db, 1001, Order { ..rice_for("ada", bags: 5), stage: :canceled })
+  })
+
+  expect broken == "nobody orders while they're over their limit"
+}
+
+test "nobody places more than 100 orders in a day" {
+  earlier = each(99, 100)
+  var before = new_shop()
+  for i in 0..earlier {
+    force(edit before, 1001 + i, Order { ..rice_for("ada"), stage: :canceled })
+  }
+
+  expect broken_by(
+    "ada",
+    :customer,
+    before: before,
+    db => force(edit db, 1001 + earlier, rice_for("ada")),
+  ) == if earlier == 100 { some("nobody places more than 100 orders in a day") } else { none }
+}
+
+// ## An order's customer, prices and address
+
+const elsewhere = Address { ..home, street: "9 Awolowo Road" }
+
+test "only a customer orders, and in their own name" {
+  rule = "only a customer orders, and in their own name"
+  expect broken_by("bo", :customer, db => force(edit db, 1002, rice_for("ada"))) == rule
+  expect broken_by("bo", each(:rider, :manager), db => force(edit db, 1002, rice_for("bo"))) == rule
+
+  // An order that began as accepted would be a free rung.
+  visit = Visit { rider_id: "rex", at: Moment.epoch(), position: 0, outcome: :accepted }
+  accepted = Order { ..rice_for("bo"), stage: :visited(visit) }
+  expect broken_by("bo", :customer, db => force(edit db, 1002, accepted)) == rule
+}
+
+test "an order is charged at the listed prices" {
+  expect broken_by(
+    "bo",
+    :customer,
+    db => force(edit db, 1002, rice_for("bo", price: each(1, 4_001))),
+  ) == "an order is charged at the listed prices"
+}
+
+test "only its customer says where an order goes" {
+  rule = "only its customer says where an order goes"
+  expect broken_by("bo", :customer, db => force(edit db, 1002, rice_for("bo"))) is none
+  expect broken_by(
+    "bo",
+    :customer,
+    db => db.addresses.put(1001, Private(each("ada", "bo"), elsewhere)),
+  ) == rule
+  expect broken_by("ada", :customer, db => db.addresses.put(1002, Private("ada", home))) == rule
+  expect broken_by("ada", :customer, db => db.addresses.remove(1001)) == rule
+}
+
+test "not even its customer can change an order's address" {
+  stage = each(Stage.waiting, :on_the_way("rex"), :canceled)
+  expect broken_by(
+    "ada",
+    :customer,
+    before: one_order(stage: stage),
+    db => db.addresses.put(1001, Private("ada", elsewhere)),
+  ) == "an order's address never changes"
+}
+
+test "an order is never removed, and its terms never change" {
+  rule = "an order is never removed, and its terms never change"
+  expect broken_by(
+    "mo",
+    :manager,
+    before: one_order(stage: visited(:refused)),
+    db => db.orders.remove(1001),
+  ) == rule
+  larger = Order { ..rice_for("ada", bags: 2), log: logged(:waiting, "mo", :brought_back).log }
+  expect broken_by("mo", :manager, db => force(edit db, 1001, larger)) == rule
+}
+
+// ## The steps that an order takes
+
+test "no parcel is picked up while its customer is over their limit or disabled" {
+  (price, is_disabled): (Price, Bool) = (each(15_000, 15_001), each(true, false))
+  var tx = saved_state.fake_tx("rex", Moment.epoch(), Role.rider.rank())
+  id = members.add_account(edit tx, "cy@example.com", members.no_password(), database).id
+  if is_disabled {
+    members.disable(edit tx, id, members.allowed_by_app(), database)
+  }
+
+  var before = new_shop(), order = rice_for(id, price: price)
+  force(edit before, 1001, order)
+  order.stage = :on_the_way("rex")
+  order.log.push(Entry { user_id: "rex", at: Moment.epoch(), step: :picked_up })
+  rule = "no parcel is picked up while its customer is over their limit or disabled"
+  expect broken_in(edit tx, before, db => force(edit db, 1001, order))
+    == if price == 15_001 or is_disabled { some(rule) } else { none }
+}
+
+test "a customer never cancels a parcel that has left the shop" {
+  (user_id, role): (Str, Role) = each(("ada", :customer), ("ada", :manager), ("mo", :manager))
+  var before = new_shop(), order = rice_for("ada")
+  order.log.push(Entry { user_id: "rex", at: Moment.epoch(), step: :picked_up })
+  order.log.push(Entry { user_id: "rex", at: Moment.epoch(), step: :brought_back, note: "Out" })
+  force(edit before, 1001, order)
+
+  order.stage = :canceled
+  order.log.push(Entry { user_id, at: Moment.epoch(), step: :canceled, note: "A reason" })
+  rule = "a customer never cancels a parcel that has left the shop"
+  expect broken_by(user_id, role, before: before, db => force(edit db, 1001, order))
+    == if user_id == "ada" { some(rule) } else { none }
+}
+
 test "a customer cancels only their own order, and only while it's waiting" {
   expect broken_by_move("ada", :customer, :waiting, :canceled, :canceled) is none
   expect broken_by_move("mo", :manager, each(:waiting, with_rex), :canceled, :canceled) is none
@@ -75,28 +202,6 @@ test "a new outcome goes at the end of the history" {
     == "a new outcome goes at the end of the history"
 }
 
-test "an order is never removed, and its terms never change" {
-  rule = "an order is never removed, and its terms never change"
-  expect broken_by(
-    "mo",
-    :manager,
-    before: one_order(stage: visited(:refused)),
-    db => db.orders.remove(1001),
-  ) == rule
-  larger = Order { ..rice_for("ada", bags: 2), log: logged(:waiting, "mo", :brought_back).log }
-  expect broken_by("mo", :manager, db => force(edit db, 1001, larger)) == rule
-}
-
-test "every step is logged, and the log is never rewritten" {
-  var rewritten = logged(:canceled, "mo", :canceled)
-  rewritten.log[0].note = "I never wanted this"
-  unlogged = Order { ..rice_for("ada"), stage: :canceled }
-  for order in [unlogged, logged(:canceled, "ada", :canceled), rewritten] {
-    expect broken_by("mo", :manager, db => force(edit db, 1001, order))
-      == "every step is logged, and the log is never rewritten"
-  }
-}
-
 test "only the manager corrects a recorded outcome, never their own, and it keeps its place" {
   rule = "only the manager corrects a recorded outcome"
   (refused, accepted) = (visited(:refused), visited(:accepted))
@@ -127,7 +232,17 @@ test "a dispute ends with the manager's answer, and a correction can't leave it 
   expect broken_by_move("mo", :manager, each(open, answered), disputed(:not_raised)) == rule
 }
 
-// ## What the log says
+// ## An order's log
+
+test "every step is logged, and the log is never rewritten" {
+  var rewritten = logged(:canceled, "mo", :canceled)
+  rewritten.log[0].note = "I never wanted this"
+  unlogged = Order { ..rice_for("ada"), stage: :canceled }
+  for order in [unlogged, logged(:canceled, "ada", :canceled), rewritten] {
+    expect broken_by("mo", :manager, db => force(edit db, 1001, order))
+      == "every step is logged, and the log is never rewritten"
+  }
+}
 
 data Move { user_id: Text, role: Role, from: Stage, to: Stage, step: Step, needs_reason: Bool }
 

@@ -1,6 +1,6 @@
-// These tests break each rule in `State.rules` on purpose. The mutations never do, so nothing else
-// would notice if a rule were weakened or removed. order_rules.tests and cash_rules.tests have
-// more, and share the helpers here, since only this file can build a State.
+// These tests break each rule in state.stet on purpose. The mutations never do, so nothing else
+// would notice if a rule were weakened or removed. order_rules.tests and cash_rules.tests do the
+// same for their rules, with the helpers here, since no other file can build a State.
 
 import ../share/cash { Kind }
 import ../share/parcel { Quantity }
@@ -9,15 +9,18 @@ import ./book
 import ./order { Entry, Stage, Visit }
 
 const rice = Product { name: "Rice", price: 4_000 }
-const home = Address { street: "1 Bode Thomas Street", area: "Yaba", phone: "08031234567" }
-const elsewhere = Address { ..home, street: "9 Awolowo Road" }
+pub const home = Address { street: "1 Bode Thomas Street", area: "Yaba", phone: "08031234567" }
 
-pub fn new_shop() -> State { State {} }
+// It sells only rice, at ₦4,000.
+pub fn new_shop() -> State {
+  var shop = State {}
+  shop.products.insert("rice", rice)
+  shop
+}
 
 // Ada's limit is ₦15,000. She has order 1001, which is for rice.
 pub fn one_order(stage: Stage = :waiting, bags: Quantity = 1) -> State {
-  var sample = State {}
-  sample.products.insert("rice", rice)
+  var sample = new_shop()
   force(edit sample, 1001, Order { ..rice_for("ada", bags), stage })
   sample
 }
@@ -90,68 +93,6 @@ test "only the manager changes the ladder" {
     == "only the manager changes the ladder"
 }
 
-test "no order takes a customer past their limit" {
-  expect broken_by("ada", :customer, db => force(edit db, 1002, rice_for("ada", bags: 2))) is none
-  expect broken_by("ada", :customer, db => force(edit db, 1002, rice_for("ada", bags: 3)))
-    == "no order takes a customer past their limit"
-}
-
-test "a customer who is over their limit can't swap one order for another" {
-  broken = broken_by("ada", :customer, before: one_order(bags: 5), db => {
-    force(edit db, 1002, rice_for("ada", bags: 4))
-    force(edit db, 1001, Order { ..rice_for("ada", bags: 5), stage: :canceled })
-  })
-
-  expect broken == "nobody orders while they're over their limit"
-}
-
-test "nobody places more than 100 orders in a day" {
-  earlier = each(99, 100)
-  var before = State {}
-  before.products.insert("rice", rice)
-  for i in 0..earlier {
-    force(edit before, 1001 + i, Order { ..rice_for("ada"), stage: :canceled })
-  }
-
-  expect broken_by(
-    "ada",
-    :customer,
-    before: before,
-    db => force(edit db, 1001 + earlier, rice_for("ada")),
-  ) == if earlier == 100 { some("nobody places more than 100 orders in a day") } else { none }
-}
-
-test "no parcel is picked up while its customer is over their limit or disabled" {
-  (price, is_disabled): (Price, Bool) = (each(15_000, 15_001), each(true, false))
-  var tx = saved_state.fake_tx("rex", Moment.epoch(), Role.rider.rank())
-  id = members.add_account(edit tx, "cy@example.com", members.no_password(), database).id
-  if is_disabled {
-    members.disable(edit tx, id, members.allowed_by_app(), database)
-  }
-
-  var before = State {}, order = rice_for(id, price: price)
-  force(edit before, 1001, order)
-  order.stage = :on_the_way("rex")
-  order.log.push(Entry { user_id: "rex", at: Moment.epoch(), step: :picked_up })
-  rule = "no parcel is picked up while its customer is over their limit or disabled"
-  expect broken_in(edit tx, before, db => force(edit db, 1001, order))
-    == if price == 15_001 or is_disabled { some(rule) } else { none }
-}
-
-test "a customer never cancels a parcel that has left the shop" {
-  (user_id, role): (Str, Role) = each(("ada", :customer), ("ada", :manager), ("mo", :manager))
-  var before = State {}, order = rice_for("ada")
-  order.log.push(Entry { user_id: "rex", at: Moment.epoch(), step: :picked_up })
-  order.log.push(Entry { user_id: "rex", at: Moment.epoch(), step: :brought_back, note: "Out" })
-  force(edit before, 1001, order)
-
-  order.stage = :canceled
-  order.log.push(Entry { user_id, at: Moment.epoch(), step: :canceled, note: "A reason" })
-  rule = "a customer never cancels a parcel that has left the shop"
-  expect broken_by(user_id, role, before: before, db => force(edit db, 1001, order))
-    == if user_id == "ada" { some(rule) } else { none }
-}
-
 test "orders are numbered in one sequence" {
   expect broken_by("bo", :customer, db => force(edit db, each(1000, 1003), rice_for("bo")))
     == "orders are numbered in one sequence"
@@ -161,25 +102,6 @@ test "what's on order is the sum of the open orders" {
   rule = "what's on order is the sum of the open orders"
   expect broken_by("ada", :customer, db => db.unpaid.put("ada", 0)) == rule
   expect broken_by("ada", :customer, db => db.orders.put(1002, rice_for("ada"))) == rule
-}
-
-test "only a customer orders, and in their own name" {
-  rule = "only a customer orders, and in their own name"
-  expect broken_by("bo", :customer, db => force(edit db, 1002, rice_for("ada"))) == rule
-  expect broken_by("bo", each(:rider, :manager), db => force(edit db, 1002, rice_for("bo"))) == rule
-
-  // An order that began as accepted would be a free rung.
-  visit = Visit { rider_id: "rex", at: Moment.epoch(), position: 0, outcome: :accepted }
-  accepted = Order { ..rice_for("bo"), stage: :visited(visit) }
-  expect broken_by("bo", :customer, db => force(edit db, 1002, accepted)) == rule
-}
-
-test "an order is charged at the listed prices" {
-  expect broken_by(
-    "bo",
-    :customer,
-    db => force(edit db, 1002, rice_for("bo", price: each(1, 4_001))),
-  ) == "an order is charged at the listed prices"
 }
 
 test "a release won't start on a history that has a gap or a repeat" {
@@ -192,28 +114,6 @@ test "a release won't start on a history that has a gap or a repeat" {
   }
 
   expect standing.has_numbered_histories(db) == is_fine
-}
-
-test "only its customer says where an order goes" {
-  rule = "only its customer says where an order goes"
-  expect broken_by("bo", :customer, db => force(edit db, 1002, rice_for("bo"))) is none
-  expect broken_by(
-    "bo",
-    :customer,
-    db => db.addresses.put(1001, Private(each("ada", "bo"), elsewhere)),
-  ) == rule
-  expect broken_by("ada", :customer, db => db.addresses.put(1002, Private("ada", home))) == rule
-  expect broken_by("ada", :customer, db => db.addresses.remove(1001)) == rule
-}
-
-test "not even its customer can change an order's address" {
-  stage = each(Stage.waiting, :on_the_way("rex"), :canceled)
-  expect broken_by(
-    "ada",
-    :customer,
-    before: one_order(stage: stage),
-    db => db.addresses.put(1001, Private("ada", elsewhere)),
-  ) == "an order's address never changes"
 }
 
 test "every order has an address" {
