@@ -1,14 +1,15 @@
 import server/access_test { Customer }
 import server/scenarios { TestClient, anonymous, checkpoint }
 import server/two_worlds
-import ./account { joined, mailed_code, signed_in }
-import ./helpers { deliver, line_of, open_shop, order, placing, seen }
+import ./helpers {
+  accept, deliver, invited, joined, line_of, mailed_code, open_shop, order, placing, seen,
+  signed_in,
+}
 import ./parcels
-import ./people { invited }
-import ./reset
 import ./rounds
 import ./settling
 import ./settling { at_line, each_way_to_settle }
+import ./people
 
 with scenarios
 
@@ -79,7 +80,7 @@ test "only a rider who is carrying their parcel can tell what a customer's name 
       () => manager.post_call(Server.people.invite("Adaoma", "ada@example.com", :customer)),
     )
 
-    anonymous().send(Server.reset.set_password(mailed_code("ada", since), "a-password"))
+    expect accept(mailed_code("ada", since))
     ada = signed_in("ada")
 
     // Rex has delivered one of her parcels, brought one back that Tim now has, and has one of Bo's.

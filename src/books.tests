@@ -2,11 +2,9 @@ import test_tabs { css }
 import extra/data_table { Query }
 import server/scenarios { TestClient, kill, start, wait }
 import ../share/ladder { Outcome }
-import ./account { joined, signed_in }
-import ./helpers { deliver, open_shop, order, seen }
+import ./helpers { deliver, invited, joined, open_shop, order, seen, signed_in }
 import ./parcels
 import ./people
-import ./people { invited }
 import ./rounds
 import ./settling
 import ./settling { at_line }

@@ -1,12 +1,10 @@
 import tasks
 import test_tabs { css }
 import server/scenarios { TestClient, becomes_true }
-import ./account { joined, signed_in }
 import ./books { book_seen_by, lamp, rex_after_a_round }
-import ./helpers { open_shop, order, pick_up_on, seen }
+import ./helpers { invited, joined, open_shop, order, pick_up_on, seen, signed_in }
 import ./parcels
 import ./people
-import ./people { invited }
 import ./rounds
 import ./settling
 import ./settling { at_line }

@@ -3,10 +3,10 @@ import tasks
 import server/scenarios { anonymous, kill, start, wait }
 import ../share/ladder { Outcome }
 import ../share/product { Product }
-import ./account { joined, signed_in }
-import ./helpers { line_of, live_through, open_shop, order, placing, seen }
+import ./helpers {
+  invited, joined, line_of, live_through, open_shop, order, placing, seen, signed_in,
+}
 import ./parcels
-import ./people { invited }
 import ./products
 
 with scenarios

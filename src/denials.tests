@@ -1,10 +1,8 @@
 // Every sentence in which a screen says that there's nothing has to be true.
 import test_tabs { BrowserTab, css }
 import server/scenarios { wait }
-import ./account { signed_in }
-import ./helpers { open_shop, order, seen }
+import ./helpers { invited, open_shop, order, seen, signed_in }
 import ./parcels
-import ./people { invited }
 
 with scenarios, test_tabs
 

@@ -1,10 +1,8 @@
 // Every dialog that has a field to type in.
 import test_tabs { BrowserTab, css }
 import server/scenarios
-import ./account { joined, signed_in }
-import ./helpers { deliver, open_shop, order, seen }
+import ./helpers { deliver, invited, joined, open_shop, order, seen, signed_in }
 import ./parcels
-import ./people { invited }
 import ./settling
 import ./settling { at_line }
 

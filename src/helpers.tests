@@ -1,14 +1,22 @@
-// Steps that many scenes share.
+// Every step that scenes in more than one file share.
+//
+// `Server.FILE.NAME(…)` makes the call that the page would. A client's `send` sends it and returns
+// the result, or fails as it would on the page. `post_call` returns the whole reply.
 import calls { ExportCall, Seen }
 import test_tabs { BrowserTab, css }
-import server/scenarios { TestClient }
+import server/scenarios {
+  Checkpoint, Reply, TestClient, anonymous, as_user, becomes_true, checkpoint, last_as_reply,
+}
 import ../share/ladder { Outcome }
 import ../share/parcel { Address, Line, Quantity, Street, Version }
-import ./account { signed_in }
-import ./main { play }
-import ./products
+import ./account
 import ./checkout
+import ./main { play }
 import ./parcels
+import ./people
+import ./products
+import ./reset
+import ./roles { Role }
 
 // Runs a scene in a shop that has the sample products, and the ladder that every shop starts with:
 // ₦15,000, ₦25,000, ₦50,000, ₦80,000, ₦120,000 and ₦200,000.
@@ -18,6 +26,83 @@ pub fn open_shop(scene: fn()) {
     scene()
   })
 }
+
+// ## Joining and signing in
+
+pub fn joined(name: Str) -> TestClient {
+  since = checkpoint()
+  _ = post_join(name, none)
+  as_user(name).with_login(post_join(name, mailed_code(name, since)))
+}
+
+pub fn post_join(name: Str, code: Text?) -> Reply {
+  anonymous().post_call(Server.account.join(name, "{name}@example.com", "a-password", code))
+}
+
+// Returns the code in the newest mail to them, which starts with that or with a link that ends in
+// it.
+pub fn mailed_code(name: Str, since: Checkpoint) -> Text {
+  to_them: Text = "MAIL {name.lower_ascii()}@example.com"
+  expect becomes_true(20s, () => not since.outgoing_calls(to_them).is_empty())
+  line = copy last_as_reply(since.outgoing_calls(to_them)).body.lines()[0]
+  Text(line.cut('#').1 else line)
+}
+
+// The settings in `play` add a manager, who is `signed_in("manager")`.
+pub fn signed_in(name: Str) -> TestClient {
+  signing_in = Server.account.sign_in("{name}@example.com", "a-password")
+  as_user(name).with_login(anonymous().post_call(signing_in))
+}
+
+pub fn join_by_form(tab: BrowserTab, name: Str) {
+  tab.click("Create an account")
+  tab.type("Email", "{name}@example.com")
+  tab.type("Name", name)
+  tab.type("Password", "a-password")
+  since = checkpoint()
+  tab.click("Join")
+  tab.type("Code", mailed_code(name, since))
+  tab.click("Join")
+}
+
+pub fn sign_in_by_form(tab: BrowserTab, name: Str, password: Str) {
+  tab.type("Email", "{name}@example.com")
+  tab.type("Password", password)
+  tab.click("Sign in")
+}
+
+// ## Invitations
+
+// Returns someone who has accepted the manager's invitation, and their account's id.
+pub fn invited(name: Str, role: Role = :customer, shown_as: Str? = none) -> (TestClient, Text) {
+  manager = signed_in("manager")
+  expect accept(invite(manager, name, role, shown_as: shown_as))
+  (signed_in(name), id_of(manager, name))
+}
+
+// Returns the code in the link that's mailed. `shown_as` is for a name that no address could have.
+pub fn invite(sender: TestClient, name: Str, role: Role, shown_as: Str? = none) -> Text {
+  since = checkpoint()
+  sender.send(Server.people.invite(shown_as else name, "{name}@example.com", role))
+  mailed_code(name, since)
+}
+
+// Uses a link, and returns whether it worked.
+pub fn accept(code: Str) -> Bool {
+  anonymous().send(Server.reset.set_password(code, "a-password")) catch refusal {
+    expect refusal.code == "bad-link"
+    return false
+  }
+
+  true
+}
+
+pub fn id_of(staff: TestClient, name: Str) -> Text {
+  everyone = staff.send(Server.people.list())
+  copy (everyone.first_where(it => it.email == "{name}@example.com") else panic("not listed")).id
+}
+
+// ## Orders and parcels
 
 pub fn line_of(customer: TestClient, name: Str, quantity: Quantity = 1) -> Line {
   on_sale = customer.send(Server.products.on_sale())

@@ -3,14 +3,14 @@ import tasks
 import test_tabs { css }
 import server/scenarios { TestClient, becomes_true, kill, start }
 import ../share/ladder { Limit }
-import ./account { joined, signed_in }
 import ./customers
-import ./helpers { deliver, live_through, open_shop, order, pick_up_on, seen }
+import ./helpers {
+  deliver, invited, joined, live_through, open_shop, order, pick_up_on, seen, signed_in,
+}
 import ./limits
 import ./orders
 import ./parcels
 import ./people
-import ./people { invited }
 import ./rounds
 
 with scenarios, test_tabs

@@ -3,31 +3,14 @@ import calls { ExportCall }
 import tasks
 import test_tabs { css, open_tab }
 import server/scenarios { TestClient, anonymous, checkpoint, kill, start, wait }
-import ./account { mailed_code, signed_in }
+import ./helpers { accept, id_of, invite, invited, signed_in }
 import ./main { play }
 import ./people
-import ./people { id_of, invited }
 import ./reset
 import ./roles { Role }
+import ./account
 
 with scenarios
-
-// Returns the code in the link that's mailed.
-fn invite(sender: TestClient, name: Str, role: Role) -> Text {
-  since = checkpoint()
-  sender.send(Server.people.invite(name, "{name}@example.com", role))
-  mailed_code(name, since)
-}
-
-// Uses a link, and returns whether it worked.
-fn accept(code: Str) -> Bool {
-  anonymous().send(Server.reset.set_password(code, "a-password")) catch refusal {
-    expect refusal.code == "bad-link"
-    return false
-  }
-
-  true
-}
 
 fn invitees(manager: TestClient) -> List<Text> {
   manager.send(Server.people.list()).filter(it => it.is_invited).map(it => copy it.name).sorted()

@@ -1,9 +1,7 @@
 import test_tabs { css, open_tab }
 import server/scenarios { anonymous }
-import ./account { join_by_form, joined, signed_in }
-import ./helpers { live_through, open_shop, order }
+import ./helpers { invited, join_by_form, joined, live_through, open_shop, order, signed_in }
 import ./main { play }
-import ./people { invited }
 import ./customers
 
 fn saved_limits() -> List<Int> {

@@ -1,11 +1,11 @@
 import test_tabs { css }
 import server/scenarios { becomes_true, wait }
-import ./account { joined, signed_in }
 import ./customers
-import ./helpers { deliver, line_of, live_through, open_shop, order, placing, seen }
+import ./helpers {
+  deliver, invited, joined, line_of, live_through, open_shop, order, placing, seen, signed_in,
+}
 import ./parcels
 import ./people
-import ./people { invited }
 
 with scenarios, test_tabs
 

@@ -1,8 +1,7 @@
 import tasks
 import server/scenarios { TestClient }
-import ./account { joined, signed_in }
-import ./helpers { deliver, live_through, open_shop, order, seen }
-import ./people { invited }
+import ./helpers { deliver, invited, joined, live_through, open_shop, order, seen, signed_in }
+import ./people
 
 with scenarios
 

@@ -1,6 +1,6 @@
 import test_tabs { css }
 import server/scenarios
-import ./account { joined, signed_in }
+import ./helpers { joined, signed_in }
 import ./main { play }
 
 test "a customer lands in the shop, which says when it's empty" with scenarios, test_tabs {

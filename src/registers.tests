@@ -1,9 +1,7 @@
 import test_tabs { css }
 import server/scenarios { wait }
-import ./account { joined, signed_in }
-import ./helpers { live_through, open_shop, order, seen }
+import ./helpers { invited, joined, live_through, open_shop, order, seen, signed_in }
 import ./parcels
-import ./people { invited }
 
 with scenarios, test_tabs
 

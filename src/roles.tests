@@ -1,9 +1,7 @@
 import test_tabs { css }
 import server/scenarios { TestClient }
-import ./account { joined, signed_in }
-import ./helpers { open_shop, order }
+import ./helpers { invited, joined, open_shop, order, signed_in }
 import ./people
-import ./people { invited }
 import ./settling
 import ./settling { at_line }
 

@@ -1,16 +1,16 @@
 import calls { Seen }
 import test_server
 import test_tabs { BrowserTab, css }
-import server/scenarios { TestClient, anonymous, becomes_true, checkpoint, wait }
-import ./account { joined, mailed_code, signed_in }
+import server/scenarios { TestClient, becomes_true, wait }
 import ./ceiling { set_ceiling }
 import ./checkout
-import ./helpers { deliver, line_of, open_shop, order, pick_up_on, seen, toasts_on }
+import ./helpers {
+  deliver, id_of, invited, joined, line_of, open_shop, order, pick_up_on, seen, signed_in,
+  toasts_on,
+}
 import ./orders
 import ./parcels
-import ./people { id_of, invited }
 import ./people
-import ./reset
 
 with scenarios, test_tabs
 
@@ -106,10 +106,8 @@ test "a rider's round is the same after a customer disputes a refusal of theirs"
 test "nothing that a customer types can turn round the amount that a rider reads" {
   open_shop(() => {
     // A browser draws whatever follows this character from right to left.
-    (flip, since) = ("\u{202e}", checkpoint())
-    signed_in("manager").send(Server.people.invite("Ada{flip}", "ada@example.com", :customer))
-    anonymous().send(Server.reset.set_password(mailed_code("ada", since), "a-password"))
-    ada = signed_in("ada")
+    flip = "\u{202e}"
+    (ada, _) = invited("ada", shown_as: "Ada{flip}")
     address = Address { street: "4 Allen Avenue{flip}", area: "Ikeja{flip}", phone: "08031234567" }
     _ = ada.send(Server.checkout.place(Seen.of([line_of(ada, "Ofada rice")]), address))
 

@@ -1,12 +1,10 @@
 import tasks
 import test_tabs { BrowserTab, css }
 import server/scenarios { becomes_true, kill, start, wait }
-import ./account { signed_in }
 import ./books { book_seen_by, figures, lamp, rex_after_a_round }
-import ./helpers { open_shop, seen }
+import ./helpers { invited, open_shop, seen, signed_in }
 import ./parcels
 import ./people
-import ./people { invited }
 
 with scenarios, test_tabs
 

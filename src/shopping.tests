@@ -4,9 +4,10 @@ import test_tabs { BrowserTab, css, open_tab }
 import server/scenarios { TestClient, becomes_true, kill, start, wait }
 import ../share/parcel { Address, Line, Status }
 import ../share/product { Product }
-import ./account { joined, sign_in_by_form, signed_in }
-import ./helpers { deliver, line_of, live_through, open_shop, order, placing, seen }
-import ./people { invited }
+import ./helpers {
+  deliver, invited, joined, line_of, live_through, open_shop, order, placing, seen, sign_in_by_form,
+  signed_in,
+}
 import ./orders
 import ./parcels
 import ./products

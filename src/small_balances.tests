@@ -2,17 +2,17 @@ import calls { ExportCall }
 import tasks
 import test_tabs { BrowserTab, css }
 import extra/data_table { Query }
-import server/scenarios { TestClient, anonymous, becomes_true, checkpoint, kill, start, wait }
-import ./account { joined, mailed_code, sign_in_by_form, signed_in }
+import server/scenarios { TestClient, becomes_true, kill, start, wait }
 import ./books
 import ./books { book_seen_by, figures }
 import ./ceiling { set_ceiling }
-import ./helpers { deliver, open_shop, order, pick_up_on, seen, toasts_on }
+import ./helpers {
+  deliver, invited, joined, open_shop, order, pick_up_on, seen, sign_in_by_form, signed_in,
+  toasts_on,
+}
 import ./overview
 import ./parcels
 import ./people
-import ./people { invited }
-import ./reset
 import ./settling
 import ./settling { at_line }
 
@@ -390,14 +390,12 @@ test "wherever the manager has gone, they're told just what was saved until they
 
 test "a skipped rider's name can't turn the report round, and is hidden while they're signed out" {
   with_small_change(shop => {
-    since = checkpoint()
-    shop.manager.send(Server.people.invite("Sam\u{202e}", "sam@example.com", :rider))
-    anonymous().send(Server.reset.set_password(mailed_code("sam", since), "a-password"))
-    deliver(signed_in("sam"), order(signed_in("ada"), "Black soap"), :accepted)
+    (sam, _) = invited("sam", :rider, shown_as: "Sam\u{202e}")
+    deliver(sam, order(signed_in("ada"), "Black soap"), :accepted)
     (mo, mo_id) = invited("mo", :manager)
     office = mo.open_tab("/cash")
     ask(office, "2500")
-    deliver(signed_in("sam"), order(signed_in("ada"), "Black soap"), :accepted)
+    deliver(sam, order(signed_in("ada"), "Black soap"), :accepted)
     office.click("Write off ₦2,951")
     expect told(office)[1]
       == "\u{2068}Sam\u{202e}\u{2069}'s book was skipped, because it had changed."

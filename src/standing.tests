@@ -6,18 +6,16 @@ import server/scenarios { TestClient, kill, start, wait }
 import ../share/cash { Amount, Kind }
 import ../share/ladder { Ladder, Limit }
 import ../share/parcel { Dispute, Status }
-import ./account { signed_in }
 import ./books
 import ./ceiling { set_ceiling }
 import ./customers
-import ./helpers { line_of, open_shop, placing, seen }
+import ./helpers { invited, line_of, open_shop, placing, seen, signed_in }
 import ./limits
 import ./orders
 import ./overview
 import ./overview { Tally }
 import ./parcels
 import ./people
-import ./people { invited }
 import ./roles { Role }
 import ./rounds
 import ./settling
