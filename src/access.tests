@@ -2,13 +2,12 @@ import server/access_test { Customer }
 import server/scenarios { TestClient, anonymous, checkpoint }
 import server/two_worlds
 import ./helpers {
-  accept, deliver, invited, joined, line_of, mailed_code, open_shop, order, placing, seen,
-  signed_in,
+  accept, at_line, deliver, each_way_to_settle, invited, joined, line_of, mailed_code, open_shop,
+  order, placing, seen, signed_in,
 }
 import ./parcels
 import ./rounds
 import ./settling
-import ./settling { at_line, each_way_to_settle }
 import ./people
 
 with scenarios

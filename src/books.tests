@@ -2,37 +2,16 @@ import test_tabs { css }
 import extra/data_table { Query }
 import server/scenarios { TestClient, kill, start, wait }
 import ../share/ladder { Outcome }
-import ./helpers { deliver, invited, joined, open_shop, order, seen, signed_in }
+import ./helpers {
+  at_line, book_seen_by, deliver, figures, invited, joined, open_shop, order, paid_lamp, paid_rice,
+  refused_soap, rex_after_a_round, seen, signed_in,
+}
 import ./parcels
 import ./people
 import ./rounds
 import ./settling
-import ./settling { at_line }
 
 with scenarios, test_tabs
-
-pub const rice = 1001  // ₦12,500
-pub const lamp = 1002  // ₦9,000
-pub const soap = 1003  // ₦2,500
-
-// Rex has recorded the rice and the lamp as accepted, and the soap as refused, so he owes ₦21,500.
-// This returns him and his id.
-pub fn rex_after_a_round() -> (TestClient, Text) {
-  (rex, rex_id) = invited("rex", :rider)
-  deliver(rex, order(joined("ada"), "Ofada rice"), :accepted)
-  deliver(rex, order(joined("bo"), "Rechargeable lamp"), :accepted)
-  deliver(rex, order(joined("cy"), "Black soap"), :refused)
-  (rex, rex_id)
-}
-
-pub fn book_seen_by(manager: TestClient, rider_id: Str) -> BookPage {
-  manager.send(Server.books.one(rider_id, Query {}))
-}
-
-// Each line's kind, amount, maker and balance.
-pub fn figures(book: BookPage) -> List<(Kind, Int, Text, Int)> {
-  book.lines.rows.map(line => (copy line.kind, line.amount, copy line.made_by, line.balance))
-}
 
 test "each accepted parcel adds a line, and the balance outlasts the day and a restart" {
   open_shop(() => {
@@ -42,8 +21,10 @@ test "each accepted parcel adds a line, and the balance outlasts the day and a r
     start([])
     book = rex.send(Server.books.mine(Query {}))
     expect rex.send(Server.rounds.today()).cash == 0 and book.balance == 21_500
-    expect figures(book)
-      == [(:accepted(lamp), 9_000, "rex", 21_500), (:accepted(rice), 12_500, "rex", 12_500)]
+    expect figures(book) == [
+      (:accepted(paid_lamp), 9_000, "rex", 21_500),
+      (:accepted(paid_rice), 12_500, "rex", 12_500),
+    ]
     expect book_seen_by(signed_in("manager"), rex_id).lines == book.lines
   })
 }
@@ -53,14 +34,14 @@ test "a correction to or from accepted adds a line that's dated then, and any ot
     ((_, rex_id), manager) = (rex_after_a_round(), signed_in("manager"))
     before = book_seen_by(manager, rex_id).lines.rows
     wait(48h)
-    manager.send(Server.parcels.correct(seen(lamp, 3), :shop_fault, "It was broken"))
-    manager.send(Server.parcels.correct(seen(lamp, 4), :refused, "It wasn't"))
-    manager.send(Server.parcels.correct(seen(soap, 3), :accepted, "Cy paid"))
+    manager.send(Server.parcels.correct(seen(paid_lamp, 3), :shop_fault, "It was broken"))
+    manager.send(Server.parcels.correct(seen(paid_lamp, 4), :refused, "It wasn't"))
+    manager.send(Server.parcels.correct(seen(refused_soap, 3), :accepted, "Cy paid"))
 
     book = book_seen_by(manager, rex_id)
     expect figures(book)[..2] == [
-      (:correction(soap), 2_500, "Manager", 15_000),
-      (:correction(lamp), -9_000, "Manager", 12_500),
+      (:correction(refused_soap), 2_500, "Manager", 15_000),
+      (:correction(paid_lamp), -9_000, "Manager", 12_500),
     ]
     expect book.lines.rows[2..] == before and book.lines.rows[1].at >= before[0].at + 48h
   })
@@ -70,10 +51,10 @@ test "the manager is told the rider and the amount before saving a correction th
   open_shop(() => {
     _ = rex_after_a_round()
     (number, outcome, warning): (Int, Str, Str?) = each(
-      (lamp, "Shop's fault", "₦9,000 comes off rex's cash book."),
-      (rice, "Refused", "₦12,500 comes off rex's cash book."),
-      (soap, "Accepted", "₦2,500 goes on rex's cash book."),
-      (soap, "Shop's fault", none),
+      (paid_lamp, "Shop's fault", "₦9,000 comes off rex's cash book."),
+      (paid_rice, "Refused", "₦12,500 comes off rex's cash book."),
+      (refused_soap, "Accepted", "₦2,500 goes on rex's cash book."),
+      (refused_soap, "Shop's fault", none),
     )
 
     office = signed_in("manager").open_tab("/orders/{number}")
@@ -87,20 +68,20 @@ test "a rider who is made a manager can't correct a parcel in or out of his own 
   open_shop(() => {
     (rex, rex_id) = rex_after_a_round()
     signed_in("manager").send(Server.people.set_role(rex_id, :manager))
-    for (number, outcome) in [(rice, Outcome.refused), (soap, Outcome.accepted)] {
+    for (number, outcome) in [(paid_rice, Outcome.refused), (refused_soap, Outcome.accepted)] {
       expect rex.send(Server.parcels.correct(seen(number, 3), outcome, "A mistake")) fails e
         and e.message == "Only another manager can change your own cash book."
     }
 
-    tab = rex.open_tab("/orders/{rice}")
+    tab = rex.open_tab("/orders/{paid_rice}")
     expect tab.texts(css("main button")) == []
-    tab.visit("/orders/{soap}")
+    tab.visit("/orders/{refused_soap}")
     tab.click("Correct the outcome")
     expect tab.texts(css("fieldset label")) == ["Shop's fault"]
     tab.click("Shop's fault")
     tab.type("Reason, which the customer will see", "It was wet")
     tab.click("Save the correction")
-    expect tab.texts(css("h1")) == ["Order {soap} Shop's fault"]
+    expect tab.texts(css("h1")) == ["Order {refused_soap} Shop's fault"]
     expect book_seen_by(rex, rex_id).version.lines == 2
   })
 }
@@ -152,12 +133,12 @@ test "another rider or a customer can't see a book, and nor can its rider once h
 // ## On the page
 
 // Rex's book then has a line of each kind, and the shop owes him ₦8,000.
-pub fn fill_the_book(id: Str) {
+fn fill_the_book(id: Str) {
   manager = signed_in("manager")
   manager.send(Server.settling.hand_in(at_line(id, 2), 20_000))
   manager.send(Server.settling.write_off(at_line(id, 3), 1_500, "A torn note"))
-  signed_in("cy").send(Server.parcels.dispute(seen(soap, 3), "Rex was rude"))
-  manager.send(Server.parcels.correct(seen(lamp, 3), :shop_fault, "It was broken"))
+  signed_in("cy").send(Server.parcels.dispute(seen(refused_soap, 3), "Rex was rude"))
+  manager.send(Server.parcels.correct(seen(paid_lamp, 3), :shop_fault, "It was broken"))
   manager.send(Server.settling.pay_back(at_line(id, 5), 1_000))
   manager.send(Server.settling.reverse_line(at_line(id, 6), 6, "Never paid"))
   manager.send(Server.settling.pay_back(at_line(id, 7), 1_000))
@@ -219,7 +200,7 @@ test "the first screen has what riders owe, and leads to a list with the most ow
     _ = invited("uche", :rider)
     manager.send(Server.settling.hand_in(at_line(id, 2), 21_500))
     deliver(tim, order(signed_in("ada"), "Shea butter"), :accepted)
-    manager.send(Server.parcels.correct(seen(lamp, 3), :shop_fault, "It was broken"))
+    manager.send(Server.parcels.correct(seen(paid_lamp, 3), :shop_fault, "It was broken"))
 
     office = manager.open_tab("/")
     expect office.texts(css(".stats div:last-child > *"))[..2] == ["Riders owe", "₦3,800"]

@@ -1,19 +1,16 @@
 import tasks
 import test_tabs { css }
 import server/scenarios { TestClient, becomes_true }
-import ./books { book_seen_by, lamp, rex_after_a_round }
-import ./helpers { invited, joined, open_shop, order, pick_up_on, seen, signed_in }
+import ./helpers {
+  at_line, book_seen_by, invited, joined, open_shop, order, paid_lamp, pick_up_on,
+  rex_after_a_round, seen, set_ceiling, signed_in,
+}
 import ./parcels
 import ./people
 import ./rounds
 import ./settling
-import ./settling { at_line }
 
 with scenarios, test_tabs
-
-pub fn set_ceiling(manager: TestClient, ceiling: Amount?) {
-  _ = manager.send(Server.ceiling.update(Edit.of(manager.send(Server.ceiling.current()), ceiling)))
-}
 
 fn pick_up(rider: TestClient, number: Int) { rider.send(Server.parcels.pick_up(seen(number, 1))) }
 
@@ -65,7 +62,7 @@ test "what the shop owes a rider gives him no more room, and counts as owing not
   open_shop(() => {
     ((rex, id), manager) = (rex_after_a_round(), signed_in("manager"))
     manager.send(Server.settling.hand_in(at_line(id, 2), 21_500))
-    manager.send(Server.parcels.correct(seen(lamp, 3), :shop_fault, "It was broken"))
+    manager.send(Server.parcels.correct(seen(paid_lamp, 3), :shop_fault, "It was broken"))
     set_ceiling(manager, 10_000)
     pick_up(rex, order(signed_in("ada"), "Ofada rice"))
     expect pick_up(rex, order(signed_in("ada"), "Black soap")) fails e

@@ -1,10 +1,9 @@
 // Every dialog that has a field to type in.
 import test_tabs { BrowserTab, css }
 import server/scenarios
-import ./helpers { deliver, invited, joined, open_shop, order, seen, signed_in }
+import ./helpers { at_line, deliver, invited, joined, open_shop, order, seen, signed_in }
 import ./parcels
 import ./settling
-import ./settling { at_line }
 
 with scenarios, test_tabs
 

@@ -2,14 +2,18 @@
 //
 // `Server.FILE.NAME(…)` makes the call that the page would. A client's `send` sends it and returns
 // the result, or fails as it would on the page. `post_call` returns the whole reply.
-import calls { ExportCall, Seen }
+import calls { Edit, ExportCall, Seen }
 import test_tabs { BrowserTab, css }
+import extra/data_table { Query }
 import server/scenarios {
   Checkpoint, Reply, TestClient, anonymous, as_user, becomes_true, checkpoint, last_as_reply,
 }
+import ../share/cash { Amount, BookVersion, Kind }
 import ../share/ladder { Outcome }
 import ../share/parcel { Address, Line, Quantity, Street, Version }
 import ./account
+import ./books { BookPage }
+import ./ceiling
 import ./checkout
 import ./main { play }
 import ./parcels
@@ -17,6 +21,8 @@ import ./people
 import ./products
 import ./reset
 import ./roles { Role }
+import ./settling
+import ./small_balances { Report, ShownBook, SmallBalance }
 
 // Runs a scene in a shop that has the sample products, and the ladder that every shop starts with:
 // ₦15,000, ₦25,000, ₦50,000, ₦80,000, ₦120,000 and ₦200,000.
@@ -144,4 +150,55 @@ pub fn toasts_on(tab: BrowserTab) -> List<Text> { tab.texts(css(".toast > :not(b
 pub fn pick_up_on(tab: BrowserTab, number: Int) {
   tab.click("Pick up {number}")
   tab.click("Yes, pick it up")
+}
+
+// ## Cash
+
+pub const paid_rice = 1001     // ₦12,500
+pub const paid_lamp = 1002     // ₦9,000
+pub const refused_soap = 1003  // ₦2,500
+
+// Rex has recorded the rice and the lamp as accepted, and the soap as refused, so he owes ₦21,500.
+// This returns him and his id.
+pub fn rex_after_a_round() -> (TestClient, Text) {
+  (rex, rex_id) = invited("rex", :rider)
+  deliver(rex, order(joined("ada"), "Ofada rice"), :accepted)
+  deliver(rex, order(joined("bo"), "Rechargeable lamp"), :accepted)
+  deliver(rex, order(joined("cy"), "Black soap"), :refused)
+  (rex, rex_id)
+}
+
+pub fn book_seen_by(manager: TestClient, rider_id: Str) -> BookPage {
+  manager.send(Server.books.one(rider_id, Query {}))
+}
+
+// Each line's kind, amount, maker and balance.
+pub fn figures(book: BookPage) -> List<(Kind, Int, Text, Int)> {
+  book.lines.rows.map(line => (copy line.kind, line.amount, copy line.made_by, line.balance))
+}
+
+// A book as it's seen once it has this many lines.
+pub fn at_line(rider_id: Str, lines: Int) -> Seen<BookVersion> {
+  Seen.of(BookVersion { rider_id, lines })
+}
+
+pub fn each_way_to_settle(book: Seen<BookVersion>) -> List<ExportCall<()>> {
+  [
+    Server.settling.hand_in(book, 1),
+    Server.settling.write_off(book, 1, "Why"),
+    Server.settling.pay_back(book, 1),
+    Server.settling.reverse_line(book, 3, "Why"),
+  ]
+}
+
+pub fn set_ceiling(manager: TestClient, ceiling: Amount?) {
+  _ = manager.send(Server.ceiling.update(Edit.of(manager.send(Server.ceiling.current()), ceiling)))
+}
+
+pub const small_change_reason = "No small change"
+
+pub fn confirming(up_to: Amount, books: [SmallBalance]) -> ExportCall<Report> {
+  by_rider =
+    Map.of(books, it => (copy it.rider_id, ShownBook { lines: it.lines, balance: it.balance }))
+  Server.small_balances.write_off(up_to, Seen.of(by_rider), small_change_reason)
 }

@@ -15,9 +15,9 @@ import ./rounds
 
 with scenarios, test_tabs
 
-const soap = 1003   // ₦2,500
-const dress = 1004  // ₦28,000
-const rice = 1005   // ₦12,500
+const adas_soap = 1003   // ₦2,500
+const adas_dress = 1004  // ₦28,000
+const adas_rice = 1005   // ₦12,500
 
 // Ada has a limit of ₦50,000, and these three orders. Refusing one cuts it to ₦15,000.
 fn ada_and_rex() -> (TestClient, TestClient) {
@@ -36,13 +36,13 @@ const on_hold = "That parcel is on hold."
 test "a refusal that leaves a customer over their limit holds their parcels, until they cancel enough" {
   open_shop(() => {
     (ada, rex) = ada_and_rex()
-    deliver(rex, soap, :refused)
+    deliver(rex, adas_soap, :refused)
     expect offered_to(rex) == []
-    expect rex.send(Server.parcels.pick_up(seen(each(dress, rice), 1))) fails e
+    expect rex.send(Server.parcels.pick_up(seen(each(adas_dress, adas_rice), 1))) fails e
       and e.message == on_hold
 
-    ada.send(Server.parcels.cancel(seen(dress, 1), ""))
-    expect offered_to(rex) == [rice]
+    ada.send(Server.parcels.cancel(seen(adas_dress, 1), ""))
+    expect offered_to(rex) == [adas_rice]
   })
 }
 
@@ -70,16 +70,16 @@ test "a rider whose list is out of date is told that a parcel is on hold, and no
 test "a pick-up at the moment of a refusal either comes first or is refused" {
   open_shop(() => {
     ((ada, rex), (tim, _)) = (ada_and_rex(), invited("tim", :rider))
-    rex.send(Server.parcels.pick_up(seen(soap, 1)))
+    rex.send(Server.parcels.pick_up(seen(adas_soap, 1)))
     riders = [rex, tim]
     attempts = [
-      Server.parcels.record(seen(soap, 2), :refused, "No cash"),
-      Server.parcels.pick_up(seen(dress, 1)),
+      Server.parcels.record(seen(adas_soap, 2), :refused, "No cash"),
+      Server.parcels.pick_up(seen(adas_dress, 1)),
     ]
     simulate(only: [], () => {
       statuses = tasks.map_index(2, i => riders[i].post_call(attempts[i]).status())
-      refused_at = ada.send(Server.orders.details(soap)).log[2].at
-      match ada.send(Server.orders.details(dress)).log.get(1) {
+      refused_at = ada.send(Server.orders.details(adas_soap)).log[2].at
+      match ada.send(Server.orders.details(adas_dress)).log.get(1) {
         some(pick_up) => expect statuses == [200, 200] and pick_up.at <= refused_at
         none => expect statuses == [200, 403]
       }
@@ -104,14 +104,14 @@ fn held_because(number: Int, reason: Str) -> List<Text> {
 test "a held order says so wherever it's shown, and its own screen says why" {
   open_shop(() => {
     ((ada, rex), manager) = (ada_and_rex(), signed_in("manager"))
-    deliver(rex, soap, :refused)
-    for number in [dress, rice] {
+    deliver(rex, adas_soap, :refused)
+    for number in [adas_dress, adas_rice] {
       expect shown_to(ada, number) == held_because(number, "you're ₦25,500 over your limit")
       expect shown_to(manager, number)
         == held_because(number, "the customer is ₦25,500 over their limit")
     }
 
-    (tab, office) = (ada.open_tab("/orders"), manager.open_tab("/orders/{rice}"))
+    (tab, office) = (ada.open_tab("/orders"), manager.open_tab("/orders/{adas_rice}"))
     office.click("See ada's history")
     for screen in [copy tab, office] {
       expect screen.texts(css(`[aria-label="Open orders"] .badge`)) == ["On hold", "On hold"]
@@ -119,18 +119,18 @@ test "a held order says so wherever it's shown, and its own screen says why" {
 
     tab.click("Ankara dress")
     for button in ["Cancel order", "Cancel it"] { tab.click(button) }
-    expect shown_to(ada, rice) == ["Order {rice} Waiting for a rider"]
+    expect shown_to(ada, adas_rice) == ["Order {adas_rice} Waiting for a rider"]
   })
 }
 
 test "a basket that repeats a held order is warned of it" {
   open_shop(() => {
     (ada, rex) = ada_and_rex()
-    ada.send(Server.parcels.cancel(seen(rice, 1), ""))
+    ada.send(Server.parcels.cancel(seen(adas_rice, 1), ""))
     tab = ada.open_tab("/shop")
     for button in ["Add Ofada rice", "Check out"] { tab.click(button) }
     _ = order(ada, "Ofada rice")
-    deliver(rex, soap, :refused)
+    deliver(rex, adas_soap, :refused)
     expect becomes_true(10s, () => tab.texts(css(".repeat .badge")) == ["On hold"])
   })
 }
@@ -138,12 +138,12 @@ test "a basket that repeats a held order is warned of it" {
 test "correcting the refusal ends a hold, which leaves nothing in the log" {
   open_shop(() => {
     (ada, rex) = ada_and_rex()
-    before = [dress, rice].map(number => ada.send(Server.orders.details(number)))
-    deliver(rex, soap, :refused)
-    signed_in("manager").send(Server.parcels.correct(seen(soap, 3), :shop_fault, "Wrong soap"))
+    before = [adas_dress, adas_rice].map(number => ada.send(Server.orders.details(number)))
+    deliver(rex, adas_soap, :refused)
+    signed_in("manager").send(Server.parcels.correct(seen(adas_soap, 3), :shop_fault, "Wrong soap"))
     expect ada.send(Server.customers.my_allowance()).limit() == 50_000
-    expect offered_to(rex) == [dress, rice]
-    expect [dress, rice].map(number => ada.send(Server.orders.details(number))) == before
+    expect offered_to(rex) == [adas_dress, adas_rice]
+    expect [adas_dress, adas_rice].map(number => ada.send(Server.orders.details(number))) == before
     expect before.all(it => it.log.map(entry => entry.step) == [:placed])
   })
 }
@@ -151,30 +151,32 @@ test "correcting the refusal ends a hold, which leaves nothing in the log" {
 test "a parcel that's on the way isn't held, and accepting it can end the hold on another" {
   open_shop(() => {
     (ada, rex) = ada_and_rex()
-    rex.send(Server.parcels.pick_up(seen(dress, 1)))
-    deliver(rex, soap, :refused)
+    rex.send(Server.parcels.pick_up(seen(adas_dress, 1)))
+    deliver(rex, adas_soap, :refused)
     expect ada.send(Server.orders.mine())[..2].map(it => it.status) == [:on_hold, :on_the_way]
-    expect shown_to(ada, dress) == ["Order {dress} On the way"]
+    expect shown_to(ada, adas_dress) == ["Order {adas_dress} On the way"]
 
-    rex.send(Server.parcels.record(seen(dress, 2), :accepted, ""))
+    rex.send(Server.parcels.record(seen(adas_dress, 2), :accepted, ""))
     allowance = ada.send(Server.customers.my_allowance())
-    expect (allowance.limit(), allowance.unpaid) == (25_000, 12_500) and offered_to(rex) == [rice]
+    expect (allowance.limit(), allowance.unpaid) == (25_000, 12_500)
+      and offered_to(rex) == [adas_rice]
   })
 }
 
 test "a parcel that's brought back is held too, and then only the manager can cancel it" {
   open_shop(() => {
     (ada, rex) = ada_and_rex()
-    rex.send(Server.parcels.pick_up(seen(dress, 1)))
-    deliver(rex, soap, :refused)
-    rex.send(Server.parcels.bring_back(seen(dress, 2), "Nobody at home"))
+    rex.send(Server.parcels.pick_up(seen(adas_dress, 1)))
+    deliver(rex, adas_soap, :refused)
+    rex.send(Server.parcels.bring_back(seen(adas_dress, 2), "Nobody at home"))
     expect ada.send(Server.orders.mine())[..2].map(it => it.status) == [:on_hold, :on_hold]
-    expect ada.send(Server.parcels.cancel(seen(dress, 3), "")) fails e and e.kind is :forbidden
-    expect ada.open_tab("/orders/{dress}").has_text(css("hgroup"), "only the manager can cancel")
+    expect ada.send(Server.parcels.cancel(seen(adas_dress, 3), "")) fails e and e.kind is :forbidden
+    expect ada.open_tab("/orders/{adas_dress}")
+      .has_text(css("hgroup"), "only the manager can cancel")
 
-    ada.send(Server.parcels.cancel(seen(rice, 1), ""))
-    expect shown_to(ada, dress) == held_because(dress, "you're ₦13,000 over your limit")
-    signed_in("manager").send(Server.parcels.cancel(seen(dress, 3), "It's over your limit"))
+    ada.send(Server.parcels.cancel(seen(adas_rice, 1), ""))
+    expect shown_to(ada, adas_dress) == held_because(adas_dress, "you're ₦13,000 over your limit")
+    signed_in("manager").send(Server.parcels.cancel(seen(adas_dress, 3), "It's over your limit"))
     allowance = ada.send(Server.customers.my_allowance())
     expect (allowance.unpaid, allowance.rung) == (0, 1)
   })
@@ -229,7 +231,7 @@ test "open screens follow a hold that only a change to an account brings" {
 test "the manager's first screen counts held parcels apart, and leads to a list of them" {
   open_shop(() => {
     (_, rex) = ada_and_rex()
-    deliver(rex, soap, :refused)
+    deliver(rex, adas_soap, :refused)
     office = signed_in("manager").open_tab("/")
     expect office.texts(css(".stats :is(dt, dd)"))[2..7]
       == ["Waiting for a rider", "0", "0 more on the way", "On hold", "2"]
@@ -239,7 +241,7 @@ test "the manager's first screen counts held parcels apart, and leads to a list 
     expect office.texts(css(".stats dd"))[1..4] == ["1", "0 more on the way", "2"]
     office.click("See held parcels")
     expect office.texts(css("tbody :is(.row-link, .badge)"))
-      == ["{rice}", "On hold", "{dress}", "On hold"]
+      == ["{adas_rice}", "On hold", "{adas_dress}", "On hold"]
     office.visit("/parcels?filter=status:waiting")
     expect office.texts(css(".row-link")) == ["{others}"]
   })
@@ -254,7 +256,7 @@ test "during a hold, the shop, the basket and the limit's screen advise cancelin
     (ada, rex) = ada_and_rex()
     tab = ada.open_tab("/shop")
     tab.click("Add Shea butter")
-    deliver(rex, soap, :refused)
+    deliver(rex, adas_soap, :refused)
     (path, usual_advice) = each(
       ("/shop", "Pay for your open orders first"),
       ("/basket", "pay for your open orders first"),
@@ -279,7 +281,7 @@ test "during a hold, the shop, the basket and the limit's screen advise cancelin
 test "each product that's out of reach, and an empty basket, have the advice for a hold too" {
   open_shop(() => {
     (ada, rex) = ada_and_rex()
-    deliver(rex, soap, :refused)
+    deliver(rex, adas_soap, :refused)
     expect ada.open_tab("/shop").texts(css(".obstacle"))
       == List.filled(12, Text("Cancel an order or ask the manager"))
     expect ada.open_tab("/basket").texts(css(".hold")) == [notice]
@@ -289,8 +291,8 @@ test "each product that's out of reach, and an empty basket, have the advice for
 test "a customer who is over their limit with every parcel on the way gets the usual advice" {
   open_shop(() => {
     (ada, rex) = ada_and_rex()
-    for number in [dress, rice] { rex.send(Server.parcels.pick_up(seen(number, 1))) }
-    deliver(rex, soap, :refused)
+    for number in [adas_dress, adas_rice] { rex.send(Server.parcels.pick_up(seen(number, 1))) }
+    deliver(rex, adas_soap, :refused)
     tab = ada.open_tab("/shop")
     expect tab.count(css(".hold")) == 0 and tab.screen().contains("Pay for your open orders first")
   })

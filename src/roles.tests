@@ -1,9 +1,8 @@
 import test_tabs { css }
 import server/scenarios { TestClient }
-import ./helpers { invited, joined, open_shop, order, signed_in }
+import ./helpers { at_line, invited, joined, open_shop, order, signed_in }
 import ./people
 import ./settling
-import ./settling { at_line }
 
 with scenarios, test_tabs
 

@@ -2,11 +2,10 @@ import calls { Seen }
 import test_server
 import test_tabs { BrowserTab, css }
 import server/scenarios { TestClient, becomes_true, wait }
-import ./ceiling { set_ceiling }
 import ./checkout
 import ./helpers {
-  deliver, id_of, invited, joined, line_of, open_shop, order, pick_up_on, seen, signed_in,
-  toasts_on,
+  deliver, id_of, invited, joined, line_of, open_shop, order, pick_up_on, seen, set_ceiling,
+  signed_in, toasts_on,
 }
 import ./orders
 import ./parcels

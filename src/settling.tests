@@ -1,17 +1,14 @@
 import tasks
 import test_tabs { BrowserTab, css }
 import server/scenarios { becomes_true, kill, start, wait }
-import ./books { book_seen_by, figures, lamp, rex_after_a_round }
-import ./helpers { invited, open_shop, seen, signed_in }
+import ./helpers {
+  at_line, book_seen_by, each_way_to_settle, figures, invited, open_shop, paid_lamp,
+  rex_after_a_round, seen, signed_in,
+}
 import ./parcels
 import ./people
 
 with scenarios, test_tabs
-
-// A book as it's seen once it has this many lines.
-pub fn at_line(rider_id: Str, lines: Int) -> Seen<BookVersion> {
-  Seen.of(BookVersion { rider_id, lines })
-}
 
 test "a hand-in or a write-off is for up to what's owed, and a write-off needs a reason" {
   open_shop(() => {
@@ -54,7 +51,7 @@ test "a pay-back is for up to what the shop owes, and later corrections go on fr
     ((_, id), manager) = (rex_after_a_round(), signed_in("manager"))
     manager.send(Server.settling.hand_in(at_line(id, 2), 21_500))
     before = book_seen_by(manager, id).lines.rows
-    manager.send(Server.parcels.correct(seen(lamp, 3), :shop_fault, "It was broken"))
+    manager.send(Server.parcels.correct(seen(paid_lamp, 3), :shop_fault, "It was broken"))
     expect book_seen_by(manager, id).lines.rows[1..] == before
     expect book_seen_by(manager, id).balance == -9_000
 
@@ -62,12 +59,12 @@ test "a pay-back is for up to what the shop owes, and later corrections go on fr
     expect manager.send(Server.settling.pay_back(at_line(id, 4), 9_001)) fails e
       and e.message == "That's more than the ₦9,000 that the shop owes."
     manager.send(Server.settling.pay_back(at_line(id, 4), 9_000))
-    manager.send(Server.parcels.correct(seen(lamp, 4), :refused, "It wasn't"))
-    manager.send(Server.parcels.correct(seen(lamp, 5), :accepted, "Bo paid"))
+    manager.send(Server.parcels.correct(seen(paid_lamp, 4), :refused, "It wasn't"))
+    manager.send(Server.parcels.correct(seen(paid_lamp, 5), :accepted, "Bo paid"))
     expect figures(book_seen_by(manager, id))[..3] == [
-      (:correction(lamp), 9_000, "Manager", 9_000),
+      (:correction(paid_lamp), 9_000, "Manager", 9_000),
       (:pay_back, 9_000, "Manager", 0),
-      (:correction(lamp), -9_000, "Manager", -9_000),
+      (:correction(paid_lamp), -9_000, "Manager", -9_000),
     ]
   })
 }
@@ -113,7 +110,7 @@ test "a line is reversed whatever the balance, but nothing is saved in a book th
   open_shop(() => {
     ((_, id), manager) = (rex_after_a_round(), signed_in("manager"))
     manager.send(Server.settling.write_off(at_line(id, 2), 21_500, "Robbed"))
-    manager.send(Server.parcels.correct(seen(lamp, 3), :refused, "A mistake"))
+    manager.send(Server.parcels.correct(seen(paid_lamp, 3), :refused, "A mistake"))
     manager.send(Server.settling.pay_back(at_line(id, 4), 8_000))
     for call in each_way_to_settle(at_line(id, 4)) {
       expect manager.send(call) fails e and e.message == changed
@@ -126,15 +123,6 @@ test "a line is reversed whatever the balance, but nothing is saved in a book th
       (:reversal(5, "Never paid"), -8_000, "Manager", -9_000),
     ]
   })
-}
-
-pub fn each_way_to_settle(book: Seen<BookVersion>) -> List<calls.ExportCall<()>> {
-  [
-    Server.settling.hand_in(book, 1),
-    Server.settling.write_off(book, 1, "Why"),
-    Server.settling.pay_back(book, 1),
-    Server.settling.reverse_line(book, 3, "Why"),
-  ]
 }
 
 test "only a manager settles cash, never their own, and even for someone who is disabled" {
@@ -203,7 +191,7 @@ test "a pay-back whose reply is lost is saved once, and can be reversed once" {
   open_shop(() => {
     ((_, id), manager) = (rex_after_a_round(), signed_in("manager"))
     manager.send(Server.settling.hand_in(at_line(id, 2), 21_500))
-    manager.send(Server.parcels.correct(seen(lamp, 3), :shop_fault, "It was broken"))
+    manager.send(Server.parcels.correct(seen(paid_lamp, 3), :shop_fault, "It was broken"))
     office = manager.open_tab("/cash/{id}")
     expect office.texts(css("main header button")) == ["Record a pay-back"]
     office.click("Record a pay-back")

@@ -1,20 +1,16 @@
-import calls { ExportCall }
 import tasks
 import test_tabs { BrowserTab, css }
 import extra/data_table { Query }
 import server/scenarios { TestClient, becomes_true, kill, start, wait }
 import ./books
-import ./books { book_seen_by, figures }
-import ./ceiling { set_ceiling }
 import ./helpers {
-  deliver, invited, joined, open_shop, order, pick_up_on, seen, sign_in_by_form, signed_in,
-  toasts_on,
+  at_line, book_seen_by, confirming, deliver, figures, invited, joined, open_shop, order,
+  pick_up_on, seen, set_ceiling, sign_in_by_form, signed_in, small_change_reason, toasts_on,
 }
 import ./overview
 import ./parcels
 import ./people
 import ./settling
-import ./settling { at_line }
 
 with scenarios, test_tabs
 
@@ -91,14 +87,6 @@ test "a manager's own book is left out for them, and not for another manager" {
 
 // ## Writing them off
 
-const reason = "No small change"
-
-pub fn confirming(up_to: Amount, books: [SmallBalance]) -> ExportCall<Report> {
-  by_rider =
-    Map.of(books, it => (copy it.rider_id, ShownBook { lines: it.lines, balance: it.balance }))
-  Server.small_balances.write_off(up_to, Seen.of(by_rider), reason)
-}
-
 // The count of lines and the balance of Rex's book, Tim's, Uche's, Vic's and Wale's.
 fn Shop.books(self) -> List<(Int, Int)> {
   [copy @rex.id, copy @tim.id, copy @uche.id, copy @vic.id, copy @wale.id]
@@ -120,9 +108,9 @@ test "each book that was shown gets one ordinary write-off of its whole balance"
     start([])
     expect shop.books() == written_off and shop.riders_owe() == 201
     expect figures(book_seen_by(shop.manager, shop.rex.id))[0]
-      == (:write_off(reason), -50, "Manager", 0)
+      == (:write_off(small_change_reason), -50, "Manager", 0)
     expect figures(book_seen_by(shop.manager, shop.tim.id))[0]
-      == (:write_off(reason), -200, "Manager", 0)
+      == (:write_off(small_change_reason), -200, "Manager", 0)
   })
 }
 
@@ -216,7 +204,7 @@ test "neither a rider nor a customer can see which books would be covered, or wr
 const amount_field = "Up to, in naira"
 const reason_field = "Reason, which the riders will see"
 
-fn ask(office: BrowserTab, amount: Str, why: Str = reason) {
+fn ask(office: BrowserTab, amount: Str, why: Str = small_change_reason) {
   office.click("Write off small balances")
   office.type(amount_field, amount)
   office.type(reason_field, why)
@@ -242,7 +230,7 @@ test "the manager sees the books and their total, goes back, asks again and conf
     expect office.is_focused(css("h2", text: "Write off 2 books?"))
     office.click("Go back")
     expect shop.books() == at_first
-    expect (office.value(amount_field), office.value(reason_field)) == ("200", reason)
+    expect (office.value(amount_field), office.value(reason_field)) == ("200", small_change_reason)
     expect office.is_focused(amount_field)
 
     office.click("Show the books")

@@ -7,9 +7,10 @@ import ../share/cash { Amount, Kind }
 import ../share/ladder { Ladder, Limit }
 import ../share/parcel { Dispute, Status }
 import ./books
-import ./ceiling { set_ceiling }
 import ./customers
-import ./helpers { invited, line_of, open_shop, placing, seen, signed_in }
+import ./helpers {
+  at_line, confirming, invited, line_of, open_shop, placing, seen, set_ceiling, signed_in,
+}
 import ./limits
 import ./orders
 import ./overview
@@ -19,9 +20,8 @@ import ./people
 import ./roles { Role }
 import ./rounds
 import ./settling
-import ./settling { at_line }
 import ./small_balances
-import ./small_balances { Report, confirming }
+import ./small_balances { Report }
 
 type Who = ada | bo | rex | tim | manager
 type Bars = Int where 1 <= it <= 8  // of black soap, at ₦2,500
