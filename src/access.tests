@@ -3,7 +3,7 @@ import server/scenarios { TestClient, anonymous, checkpoint }
 import server/two_worlds
 import ./helpers {
   accept, at_line, deliver, each_way_to_settle, invited, joined, line_of, mailed_code, open_shop,
-  order, placing, seen, signed_in,
+  order, pick_up, placing, seen, signed_in,
 }
 import ./parcels
 import ./rounds
@@ -57,7 +57,7 @@ test "another customer, or a rider who isn't carrying it, can't tell where a par
     )
 
     _ = tim.send(Server.rounds.today())
-    rex.send(Server.parcels.pick_up(seen(1001, 1)))
+    pick_up(rex, 1001)
     _ = order(bo, "Black soap")
   })
 }
@@ -84,11 +84,11 @@ test "only a rider who is carrying their parcel can tell what a customer's name 
 
     // Rex has delivered one of her parcels, brought one back that Tim now has, and has one of Bo's.
     deliver(rex, order(ada, "Black soap"), :refused)
-    rex.send(Server.parcels.pick_up(seen(order(ada, "Black soap"), 1)))
+    pick_up(rex, order(ada, "Black soap"))
     rex.send(Server.parcels.bring_back(seen(1002, 2), "Nobody at home"))
     _ = rex.send(Server.rounds.today())
-    tim.send(Server.parcels.pick_up(seen(1002, 3)))
-    rex.send(Server.parcels.pick_up(seen(order(bo, "Black soap"), 1)))
+    pick_up(tim, 1002, steps: 3)
+    pick_up(rex, order(bo, "Black soap"))
     try_to_settle([bo, rex, anonymous()], rex_id)
   })
 }
@@ -98,7 +98,7 @@ test "another customer or rider can't tell that someone refused a parcel" {
   two_worlds.run(open_shop, worlds => {
     (ada, bo, (rex, _), (tim, _)) =
       (joined("ada"), joined("bo"), invited("rex", :rider), invited("tim", :rider))
-    rex.send(Server.parcels.pick_up(seen(order(ada, "Black soap"), 1)))
+    pick_up(rex, order(ada, "Black soap"))
     _ = worlds.secretly_either(
       owner: ada,
       outsiders: [bo, tim, anonymous()],
@@ -210,9 +210,9 @@ fn set_up_users(name: Str) -> Customer {
 fn take_every_step(name: Str, customer: TestClient, rider: TestClient, manager: TestClient) {
   deliver(rider, order(customer, "Black soap"), :accepted)
   number = order(customer, "Black soap", street: "1 {name} Street")
-  rider.send(Server.parcels.pick_up(seen(number, 1)))
+  pick_up(rider, number)
   rider.send(Server.parcels.bring_back(seen(number, 2), "{name} was out"))
-  rider.send(Server.parcels.pick_up(seen(number, 3)))
+  pick_up(rider, number, steps: 3)
   rider.send(Server.parcels.record(seen(number, 4), :refused, "{name} had no cash"))
   customer.send(Server.parcels.dispute(seen(number, 5), "{name} had cash"))
   manager.send(Server.parcels.uphold(seen(number, 6), "{name} had too little"))

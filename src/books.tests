@@ -4,7 +4,7 @@ import server/scenarios { TestClient, kill, start, wait }
 import ../share/ladder { Outcome }
 import ./helpers {
   at_line, book_seen_by, deliver, figures, invited, joined, open_shop, order, paid_lamp, paid_rice,
-  refused_soap, rex_after_a_round, seen, signed_in,
+  pick_up, refused_soap, rex_after_a_round, seen, signed_in,
 }
 import ./parcels
 import ./people
@@ -91,9 +91,9 @@ test "a correction goes by the rider who recorded the parcel, and not one who ha
     ((rex, _), (tim, tim_id), manager) =
       (invited("rex", :rider), invited("tim", :rider), signed_in("manager"))
     number = order(joined("ada"), "Ofada rice")
-    rex.send(Server.parcels.pick_up(seen(number, 1)))
+    pick_up(rex, number)
     rex.send(Server.parcels.bring_back(seen(number, 2), "Nobody at home"))
-    tim.send(Server.parcels.pick_up(seen(number, 3)))
+    pick_up(tim, number, steps: 3)
     tim.send(Server.parcels.record(seen(number, 4), :refused, "No cash"))
     manager.send(Server.people.set_role(tim_id, :manager))
 

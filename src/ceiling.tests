@@ -2,7 +2,7 @@ import tasks
 import test_tabs { css }
 import server/scenarios { TestClient, becomes_true }
 import ./helpers {
-  at_line, book_seen_by, invited, joined, open_shop, order, paid_lamp, pick_up_on,
+  at_line, book_seen_by, invited, joined, open_shop, order, paid_lamp, pick_up, pick_up_on,
   rex_after_a_round, seen, set_ceiling, signed_in,
 }
 import ./parcels
@@ -11,8 +11,6 @@ import ./rounds
 import ./settling
 
 with scenarios, test_tabs
-
-fn pick_up(rider: TestClient, number: Int) { rider.send(Server.parcels.pick_up(seen(number, 1))) }
 
 fn over_by(amount: Str) -> Text { "That parcel would take you {amount} over the cash ceiling." }
 

@@ -1,7 +1,7 @@
 // Every sentence in which a screen says that there's nothing has to be true.
 import test_tabs { BrowserTab, css }
 import server/scenarios { wait }
-import ./helpers { invited, open_shop, order, seen, signed_in }
+import ./helpers { invited, open_shop, order, pick_up, seen, signed_in }
 import ./parcels
 
 with scenarios, test_tabs
@@ -59,9 +59,7 @@ test "no screen says that there's nothing where there is something" {
     ((ada, _), (rex, rex_id)) = (invited("ada"), invited("rex", :rider))
     fate = Fate.all[each(0..Fate.all.size)]
     if fate is not :not_placed { _ = order(ada, "Black soap") }
-    if fate is not :not_placed | :waiting | :canceled {
-      rex.send(Server.parcels.pick_up(seen(1001, 1)))
-    }
+    if fate is not :not_placed | :waiting | :canceled { pick_up(rex, 1001) }
 
     match fate {
       :canceled => ada.send(Server.parcels.cancel(seen(1001, 1), ""))

@@ -1,7 +1,7 @@
 // Every dialog that has a field to type in.
 import test_tabs { BrowserTab, css }
 import server/scenarios
-import ./helpers { at_line, deliver, invited, joined, open_shop, order, seen, signed_in }
+import ./helpers { at_line, deliver, invited, joined, open_shop, order, pick_up, seen, signed_in }
 import ./parcels
 import ./settling
 
@@ -29,7 +29,7 @@ table Opening  | who: Str  | address: Str   | button: Str                     | 
 fn set_up_orders() {
   (ada, (rex, rex_id)) = (joined("ada"), invited("rex", :rider))
   for _ in 0..4 { _ = order(ada, "Black soap") }
-  rex.send(Server.parcels.pick_up(seen(1002, 1)))
+  pick_up(rex, 1002)
   for number in [1003, 1004] { deliver(rex, number, :refused) }
   ada.send(Server.parcels.dispute(seen(1004, 3), "Nobody came"))
   deliver(rex, order(joined("bo"), "Black soap"), :accepted)

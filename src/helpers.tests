@@ -133,9 +133,14 @@ pub fn order(
 // An order as it's seen once its log has this many steps. Placing it is the first.
 pub fn seen(number: Int, steps: Int) -> Seen<Version> { Seen.of(Version { number, steps }) }
 
+// `steps` is for a parcel that has been out before.
+pub fn pick_up(rider: TestClient, number: Int, steps: Int = 1) {
+  rider.send(Server.parcels.pick_up(seen(number, steps)))
+}
+
 // Has a rider take a new order to the door.
 pub fn deliver(rider: TestClient, number: Int, outcome: Outcome) {
-  rider.send(Server.parcels.pick_up(seen(number, 1)))
+  pick_up(rider, number)
   rider.send(Server.parcels.record(seen(number, 2), outcome, "As it happened"))
 }
 

@@ -5,7 +5,7 @@ import server/scenarios { TestClient, becomes_true, kill, start }
 import ../share/ladder { Limit }
 import ./customers
 import ./helpers {
-  deliver, invited, joined, live_through, open_shop, order, pick_up_on, seen, signed_in,
+  deliver, invited, joined, live_through, open_shop, order, pick_up, pick_up_on, seen, signed_in,
 }
 import ./limits
 import ./orders
@@ -38,8 +38,7 @@ test "a refusal that leaves a customer over their limit holds their parcels, unt
     (ada, rex) = ada_and_rex()
     deliver(rex, adas_soap, :refused)
     expect offered_to(rex) == []
-    expect rex.send(Server.parcels.pick_up(seen(each(adas_dress, adas_rice), 1))) fails e
-      and e.message == on_hold
+    expect pick_up(rex, each(adas_dress, adas_rice)) fails e and e.message == on_hold
 
     ada.send(Server.parcels.cancel(seen(adas_dress, 1), ""))
     expect offered_to(rex) == [adas_rice]
@@ -70,7 +69,7 @@ test "a rider whose list is out of date is told that a parcel is on hold, and no
 test "a pick-up at the moment of a refusal either comes first or is refused" {
   open_shop(() => {
     ((ada, rex), (tim, _)) = (ada_and_rex(), invited("tim", :rider))
-    rex.send(Server.parcels.pick_up(seen(adas_soap, 1)))
+    pick_up(rex, adas_soap)
     riders = [rex, tim]
     attempts = [
       Server.parcels.record(seen(adas_soap, 2), :refused, "No cash"),
@@ -80,7 +79,7 @@ test "a pick-up at the moment of a refusal either comes first or is refused" {
       statuses = tasks.map_index(2, i => riders[i].post_call(attempts[i]).status())
       refused_at = ada.send(Server.orders.details(adas_soap)).log[2].at
       match ada.send(Server.orders.details(adas_dress)).log.get(1) {
-        some(pick_up) => expect statuses == [200, 200] and pick_up.at <= refused_at
+        some(picked_up) => expect statuses == [200, 200] and picked_up.at <= refused_at
         none => expect statuses == [200, 403]
       }
     })
@@ -151,7 +150,7 @@ test "correcting the refusal ends a hold, which leaves nothing in the log" {
 test "a parcel that's on the way isn't held, and accepting it can end the hold on another" {
   open_shop(() => {
     (ada, rex) = ada_and_rex()
-    rex.send(Server.parcels.pick_up(seen(adas_dress, 1)))
+    pick_up(rex, adas_dress)
     deliver(rex, adas_soap, :refused)
     expect ada.send(Server.orders.mine())[..2].map(it => it.status) == [:on_hold, :on_the_way]
     expect shown_to(ada, adas_dress) == ["Order {adas_dress} On the way"]
@@ -166,7 +165,7 @@ test "a parcel that's on the way isn't held, and accepting it can end the hold o
 test "a parcel that's brought back is held too, and then only the manager can cancel it" {
   open_shop(() => {
     (ada, rex) = ada_and_rex()
-    rex.send(Server.parcels.pick_up(seen(adas_dress, 1)))
+    pick_up(rex, adas_dress)
     deliver(rex, adas_soap, :refused)
     rex.send(Server.parcels.bring_back(seen(adas_dress, 2), "Nobody at home"))
     expect ada.send(Server.orders.mine())[..2].map(it => it.status) == [:on_hold, :on_hold]
@@ -211,7 +210,7 @@ test "a hold follows the ladder and the customer's account, and outlasts a resta
     set_bottom_rung(manager, 15_000)
 
     manager.send(Server.people.set_disabled(cy_id, false))
-    rex.send(Server.parcels.pick_up(seen(number, 1)))
+    pick_up(rex, number)
   })
 }
 
@@ -291,7 +290,7 @@ test "each product that's out of reach, and an empty basket, have the advice for
 test "a customer who is over their limit with every parcel on the way gets the usual advice" {
   open_shop(() => {
     (ada, rex) = ada_and_rex()
-    for number in [adas_dress, adas_rice] { rex.send(Server.parcels.pick_up(seen(number, 1))) }
+    for number in [adas_dress, adas_rice] { pick_up(rex, number) }
     deliver(rex, adas_soap, :refused)
     tab = ada.open_tab("/shop")
     expect tab.count(css(".hold")) == 0 and tab.screen().contains("Pay for your open orders first")

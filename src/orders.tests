@@ -2,7 +2,8 @@ import test_tabs { css }
 import server/scenarios { becomes_true, wait }
 import ./customers
 import ./helpers {
-  deliver, invited, joined, line_of, live_through, open_shop, order, placing, seen, signed_in,
+  deliver, invited, joined, line_of, live_through, open_shop, order, pick_up, placing, seen,
+  signed_in,
 }
 import ./parcels
 import ./people
@@ -47,7 +48,7 @@ test "a customer who cancels after the rider has set off is told why they can't"
     tab.click("Cancel order")
     tab.set_network(:late_request(2s))
     tab.click("Cancel it")
-    rex.send(Server.parcels.pick_up(seen(1001, 1)))
+    pick_up(rex, 1001)
     expect becomes_true(10s, () => tab.is_visible("A rider has already set off with this order."))
   })
 }
@@ -55,7 +56,7 @@ test "a customer who cancels after the rider has set off is told why they can't"
 test "once a parcel has left the shop its customer can't cancel it, however it came back" {
   open_shop(() => {
     (bo, (rex, _), (tim, _)) = (joined("bo"), invited("rex", :rider), invited("tim", :rider))
-    rex.send(Server.parcels.pick_up(seen(order(bo, "Rechargeable lamp"), 1)))
+    pick_up(rex, order(bo, "Rechargeable lamp"))
     bringer = if each(true, false) { copy rex } else { signed_in("manager") }
     bringer.send(Server.parcels.bring_back(seen(1001, 2), "Nobody at home"))
     expect bo.send(Server.parcels.cancel(seen(1001, 3), "")) fails e
@@ -70,7 +71,7 @@ test "once a parcel has left the shop its customer can't cancel it, however it c
       "₦9,000 to pay at the door. It has already been out with a rider, so only the manager can cancel it.",
     ]
 
-    tim.send(Server.parcels.pick_up(seen(1001, 3)))
+    pick_up(tim, 1001, steps: 3)
     tab.reload()
     expect tab.count(css("main button")) == 0
     expect tab.texts(css("hgroup p"))
@@ -148,14 +149,14 @@ test "a dispute that's half written isn't lost to a stray Escape" {
 test "the manager takes a parcel back from a rider, and later lets its refusal stand" {
   open_shop(() => {
     (ada, (rex, _)) = (joined("ada"), invited("rex", :rider))
-    rex.send(Server.parcels.pick_up(seen(order(ada, "Black soap"), 1)))
+    pick_up(rex, order(ada, "Black soap"))
     office = signed_in("manager").open_tab("/orders/1001")
     office.click("Take back from the rider")
     office.type("Reason", "A flat tire")
     office.click("Take it back")
     expect office.texts(css("h1")) == ["Order 1001 Waiting for a rider"]
 
-    rex.send(Server.parcels.pick_up(seen(1001, 3)))
+    pick_up(rex, 1001, steps: 3)
     rex.send(Server.parcels.record(seen(1001, 4), :refused, "No cash"))
     ada.send(Server.parcels.dispute(seen(1001, 5), "I had cash"))
     office.reload()
@@ -172,12 +173,12 @@ test "the manager is asked before canceling, and is warned of a payment just if 
     (bo, (rex, _), (tim, _)) = (joined("bo"), invited("rex", :rider), invited("tim", :rider))
     number = order(bo, "Rechargeable lamp")
     (steps, carrier): (Int, Str?) = each((1, none), (2, "rex"), (3, none), (4, "tim"))
-    if steps > 1 { rex.send(Server.parcels.pick_up(seen(number, 1))) }
+    if steps > 1 { pick_up(rex, number) }
     if steps > 2 {
       rex.send(Server.parcels.bring_back(seen(number, 2), "Nobody at home"))
     }
 
-    if steps > 3 { tim.send(Server.parcels.pick_up(seen(number, 3))) }
+    if steps > 3 { pick_up(tim, number, steps: 3) }
 
     office = signed_in("manager").open_tab("/orders/{number}")
     office.click("Cancel order")
@@ -201,7 +202,7 @@ test "a parcel that's picked up while the question is open isn't canceled withou
     tab.click("Cancel order")
     office.click("Cancel order")
     office.type("Reason", "The lamp is recalled")
-    rex.send(Server.parcels.pick_up(seen(number, 1)))
+    pick_up(rex, number)
     wait(5s)
     office.click("Cancel it")
     expect bo.send(Server.orders.details(number)).summary.status is :on_the_way

@@ -1,6 +1,8 @@
 import test_tabs { css }
 import server/scenarios { wait }
-import ./helpers { deliver, invited, joined, live_through, open_shop, order, seen, signed_in }
+import ./helpers {
+  deliver, invited, joined, live_through, open_shop, order, pick_up, seen, signed_in,
+}
 import ./parcels
 
 with scenarios, test_tabs
@@ -32,7 +34,7 @@ test "the overview adds up today's cash, what's open, and each day's outcomes" {
     wait(14h + 10m)  // It's now just after midnight in Lagos, though not yet in UTC.
     deliver(rex, order(ada, "Ofada rice"), :accepted)
     deliver(tim, order(bo, "Suya spice"), :refused)
-    tim.send(Server.parcels.pick_up(seen(order(bo, "Rechargeable lamp"), 1)))
+    pick_up(tim, order(bo, "Rechargeable lamp"))
     _ = (order(ada, "Adire shirt"), order(bo, "Black soap"))
     ada.send(Server.parcels.cancel(seen(order(ada, "Power bank"), 1), ""))
 
@@ -58,7 +60,7 @@ test "Today doesn't say that no rider has been out when the only trip was brough
     ((rex, _), number) = (invited("rex", :rider), order(joined("ada"), "Black soap"))
     (office, figures) =
       (signed_in("manager").open_tab("/today"), css(".riders :is(small, .number)"))
-    rex.send(Server.parcels.pick_up(seen(number, 1)))
+    pick_up(rex, number)
     wait(5s)
     expect office.texts(figures) == ["Carrying 1 · 0 accepted, 0 refused, 0 our fault", "₦0"]
 
@@ -67,7 +69,7 @@ test "Today doesn't say that no rider has been out when the only trip was brough
     expect office.texts(css("section:has(.riders) > p"))
       == ["Nothing has been collected today, and no parcel is on the way."]
 
-    rex.send(Server.parcels.pick_up(seen(number, 3)))
+    pick_up(rex, number, steps: 3)
     rex.send(Server.parcels.record(seen(number, 4), :refused, "Changed their mind"))
     wait(5s)
     expect office.texts(figures) == ["Carrying 0 · 0 accepted, 1 refused, 0 our fault", "₦0"]

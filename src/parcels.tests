@@ -1,6 +1,8 @@
 import tasks
 import server/scenarios { TestClient }
-import ./helpers { deliver, invited, joined, live_through, open_shop, order, seen, signed_in }
+import ./helpers {
+  deliver, invited, joined, live_through, open_shop, order, pick_up, seen, signed_in,
+}
 import ./people
 
 with scenarios
@@ -36,7 +38,7 @@ test "a parcel takes up its part of the limit until it's finished, however it en
   open_shop(() => {
     (ada, (rex, _)) = (joined("ada"), invited("rex", :rider))
     number = order(ada, "Ofada rice")
-    rex.send(Server.parcels.pick_up(seen(number, 1)))
+    pick_up(rex, number)
     expect order(ada, "Ofada rice") fails e and e.message.contains("₦12,500 on order")
     rex.send(Server.parcels.record(seen(number, 2), each(:refused, :shop_fault), "A torn bag"))
     ada.send(Server.parcels.cancel(seen(order(ada, "Ofada rice"), 1), ""))
@@ -49,7 +51,7 @@ test "a parcel that was on the way when the limit fell is still delivered, but n
     (ada, (rex, _)) = (joined("ada"), invited("rex", :rider))
     live_through(ada, rex, [:accepted, :accepted])
     dress = order(ada, "Ankara dress")
-    rex.send(Server.parcels.pick_up(seen(dress, 1)))
+    pick_up(rex, dress)
     live_through(ada, rex, [:refused])
     expect order(ada, "Black soap") fails e and e.message.contains("₦15,500 over")
     rex.send(Server.parcels.record(seen(dress, 2), :accepted, ""))
@@ -73,7 +75,7 @@ test "once a parcel is on the way, only its rider records it and only the manage
   open_shop(() => {
     (ada, (rex, _), (tim, _)) = (joined("ada"), invited("rex", :rider), invited("tim", :rider))
     (manager, number) = (signed_in("manager"), order(ada, "Black soap"))
-    rex.send(Server.parcels.pick_up(seen(number, 1)))
+    pick_up(rex, number)
 
     recording = Server.parcels.record(seen(number, 2), :accepted, "")
     for other in [copy ada, tim, copy manager] {
@@ -93,7 +95,7 @@ test "a rider has to explain a failed visit, and can't record it twice" {
   open_shop(() => {
     (ada, (rex, _)) = (joined("ada"), invited("rex", :rider))
     number = order(ada, "Black soap")
-    rex.send(Server.parcels.pick_up(seen(number, 1)))
+    pick_up(rex, number)
     expect rex.send(Server.parcels.record(seen(number, 2), each(:refused, :shop_fault), "")) fails e
       and e.message == "Say what happened."
     rex.send(Server.parcels.record(seen(number, 2), :refused, "No cash"))
@@ -106,12 +108,11 @@ test "a parcel that's brought back waits again, and a late pick-up from before i
   open_shop(() => {
     (ada, (rex, _)) = (joined("ada"), invited("rex", :rider))
     number = order(ada, "Black soap")
-    rex.send(Server.parcels.pick_up(seen(number, 1)))
+    pick_up(rex, number)
     bringer = if each(true, false) { copy rex } else { signed_in("manager") }
     bringer.send(Server.parcels.bring_back(seen(number, 2), "Nobody at home"))
-    expect rex.send(Server.parcels.pick_up(seen(number, 1))) fails e
-      and e.code == "changed_elsewhere"
-    rex.send(Server.parcels.pick_up(seen(number, 3)))
+    expect pick_up(rex, number) fails e and e.code == "changed_elsewhere"
+    pick_up(rex, number, steps: 3)
   })
 }
 
@@ -120,8 +121,7 @@ test "a customer who becomes a rider can't deliver their own order" {
     (ada, ada_id) = invited("ada")
     number = order(ada, "Black soap")
     signed_in("manager").send(Server.people.set_role(ada_id, :rider))
-    expect ada.send(Server.parcels.pick_up(seen(number, 1))) fails e
-      and e.message == "You can't deliver your own order."
+    expect pick_up(ada, number) fails e and e.message == "You can't deliver your own order."
   })
 }
 

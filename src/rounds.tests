@@ -4,8 +4,8 @@ import test_tabs { BrowserTab, css }
 import server/scenarios { TestClient, becomes_true, wait }
 import ./checkout
 import ./helpers {
-  deliver, id_of, invited, joined, line_of, open_shop, order, pick_up_on, seen, set_ceiling,
-  signed_in, toasts_on,
+  deliver, id_of, invited, joined, line_of, open_shop, order, pick_up, pick_up_on, seen,
+  set_ceiling, signed_in, toasts_on,
 }
 import ./orders
 import ./parcels
@@ -43,7 +43,7 @@ test "a rider records a refusal or a fault with one of the usual reasons" {
       ("Shop's fault", "Wrong item", "Record the fault", Status.shop_fault),
       ("Bring it back for another try", "Nobody at home", "Put it back", Status.waiting),
     )
-    rex.send(Server.parcels.pick_up(seen(order(ada, "Black soap"), 1)))
+    pick_up(rex, order(ada, "Black soap"))
     tab = rex.open_tab("/round")
     tab.click(button)
     tab.click(reason)
@@ -62,7 +62,7 @@ test "a rider records a refusal or a fault with one of the usual reasons" {
 test "a usual reason replaces another, but not a rider's own words" {
   open_shop(() => {
     (rex, _) = invited("rex", :rider)
-    rex.send(Server.parcels.pick_up(seen(order(joined("ada"), "Black soap"), 1)))
+    pick_up(rex, order(joined("ada"), "Black soap"))
     tab = rex.open_tab("/round")
     for button in ["Refused", "Didn't have the money", "Changed their mind"] { tab.click(button) }
     expect tab.value("What happened?") == "Changed their mind"
@@ -136,7 +136,7 @@ test "a phone number's link has just what a phone dials, however it was typed" {
 
     address = Address { street: "4 Allen Avenue", area: "Ikeja", phone }
     number = ada.send(Server.checkout.place(Seen.of([line_of(ada, "Black soap")]), address))
-    rex.send(Server.parcels.pick_up(seen(number, 1)))
+    pick_up(rex, number)
     expect rex.open_tab("/round").attribute(css("address a"), "href") == link
   })
 }
@@ -150,7 +150,7 @@ test "a rider who is beaten to a parcel is told so" {
     tab.type("Area", "yaba")
     tab.set_network(:late_request(2s))
     pick_up_on(tab, 1001)
-    tim.send(Server.parcels.pick_up(seen(number, 1)))
+    pick_up(tim, number)
     told = "You didn't get order 1001. That parcel is no longer waiting."
     expect becomes_true(10s, () => tab.is_visible(told))
   })
@@ -183,7 +183,7 @@ test "a pick-up asks first, and the question stays about its parcel as the list 
     expect is_untouched(ada, 1002) and toasts_on(tab) == []
 
     tab.click("Pick up 1002")
-    tim.send(Server.parcels.pick_up(seen(1001, 1)))
+    pick_up(tim, 1001)
     expect becomes_true(10s, () => tab.count(css(".waiting li")) == 5)
     expect question(tab) == ["Pick up order 1002?", "₦2,500 · Yaba"]
     tab.click("Yes, pick it up")
@@ -195,7 +195,7 @@ test "a rider whose parcel is taken while they're being asked gets no other" {
   with_six_waiting((tab, ada, tim) => {
     tab.click("Pick up 1001")
     expect is_untouched(ada, 1001)
-    tim.send(Server.parcels.pick_up(seen(1001, 1)))
+    pick_up(tim, 1001)
     expect becomes_true(10s, () => tab.count(css(".waiting li")) == 5)
     tab.click("Yes, pick it up")
     expect tab.is_visible("You didn't get order 1001. That parcel is no longer waiting.")
@@ -207,7 +207,7 @@ test "a rider whose parcel is taken while they're being asked gets no other" {
 // Any row can move under a finger. This finds the buttons by itself, so it covers later ones too.
 test "no tap on a parcel saves anything until a question has named that parcel" {
   with_six_waiting((tab, ada, _) => {
-    signed_in("rex").send(Server.parcels.pick_up(seen(1001, 1)))
+    pick_up(signed_in("rex"), 1001)
     tab.reload()
     before = ada.send(Server.orders.mine())
     for (row, number) in [(".stop", 1001), (".waiting li:last-child", 1006)] {
@@ -240,19 +240,17 @@ test "a rider gets the parcel that they said yes to or none, and is told truly w
   with_six_waiting((tab, ada, tim) => {
     (meanwhile, manager) = (Meanwhile.all[each(0..Meanwhile.all.size)], signed_in("manager"))
     rex = signed_in("rex")
-    rex.send(Server.parcels.pick_up(seen(1006, 1)))
+    pick_up(rex, 1006)
     for link in ["Cash book", "Your round"] { tab.click(link) }
     tab.click("Pick up 1002")
     expect is_untouched(ada, 1002)
 
     match meanwhile {
-      :others_taken => for n in [1001, 1003, 1004, 1005] {
-        tim.send(Server.parcels.pick_up(seen(n, 1)))
-      }
-      :taken => tim.send(Server.parcels.pick_up(seen(1002, 1)))
-      :all_taken => for n in 1001..=1005 { tim.send(Server.parcels.pick_up(seen(n, 1))) }
+      :others_taken => for n in [1001, 1003, 1004, 1005] { pick_up(tim, n) }
+      :taken => pick_up(tim, 1002)
+      :all_taken => for n in 1001..=1005 { pick_up(tim, n) }
       :brought_back => {
-        tim.send(Server.parcels.pick_up(seen(1002, 1)))
+        pick_up(tim, 1002)
         tim.send(Server.parcels.bring_back(seen(1002, 2), "Nobody at home"))
       }
       :canceled => ada.send(Server.parcels.cancel(seen(1002, 1), ""))
@@ -287,7 +285,7 @@ test "a rider who already has the parcel, or may have, isn't told that they didn
     if is_lost {
       tab.set_network(:lost_reply(test_server.every_time))
     } else {
-      signed_in("rex").send(Server.parcels.pick_up(seen(1001, 1)))
+      pick_up(signed_in("rex"), 1001)
     }
 
     tab.click("Yes, pick it up")
@@ -307,7 +305,7 @@ test "a rider who says yes to several on a slow connection is told about each" {
   with_six_waiting((tab, _, tim) => {
     tab.set_network(:late_request(1s))
     for number in 1001..=1003 { pick_up_on(tab, number) }
-    for number in 1001..=1002 { tim.send(Server.parcels.pick_up(seen(number, 1))) }
+    for number in 1001..=1002 { pick_up(tim, number) }
     expect becomes_true(10s, () => toasts_on(tab) == ["You've picked up order 1003."])
     for number in 1001..=1002 {
       expect tab.screen().contains("You didn't get order {number}.")

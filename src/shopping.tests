@@ -5,8 +5,8 @@ import server/scenarios { TestClient, becomes_true, kill, start, wait }
 import ../share/parcel { Address, Line, Status }
 import ../share/product { Product }
 import ./helpers {
-  deliver, invited, joined, line_of, live_through, open_shop, order, placing, seen, sign_in_by_form,
-  signed_in,
+  deliver, invited, joined, line_of, live_through, open_shop, order, pick_up, placing, seen,
+  sign_in_by_form, signed_in,
 }
 import ./orders
 import ./parcels
@@ -402,7 +402,7 @@ test "a basket is a repeat just when an open order has the same products and qua
 
     number = ada.send(placing(copy lines))
     status = each(Status.waiting, :on_the_way, :accepted, :canceled)
-    if status is :on_the_way { rex.send(Server.parcels.pick_up(seen(number, 1))) }
+    if status is :on_the_way { pick_up(rex, number) }
     if status is :accepted { deliver(rex, number, :accepted) }
     if status is :canceled { ada.send(Server.parcels.cancel(seen(number, 1), "")) }
 
