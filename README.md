@@ -83,7 +83,7 @@ A day starts at midnight in Lagos, to the microsecond (src/shop_day.stet).
 
 ## What's only tested
 
-- Limits, orders, holds, each rider's round and cash book, the ceiling, and the manager's overview are compared with a plain model (src/standing.tests). Its generated runs have every step of an order, settling and reversing, writing off small balances, attempts by the wrong person, changes of role, disabled accounts, new ladders and ceilings, passing days and restarts.
+- Limits, orders, holds, each rider's round and cash book, the ceiling, and the manager's overview are compared with a plain model (src/shop_model.tests). Its generated runs have every step of an order, settling and reversing, writing off small balances, attempts by the wrong person, changes of role, disabled accounts, new ladders and ceilings, passing days and restarts.
 - No route shows a customer's orders to another customer, an outcome to a rider who didn't record it, a dispute or a correction's reason to any rider, a cash book to another rider or a customer, or a member's email address to anyone but a manager (src/access.tests). A rider can tell that a parcel is on hold, though, and may guess why. They may also guess at a dispute from a correction in their book.
 - Each screen in a role's menu, and the basket, opens only for that role, apart from one's own account and orders (src/roles.tests).
 - That the manager's changes to products, the ladder, the ceiling and people are taken, and that only a manager gives out roles.

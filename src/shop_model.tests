@@ -1,10 +1,10 @@
-// Plays generated days against the real server and a plain model of the brief and NOTES.md, which
-// shares none of the server's code.
+// The model of the whole shop. This plays generated days against the real server and a plain model
+// of the brief and NOTES.md, which shares none of the server's code.
 import calls { Edit, ExportCall }
 import extra/data_table { Query }
 import server/scenarios { TestClient, kill, start, wait }
 import ../share/cash { Amount, Kind }
-import ../share/ladder { Ladder, Limit }
+import ../share/ladder { Ladder, Limit, Outcome }
 import ../share/parcel { Dispute, Status }
 import ./books
 import ./customers
