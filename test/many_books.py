@@ -3,14 +3,12 @@
 
 Its argument is the number of riders, for timing a larger shop by hand.
 """
-import os
-import subprocess
 import sys
 import time
 from concurrent.futures import ThreadPoolExecutor
 
 sys.dont_write_bytecode = True
-from rush import LOG, PASSWORD, Person, eventually, join, line_for, place
+from helpers import join, line_for, new_shop, place, signed_in
 
 RIDERS = int(sys.argv[1]) if len(sys.argv) > 1 else 30
 PRICE = 100
@@ -39,8 +37,7 @@ def timed(manager, export, **arguments):
 
 
 def write_off():
-    manager = Person()
-    eventually(lambda: manager.call("account/sign_in", email="mo@example.com", password=PASSWORD))
+    manager = signed_in("mo")
     fill_the_books(manager)
 
     shown = timed(manager, "small_balances/preview", up_to=PRICE)
@@ -56,11 +53,5 @@ def write_off():
 
 
 if __name__ == "__main__":
-    settings = dict(os.environ, ADMIN_EMAIL="mo@example.com", ADMIN_PASSWORD=PASSWORD, SMTP="log")
-    log = LOG.open("w")
-    server = subprocess.Popen([os.environ["PROGRAM"]], env=settings, stdout=log, stderr=log)
-    try:
+    with new_shop():
         write_off()
-    finally:
-        server.terminate()
-        server.wait()

@@ -1,19 +1,11 @@
 #!/usr/bin/env python3
-"""Starts the built server on shops that earlier builds saved. Everyone's password is the one in rush.py."""
-import os
-import subprocess
+"""Starts the built server on shops that earlier builds saved. Everyone's password is the one in helpers.py."""
 import sys
 import tarfile
 from pathlib import Path
 
 sys.dont_write_bytecode = True
-from rush import LOG, PASSWORD, Person, eventually
-
-
-def signed_in(name):
-    person, email = Person(), f"{name}@example.com"
-    eventually(lambda: person.call("account/sign_in", email=email, password=PASSWORD))
-    return person
+from helpers import server, signed_in
 
 
 def balances(rider):
@@ -56,14 +48,8 @@ def start_on(name, scene):
     with tarfile.open(Path(__file__).parent / "data" / f"{name}.tar.gz") as saved:
         saved.extractall(name)
 
-    settings = dict(os.environ, DATA=name, SMTP="log")
-    log = LOG.open("w")
-    server = subprocess.Popen([os.environ["PROGRAM"]], env=settings, stdout=log, stderr=log)
-    try:
+    with server(DATA=name):
         scene()
-    finally:
-        server.terminate()
-        server.wait()
 
 
 if __name__ == "__main__":
