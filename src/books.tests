@@ -1,6 +1,6 @@
 import test_tabs { css }
 import extra/data_table { Query }
-import server/scenarios { TestClient, kill, start, wait }
+import server/scenarios { TestClient, becomes_true, kill, start, wait }
 import ../share/ladder { Outcome }
 import ./helpers {
   at_line, book_seen_by, deliver, figures, invited, joined, open_shop, order, paid_lamp, paid_rice,
@@ -105,6 +105,11 @@ test "a correction goes by the rider who recorded the parcel, and not one who ha
     expect tims.texts(css("fieldset label")) == ["Shop's fault"]
     why = "You recorded this parcel, so only another manager can make it accepted."
     expect tims.is_visible(why) and not office.is_visible(why)
+
+    // His open dialog stops saying so once another manager has made it accepted.
+    manager.send(Server.parcels.correct(seen(number, 5), :accepted, "Ada paid"))
+    expect becomes_true(10s, () => tims.count(css("fieldset label")) == 0)
+    expect tims.count(css("dialog")) == 1 and not tims.is_visible(why)
   })
 }
 

@@ -3,15 +3,18 @@ import tasks
 import test_tabs { css }
 import server/scenarios { TestClient, becomes_true, kill, start }
 import ../share/ladder { Limit }
+import ../share/product { Product }
 import ./customers
 import ./helpers {
-  deliver, invited, joined, live_through, open_shop, order, pick_up, pick_up_on, seen, signed_in,
+  deliver, id_of, invited, joined, live_through, open_shop, order, pick_up, pick_up_on, seen,
+  signed_in,
 }
 import ./limits
 import ./orders
 import ./parcels
 import ./people
 import ./rounds
+import ./products
 
 with scenarios, test_tabs
 
@@ -284,6 +287,33 @@ test "each product that's out of reach, and an empty basket, have the advice for
     expect ada.open_tab("/shop").texts(css(".obstacle"))
       == List.filled(12, Text("Cancel an order or ask the manager"))
     expect ada.open_tab("/basket").texts(css(".hold")) == [notice]
+  })
+}
+
+test "a hold changes no advice about what no rung covers, or on the manager's screen" {
+  open_shop(() => {
+    ((ada, rex), manager) = (ada_and_rex(), signed_in("manager"))
+    manager.send(Server.products.add(Product { name: "Generator", price: 200_001 }))
+    tab = ada.open_tab("/shop")
+    tab.click("Add Shea butter")
+    deliver(rex, adas_soap, :refused)
+    tab.reload()
+    expect tab.texts(css(".banner p, .product:last-child .obstacle"))
+      == ["See your ladder", "Above our highest limit"]
+
+    tab.click("Check out")
+    expect tab.texts(css(".alert.danger, .stakes"))
+      == ["That's ₦29,300 over your limit. Cancel an order or ask the manager."]
+    for _ in 1..53 { tab.click("One more Shea butter") }
+    expect tab.texts(css(".alert.danger")) == [
+      "That's ₦226,900 over your limit. Even our highest limit doesn't cover it, so take something out.",
+    ]
+
+    tab.visit("/limit")
+    expect tab.texts(css("h1")) == ["You're over your limit."]
+    expect tab.texts(css(".remark")).join("") == "You're here"
+    office = manager.open_tab("/customers/{id_of(manager, "ada")}")
+    expect office.texts(css(".remark"))[4..] == ["Accept 1 more parcel", "Now"]
   })
 }
 
