@@ -134,6 +134,15 @@ pub fn corrections(user: User, order: Order) -> List<Outcome> {
   })
 }
 
+// Whether `corrections` leaves out "accepted" because `user` recorded this parcel as a rider, so
+// that its line would go in their own book.
+pub fn needs_another_manager_to_accept(user: User, order: Order) -> Bool {
+  visit = order.visit() else return false
+  party_to(order, user) is :manager
+    and visit.outcome is not :accepted
+    and not may_write_in(user, visit.rider_id)
+}
+
 const no_such_order = "We can't find that order."
 
 // The whole of an order, with its log, is only for its customer and the manager.

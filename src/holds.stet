@@ -48,9 +48,11 @@ pub fn Holds.covers(self, order: Order) -> Bool {
   order.stage is :waiting and @by_customer.get(order.customer_id) == true
 }
 
+pub fn Holds.status_of(self, order: Order) -> Status { status_shown(order, @covers(order)) }
+
 // The status that an order's customer and the manager see.
-pub fn Holds.status_of(self, order: Order) -> Status {
-  if @covers(order) { :on_hold } else { order.status() }
+pub fn status_shown(order: Order, is_on_hold: Bool) -> Status {
+  if is_on_hold { :on_hold } else { order.status() }
 }
 
 // ## What the claims mean

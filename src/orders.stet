@@ -43,10 +43,13 @@ pub data OrderDetails {
   customer_id: Text,
   customer_name: Text,
   is_own: Bool,
+  has_left_the_shop: Bool,
+  rider_name: Text?,  // who has the parcel or recorded it, which is only given to the manager
   address: Address?,
   log: List<LogEntry>,
   actions: List<Action>,
   corrections: List<Outcome>,
+  needs_another_manager_to_accept: Bool,
 }
 
 // The newest come first.
@@ -63,13 +66,16 @@ export query details(user: User, request: Request, number: Int) -> OrderDetails 
 pub fn details_of(user: User, db: State, accounts: Members, number: Int) -> OrderDetails {
   order = access.order_to_read(db, user, number)
   hold = holds.hold_on(db, accounts, order)
+  is_own = order.customer_id == user.id
   OrderDetails {
-    summary: OrderSummary(number, order, if hold is none { order.status() } else { :on_hold }),
+    summary: OrderSummary(number, order, holds.status_shown(order, hold is not none)),
     hold,
     version: order.version(number),
     customer_id: order.customer_id,
     customer_name: account.name_of(db, order.customer_id),
-    is_own: order.customer_id == user.id,
+    is_own,
+    has_left_the_shop: order.has_left_the_shop(),
+    rider_name: if is_own { none } else { order.rider_id().map(id => account.name_of(db, id)) },
     address: access.address(db, user, number),
     log: order.log.map(entry => LogEntry {
       name: account.name_of(db, entry.user_id),
@@ -79,5 +85,6 @@ pub fn details_of(user: User, db: State, accounts: Members, number: Int) -> Orde
     }),
     actions: access.actions(user, order),
     corrections: access.corrections(user, order),
+    needs_another_manager_to_accept: access.needs_another_manager_to_accept(user, order),
   }
 }

@@ -36,7 +36,9 @@ pub view OrderActions(order: OrderDetails) {
       on.send={await Server.parcels.cancel(@decision.seen, value.note)}
       on.close={@asking = none}
     >
-      if not order.is_own and carrier_of(order) is some(rider) {
+      if not order.is_own
+          and order.summary.status is :on_the_way
+          and order.rider_name is some(rider) {
         <p class="alert warning">
           <span>
             <bdi>{rider}</bdi>
@@ -82,12 +84,6 @@ pub view OrderActions(order: OrderDetails) {
   }
 }
 
-// The name of the rider who has the parcel now.
-fn carrier_of(order: OrderDetails) -> Text? {
-  if order.summary.status is not :on_the_way { return none }
-  order.log.last_where(entry => entry.step is :picked_up)?.name
-}
-
 data Correction { outcome: Outcome, remark: Remark }
 
 view CorrectionDialog(order: OrderDetails, on.correct: Correction, on.close) {
@@ -118,7 +114,7 @@ view CorrectionDialog(order: OrderDetails, on.correct: Correction, on.close) {
         </label>
       }
     </fieldset>
-    if order.corrections.size == 1 {
+    if order.needs_another_manager_to_accept {
       <p class="muted">"You recorded this parcel, so only another manager can make it accepted."</p>
     }
     if @chosen is some(outcome) { <CashWarning order={order} outcome={outcome}/> }
@@ -127,13 +123,12 @@ view CorrectionDialog(order: OrderDetails, on.correct: Correction, on.close) {
 
 view CashWarning(order: OrderDetails, outcome: Outcome) {
   change = cash_change(order.summary.total, order.summary.status, outcome)
-  recording = order.log.first_where(entry => entry.step is :recorded(_)) else return
 
-  if change != 0 {
+  if change != 0 and order.rider_name is some(rider) {
     <p class="alert warning" role="status">
       <span>
         "{naira(change.abs())} {if change > 0 { "goes on" } else { "comes off" }} "
-        <bdi>{recording.name}</bdi>
+        <bdi>{rider}</bdi>
         "'s cash book."
       </span>
     </p>

@@ -44,7 +44,7 @@ view OrderScreen(number: Int) at "/orders/{number}" in Shell {
 fn meaning_of(order: OrderDetails) -> Text {
   total = naira(order.summary.total)
   match order.summary.status {
-    :waiting | :on_hold if order.log.any(entry => entry.step is :picked_up) => "{total} to pay at the door. It has already been out with a rider, so only the manager can cancel it."
+    :waiting | :on_hold if order.has_left_the_shop => "{total} to pay at the door. It has already been out with a rider, so only the manager can cancel it."
     :waiting | :on_hold => "{total} to pay at the door. It can be canceled until a rider sets off."
     :on_the_way =>
       "{total} to pay at the door. A rider has the parcel, so only the manager can cancel it."
