@@ -12,10 +12,10 @@ import ../../src/customers
 import ../../src/orders
 import ../../src/products
 import ./basket
+import ./basket_parts { Stepper }
 import ./layout { Field, Shell }
 import ./limit_parts { HoldNotice, LimitMeter, hold_advice, more_parcels }
 import ./order_parts { StatusBadge }
-import ./shop_screen { Stepper }
 
 view CheckoutScreen() at "/basket" in Shell {
   live on_sale = await Server.products.on_sale()

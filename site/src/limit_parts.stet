@@ -55,6 +55,16 @@ pub view CustomersLadder(allowance: Allowance, here: Str, advises: Bool = true) 
   </LadderChart>
 }
 
+pub view LadderRules() {
+  <ul class="rules">
+    <li><Icon name={icons.arrow_up} class="success"/>"Accept a parcel, and you go up one rung."</li>
+    <li>
+      <Icon name={icons.arrow_down} class="danger"/>"Refuse one at the door, and you go down two."
+    </li>
+    <li><Icon name={icons.equal}/>"If the fault is ours, you stay where you are."</li>
+  </ul>
+}
+
 // How much of a limit is on order, and how much more a basket would take.
 pub view LimitMeter(allowance: Allowance, basket: Int = 0) {
   live whole = max(allowance.limit(), allowance.unpaid + basket)

@@ -1,10 +1,9 @@
 // A customer's limit, what would raise it, and how they came by it.
-import icons { Icon }
 import ../../share/allowance { Allowance }
 import ../../share/naira { naira }
 import ../../src/customers
 import ./layout { Shell }
-import ./limit_parts { CustomersLadder, History, HoldNotice, LimitFigures }
+import ./limit_parts { CustomersLadder, History, HoldNotice, LadderRules, LimitFigures }
 
 view LimitScreen() at "/limit" in Shell {
   live allowance = await Server.customers.my_allowance()
@@ -36,14 +35,4 @@ view LimitScreen() at "/limit" in Shell {
 pub fn what_would_raise(allowance: Allowance) -> Text {
   if allowance.rung == allowance.ladder.top() { return "You're on the top rung. Thank you!" }
   "Accept your next parcel, and your limit rises to {naira(allowance.limit_if(:accepted))}."
-}
-
-pub view LadderRules() {
-  <ul class="rules">
-    <li><Icon name={icons.arrow_up} class="success"/>"Accept a parcel, and you go up one rung."</li>
-    <li>
-      <Icon name={icons.arrow_down} class="danger"/>"Refuse one at the door, and you go down two."
-    </li>
-    <li><Icon name={icons.equal}/>"If the fault is ours, you stay where you are."</li>
-  </ul>
 }

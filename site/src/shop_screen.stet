@@ -3,11 +3,12 @@ import icons { Icon }
 import text_search
 import ../../share/allowance { Allowance }
 import ../../share/naira { naira }
-import ../../share/parcel { max_quantity, total_of }
+import ../../share/parcel { total_of }
 import ../../share/product { Category, Product }
 import ../../src/customers
 import ../../src/products { ListedProduct }
 import ./basket
+import ./basket_parts { Stepper }
 import ./layout { Shell }
 import ./limit_parts { HoldNotice, LimitMeter, hold_advice, more_parcels }
 import ./limit_screen { what_would_raise }
@@ -94,31 +95,6 @@ fn obstacle_to(amount: Int, allowance: Allowance, has_hold: Bool) -> Text? {
     :after_accepting_and_paying(parcels) =>
       "Accept {more_parcels(parcels)}, and leave nothing unpaid"
   }
-}
-
-pub view Stepper(product_id: Text, name: Text) {
-  live quantity = basket.quantity_of(product_id)
-
-  <div class="stepper">
-    <button
-      type="button"
-      class="ghost icon"
-      aria-label="One fewer {name}"
-      on.click={basket.set_quantity(product_id, @quantity - 1)}
-    >
-      <Icon name={icons.minus}/>
-    </button>
-    <output aria-label="How many {name}">"{@quantity}"</output>
-    <button
-      type="button"
-      class="ghost icon"
-      aria-label="One more {name}"
-      disabled={@quantity >= max_quantity}
-      on.click={basket.set_quantity(product_id, @quantity + 1)}
-    >
-      <Icon name={icons.plus}/>
-    </button>
-  </div>
 }
 
 view BasketBar(total: Int, allowance: Allowance) {

@@ -2,8 +2,7 @@
 import icons { Icon }
 import ../../share/naira { naira }
 import ../../src/limits
-import ./limit_parts { LadderChart }
-import ./limit_screen { LadderRules }
+import ./limit_parts { LadderChart, LadderRules }
 import ./sign_in { SignInForm }
 
 pub view Welcome() {
