@@ -4,17 +4,17 @@ import drafts
 import editing { Draft }
 import router
 import widgets/toasts
-import ../../share/allowance { Allowance }
 import ../../share/naira { naira }
 import ../../share/parcel { Address, Line, total_of }
 import ../../src/checkout
 import ../../src/customers
 import ../../src/orders
 import ../../src/products
+import ./advice { Advice, HoldNotice }
 import ./basket
 import ./basket_parts { Stepper }
 import ./layout { Field, Shell }
-import ./limit_parts { HoldNotice, LimitMeter, hold_advice, more_parcels }
+import ./limit_parts { LimitMeter }
 import ./order_parts { StatusBadge }
 
 view CheckoutScreen() at "/basket" in Shell {
@@ -23,6 +23,7 @@ view CheckoutScreen() at "/basket" in Shell {
   live hold = await Server.customers.my_hold()
   live last_address = await Server.checkout.last_address()
   live my_orders = await Server.orders.mine()
+  live advice = Advice { allowance: @allowance, hold: @hold }
   live lines = basket.lines_among(@on_sale)
   live total = total_of(@lines)
   live repeated = @my_orders.first_where(
@@ -55,7 +56,7 @@ view CheckoutScreen() at "/basket" in Shell {
 
   <title>"Your basket"</title>
   <h1>"Your basket"</h1>
-  <HoldNotice hold={@hold}/>
+  <HoldNotice advice={@advice}/>
   if basket.has_lost_products(@on_sale) {
     <div class="alert warning row">
       <span>"Something that you chose is no longer on sale, and has been left out."</span>
@@ -85,7 +86,7 @@ view CheckoutScreen() at "/basket" in Shell {
         <p class="total">
           <span>"To pay at the door"</span><strong class="number">{naira(@total)}</strong>
         </p>
-        <LimitCheck allowance={@allowance} total={@total} has_hold={@hold is not none}/>
+        <LimitCheck advice={@advice} total={@total}/>
       </section>
       if not @is_catching_up {
         <form
@@ -100,7 +101,7 @@ view CheckoutScreen() at "/basket" in Shell {
           <h2>"Where should we bring it?"</h2>
           <AddressFields address={edit @draft}/>
           <drafts.Autosave name="address"/>
-          if @hold is none { <p class="muted stakes">{stakes_for(@allowance)}</p> }
+          if @advice.stakes() is some(stakes) { <p class="muted stakes">{stakes}</p> }
           <button class="primary" disabled={@allowance.reach(@total) is not :now}>
             "Place order"
           </button>
@@ -122,39 +123,20 @@ view BasketLine(line: Line) {
   </li>
 }
 
-view LimitCheck(allowance: Allowance, total: Int, has_hold: Bool) {
+view LimitCheck(advice: Advice, total: Int) {
+  allowance = advice.allowance
+
   <LimitMeter allowance={allowance} basket={total}/>
   <p class="legend">
     <span><i class="on-order"></i>"On order {naira(allowance.unpaid)}"</span>
     <span><i class="in-basket"></i>"This basket {naira(total)}"</span>
     <span class="end">"Limit {naira(allowance.limit())}"</span>
   </p>
-  if remedy_for(total, allowance, has_hold) is some(remedy) {
+  if advice.obstacle_to(total) is some(obstacle) {
     <p class="alert danger" role="status">
-      "That's {naira(-allowance.spare_after(total))} over your limit. {remedy}"
+      "That's {naira(-allowance.spare_after(total))} over your limit. {obstacle.for_a_basket}"
     </p>
   }
-}
-
-fn remedy_for(total: Int, allowance: Allowance, has_hold: Bool) -> Text? {
-  match allowance.reach(total) {
-    :now => none
-    :beyond_the_ladder => "Even our highest limit doesn't cover it, so take something out."
-    _ if has_hold => "{hold_advice}."
-    :after_open_orders => "Take something out, or pay for your open orders first."
-    :after_accepting(parcels) => "Take something out, or accept {more_parcels(parcels)} first."
-    :after_accepting_and_paying(parcels) =>
-      "Take something out, or accept {more_parcels(parcels)} and leave nothing unpaid."
-  }
-}
-
-// Nobody should learn what a refusal costs only after they've made one.
-fn stakes_for(allowance: Allowance) -> Text {
-  (limit, higher, lower) =
-    (allowance.limit(), allowance.limit_if(:accepted), allowance.limit_if(:refused))
-  gain = if higher > limit { "rises to" } else { "stays at" }
-  loss = if lower < limit { "falls to" } else { "stays at" }
-  "Accept this parcel, and your limit {gain} {naira(higher)}. Refuse it, and it {loss} {naira(lower)}."
 }
 
 view AddressFields(edit address: Draft<Address>) {

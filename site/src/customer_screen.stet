@@ -1,11 +1,15 @@
 // One customer, for the manager.
 import ../../src/customers
+import ./advice { Advice }
 import ./layout { Shell }
 import ./limit_parts { CustomersLadder, History, LimitFigures }
 import ./order_parts { OrderList }
 
 view CustomerScreen(id: Text) at "/customers/{id}" in Shell {
   live customer = await Server.customers.one(id)
+
+  // The manager sees the way up the ladder even while this customer has a hold.
+  live advice = Advice { allowance: @customer.allowance, hold: none }
 
   <title>{@customer.name}</title>
   <hgroup>
@@ -28,7 +32,7 @@ view CustomerScreen(id: Text) at "/customers/{id}" in Shell {
     </section>
     <section class="card stack">
       <h2>"Place on the ladder"</h2>
-      <CustomersLadder allowance={@customer.allowance} here="Now"/>
+      <CustomersLadder advice={@advice} here="Now"/>
     </section>
   </div>
 }

@@ -3,26 +3,10 @@ import icons { Icon }
 import ../../share/allowance { Allowance }
 import ../../share/ladder { Ladder }
 import ../../share/naira { naira }
-import ../../share/parcel { Hold, status_after }
+import ../../share/parcel { status_after }
 import ../../src/customers { Move }
+import ./advice { Advice }
 import ./order_parts { StatusBadge, day_of }
-
-pub fn more_parcels(count: Int) -> Text { count.with_noun("more parcel", "more parcels") }
-
-// A held parcel can't be paid for or accepted, so during a hold this takes the place of that
-// advice.
-pub const hold_advice = "Cancel an order or ask the manager"
-
-pub view HoldNotice(hold: Hold?) {
-  if hold is some(Hold { excess, .. }) {
-    <p class="alert warning hold" role="status">
-      <span>
-        "Your waiting parcels are on hold, because you're {naira(excess)} over your limit. {hold_advice}. "
-        <a href="/orders">"See your orders"</a>
-      </span>
-    </p>
-  }
-}
 
 fn percent(part: Int, whole: Int) -> Int { part * 100 / whole }
 
@@ -41,13 +25,15 @@ pub view LadderChart(ladder: Ladder, current: Int = 0, remark: view(Int)) {
   </ol>
 }
 
-pub view CustomersLadder(allowance: Allowance, here: Str, advises: Bool = true) {
+pub view CustomersLadder(advice: Advice, here: Str) {
+  allowance = advice.allowance
+
   <LadderChart ladder={allowance.ladder} current={allowance.rung}>
     view remark(rung) {
       if rung == allowance.rung {
         <span class="badge primary">{here}</span>
-      } else if rung > allowance.rung and advises {
-        "Accept {more_parcels(rung - allowance.rung)}"
+      } else if advice.way_up_to(rung) is some(way) {
+        {way}
       } else if rung == allowance.rung_if(:refused) {
         <span class="danger">"After a refusal"</span>
       }

@@ -7,16 +7,17 @@ import ../../share/parcel { total_of }
 import ../../share/product { Category, Product }
 import ../../src/customers
 import ../../src/products { ListedProduct }
+import ./advice { Advice, HoldNotice }
 import ./basket
 import ./basket_parts { Stepper }
 import ./layout { Shell }
-import ./limit_parts { HoldNotice, LimitMeter, hold_advice, more_parcels }
-import ./limit_screen { what_would_raise }
+import ./limit_parts { LimitMeter }
 
 view ShopScreen(edit search: Text = "", edit category: Category? = none) at "/shop" in Shell {
   live on_sale = await Server.products.on_sale()
   live allowance = await Server.customers.my_allowance()
   live hold = await Server.customers.my_hold()
+  live advice = Advice { allowance: @allowance, hold: @hold }
   live lines = basket.lines_among(@on_sale)
   live categories = Category.all.filter(it => @on_sale.any(listed => listed.product.category == it))
   live shown = @on_sale.filter(listed => is_match(listed.product, @search, @category))
@@ -25,11 +26,11 @@ view ShopScreen(edit search: Text = "", edit category: Category? = none) at "/sh
   <div class="banner">
     <h1>"You can order {naira(@allowance.left())} now, and pay at the door."</h1>
     <p>
-      if @hold is none { "{what_would_raise(@allowance)} " }
+      if @advice.what_would_raise() is some(next_step) { "{next_step} " }
       <a href="/limit">"See your ladder"</a>
     </p>
   </div>
-  <HoldNotice hold={@hold}/>
+  <HoldNotice advice={@advice}/>
   <div class="finder">
     <input type="search" aria-label="Search" placeholder="Search the shop" value={edit @search}/>
     <div class="chips" role="group" aria-label="Categories">
@@ -48,7 +49,7 @@ view ShopScreen(edit search: Text = "", edit category: Category? = none) at "/sh
   }
   <ul class="products">
     for listed in @shown {
-      <ProductCard listed={listed} allowance={@allowance} has_hold={@hold is not none}/>
+      <ProductCard listed={listed} advice={@advice}/>
     }
   </ul>
   if not @lines.is_empty() {
@@ -61,9 +62,9 @@ fn is_match(product: Product, search: Str, category: Category?) -> Bool {
     and text_search.contains("{product.name} {product.description}", search.trim())
 }
 
-view ProductCard(listed: ListedProduct, allowance: Allowance, has_hold: Bool) {
+view ProductCard(listed: ListedProduct, advice: Advice) {
   live product = listed.product
-  live obstacle = obstacle_to(@product.price, allowance, has_hold)
+  live obstacle = advice.obstacle_to(@product.price)?.for_a_product
 
   <li class="card product" class.locked={@obstacle is not none}>
     <div class="picture {@product.category.name}" aria-hidden="true">{@product.picture.emoji}</div>
@@ -82,19 +83,6 @@ view ProductCard(listed: ListedProduct, allowance: Allowance, has_hold: Bool) {
       </button>
     }
   </li>
-}
-
-// What has to happen before an order of this much can be placed, or none if it can be now.
-fn obstacle_to(amount: Int, allowance: Allowance, has_hold: Bool) -> Text? {
-  match allowance.reach(amount) {
-    :now => none
-    :beyond_the_ladder => "Above our highest limit"
-    _ if has_hold => Text(hold_advice)
-    :after_open_orders => "Pay for your open orders first"
-    :after_accepting(parcels) => "Accept {more_parcels(parcels)} first"
-    :after_accepting_and_paying(parcels) =>
-      "Accept {more_parcels(parcels)}, and leave nothing unpaid"
-  }
 }
 
 view BasketBar(total: Int, allowance: Allowance) {
