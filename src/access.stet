@@ -1,6 +1,9 @@
 // Who may see and do what. Queries and mutations get their rows from these functions, and don't
-// test the user themselves. Those that only a manager may call take `Staff`, which refuses anyone
-// else.
+// test the user themselves.
+//
+// An export that's open to every manager, and to nobody else, usually just takes `Staff`. Those
+// that correct an outcome, answer a dispute, settle cash or write off small balances take `User`
+// and ask here, since no manager may do those to their own order or book.
 import calls
 import server/backend { User }
 import server/members { Members }
@@ -16,21 +19,18 @@ import ./roles
 import ./roles { Role }
 import ./state { State }
 
-pub fn check_role(user: User, role: Role) {
-  if roles.with_rank(user.role) != role { fail calls.forbidden("Only a {role.name} can do that.") }
-}
+// How someone with the wrong role is refused. `no_permission` has the words that `Staff` refuses
+// in, so choose it for a query that keeps other roles out of a screen. The one screen that names
+// its role instead is /round.
+pub type Wording = names_the_role | no_permission
 
-// These are the words that `Staff` refuses in, so that each role's screens have the same
-// no-permission page.
-const no_permission = "You don't have permission to do that."
-
-// Staff can't order, so they're shown no limit of their own.
-pub fn check_may_shop(user: User) {
-  if roles.with_rank(user.role) is not :customer { fail calls.forbidden(no_permission) }
-}
-
-pub fn check_is_rider(user: User) {
-  if roles.with_rank(user.role) is not :rider { fail calls.forbidden(no_permission) }
+// Refuses anyone who doesn't have exactly this role.
+pub fn check_role(user: User, role: Role, wording: Wording = :names_the_role) {
+  if roles.with_rank(user.role) == role { return }
+  match wording {
+    :names_the_role => fail calls.forbidden("Only a {role.name} can do that.")
+    :no_permission => fail calls.forbidden("You don't have permission to do that.")
+  }
 }
 
 // Everyone who is signed in may see what's on sale. These are by id.

@@ -32,7 +32,7 @@ pub data BookPage {
 }
 
 export query mine(user: User, db: State, query: Query) -> BookPage {
-  access.check_is_rider(user)
+  access.check_role(user, :rider, wording: :no_permission)
   page_of(user, db, user.id, query)
 }
 

@@ -22,15 +22,16 @@ pub data Move {
   to_rung: Int,
 }
 
-// The shop, the basket and the limit's screen all await this, which keeps staff out of them.
+// Staff can't order, so they're shown no limit of their own. The shop, the basket and the limit's
+// screen all await this, which keeps staff out of them.
 export query my_allowance(user: User, db: State) -> Allowance {
-  access.check_may_shop(user)
+  access.check_role(user, :customer, wording: :no_permission)
   standing.allowance_of(db, user.id)
 }
 
 // Why the user's waiting parcels are on hold, or none if none is. A hold covers them all.
 export query my_hold(user: User, request: Request) -> Hold? {
-  access.check_may_shop(user)
+  access.check_role(user, :customer, wording: :no_permission)
   read_with_accounts(request, (db, accounts) => {
     // Whoever is signed in isn't disabled, so this spares most customers a walk of their orders.
     if standing.excess_of(db, user.id) == 0 { return none }
