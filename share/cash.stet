@@ -5,7 +5,7 @@ import ./parcel { Note, Status }
 
 pub type Amount = Int where 1 <= it, "Enter a whole number of naira, from ₦1."
 
-pub type Reason = Note where not it.is_blank(), "Say why they're being written off."
+pub type SmallBalancesReason = Note where not it.is_blank(), "Say why they're being written off."
 
 // Why a line is in a book. A correction's reason stays in its order's log, which no rider can read.
 pub type Kind =
@@ -50,6 +50,6 @@ pub fn Purse.excess_with(self, total: Int) -> Int? {
 
   ceiling = try @ceiling
   if @balance <= 0 and @carrying == 0 { return none }
-  held = max(0, @balance) + @carrying + total
-  if held > ceiling { held - ceiling } else { none }
+  at_stake = max(0, @balance) + @carrying + total
+  if at_stake > ceiling { at_stake - ceiling } else { none }
 }

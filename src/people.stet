@@ -1,8 +1,9 @@
 // What a manager does to other people's accounts. Managers can demote or disable each other, but
 // nobody can change their own account, so a manager is always left.
 //
-// Nothing here sets a password or an address, since whoever can do that can sign in as anyone, and
-// read what's private to them. People choose their own passwords, by a link that's mailed to them.
+// Nothing here sets a password or an email address, since a manager who could do that could order
+// or record parcels in anyone's name. People choose their own passwords, by a link that's mailed to
+// them.
 import fields
 import server/backend { After, Staff, Tx }
 import server/members

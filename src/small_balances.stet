@@ -2,7 +2,7 @@
 import calls { Seen }
 import extra/text_order
 import server/backend { Staff, Tx, User }
-import ../share/cash { Amount, Reason }
+import ../share/cash { Amount, SmallBalancesReason }
 import ./access
 import ./account
 import ./book { Book, add_line }
@@ -73,7 +73,7 @@ export mutation write_off(
   edit tx: Tx,
   up_to: Amount,
   seen: Seen<Map<Text, ShownBook>>,
-  reason: Reason,
+  reason: SmallBalancesReason,
 ) -> Report {
   claim succeeds == (user.role >= Role.manager.rank())
 

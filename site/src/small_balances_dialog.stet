@@ -1,14 +1,14 @@
 // Where the manager writes off small balances, and what they're told afterward.
 import calls { Seen }
 import widgets/toasts
-import ../../share/cash { Amount, Reason }
+import ../../share/cash { Amount, SmallBalancesReason }
 import ../../share/naira { naira }
 import ../../src/small_balances { Preview, ShownBook }
 import ./form_dialog { FormDialog, dialog_form }
 import ./layout { Field }
 
 // The preview is kept as it first came, so what's confirmed is what was read.
-data Plan { up_to: Amount, reason: Reason, preview: Preview }
+data Plan { up_to: Amount, reason: SmallBalancesReason, preview: Preview }
 
 // The manager may be on any screen by the time that the answer comes, so they're told in a toast.
 fn carry_out(plan: Plan) {
@@ -38,7 +38,7 @@ fn isolated(name: Str) -> Text {
 pub view SmallBalancesDialog(on.close) {
   var plan: Plan? = none
 
-  fn ask(up_to: Amount, reason: Reason) {
+  fn ask(up_to: Amount, reason: SmallBalancesReason) {
     @plan = Plan { up_to, reason, preview: await Server.small_balances.preview(up_to) }
   }
 
